@@ -1,0 +1,12 @@
+# Notes
+
+## Open questions about the spec
+- **"Their worth to each claimant"** may mean each piece's worth to its owner, or to everyone. The first comes with the halving, and is always returned. The second takes up to n × n more questions, so it's returned when the caller asks for `:every_piece`.
+- **A claimant who values the whole stretch at nothing** isn't mentioned. They're accepted and get a piece like anyone else, though the others would do better without them.
+
+## Rules that must always hold
+1. The pieces cover the stretch exactly. Nothing is left over, and nothing is given twice.
+2. Every claimant gets one piece, which is connected and longer than nothing.
+3. By my own values, my piece is worth at least an equal fraction of the whole, whatever the others answer. Nothing is lost to rounding.
+4. An answer that contradicts my earlier ones is refused, and changes nothing. An answer that doesn't is never refused.
+5. I'm only asked what a span is worth, or where I'd put a mark. The record has every answer that was accepted, in order.
