@@ -1,0 +1,130 @@
+// Exact fractions. A cut rarely falls on a round number, and a share often has nothing to spare, so
+// any rounding could leave someone short.
+
+import big { Integer }
+
+// A fraction of any size. It's kept in lowest terms, so `==` compares values.
+pub type Fraction { pub readonly numerator: Integer, pub readonly denominator: Integer }
+  claim @denominator.value() > 0
+
+Fraction is Equal
+
+pub spec fn Fraction.top(self) -> Int { @numerator.value() }
+
+pub spec fn Fraction.bottom(self) -> Int {
+  claim result > 0
+
+  @denominator.value()
+}
+
+// This is top / bottom.
+pub spec fn Fraction.is_ratio(self, top: Int, bottom: Int) -> Bool {
+  @top() * bottom == top * @bottom()
+}
+
+// This is less than or equal to `other`.
+pub spec fn Fraction.at_most(self, other: Fraction) -> Bool {
+  @top() * other.bottom() <= other.top() * @bottom()
+}
+
+// This is a + b.
+pub spec fn Fraction.is_sum(self, a: Fraction, b: Fraction) -> Bool {
+  @is_ratio(a.top() * b.bottom() + b.top() * a.bottom(), a.bottom() * b.bottom())
+}
+
+pub fn Fraction.from_int(n: Int) -> Fraction {
+  claim result.top() == n and result.bottom() == 1
+
+  Fraction { numerator: Integer.from_int(n), denominator: Integer.from_int(1) }
+}
+
+// Returns none if the denominator is 0.
+pub fn Fraction.of(numerator: Int, denominator: Int) -> Fraction? {
+  claim (result is none) == (denominator == 0)
+  claim if result is some(fraction) { fraction.is_ratio(numerator, denominator) }
+
+  Fraction.of_big(Integer.from_int(numerator), Integer.from_int(denominator))
+}
+
+// Returns none if the denominator is 0.
+pub fn Fraction.of_big(numerator: Integer, denominator: Integer) -> Fraction? {
+  claim (result is none) == (denominator.value() == 0)
+  claim if result is some(fraction) { fraction.is_ratio(numerator.value(), denominator.value()) }
+
+  if denominator.is_zero() { return none }
+  if denominator.negative { return reduced(numerator.neg(), denominator.neg()) }
+  reduced(numerator, denominator)
+}
+
+fn reduced(numerator: Integer, denominator: Integer) -> Fraction {
+  proved require denominator.value() > 0
+  claim result.is_ratio(numerator.value(), denominator.value())
+
+  common = numerator.magnitude.gcd(denominator.magnitude).to_integer()
+  Fraction { numerator: cancel(numerator, common), denominator: cancel(denominator, common) }
+}
+
+// big's gcd isn't proved, so this checks that it's a factor.
+fn cancel(n: Integer, factor: Integer) -> Integer {
+  claim result.value() * factor.value() == n.value() and factor.value() != 0
+
+  division = n.div_rem_floor(factor) else panic("a denominator's factor isn't 0")
+  if not division.remainder.is_zero() { panic("a gcd divides both of its numbers") }
+  division.quotient
+}
+
+pub fn Fraction.add(self, other: Fraction) -> Fraction {
+  claim result.is_sum(self, other)
+
+  top = @numerator.mul(other.denominator).add(other.numerator.mul(@denominator))
+  reduced(top, @denominator.mul(other.denominator))
+}
+
+pub fn Fraction.sub(self, other: Fraction) -> Fraction {
+  claim @is_sum(other, result)
+
+  top = @numerator.mul(other.denominator).sub(other.numerator.mul(@denominator))
+  reduced(top, @denominator.mul(other.denominator))
+}
+
+pub fn Fraction.mul(self, other: Fraction) -> Fraction {
+  claim result.is_ratio(@top() * other.top(), @bottom() * other.bottom())
+
+  reduced(@numerator.mul(other.numerator), @denominator.mul(other.denominator))
+}
+
+// Returns none if `other` is 0.
+pub fn Fraction.div(self, other: Fraction) -> Fraction? {
+  claim (result is none) == (other.top() == 0)
+  claim if result is some(ratio) {
+    ratio.is_ratio(@top() * other.bottom(), @bottom() * other.top())
+  }
+
+  Fraction.of_big(@numerator.mul(other.denominator), @denominator.mul(other.numerator))
+}
+
+// Returns -1, 0 or 1 as this is less than, equal to or greater than `other`.
+pub fn Fraction.compare(self, other: Fraction) -> Int {
+  claim -1 <= result <= 1
+  claim (result <= 0) == @at_most(other) and (result >= 0) == other.at_most(self)
+
+  @numerator.mul(other.denominator).compare(other.numerator.mul(@denominator))
+}
+
+pub fn Fraction.is_less(self, other: Fraction) -> Bool {
+  claim result == not other.at_most(self)
+
+  @compare(other) < 0
+}
+
+pub fn Fraction.is_zero(self) -> Bool {
+  claim result == (@top() == 0)
+
+  @numerator.is_zero()
+}
+
+pub fn Fraction.is_negative(self) -> Bool {
+  claim result == (@top() < 0)
+
+  @numerator.compare(Integer.from_int(0)) < 0
+}
