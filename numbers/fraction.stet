@@ -128,3 +128,34 @@ pub fn Fraction.is_negative(self) -> Bool {
 
   @numerator.compare(Integer.from_int(0)) < 0
 }
+
+// Reads a whole number, a fraction or a decimal, such as "3", "-22/7" or "0.25".
+pub fn Fraction.parse(text: Str) -> Fraction? {
+  if text.cut('/') is (top, some(bottom)) {
+    return Fraction.of_big(try parse_integer(top), try parse_integer(bottom))
+  }
+
+  (whole, after_point) = text.cut('.')
+  digits = after_point else ""
+  if not digits.bytes.all(byte => byte.is_digit()) { return none }
+  Fraction.of_big(try parse_integer("{whole}{digits}"), power_of_ten(digits.size))
+}
+
+// There's no limit on the digits, so that any fraction that's printed can be read back.
+fn parse_integer(text: Str) -> Integer? { Integer.parse_decimal(text, max_digits: text.size) }
+
+fn power_of_ten(exponent: Size) -> Integer { Integer.from_int(10).pow(exponent) }
+
+// Prints exactly, as "3" or "-22/7".
+Fraction is Shown {
+  fn text(self) -> Text {
+    if @denominator.to_int() == 1 { "{@numerator}" } else { "{@numerator}/{@denominator}" }
+  }
+}
+
+pub Fraction is FromText {
+  fn read(text: Str) -> Fraction? { Fraction.parse(text) }
+}
+
+// Returns the nearest float, for display, or none if that would be infinite.
+pub fn Fraction.to_float(self) -> F64? { @numerator.divide_to_float(@denominator) }

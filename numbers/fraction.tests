@@ -25,3 +25,25 @@ test "nothing is lost beyond 64 bits" (a: Int, b: Int) {
   expect x.is_less(x.add(tiny))
   expect x.add(tiny).sub(x) == tiny
 }
+
+expect "{ratio(-44, 14)} {ratio(6, 2)} {ratio(0, 5)}" == "-22/7 3 0"
+expect Fraction.parse("-0.25") == ratio(-1, 4)
+expect Fraction.parse(".5") == ratio(1, 2)
+expect Fraction.parse("+10/4") == ratio(5, 2)
+expect ratio(1, 8).to_float() == 0.125
+
+test "text that isn't a number isn't read" {
+  text = each("", ".", "-", "1/0", "1/", "/2", "1/2/3", "1.2.3", ".-5", "1.5/2", " 1", "1e3")
+  expect Fraction.parse(text) is none
+}
+
+test "what's printed reads back" (top: Int, bottom: Int) {
+  x = Fraction.of(top, bottom) else return
+  expect Fraction.parse("{x}") == x
+}
+
+test "a number of 6,000 digits is read, but is too large for a float" {
+  huge = Fraction.parse("9".repeat(6_000)) else panic("wasn't read")
+  expect "{huge}" == "9".repeat(6_000)
+  expect huge.to_float() is none
+}
