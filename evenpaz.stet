@@ -4,5 +4,11 @@
 pub module
 
 import ./numbers/fraction
+import ./numbers/span
+import ./values/curve
 
 pub type Fraction = fraction.Fraction
+pub type Span = span.Span
+pub type Curve = curve.Curve
+pub type Step = curve.Step
+pub type CurveError = curve.CurveError

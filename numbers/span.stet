@@ -1,0 +1,30 @@
+import ./fraction { Fraction }
+
+// A connected part of the line, from `start` up to `end`. It's never empty.
+pub type Span { pub readonly start: Fraction, pub readonly end: Fraction }
+  claim not @end.at_most(@start)
+
+Span is Equal
+
+Span is Shown {
+  fn text(self) -> Text { "{@start} to {@end}" }
+}
+
+// Returns none unless `start` is before `end`.
+pub fn Span.of(start: Fraction, end: Fraction) -> Span? {
+  claim (result is none) == end.at_most(start)
+  claim if result is some(span) { span.start == start and span.end == end }
+
+  if start.is_less(end) { Span { start, end } } else { none }
+}
+
+// Returns none unless `start` is before `end`.
+pub fn Span.of_ints(start: Int, end: Int) -> Span? {
+  Span.of(Fraction.from_int(start), Fraction.from_int(end))
+}
+
+pub fn Span.length(self) -> Fraction { @end.sub(@start) }
+
+pub fn Span.covers(self, other: Span) -> Bool {
+  not other.start.is_less(@start) and not @end.is_less(other.end)
+}

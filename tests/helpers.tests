@@ -1,0 +1,36 @@
+// Short ways to write test data, and a plain model of what a span is worth.
+import ../numbers/fraction { Fraction }
+import ../numbers/span { Span }
+import ../values/curve { Step }
+
+pub fn number(n: Int) -> Fraction { Fraction.from_int(n) }
+
+pub fn ratio(top: Int, bottom: Int) -> Fraction {
+  Fraction.of(top, bottom) else panic("divides by 0")
+}
+
+pub fn between(start: Int, end: Int) -> Span { Span.of_ints(start, end) else panic("is empty") }
+
+// Rates are few and often 0, so that ties and worthless spans are common.
+pub type Rate = Int where 0 <= it <= 3
+
+// Steps of equal length from 0 to `end`. No rates stand for a single step that's worth nothing.
+pub fn even_steps(rates: [Rate], end: Int) -> List<Step> {
+  if rates.is_empty() { return [Step { until: number(end), rate: number(0) }] }
+  List.filled_by(rates.size, i => {
+    Step { until: ratio((i + 1) * end, rates.size), rate: number(rates[i]) }
+  })
+}
+
+// Adds up each step's overlap with the span, for steps that begin at 0.
+pub fn plain_worth(steps: [Step], span: Span) -> Fraction {
+  var total = number(0), step_start = number(0)
+  for step in steps {
+    low = if step_start.is_less(span.start) { span.start } else { step_start }
+    high = if step.until.is_less(span.end) { step.until } else { span.end }
+    if low.is_less(high) { total = total.add(high.sub(low).mul(step.rate)) }
+    step_start = step.until
+  }
+
+  total
+}
