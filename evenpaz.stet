@@ -6,9 +6,12 @@ pub module
 import ./numbers/fraction
 import ./numbers/span
 import ./values/curve
+import ./values/questions
 
 pub type Fraction = fraction.Fraction
 pub type Span = span.Span
 pub type Curve = curve.Curve
 pub type Step = curve.Step
 pub type CurveError = curve.CurveError
+pub type Refusal = questions.Refusal
+pub type Limits = questions.Limits

@@ -24,7 +24,19 @@ pub spec fn Fraction.is_ratio(self, top: Int, bottom: Int) -> Bool {
 
 // This is less than or equal to `other`.
 pub spec fn Fraction.at_most(self, other: Fraction) -> Bool {
+  opaque
+
   @top() * other.bottom() <= other.top() * @bottom()
+}
+
+pub proof fn order_is_total(a: Fraction, b: Fraction) {
+  about a.at_most(b)
+  claim a.at_most(b) or b.at_most(a)
+}
+
+pub proof fn order_is_transitive(a: Fraction, b: Fraction, c: Fraction) {
+  about a.at_most(b), b.at_most(c)
+  claim if a.at_most(b) and b.at_most(c) { a.at_most(c) }
 }
 
 // This is a + b.

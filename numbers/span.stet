@@ -23,6 +23,11 @@ pub fn Span.of_ints(start: Int, end: Int) -> Span? {
   Span.of(Fraction.from_int(start), Fraction.from_int(end))
 }
 
+// The position is inside, and not at an end.
+pub spec fn Span.surrounds(self, position: Fraction) -> Bool {
+  not position.at_most(@start) and not @end.at_most(position)
+}
+
 pub fn Span.length(self) -> Fraction { @end.sub(@start) }
 
 pub fn Span.covers(self, other: Span) -> Bool {

@@ -1,0 +1,33 @@
+// What claimants are asked, and why an answer may be refused.
+
+import ../numbers/fraction { Fraction }
+import ../numbers/span { Span }
+
+// From `least` to `most`, including both.
+pub data Limits { least: Fraction, most: Fraction }
+
+pub fn Limits.has(self, value: Fraction) -> Bool {
+  claim result == (@least.at_most(value) and value.at_most(@most))
+
+  not value.is_less(@least) and not @most.is_less(value)
+}
+
+pub type Refusal =
+  // Nothing is worth less than 0.
+  | negative_worth
+  // Given the claimant's earlier answers, the worth has to be within these limits.
+  | worth_outside(Limits)
+  // Given the claimant's earlier answers, the mark has to be inside this span, and not at an end.
+  | mark_outside(Span)
+
+Refusal is Shown {
+  fn text(self) -> Text {
+    match self {
+      :negative_worth => "a worth can't be negative"
+      :worth_outside(limits) =>
+        "by earlier answers, the worth is at least {limits.least} and at most {limits.most}"
+      :mark_outside(span) =>
+        "by earlier answers, the mark is after {span.start} and before {span.end}"
+    }
+  }
+}
