@@ -3,6 +3,14 @@
 import ../numbers/fraction { Fraction }
 import ../numbers/span { Span }
 
+pub type Ask =
+  // What is this span worth to you?
+  | worth(Span)
+  // Where would you put a mark, so that the line from the part's start up to it has this worth?
+  | mark(Marking)
+
+pub data Marking { part: Span, worth: Fraction }
+
 // From `least` to `most`, including both.
 pub data Limits { least: Fraction, most: Fraction }
 

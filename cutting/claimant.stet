@@ -1,0 +1,203 @@
+// One claimant's way through the halving. They value their part, mark it, and go to one side of its
+// cut, until they have a part to themselves.
+
+import ../numbers/fraction { Fraction }
+import ../numbers/span { Span }
+import ../values/questions { Ask, Marking, Refusal }
+import ../values/testimony { Point, Testimony }
+import ./shares { Count, Share, dividing_point, left_count }
+
+// `part` is the span that they share with others, and `sharers` counts them too. `low` and `high`
+// are the outermost points in it that are known to be enough. Just after a cut, one of those is
+// their mark, and valuing the new part moves it out to the cut.
+pub type Claimant {
+  pub readonly id: Size,
+  pub readonly share: Share,
+  pub readonly part: Span,
+  pub readonly sharers: Count,
+  pub readonly testimony: Testimony,
+  low: Point,
+  high: Point,
+}
+  // By their own answers, the part holds a share for everyone who's in it.
+  claim @share.whole == @testimony.points[1].total
+  claim @testimony.points.has(@low) and @testimony.points.has(@high)
+  claim @share.fits_between(@low.total, @high.total, @sharers)
+  claim @part.start.at_most(@low.position) and @high.position.at_most(@part.end)
+  claim @low.position == @part.start or @high.position == @part.end
+  claim @testimony.spans(@part.start) and @testimony.spans(@part.end)
+
+// Starts from the claimant's first answer, which is what the whole stretch is worth.
+pub fn Claimant.new(id: Size, claimants: Count, stretch: Span, whole: Fraction) -> Claimant
+    fails Refusal {
+  claim fails == (whole.top() < 0)
+  claim if succeeds {
+    result.id == id
+      and result.share == Share { whole, claimants }
+      and result.part == stretch
+      and result.sharers == claimants
+  }
+
+  testimony = Testimony.new(stretch, whole)
+  (share, low, high) = (Share { whole, claimants }, testimony.points[0], testimony.points[1])
+  proof shares.whole_holds_all(share, low.total)
+  Claimant { id, share, part: stretch, sharers: claimants, testimony, low, high }
+}
+
+pub spec fn Claimant.is_in_place_of(self, other: Claimant) -> Bool {
+  @id == other.id and @share == other.share and @part == other.part and @sharers == other.sharers
+}
+
+pub fn Claimant.has_valued_part(self) -> Bool {
+  @low.position == @part.start and @high.position == @part.end
+}
+
+// What the part is worth to them.
+pub fn Claimant.worth(self) -> Fraction {
+  proved require @has_valued_part()
+  claim @share.fits_in(result, @sharers)
+
+  worth = @high.total.sub(@low.total)
+  proof shares.difference_holds_as_many(@share, @low.total, @high.total, worth, @sharers)
+  worth
+}
+
+// Returns what has to be asked next, or none if they can mark or keep their part without being
+// asked.
+pub fn Claimant.question(self) -> Ask? {
+  if not @has_valued_part() { return :worth(@part) }
+  if @sharers == 1 or @low.total == @high.total { return none }
+  :mark(Marking { part: @part, worth: @total_at_mark().sub(@low.total) })
+}
+
+fn Claimant.total_at_mark(self) -> Fraction {
+  claim shares.divides(result, @low.total, @high.total, left_count(@sharers), @sharers)
+
+  dividing_point(@low.total, @high.total, @sharers)
+}
+
+// Takes their answer to what the part is worth.
+pub fn Claimant.value_part(edit self, worth: Fraction) fails Refusal {
+  claim if fails {
+    identical(self, old self)
+  } else {
+    @has_valued_part() and @is_in_place_of(old self)
+  }
+
+  @widen_to(
+    if @low.position == @part.start {
+      @testimony.check_worth_after(@low, @part.end, worth)
+    } else {
+      @testimony.check_worth_before(@part.start, @high, worth)
+    }
+  )
+}
+
+// Values the part without asking, if their answers leave only one worth possible.
+fn Claimant.infer_worth(edit self) {
+  claim @is_in_place_of(old self)
+
+  if @has_valued_part() { return }
+  if @testimony.implied_point(@cut()) is some(point) { @widen_to(point) }
+}
+
+// The end of the part that they haven't valued.
+fn Claimant.cut(self) -> read Fraction {
+  if @low.position == @part.start { @part.end } else { @part.start }
+}
+
+fn Claimant.widen_to(edit self, point: Point) {
+  proved require point.position == @cut() and @testimony.allows(point)
+  claim @has_valued_part() and @is_in_place_of(old self)
+
+  spec (low, high) = (@low, @high)
+  @testimony.add(point)
+  if @low.position == @part.start { @high = point } else { @low = point }
+  proof shares.wider_holds_as_many(@share, low.total, high.total, @low.total, @high.total, @sharers)
+}
+
+// Checks their answer to where the mark goes.
+pub fn Claimant.check_mark(self, position: Fraction) -> Point fails Refusal {
+  claim if succeeds { @can_mark(result) and result.position == position }
+
+  mark = Point { position, total: @total_at_mark() }
+  @testimony.check_mark(@part, mark)
+  mark
+}
+
+pub spec fn Claimant.can_mark(self, mark: Point) -> Bool {
+  @testimony.allows(mark)
+    and @part.surrounds(mark.position)
+    and shares.divides(mark.total, @low.total, @high.total, left_count(@sharers), @sharers)
+}
+
+// Any mark is true of someone who values the part at nothing, so theirs divides it by length.
+pub fn Claimant.indifferent_mark(self) -> Point {
+  claim @can_mark(result)
+
+  @check_mark(dividing_point(@part.start, @part.end, @sharers)) catch _ {
+    panic("a mark may be anywhere inside a worthless part")
+  }
+}
+
+// A claimant who has marked their part, and is waiting for the cut.
+pub type Bid { pub readonly claimant: Claimant, pub readonly mark: Point }
+  claim @claimant.sharers >= 2 and @claimant.has_valued_part()
+  claim @claimant.part.surrounds(@mark.position) and @claimant.testimony.points.has(@mark)
+  // Whichever side they're sent to, it holds a share for everyone who goes there.
+  claim @claimant.share.fits_between(
+    @claimant.low.total,
+    @mark.total,
+    left_count(@claimant.sharers),
+  )
+  claim @claimant.share.fits_between(
+    @mark.total,
+    @claimant.high.total,
+    @claimant.sharers - left_count(@claimant.sharers),
+  )
+
+pub fn Bid.new(take claimant: Claimant, mark: Point) -> Bid {
+  proved require claimant.sharers >= 2 and claimant.has_valued_part() and claimant.can_mark(mark)
+  claim result.claimant.is_in_place_of(old claimant) and result.mark == mark
+
+  spec (low, high, sharers) = (claimant.low.total, claimant.high.total, claimant.sharers)
+  proof shares.both_sides_hold_theirs(
+    claimant.share,
+    mark.total,
+    low,
+    high,
+    left_count(sharers),
+    sharers,
+  )
+  claimant.testimony.add(mark)
+  Bid { claimant, mark }
+}
+
+// Sends them to `side`, which has to reach from the part's start at least as far as their mark.
+pub fn Bid.go_left(take self, side: Span) -> Claimant {
+  proved require side.start == @claimant.part.start and side.end.at_most(@claimant.part.end)
+  proved require @mark.position.at_most(side.end)
+  claim result.id == old @claimant.id and result.share == old @claimant.share
+  claim result.part == side and result.sharers == left_count(old @claimant.sharers)
+
+  Bid { claimant, mark } = take self
+  sharers = left_count(claimant.sharers)
+  var moved = Claimant { ..claimant, part: side, sharers, high: mark }
+  moved.infer_worth()
+  moved
+}
+
+// Sends them to `side`, which has to reach from the part's end at least as far back as their mark.
+pub fn Bid.go_right(take self, side: Span) -> Claimant {
+  proved require side.end == @claimant.part.end and @claimant.part.start.at_most(side.start)
+  proved require side.start.at_most(@mark.position)
+  claim result.id == old @claimant.id and result.share == old @claimant.share
+  claim result.part == side
+    and result.sharers == old @claimant.sharers - left_count(old @claimant.sharers)
+
+  Bid { claimant, mark } = take self
+  sharers = claimant.sharers - left_count(claimant.sharers)
+  var moved = Claimant { ..claimant, part: side, sharers, low: mark }
+  moved.infer_worth()
+  moved
+}
