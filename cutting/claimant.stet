@@ -173,30 +173,47 @@ pub fn Bid.new(take claimant: Claimant, mark: Point) -> Bid {
   Bid { claimant, mark }
 }
 
-// Sends them to `side`, which has to reach from the part's start at least as far as their mark.
-pub fn Bid.go_left(take self, side: Span) -> Claimant {
-  proved require side.start == @claimant.part.start and side.end.at_most(@claimant.part.end)
-  proved require @mark.position.at_most(side.end)
-  claim result.id == old @claimant.id and result.share == old @claimant.share
-  claim result.part == side and result.sharers == left_count(old @claimant.sharers)
+pub spec fn Bid.at_most(self, other: Bid) -> Bool { @mark.position.at_most(other.mark.position) }
 
+pub fn Bid.is_before(self, other: Bid) -> Bool { @mark.position.is_less(other.mark.position) }
+
+pub fn Bid.left_count(self) -> Count { left_count(@claimant.sharers) }
+
+pub fn Bid.right_count(self) -> Count { @claimant.sharers - @left_count() }
+
+// `side` reaches from the part's start at least as far as their mark.
+pub spec fn Bid.can_go_left(self, side: Span) -> Bool {
+  side.start == @claimant.part.start
+    and @mark.position.at_most(side.end)
+    and side.end.at_most(@claimant.part.end)
+}
+
+// `side` reaches from the part's end at least as far back as their mark.
+pub spec fn Bid.can_go_right(self, side: Span) -> Bool {
+  side.end == @claimant.part.end
+    and side.start.at_most(@mark.position)
+    and @claimant.part.start.at_most(side.start)
+}
+
+pub fn Bid.go_left(take self, side: Span) -> Claimant {
+  proved require @can_go_left(side)
+  claim result.id == old @claimant.id and result.share == old @claimant.share
+  claim result.part == side and result.sharers == (old self).left_count()
+
+  sharers = @left_count()
   Bid { claimant, mark } = take self
-  sharers = left_count(claimant.sharers)
   var moved = Claimant { ..claimant, part: side, sharers, high: mark }
   moved.infer_worth()
   moved
 }
 
-// Sends them to `side`, which has to reach from the part's end at least as far back as their mark.
 pub fn Bid.go_right(take self, side: Span) -> Claimant {
-  proved require side.end == @claimant.part.end and @claimant.part.start.at_most(side.start)
-  proved require side.start.at_most(@mark.position)
+  proved require @can_go_right(side)
   claim result.id == old @claimant.id and result.share == old @claimant.share
-  claim result.part == side
-    and result.sharers == old @claimant.sharers - left_count(old @claimant.sharers)
+  claim result.part == side and result.sharers == (old self).right_count()
 
+  sharers = @right_count()
   Bid { claimant, mark } = take self
-  sharers = claimant.sharers - left_count(claimant.sharers)
   var moved = Claimant { ..claimant, part: side, sharers, low: mark }
   moved.infer_worth()
   moved

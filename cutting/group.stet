@@ -1,0 +1,164 @@
+// The claimants who share one part of the stretch, and the cut that parts them.
+
+import ../numbers/fraction { Fraction }
+import ../numbers/span { Span }
+import ../values/questions { Refusal }
+import ../values/testimony { Point }
+import ./claimant { Bid, Claimant }
+import ./ranking { sorted_by_mark }
+import ./shares { Count, left_count }
+
+// Claimants take their turns from the end of `waiting`, and move to `bids` once they've marked.
+pub type Group {
+  pub readonly part: Span,
+  pub readonly size: Count,
+  pub readonly waiting: List<Claimant>,
+  pub readonly bids: List<Bid>,
+}
+  claim @size == @waiting.size + @bids.size
+  claim every member in @waiting { member.part == @part and member.sharers == @size }
+  claim every bid in @bids { bid.claimant.part == @part and bid.claimant.sharers == @size }
+
+// How many times the claimant with this id is in the group.
+pub spec fn Group.count_of(self, id: Int) -> Int {
+  @waiting.count(member => member.id == id) + @bids.count(bid => bid.claimant.id == id)
+}
+
+// Everyone in the group is owed one share out of `claimants`.
+pub spec fn Group.is_among(self, claimants: Int) -> Bool {
+  (every member in @waiting { member.share.claimants == claimants })
+    and every bid in @bids { bid.claimant.share.claimants == claimants }
+}
+
+pub spec fn Group.has_members_of(self, other: Group) -> Bool {
+  @part == other.part
+    and (every id: Int { @count_of(id) == other.count_of(id) })
+    and every claimants: Int { not other.is_among(claimants) or @is_among(claimants) }
+}
+
+// The members take their turns in the order given.
+pub fn Group.new(part: Span, take members: List<Claimant>) -> Group {
+  proved require members.size > 0
+  proved require every member in members { member.part == part and member.sharers == members.size }
+  claim result.part == part
+  claim every id: Int {
+    result.count_of(id) == (old members).count(member => member.id == id)
+  }
+
+  claim every claimants: Int {
+    if (old members).all(member => member.share.claimants == claimants) {
+      result.is_among(claimants)
+    }
+  }
+
+  members.reverse()
+  Group { part, size: members.size, waiting: members, bids: [] }
+}
+
+// Returns whose turn it is, or none once everyone has marked.
+pub fn Group.next(self) -> read Claimant? { @waiting.last() }
+
+// Takes an answer from the claimant whose turn it is.
+pub fn Group.answer(edit self, answer: Fraction) fails Refusal {
+  proved require @next() is some(member) and (@size >= 2 or not member.has_valued_part())
+  claim @has_members_of(old self)
+  claim if fails { identical(self, old self) }
+
+  edit member = @waiting[@waiting.size - 1]
+  if member.has_valued_part() {
+    @place_mark(member.check_mark(answer))
+  } else {
+    member.value_part(answer)
+  }
+}
+
+pub fn Group.place_mark(edit self, mark: Point) {
+  proved require @size >= 2
+  proved require @next() is some(member) and member.has_valued_part() and member.can_mark(mark)
+  claim @has_members_of(old self)
+
+  member = @waiting.pop() else never
+  @bids.push(Bid.new(member, mark))
+}
+
+// Cuts at the middle mark, and returns the groups on its left and right. Those whose marks are at
+// or before the cut go left, and the rest have marks at or after it, so nobody's side is too small.
+pub fn Group.cut(take self) -> (Group, Group) {
+  proved require @waiting.is_empty()
+  spec left = result.0
+  spec right = result.1
+  claim left.part.start == old @part.start and left.part.end == right.part.start
+  claim right.part.end == old @part.end
+  claim every id: Int {
+    left.count_of(id) + right.count_of(id) == (old self).count_of(id)
+  }
+
+  claim every claimants: Int {
+    if (old self).is_among(claimants) { left.is_among(claimants) and right.is_among(claimants) }
+  }
+
+  var bids = sorted_by_mark(take @bids)
+  spec sorted = bids
+  middle = bids[left_count(@size) - 1].mark.position
+  right_bids = bids.split_off(left_count(@size))
+  prove sorted == bids + right_bids
+
+  left_part = Span.of(@part.start, middle) else panic("a mark is inside its part")
+  right_part = Span.of(middle, @part.end) else panic("a mark is inside its part")
+  (left_group(bids, left_part), right_group(right_bids, right_part))
+}
+
+spec fn Group.is_made_from(self, bids: [Bid]) -> Bool {
+  (every id: Int { @count_of(id) == bids.count(bid => bid.claimant.id == id) })
+    and every claimants: Int {
+      not bids.all(bid => bid.claimant.share.claimants == claimants) or @is_among(claimants)
+    }
+}
+
+fn left_group(take bids: List<Bid>, side: Span) -> Group {
+  proved require bids.size > 0
+  proved require every bid in bids { bid.can_go_left(side) and bid.left_count() == bids.size }
+  claim result.part == side and result.is_made_from(old bids)
+
+  var members = List<Claimant>()
+  for index, bid in take bids {
+    invariant are_moved(members, (old bids)[..index], side, (old bids).size)
+
+    members.push(bid.go_left(side))
+  }
+
+  proof moving_keeps_counts(members, old bids, side, (old bids).size)
+  Group.new(side, members)
+}
+
+fn right_group(take bids: List<Bid>, side: Span) -> Group {
+  proved require bids.size > 0
+  proved require every bid in bids { bid.can_go_right(side) and bid.right_count() == bids.size }
+  claim result.part == side and result.is_made_from(old bids)
+
+  var members = List<Claimant>()
+  for index, bid in take bids {
+    invariant are_moved(members, (old bids)[..index], side, (old bids).size)
+
+    members.push(bid.go_right(side))
+  }
+
+  proof moving_keeps_counts(members, old bids, side, (old bids).size)
+  Group.new(side, members)
+}
+
+spec fn are_moved(members: [Claimant], bids: [Bid], side: Span, sharers: Int) -> Bool {
+  members.size == bids.size and every i, member in members {
+    member.id == bids[i].claimant.id
+      and member.share == bids[i].claimant.share
+      and member.part == side
+      and member.sharers == sharers
+  }
+}
+
+proof fn moving_keeps_counts(members: [Claimant], bids: [Bid], side: Span, sharers: Int) {
+  require are_moved(members, bids, side, sharers)
+  claim every id: Int {
+    members.count(member => member.id == id) == bids.count(bid => bid.claimant.id == id)
+  }
+}

@@ -1,0 +1,33 @@
+import ../tests/helpers { between, number }
+
+// Everyone values 0 to 10 at 60, and they answer with these marks in turn.
+fn marked(marks: [Int]) -> Group {
+  members =
+    List.filled_by(marks.size, id => Claimant.new(id, marks.size, between(0, 10), number(60)))
+  var group = Group.new(between(0, 10), members)
+  for mark in marks { group.answer(number(mark)) }
+  group
+}
+
+fn Group.turns(self) -> List<Size> { @waiting.map(member => member.id).reversed() }
+
+test "an odd group is cut at its median mark" {
+  (left, right) = marked([9, 2, 5, 7, 1]).cut()
+  expect left.part == between(0, 5) and left.turns() == [4, 1, 2]
+  expect right.part == between(5, 10) and right.turns() == [3, 0]
+}
+
+test "an even group is cut at the earlier of its two middle marks" {
+  (left, right) = marked([9, 2, 5, 7]).cut()
+  expect left.part == between(0, 5) and left.turns() == [1, 2]
+  expect right.part == between(5, 10) and right.turns() == [3, 0]
+}
+
+test "of equal marks, the one that was made first goes left" {
+  (left, right) = marked([5, 5, 5, 1]).cut()
+  expect left.turns() == [3, 0] and right.turns() == [1, 2]
+}
+
+test "a mark at an end of the part is refused, since a side would be empty" {
+  expect marked([5, each(0, 10)]) fails :mark_outside(_)
+}
