@@ -13,6 +13,7 @@ pub type Span = span.Span
 pub type Curve = curve.Curve
 pub type Step = curve.Step
 pub type CurveError = curve.CurveError
+pub type Question = questions.Question
 pub type Ask = questions.Ask
 pub type Marking = questions.Marking
 pub type Refusal = questions.Refusal

@@ -62,11 +62,13 @@ pub fn Claimant.worth(self) -> Fraction {
   worth
 }
 
-// Returns what has to be asked next, or none if they can mark or keep their part without being
-// asked.
-pub fn Claimant.question(self) -> Ask? {
+// They don't need asking if they've valued their part, and either it's theirs or it's worthless.
+pub fn Claimant.needs_asking(self) -> Bool {
+  not @has_valued_part() or (@sharers > 1 and @low.total != @high.total)
+}
+
+pub fn Claimant.question(self) -> Ask {
   if not @has_valued_part() { return :worth(@part) }
-  if @sharers == 1 or @low.total == @high.total { return none }
   :mark(Marking { part: @part, worth: @total_at_mark().sub(@low.total) })
 }
 

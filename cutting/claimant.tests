@@ -28,10 +28,10 @@ test "the right side can't be worth less than their mark left over" {
   var claimant = bid_at_four().go_right(between(3, 10))
   expect claimant.value_part(number(29)) fails :worth_outside(_)
   claimant.value_part(number(30))
-  expect claimant.question() is none and claimant.worth() == number(30)
+  expect not claimant.needs_asking() and claimant.worth() == number(30)
 }
 
 test "someone who values nothing isn't asked for a mark" {
   claimant = Claimant.new(0, 3, between(0, 9), number(0))
-  expect claimant.question() is none and claimant.indifferent_mark().position == number(6)
+  expect not claimant.needs_asking() and claimant.indifferent_mark().position == number(6)
 }

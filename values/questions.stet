@@ -3,6 +3,9 @@
 import ../numbers/fraction { Fraction }
 import ../numbers/span { Span }
 
+// Claimants are numbered from 0.
+pub data Question { claimant: Size, ask: Ask }
+
 pub type Ask =
   // What is this span worth to you?
   | worth(Span)

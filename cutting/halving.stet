@@ -1,0 +1,142 @@
+// Even-Paz halving, a question at a time. It always works on the leftmost group, so the pieces are
+// settled from left to right.
+
+import ../numbers/fraction { Fraction }
+import ../numbers/span { Span }
+import ../values/questions { Question, Refusal }
+import ./claimant { Claimant }
+import ./group { Group }
+import ./piece { Piece, have_one_each, run_between }
+import ./shares { Count }
+
+// `groups` is a stack, with the leftmost last.
+pub type Halving {
+  pub readonly stretch: Span,
+  pub readonly claimants: Count,
+  pub readonly pieces: List<Piece>,
+  groups: List<Group>,
+}
+  // The pieces, and then the groups' parts, cover the stretch.
+  claim run_between(@pieces, @stretch.start, start_of(@groups, @stretch))
+  claim every i, group in @groups { group.part.end == start_of(@groups[..i], @stretch) }
+  // Each claimant has a piece or is in a group, once.
+  claim every id: Int {
+    @pieces.count(piece => piece.claimant == id) + @groups.sum(group => group.count_of(id))
+      == if 0 <= id < @claimants { 1 } else { 0 }
+  }
+  claim every piece in @pieces { piece.is_fair(@claimants) }
+  claim every group in @groups { group.is_among(@claimants) }
+
+// Where the leftmost group starts.
+spec fn start_of(groups: [Group], stretch: Span) -> Fraction {
+  if groups.is_empty() { stretch.end } else { groups[groups.size - 1].part.start }
+}
+
+// Nothing more can be done without an answer, or else there's nothing left to do.
+pub spec fn Halving.is_at_rest(self) -> Bool {
+  @groups.is_empty() or (@groups[@groups.size - 1].next() is some(member) and member.needs_asking())
+}
+
+pub spec fn Halving.is_of_same(self, other: Halving) -> Bool {
+  @stretch == other.stretch and @claimants == other.claimants
+}
+
+// The members are in order of their ids, and have only said what the whole stretch is worth.
+pub spec fn are_newcomers(members: [Claimant], stretch: Span, claimants: Int) -> Bool {
+  every id, member in members {
+    member.id == id
+      and member.part == stretch
+      and member.sharers == claimants
+      and member.share.claimants == claimants
+  }
+}
+
+pub fn Halving.new(stretch: Span, take members: List<Claimant>) -> Halving {
+  proved require members.size > 0 and are_newcomers(members, stretch, members.size)
+  claim result.is_at_rest() and result.stretch == stretch and result.claimants == (old members).size
+
+  proof newcomers_are_distinct(members, stretch, members.size)
+  claimants = members.size
+  var halving = Halving { stretch, claimants, pieces: [], groups: [Group.new(stretch, members)] }
+  halving.advance()
+  halving
+}
+
+proof fn newcomers_are_distinct(members: [Claimant], stretch: Span, claimants: Int) {
+  require are_newcomers(members, stretch, claimants)
+  claim every id: Int {
+    members.count(member => member.id == id) == if 0 <= id < members.size { 1 } else { 0 }
+  }
+}
+
+pub fn Halving.is_finished(self) -> Bool {
+  claim if result {
+    run_between(@pieces, @stretch.start, @stretch.end) and have_one_each(@pieces, @claimants)
+  }
+
+  @groups.is_empty()
+}
+
+// Returns the open question, or none once the halving is finished.
+pub fn Halving.question(self) -> Question? {
+  proved require @is_at_rest()
+  claim (result is none) == @is_finished()
+
+  member = try (try @groups.last()).next()
+  Question { claimant: member.id, ask: member.question() }
+}
+
+pub fn Halving.answer(edit self, answer: Fraction) fails Refusal {
+  proved require @is_at_rest() and not @is_finished()
+  claim @is_at_rest() and @is_of_same(old self)
+  claim if fails { identical(self, old self) }
+
+  @groups[@groups.size - 1].answer(answer)
+  @advance()
+}
+
+// Does all that can be done without asking.
+fn Halving.advance(edit self) {
+  claim @is_at_rest() and @is_of_same(old self)
+
+  while @groups.last() is some(group) {
+    invariant @is_of_same(old self)
+
+    match group.next() {
+      none => @cut_group()
+      some(member) if member.needs_asking() => return
+      some(_) if group.size == 1 => @give_piece()
+      some(member) => {
+        mark = member.indifferent_mark()
+        @groups[@groups.size - 1].place_mark(mark)
+      }
+    }
+  }
+}
+
+fn Halving.cut_group(edit self) {
+  proved require @groups.last() is some(group) and group.waiting.is_empty()
+  claim @is_of_same(old self)
+
+  (left, right) = (@groups.pop() else never).cut()
+  @groups.push(right)
+  @groups.push(left)
+}
+
+// Gives the leftmost group's part to its only member.
+fn Halving.give_piece(edit self) {
+  proved require @groups.last() is some(group)
+    and group.size == 1
+    and group.next() is some(member)
+    and member.has_valued_part()
+  claim @is_of_same(old self)
+
+  group = @groups.pop() else never
+  owner = group.waiting[0]
+  @pieces.push(Piece {
+    claimant: owner.id,
+    span: owner.part,
+    worth: owner.worth(),
+    whole: owner.share.whole,
+  })
+}

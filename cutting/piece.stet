@@ -1,0 +1,27 @@
+// The pieces that claimants end up with, and what it means for them to be a fair division.
+
+import ../numbers/fraction { Fraction }
+import ../numbers/span { Span }
+
+// `worth` is what the piece is worth to its claimant, and `whole` is what the whole stretch is.
+pub data Piece { claimant: Size, span: Span, worth: Fraction, whole: Fraction }
+
+// worth >= whole / claimants
+pub spec fn Piece.is_fair(self, claimants: Int) -> Bool {
+  claimants * @worth.top() * @whole.bottom() >= @whole.top() * @worth.bottom()
+}
+
+// The pieces run from `start` to `end`, and each begins exactly where the one before it ends.
+pub spec fn run_between(pieces: [Piece], start: Fraction, end: Fraction) -> Bool {
+  if pieces.is_empty() { return start == end }
+  pieces[0].span.start == start
+    and pieces[pieces.size - 1].span.end == end
+    and every i in 1..pieces.size { pieces[i].span.start == pieces[i - 1].span.end }
+}
+
+// The claimants are numbered from 0. Each has one piece, and nobody else has any.
+pub spec fn have_one_each(pieces: [Piece], claimants: Int) -> Bool {
+  every id: Int {
+    pieces.count(piece => piece.claimant == id) == if 0 <= id < claimants { 1 } else { 0 }
+  }
+}
