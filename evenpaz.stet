@@ -3,6 +3,9 @@
 
 pub module
 
+import ./cutting/piece
+import ./cutting/shares
+import ./division
 import ./numbers/fraction
 import ./numbers/span
 import ./values/curve
@@ -18,3 +21,8 @@ pub type Ask = questions.Ask
 pub type Marking = questions.Marking
 pub type Refusal = questions.Refusal
 pub type Limits = questions.Limits
+pub type Exchange = questions.Exchange
+pub type Count = shares.Count
+pub type Piece = piece.Piece
+pub type Division = division.Division
+pub type Outcome = division.Outcome

@@ -32,6 +32,7 @@ pub spec fn Group.is_among(self, claimants: Int) -> Bool {
 
 pub spec fn Group.has_members_of(self, other: Group) -> Bool {
   @part == other.part
+    and @size == other.size
     and (every id: Int { @count_of(id) == other.count_of(id) })
     and every claimants: Int { not other.is_among(claimants) or @is_among(claimants) }
 }
@@ -40,7 +41,7 @@ pub spec fn Group.has_members_of(self, other: Group) -> Bool {
 pub fn Group.new(part: Span, take members: List<Claimant>) -> Group {
   proved require members.size > 0
   proved require every member in members { member.part == part and member.sharers == members.size }
-  claim result.part == part
+  claim result.part == part and result.size == (old members).size
   claim every id: Int {
     result.count_of(id) == (old members).count(member => member.id == id)
   }
@@ -88,7 +89,7 @@ pub fn Group.cut(take self) -> (Group, Group) {
   spec left = result.0
   spec right = result.1
   claim left.part.start == old @part.start and left.part.end == right.part.start
-  claim right.part.end == old @part.end
+  claim right.part.end == old @part.end and left.size + right.size == old @size
   claim every id: Int {
     left.count_of(id) + right.count_of(id) == (old self).count_of(id)
   }
@@ -109,7 +110,8 @@ pub fn Group.cut(take self) -> (Group, Group) {
 }
 
 spec fn Group.is_made_from(self, bids: [Bid]) -> Bool {
-  (every id: Int { @count_of(id) == bids.count(bid => bid.claimant.id == id) })
+  @size == bids.size
+    and (every id: Int { @count_of(id) == bids.count(bid => bid.claimant.id == id) })
     and every claimants: Int {
       not bids.all(bid => bid.claimant.share.claimants == claimants) or @is_among(claimants)
     }

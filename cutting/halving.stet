@@ -24,6 +24,7 @@ pub type Halving {
     @pieces.count(piece => piece.claimant == id) + @groups.sum(group => group.count_of(id))
       == if 0 <= id < @claimants { 1 } else { 0 }
   }
+  claim @pieces.size + @groups.sum(group => group.size) == @claimants
   claim every piece in @pieces { piece.is_fair(@claimants) }
   claim every group in @groups { group.is_among(@claimants) }
 
@@ -71,7 +72,9 @@ proof fn newcomers_are_distinct(members: [Claimant], stretch: Span, claimants: I
 
 pub fn Halving.is_finished(self) -> Bool {
   claim if result {
-    run_between(@pieces, @stretch.start, @stretch.end) and have_one_each(@pieces, @claimants)
+    @pieces.size == @claimants
+      and run_between(@pieces, @stretch.start, @stretch.end)
+      and have_one_each(@pieces, @claimants)
   }
 
   @groups.is_empty()

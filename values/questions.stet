@@ -14,6 +14,9 @@ pub type Ask =
 
 pub data Marking { part: Span, worth: Fraction }
 
+// An entry in the record. The answer is a worth, or a mark's position.
+pub data Exchange { question: Question, answer: Fraction }
+
 // From `least` to `most`, including both.
 pub data Limits { least: Fraction, most: Fraction }
 
@@ -30,6 +33,8 @@ pub type Refusal =
   | worth_outside(Limits)
   // Given the claimant's earlier answers, the mark has to be inside this span, and not at an end.
   | mark_outside(Span)
+  // Every question has been answered.
+  | finished
 
 Refusal is Shown {
   fn text(self) -> Text {
@@ -39,6 +44,7 @@ Refusal is Shown {
         "by earlier answers, the worth is at least {limits.least} and at most {limits.most}"
       :mark_outside(span) =>
         "by earlier answers, the mark is after {span.start} and before {span.end}"
+      :finished => "there's no question left to answer"
     }
   }
 }

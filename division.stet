@@ -1,0 +1,100 @@
+// A division in progress, which asks its questions one at a time and keeps the record.
+
+import ./cutting/halving { Halving }
+import ./cutting/opening { Opening }
+import ./cutting/piece { Piece, have_one_each, run_between }
+import ./cutting/shares { Count }
+import ./numbers/fraction { Fraction }
+import ./numbers/span { Span }
+import ./values/questions { Exchange, Question, Refusal }
+
+// A finished division. The pieces are in order along the line, and the record is in the order that
+// its questions were asked.
+pub type Outcome {
+  pub readonly stretch: Span,
+  pub readonly pieces: List<Piece>,
+  pub readonly record: List<Exchange>,
+}
+  // The pieces cover the stretch exactly, without overlap.
+  claim run_between(@pieces, @stretch.start, @stretch.end)
+  // Each claimant has one piece.
+  claim have_one_each(@pieces, @pieces.size)
+  // By its claimant's answers, each piece is worth at least an equal fraction of the whole.
+  claim every piece in @pieces { piece.is_fair(@pieces.size) }
+
+// Searches for a claimant's piece, and returns none if there's no such claimant.
+pub fn Outcome.piece_of(self, claimant: Int) -> read Piece? {
+  claim (result is not none) == (0 <= claimant < @pieces.size)
+  claim if result is some(piece) { piece.claimant == claimant and @pieces.has(piece) }
+
+  prove @pieces.any(piece => piece.claimant == claimant)
+    == (@pieces.count(piece => piece.claimant == claimant) > 0)
+  @pieces.first_where(piece => piece.claimant == claimant)
+}
+
+type Stage = opening(Opening) | halving(Halving)
+
+pub type Division {
+  pub readonly stretch: Span,
+  pub readonly claimants: Count,
+  pub readonly record: List<Exchange>,
+  stage: Stage,
+}
+  claim match @stage {
+    :opening(opening) => opening.stretch == @stretch and opening.claimants == @claimants
+    :halving(halving) =>
+      halving.stretch == @stretch and halving.claimants == @claimants and halving.is_at_rest()
+  }
+
+// Starts to divide the stretch among claimants who are numbered from 0.
+pub fn Division.new(stretch: Span, claimants: Count) -> Division {
+  claim result.stretch == stretch and result.claimants == claimants and result.record.is_empty()
+
+  Division { stretch, claimants, record: [], stage: :opening(Opening.new(stretch, claimants)) }
+}
+
+pub fn Division.is_finished(self) -> Bool { @stage is :halving(halving) and halving.is_finished() }
+
+// Returns the open question, or none once the outcome is ready.
+pub fn Division.question(self) -> Question? {
+  claim (result is none) == @is_finished()
+
+  match @stage {
+    :opening(opening) => opening.question()
+    :halving(halving) => halving.question()
+  }
+}
+
+// Answers the open question, with a worth or with a mark's position.
+pub fn Division.answer(edit self, answer: Fraction) fails Refusal {
+  claim @stretch == old @stretch and @claimants == old @claimants
+
+  // A refusal changes nothing, so the same question can be answered again.
+  claim if fails { identical(self, old self) }
+
+  // An accepted answer is added to the record, with the question that it answers.
+  claim if succeeds {
+    (old self).question() is some(question)
+      and @record == old @record + [Exchange { question, answer }]
+  }
+
+  question = @question() else fail :finished
+  match edit @stage {
+    :opening(opening) => if opening.answer(answer) is some(halving) { @stage = :halving(halving) }
+    :halving(halving) => halving.answer(answer)
+  }
+
+  @record.push(Exchange { question, answer })
+}
+
+// Returns none while there's a question left to answer.
+pub fn Division.outcome(self) -> Outcome? {
+  claim (result is not none) == @is_finished()
+  claim if result is some(outcome) {
+    outcome.stretch == @stretch and outcome.pieces.size == @claimants and outcome.record == @record
+  }
+
+  :halving(halving) = @stage else return none
+  if not halving.is_finished() { return none }
+  Outcome { stretch: @stretch, pieces: halving.pieces, record: @record }
+}
