@@ -30,6 +30,12 @@ pub spec fn Span.surrounds(self, position: Fraction) -> Bool {
 
 pub fn Span.length(self) -> Fraction { @end.sub(@start) }
 
+pub spec fn Span.contains(self, other: Span) -> Bool {
+  @start.at_most(other.start) and other.end.at_most(@end)
+}
+
 pub fn Span.covers(self, other: Span) -> Bool {
+  claim result == @contains(other)
+
   not other.start.is_less(@start) and not @end.is_less(other.end)
 }

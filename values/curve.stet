@@ -2,6 +2,7 @@
 
 import ../numbers/fraction { Fraction }
 import ../numbers/span { Span }
+import ./questions { Ask }
 
 // From the end of the step before, up to `until`, each unit of length is worth `rate`.
 pub data Step { until: Fraction, rate: Fraction }
@@ -61,6 +62,14 @@ pub fn Curve.mark(self, start: Fraction, worth: Fraction) -> Fraction? {
   segment = try @segments.get(@segments.partition_point(each => each.total_after.is_less(target)))
   length = target.sub(segment.total_before).div(segment.rate)
   segment.span.start.add(length else panic("the total passes the target here, so the rate isn't 0"))
+}
+
+// Answers as a claimant with this curve would. Returns none for a mark that the curve can't reach.
+pub fn Curve.answer(self, ask: Ask) -> Fraction? {
+  match ask {
+    :worth(span) => @worth(span)
+    :mark(marking) => @mark(marking.part.start, marking.worth)
+  }
 }
 
 // The worth of everything before `position`.

@@ -1,0 +1,28 @@
+// Three teams share a night on a telescope. Positions are minutes after 20:00.
+import evenpaz { Curve, Outcome, Span }
+
+const teams: List<Text> = ["Comets", "Galaxies", "Pulsars"]
+
+fn print_outcome(outcome: Outcome) {
+  for piece in outcome.pieces {
+    Console.print(
+      "  {teams[piece.claimant]} get {piece.span}, worth {piece.worth} of {piece.whole}"
+    )
+  }
+
+  Console.print("  That took {outcome.record.size} questions.")
+}
+
+fn main() {
+  night = Span.of_ints(0, 600) else panic("the night is empty")
+
+  // Each step says until when it lasts, and what each of its minutes is worth.
+  curves = [
+    Curve.of_ints(0, [(120, 5), (480, 1), (600, 4)]),  // Comets are best near twilight.
+    Curve.of_ints(0, [(240, 0), (540, 3), (600, 1)]),  // Galaxies wait for the moon to set.
+    Curve.of_ints(0, [(600, 1)]),                      // For pulsars, any time will do.
+  ]
+
+  Console.print("From curves:")
+  print_outcome(evenpaz.divide(night, curves))
+}

@@ -1,0 +1,77 @@
+import ./tests/helpers { Rate, between, even_steps, number, plain_worth, ratio }
+
+fn flat(start: Int, end: Int, rate: Int) -> Curve { Curve.of_ints(start, [(end, rate)]) }
+
+fn summary(outcome: Outcome) -> List<Text> {
+  outcome.pieces.map(owned => "{owned.claimant}: {owned.span}, {owned.worth} of {owned.whole}")
+}
+
+expect divide(between(0, 1), []) fails :no_claimants
+expect divide(between(0, 9), [flat(0, 9, 1), flat(0, 8, 1)]) fails :curve_too_short(1)
+expect divide(between(0, 9), [flat(1, 9, 1), flat(0, 9, 1)]) fails :curve_too_short(0)
+
+test "claimants with the same values get exactly equal shares, in order" {
+  expect summary(divide(between(0, 1), List.filled(3, flat(0, 1, 1))))
+    == ["0: 0 to 1/3, 1/3 of 1", "1: 1/3 to 2/3, 1/3 of 1", "2: 2/3 to 1, 1/3 of 1"]
+}
+
+test "only the part of a curve that's over the stretch counts" {
+  curves = [Curve.of_ints(-50, [(-4, 1_000), (0, 1), (4, 3), (50, 1_000)]), flat(-4, 4, 1)]
+  expect summary(divide(between(-4, 4), curves)) == ["1: -4 to 0, 4 of 8", "0: 0 to 4, 12 of 16"]
+}
+
+test "everyone wants the same sliver, at the far end of what an Int holds" {
+  (start, end) = (Int.min_value(), Int.max_value())
+  outcome =
+    divide(between(start, end), List.filled(7, Curve.of_ints(start, [(end - 1, 0), (end, end)])))
+  expect outcome.pieces.all(owned => owned.worth == ratio(end, 7))
+}
+
+fn expect_fair(rates: [List<Rate>]) {
+  (stretch, claimants) = (between(0, 6), rates.size)
+  steps = rates.map(own => even_steps(own, 6))
+  var curves = List<Curve>()
+  for own in steps { curves.push(Curve.new(number(0), own)) }
+  outcome = divide(stretch, curves)
+
+  expect outcome.pieces.map(owned => Int(owned.claimant)).sorted()
+    == List.filled_by(claimants, i => Int(i))
+  var reached = number(0)
+  for owned in outcome.pieces {
+    expect owned.span.start == reached and reached.is_less(owned.span.end)
+    reached = owned.span.end
+
+    (worth, whole) =
+      (plain_worth(steps[owned.claimant], owned.span), plain_worth(steps[owned.claimant], stretch))
+    expect owned.worth == worth and owned.whole == whole
+    expect not worth.mul(number(claimants)).is_less(whole)
+  }
+
+  expect reached == number(6)
+
+  // Each claimant values the whole, and then gives at most a mark and a worth for each halving.
+  var levels = 0
+  while 1 << levels < claimants { levels += 1 }
+  for claimant in 0..claimants {
+    expect outcome.record.count(exchange => exchange.question.claimant == claimant)
+      <= 1 + 2 * levels
+  }
+}
+
+test "any curves are divided fairly, in few questions" (
+  first: List<Rate>,
+  others: List<List<Rate>>,
+) {
+  expect_fair([first] + others)
+}
+
+test "every three claimants who each want some of three steps" {
+  wants = List.filled_by(8, bits => List.filled_by(3, i => Rate((bits >> i) & 1)))
+  expect_fair([wants[each(0..8)], wants[each(0..8)], wants[each(0..8)]])
+}
+
+test "every number of claimants up to 40" {
+  expect_fair(
+    List.filled_by(each(1..=40), i => List.filled_by(2 + i % 5, j => Rate((i * j + i / 3) % 4)))
+  )
+}
