@@ -6,13 +6,19 @@ import ./cutting/piece { Piece, have_one_each, run_between }
 import ./cutting/shares { Count }
 import ./numbers/fraction { Fraction }
 import ./numbers/span { Span }
+import ./survey { Survey }
 import ./values/questions { Exchange, Question, Refusal }
 
+// Which pieces each claimant values. `every_piece` adds up to n × n questions for n claimants.
+pub type Valuing = own_piece | every_piece
+
 // A finished division. The pieces are in order along the line, and the record is in the order that
-// its questions were asked.
+// its questions were asked. With `:every_piece`, `worths[claimant][i]` is what `pieces[i]` is worth
+// to that claimant. With `:own_piece`, `worths` is none.
 pub type Outcome {
   pub readonly stretch: Span,
   pub readonly pieces: List<Piece>,
+  pub readonly worths: List<List<Fraction>>?,
   pub readonly record: List<Exchange>,
 }
   // The pieces cover the stretch exactly, without overlap.
@@ -32,11 +38,12 @@ pub fn Outcome.piece_of(self, claimant: Int) -> read Piece? {
   @pieces.first_where(piece => piece.claimant == claimant)
 }
 
-type Stage = opening(Opening) | halving(Halving)
+type Stage = opening(Opening) | halving(Halving) | survey(Halving, Survey)
 
 pub type Division {
   pub readonly stretch: Span,
   pub readonly claimants: Count,
+  pub readonly valuing: Valuing,
   pub readonly record: List<Exchange>,
   stage: Stage,
 }
@@ -44,16 +51,30 @@ pub type Division {
     :opening(opening) => opening.stretch == @stretch and opening.claimants == @claimants
     :halving(halving) =>
       halving.stretch == @stretch and halving.claimants == @claimants and halving.is_at_rest()
+    :survey(halving, _) =>
+      halving.stretch == @stretch and halving.claimants == @claimants and halving.is_finished()
   }
 
 // Starts to divide the stretch among claimants who are numbered from 0.
-pub fn Division.new(stretch: Span, claimants: Count) -> Division {
+pub fn Division.new(stretch: Span, claimants: Count, valuing: Valuing = :own_piece) -> Division {
   claim result.stretch == stretch and result.claimants == claimants and result.record.is_empty()
 
-  Division { stretch, claimants, record: [], stage: :opening(Opening.new(stretch, claimants)) }
+  Division {
+    stretch,
+    claimants,
+    valuing,
+    record: [],
+    stage: :opening(Opening.new(stretch, claimants)),
+  }
 }
 
-pub fn Division.is_finished(self) -> Bool { @stage is :halving(halving) and halving.is_finished() }
+pub fn Division.is_finished(self) -> Bool {
+  match @stage {
+    :opening(_) => false
+    :halving(halving) => halving.is_finished()
+    :survey(_, survey) => survey.is_finished()
+  }
+}
 
 // Returns the open question, or none once the outcome is ready.
 pub fn Division.question(self) -> Question? {
@@ -62,6 +83,7 @@ pub fn Division.question(self) -> Question? {
   match @stage {
     :opening(opening) => opening.question()
     :halving(halving) => halving.question()
+    :survey(_, survey) => survey.question()
   }
 }
 
@@ -82,6 +104,11 @@ pub fn Division.answer(edit self, answer: Fraction) fails Refusal {
   match edit @stage {
     :opening(opening) => if opening.answer(answer) is some(halving) { @stage = :halving(halving) }
     :halving(halving) => halving.answer(answer)
+    :survey(_, survey) => survey.answer(answer)
+  }
+
+  if @valuing == :every_piece and @stage is :halving(halving) and halving.is_finished() {
+    @stage = :survey(halving, Survey.new(halving.pieces, halving.owners))
   }
 
   @record.push(Exchange { question, answer })
@@ -94,7 +121,16 @@ pub fn Division.outcome(self) -> Outcome? {
     outcome.stretch == @stretch and outcome.pieces.size == @claimants and outcome.record == @record
   }
 
-  :halving(halving) = @stage else return none
-  if not halving.is_finished() { return none }
-  Outcome { stretch: @stretch, pieces: halving.pieces, record: @record }
+  if not @is_finished() { return none }
+  match @stage {
+    :opening(_) => never
+    :halving(halving) => outcome_of(halving, none, @record)
+    :survey(halving, survey) => outcome_of(halving, survey.rows, @record)
+  }
+}
+
+fn outcome_of(halving: Halving, take worths: List<List<Fraction>>?, record: [Exchange]) -> Outcome {
+  proved require halving.is_finished()
+
+  Outcome { stretch: halving.stretch, pieces: halving.pieces, worths, record }
 }

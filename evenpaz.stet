@@ -22,6 +22,7 @@ pub type Step = curve.Step
 pub type CurveError = curve.CurveError
 
 pub type Division = division.Division
+pub type Valuing = division.Valuing
 pub type Count = shares.Count
 pub type Question = questions.Question
 pub type Ask = questions.Ask
@@ -50,7 +51,8 @@ DivideError is Shown {
 
 // Divides the stretch among claimants whose values are these curves. A claimant's number is the
 // position of their curve.
-pub fn divide(stretch: Span, curves: [Curve]) -> Outcome fails DivideError {
+pub fn divide(stretch: Span, curves: [Curve], valuing: Valuing = :own_piece) -> Outcome
+    fails DivideError {
   claim fails == (curves.is_empty() or curves.any(each => not each.span.contains(stretch)))
   claim if succeeds {
     result.stretch == stretch and result.pieces.size == curves.size
@@ -61,7 +63,7 @@ pub fn divide(stretch: Span, curves: [Curve]) -> Outcome fails DivideError {
     if not each.span.covers(stretch) { fail :curve_too_short(claimant) }
   }
 
-  var asking = Division.new(stretch, curves.size)
+  var asking = Division.new(stretch, curves.size, valuing)
   while asking.question() is some(question) {
     answer = curves[question.claimant].answer(question.ask) else panic("a mark is within its part")
     asking.answer(answer) catch _ { panic("a curve's answers agree with each other") }

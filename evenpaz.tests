@@ -58,6 +58,21 @@ fn expect_fair(rates: [List<Rate>]) {
   }
 }
 
+test "every piece is valued by every curve, and the pieces stay the same" (
+  first: List<Rate>,
+  others: List<List<Rate>>,
+) {
+  steps = ([first] + others).map(own => even_steps(own, 6))
+  var curves = List<Curve>()
+  for own in steps { curves.push(Curve.new(number(0), own)) }
+  (short, full) = (divide(between(0, 6), curves), divide(between(0, 6), curves, :every_piece))
+
+  expect short.worths is none and full.pieces == short.pieces
+  expect full.worths == steps.map(own => full.pieces.map(owned => plain_worth(own, owned.span)))
+  expect full.record[..short.record.size] == short.record
+  expect full.record.size <= short.record.size + curves.size * curves.size
+}
+
 test "any curves are divided fairly, in few questions" (
   first: List<Rate>,
   others: List<List<Rate>>,

@@ -9,11 +9,12 @@ import ./group { Group }
 import ./piece { Piece, have_one_each, run_between }
 import ./shares { Count }
 
-// `groups` is a stack, with the leftmost last.
+// `owners` has each piece's claimant. `groups` is a stack, with the leftmost last.
 pub type Halving {
   pub readonly stretch: Span,
   pub readonly claimants: Count,
   pub readonly pieces: List<Piece>,
+  pub readonly owners: List<Claimant>,
   groups: List<Group>,
 }
   // The pieces, and then the groups' parts, cover the stretch.
@@ -58,7 +59,14 @@ pub fn Halving.new(stretch: Span, take members: List<Claimant>) -> Halving {
 
   proof newcomers_are_distinct(members, stretch, members.size)
   claimants = members.size
-  var halving = Halving { stretch, claimants, pieces: [], groups: [Group.new(stretch, members)] }
+  var halving = Halving {
+    stretch,
+    claimants,
+    pieces: [],
+    owners: [],
+    groups: [Group.new(stretch, members)],
+  }
+
   halving.advance()
   halving
 }
@@ -142,4 +150,6 @@ fn Halving.give_piece(edit self) {
     worth: owner.worth(),
     whole: owner.share.whole,
   })
+
+  @owners.push(owner)
 }

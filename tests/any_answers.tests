@@ -1,5 +1,5 @@
 // Claimants answer as they please, and the model judges what the division does with each answer.
-import evenpaz { Division, Exchange, Fraction, Limits, Outcome, Question, Refusal }
+import evenpaz { Division, Exchange, Fraction, Limits, Outcome, Question, Refusal, Valuing }
 import random
 import ./helpers { between, number, ratio }
 import ./model { possible_worths }
@@ -74,10 +74,17 @@ type Few = Int where 1 <= it <= 9
 
 test "just the contradictions are refused, and the rest lead to fair pieces" (
   claimants: Few,
+  valuing: Valuing,
   seed: u64,
 ) {
   set_time_limit(120s)
-  var division = Division.new(stretch, claimants), rng = random.new(seed)
+  var division = Division.new(stretch, claimants, valuing), rng = random.new(seed)
   while division.question() is some(question) { answer_somehow(edit division, question, edit rng) }
-  expect_fair_by_record(division.outcome() else panic("isn't finished"), claimants)
+  outcome = division.outcome() else panic("isn't finished")
+  expect_fair_by_record(outcome, claimants)
+  expect outcome.worths?.size == if valuing == :every_piece { some(claimants) } else { none }
+  for claimant, row in outcome.worths else [] {
+    expect row.map(worth => some(exactly(worth)))
+      == outcome.pieces.map(piece => possible_worths(outcome.record, claimant, piece.span))
+  }
 }

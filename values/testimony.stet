@@ -48,13 +48,26 @@ pub fn Testimony.new(stretch: Span, whole: Fraction) -> Testimony fails Refusal 
   Testimony { points: [start, Point { position: stretch.end, total: whole }] }
 }
 
-pub fn Testimony.whole(self) -> read Fraction { @points[1].total }
+pub fn Testimony.reaches(self, position: Fraction) -> Bool {
+  claim result == @spans(position)
+
+  not position.is_less(@points[0].position) and not @points[1].position.is_less(position)
+}
+
+pub fn Testimony.last(self) -> read Point { @points[@points.size - 1] }
 
 pub fn Testimony.add(edit self, take point: Point) {
   proved require @allows(point)
   claim @points == old @points + [old point]
 
   @points.push(point)
+}
+
+pub fn Testimony.replace_last(edit self, take point: Point) {
+  require @points.size > 2
+  proved require @allows(point)
+
+  @points[@points.size - 1] = point
 }
 
 // The running total that's possible at `position`.
