@@ -2,6 +2,7 @@
 // of a span, so the span is worth `high - low` to them.
 
 import ../numbers/fraction { Fraction }
+import ../numbers/ratios { Ratio }
 
 // A number of claimants.
 pub type Count = Int where 1 <= it <= Size.max_items()
@@ -18,8 +19,7 @@ pub spec fn Share.fits_in(self, worth: Fraction, shares: Int) -> Bool {
 pub spec fn Share.fits_between(self, low: Fraction, high: Fraction, shares: Int) -> Bool {
   opaque
 
-  shares * @whole.top() * (low.bottom() * high.bottom())
-    <= @claimants * (high.top() * low.bottom() - low.top() * high.bottom()) * @whole.bottom()
+  exact(@whole).scaled(shares, @claimants).at_most(exact(high).minus(exact(low)))
 }
 
 // middle == low + (high - low) * left / sharers
@@ -32,11 +32,10 @@ pub spec fn divides(
 ) -> Bool {
   opaque
 
-  middle.is_ratio(
-    (sharers - left) * low.top() * high.bottom() + left * high.top() * low.bottom(),
-    sharers * low.bottom() * high.bottom(),
-  )
+  exact(middle).is_between(exact(low), exact(high), left, sharers)
 }
+
+spec fn exact(x: Fraction) -> Ratio { Ratio { top: x.top(), bottom: x.bottom() } }
 
 // How many of those who share a part go to the left of its cut. Rounding up makes the cut the
 // median mark when their number is odd.
@@ -72,15 +71,23 @@ pub proof fn both_sides_hold_theirs(
   claim share.fits_between(low, middle, left)
   claim share.fits_between(middle, high, sharers - left)
 
-  (right, whole) = (sharers - left, exact(share.whole))
-  (full, bottom) = (gap(low, high), sharers * low.bottom() * high.bottom())
-  weighted = right * low.top() * high.bottom() + left * high.top() * low.bottom()
-  multiply_both_sides(middle.top() * bottom, weighted * middle.bottom(), low.bottom())
-  multiply_both_sides(middle.top() * bottom, weighted * middle.bottom(), high.bottom())
-  mul_monotonic(sharers * whole.top * full.bottom, share.claimants * full.top * whole.bottom, left)
-  mul_monotonic(sharers * whole.top * full.bottom, share.claimants * full.top * whole.bottom, right)
-  chain(owed(share, left), Ratio { top: left * full.top, bottom }, gap(low, middle))
-  chain(owed(share, right), Ratio { top: right * full.top, bottom }, gap(middle, high))
+  full = exact(high).minus(exact(low))
+  (whole, claimants, right) = (exact(share.whole), share.claimants, sharers - left)
+  ratios.fewer_shares_fit(whole, claimants, full, left, sharers)
+  ratios.left_of_middle(exact(middle), exact(low), exact(high), left, sharers)
+  ratios.chain(
+    whole.scaled(left, claimants),
+    full.scaled(left, sharers),
+    exact(middle).minus(exact(low)),
+  )
+
+  ratios.fewer_shares_fit(whole, claimants, full, right, sharers)
+  ratios.right_of_middle(exact(middle), exact(low), exact(high), left, sharers)
+  ratios.chain(
+    whole.scaled(right, claimants),
+    full.scaled(right, sharers),
+    exact(high).minus(exact(middle)),
+  )
 }
 
 pub proof fn wider_holds_as_many(
@@ -94,18 +101,9 @@ pub proof fn wider_holds_as_many(
   require share.fits_between(low, high, shares), lower.at_most(low), high.at_most(higher)
   claim share.fits_between(lower, higher, shares)
 
-  mul_monotonic(
-    lower.top() * low.bottom(),
-    low.top() * lower.bottom(),
-    high.bottom() * high.bottom(),
-  )
-  chain(owed(share, shares), gap(low, high), gap(lower, high))
-  mul_monotonic(
-    high.top() * higher.bottom(),
-    higher.top() * high.bottom(),
-    lower.bottom() * lower.bottom(),
-  )
-  chain(owed(share, shares), gap(lower, high), gap(lower, higher))
+  owed = exact(share.whole).scaled(shares, share.claimants)
+  ratios.difference_grows(exact(low), exact(high), exact(lower), exact(higher))
+  ratios.chain(owed, exact(high).minus(exact(low)), exact(higher).minus(exact(lower)))
 }
 
 pub proof fn difference_holds_as_many(
@@ -118,28 +116,6 @@ pub proof fn difference_holds_as_many(
   require share.fits_between(low, high, shares), high.is_sum(low, worth)
   claim share.fits_in(worth, shares)
 
-  chain(owed(share, shares), gap(low, high), exact(worth))
-}
-
-// A fraction for the steps above, which needn't be in lowest terms.
-spec data Ratio { top: Int, bottom: Int }
-
-spec fn exact(x: Fraction) -> Ratio { Ratio { top: x.top(), bottom: x.bottom() } }
-
-spec fn owed(share: Share, shares: Int) -> Ratio {
-  Ratio { top: shares * share.whole.top(), bottom: share.claimants * share.whole.bottom() }
-}
-
-spec fn gap(low: Fraction, high: Fraction) -> Ratio {
-  Ratio {
-    top: high.top() * low.bottom() - low.top() * high.bottom(),
-    bottom: low.bottom() * high.bottom(),
-  }
-}
-
-// If a <= b and b <= c, then a <= c.
-proof fn chain(a: Ratio, b: Ratio, c: Ratio) {
-  require a.bottom > 0, b.bottom > 0, c.bottom > 0
-  require a.top * b.bottom <= b.top * a.bottom, b.top * c.bottom <= c.top * b.bottom
-  claim a.top * c.bottom <= c.top * a.bottom
+  owed = exact(share.whole).scaled(shares, share.claimants)
+  ratios.chain(owed, exact(high).minus(exact(low)), exact(worth))
 }
