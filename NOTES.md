@@ -10,3 +10,14 @@
 3. By my own values, my piece is worth at least an equal fraction of the whole, whatever the others answer. Nothing is lost to rounding.
 4. An answer that contradicts my earlier ones is refused, and changes nothing. An answer that doesn't is never refused.
 5. I'm only asked what a span is worth, or where I'd put a mark. The record has every answer that was accepted, in order.
+
+## Other rules
+- Worth adds up along the line, is never negative, and no single position has any. Answers contradict each other if no such values fit them all.
+- Everyone values the whole stretch first, in order of their numbers. After that, the leftmost part is finished before the next is begun.
+- With an odd number in a part, the left side gets the extra claimant, and the cut is the median mark. With an even number, it's the earlier of the two middle marks.
+- Of equal marks, the one that was made first goes left.
+- Where a worthless span makes many marks true, any of them is accepted, and a curve gives the first.
+- Nobody is asked for a worth that their answers already fix, so the record doesn't have it.
+- Someone who values the whole at nothing is asked no more, and their marks divide each part by length.
+- Refused answers aren't in the record.
+- `divide` refuses a curve that doesn't cover the stretch, and ignores any part of one that's outside it.
