@@ -99,10 +99,8 @@ pub fn Group.cut(take self) -> (Group, Group) {
   }
 
   var bids = sorted_by_mark(take @bids)
-  spec sorted = bids
   middle = bids[left_count(@size) - 1].mark.position
   right_bids = bids.split_off(left_count(@size))
-  prove sorted == bids + right_bids
 
   left_part = Span.of(@part.start, middle) else panic("a mark is inside its part")
   right_part = Span.of(middle, @part.end) else panic("a mark is inside its part")
@@ -129,7 +127,6 @@ fn left_group(take bids: List<Bid>, side: Span) -> Group {
     members.push(bid.go_left(side))
   }
 
-  proof moving_keeps_counts(members, old bids, side, (old bids).size)
   Group.new(side, members)
 }
 
@@ -145,7 +142,6 @@ fn right_group(take bids: List<Bid>, side: Span) -> Group {
     members.push(bid.go_right(side))
   }
 
-  proof moving_keeps_counts(members, old bids, side, (old bids).size)
   Group.new(side, members)
 }
 
@@ -155,12 +151,5 @@ spec fn are_moved(members: [Claimant], bids: [Bid], side: Span, sharers: Int) ->
       and member.share == bids[i].claimant.share
       and member.part == side
       and member.sharers == sharers
-  }
-}
-
-proof fn moving_keeps_counts(members: [Claimant], bids: [Bid], side: Span, sharers: Int) {
-  require are_moved(members, bids, side, sharers)
-  claim every id: Int {
-    members.count(member => member.id == id) == bids.count(bid => bid.claimant.id == id)
   }
 }

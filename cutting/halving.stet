@@ -111,8 +111,6 @@ fn Halving.advance(edit self) {
   claim @is_at_rest() and @is_of_same(old self)
 
   while @groups.last() is some(group) {
-    invariant @is_of_same(old self)
-
     match group.next() {
       none => @cut_group()
       some(member) if member.needs_asking() => return

@@ -28,6 +28,8 @@ fn merged(take earlier: List<Bid>, take later: List<Bid>) -> List<Bid> {
   loop {
     invariant is_permutation(earlier + later + falling, old earlier + old later)
     invariant is_by_mark(earlier) and is_by_mark(later)
+
+    // What has been moved is in falling order, and nothing that's left comes after any of it.
     invariant every j in 0..falling.size {
       every i in 0..=j { falling[j].at_most(falling[i]) }
     }

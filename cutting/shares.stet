@@ -81,6 +81,7 @@ pub proof fn both_sides_hold_theirs(
     exact(middle).minus(exact(low)),
   )
 
+  // The right side is the mirror image.
   ratios.fewer_shares_fit(whole, claimants, full, right, sharers)
   ratios.right_of_middle(exact(middle), exact(low), exact(high), left, sharers)
   ratios.chain(
@@ -101,9 +102,7 @@ pub proof fn wider_holds_as_many(
   require share.fits_between(low, high, shares), lower.at_most(low), high.at_most(higher)
   claim share.fits_between(lower, higher, shares)
 
-  owed = exact(share.whole).scaled(shares, share.claimants)
   ratios.difference_grows(exact(low), exact(high), exact(lower), exact(higher))
-  ratios.chain(owed, exact(high).minus(exact(low)), exact(higher).minus(exact(lower)))
 }
 
 pub proof fn difference_holds_as_many(

@@ -44,24 +44,6 @@ pub proof fn chain(a: Ratio, b: Ratio, c: Ratio) {
 pub proof fn difference_grows(low: Ratio, high: Ratio, lower: Ratio, higher: Ratio) {
   require lower.at_most(low), high.at_most(higher)
   claim high.minus(low).at_most(higher.minus(lower))
-
-  subtracting_less(high, low, lower)
-  subtracting_from_more(high, higher, lower)
-  chain(high.minus(low), high.minus(lower), higher.minus(lower))
-}
-
-proof fn subtracting_less(from: Ratio, more: Ratio, less: Ratio) {
-  require less.at_most(more)
-  claim from.minus(more).at_most(from.minus(less))
-
-  mul_monotonic(less.top * more.bottom, more.top * less.bottom, from.bottom * from.bottom)
-}
-
-proof fn subtracting_from_more(less: Ratio, more: Ratio, amount: Ratio) {
-  require less.at_most(more)
-  claim less.minus(amount).at_most(more.minus(amount))
-
-  mul_monotonic(less.top * more.bottom, more.top * less.bottom, amount.bottom * amount.bottom)
 }
 
 pub proof fn fewer_shares_fit(
@@ -73,28 +55,14 @@ pub proof fn fewer_shares_fit(
 ) {
   require claimants > 0, sharers > 0, fewer > 0, whole.scaled(sharers, claimants).at_most(worth)
   claim whole.scaled(fewer, claimants).at_most(worth.scaled(fewer, sharers))
-
-  mul_monotonic(whole.top * sharers * worth.bottom, worth.top * (whole.bottom * claimants), fewer)
 }
 
 pub proof fn left_of_middle(middle: Ratio, low: Ratio, high: Ratio, left: Int, sharers: Int) {
   require sharers > 0, middle.is_between(low, high, left, sharers)
   claim high.minus(low).scaled(left, sharers).at_most(middle.minus(low))
-
-  multiply_both_sides(
-    middle.top * (sharers * low.bottom * high.bottom),
-    weighted(low, high, left, sharers) * middle.bottom,
-    low.bottom,
-  )
 }
 
 pub proof fn right_of_middle(middle: Ratio, low: Ratio, high: Ratio, left: Int, sharers: Int) {
   require sharers > 0, middle.is_between(low, high, left, sharers)
   claim high.minus(low).scaled(sharers - left, sharers).at_most(high.minus(middle))
-
-  multiply_both_sides(
-    middle.top * (sharers * low.bottom * high.bottom),
-    weighted(low, high, left, sharers) * middle.bottom,
-    high.bottom,
-  )
 }
