@@ -84,7 +84,7 @@ These hold of every call that returns, for any number of claimants and any answe
 - The pieces cover the stretch exactly, without overlap, and none is empty.
 - Each claimant has exactly one piece.
 - Each piece's reported `worth` is at least 1/n of its reported `whole`. The halving is proved to achieve that, and doesn't test it afterward.
-- The check of a worth or a mark passes exactly when it agrees with all that's been kept of that claimant's earlier answers.
+- The check of a worth or a mark passes exactly when it agrees with all that's been kept of that claimant's earlier answers, and a mark is also inside the part that's being cut.
 - A refused answer changes nothing, and an accepted one is added to the record with its question.
 - Fractions are added, subtracted, multiplied, divided and compared exactly.
 
