@@ -22,9 +22,9 @@ pub fn even_steps(rates: [Rate], end: Int) -> List<Step> {
   })
 }
 
-// Adds up each step's overlap with the span, for steps that begin at 0.
-pub fn plain_worth(steps: [Step], span: Span) -> Fraction {
-  var total = number(0), step_start = number(0)
+// Adds up each step's overlap with the span, for steps that begin at `start`.
+pub fn plain_worth(steps: [Step], span: Span, start: Fraction = number(0)) -> Fraction {
+  var total = number(0), step_start = start
   for step in steps {
     low = if step_start.is_less(span.start) { span.start } else { step_start }
     high = if step.until.is_less(span.end) { step.until } else { span.end }
