@@ -13,6 +13,7 @@ import ./numbers/fraction
 import ./numbers/span
 import ./values/curve
 import ./values/questions
+import ./numbers/ratios
 
 pub type Fraction = fraction.Fraction
 pub type Span = span.Span
@@ -33,6 +34,9 @@ pub type Limits = questions.Limits
 pub type Outcome = division.Outcome
 pub type Piece = piece.Piece
 pub type Exchange = questions.Exchange
+
+// These are only for claims.
+pub type Ratio = ratios.Ratio
 
 pub type DivideError =
   | no_claimants

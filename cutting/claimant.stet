@@ -2,6 +2,7 @@
 // cut, until they have a part to themselves.
 
 import ../numbers/fraction { Fraction }
+import ../numbers/ratios { zero }
 import ../numbers/span { Span }
 import ../values/questions { Ask, Marking, Refusal }
 import ../values/testimony { Point, Testimony }
@@ -30,7 +31,7 @@ pub type Claimant {
 // Starts from the claimant's first answer, which is what the whole stretch is worth.
 pub fn Claimant.new(id: Size, claimants: Count, stretch: Span, whole: Fraction) -> Claimant
     fails Refusal {
-  claim fails == (whole.top() < 0)
+  claim fails == whole.value().is_below(zero())
   claim if succeeds {
     result.id == id
       and result.share == Share { whole, claimants }

@@ -2,7 +2,7 @@
 // of a span, so the span is worth `high - low` to them.
 
 import ../numbers/fraction { Fraction }
-import ../numbers/ratios { Ratio }
+import ../numbers/ratios { Ratio, ratio, zero }
 
 // A number of claimants.
 pub type Count = Int where 1 <= it <= Size.max_items()
@@ -19,23 +19,23 @@ pub spec fn Share.fits_in(self, worth: Fraction, shares: Int) -> Bool {
 pub spec fn Share.fits_between(self, low: Fraction, high: Fraction, shares: Int) -> Bool {
   opaque
 
-  exact(@whole).scaled(shares, @claimants).at_most(exact(high).minus(exact(low)))
+  @whole.value().times(ratio(shares, @claimants)).at_most(rise(low, high))
 }
 
-// middle == low + (high - low) * left / sharers
+// middle - low == (high - low) * left / sharers
 pub spec fn divides(
   middle: Fraction,
   low: Fraction,
   high: Fraction,
   left: Int,
-  sharers: Int,
+  sharers: Count,
 ) -> Bool {
   opaque
 
-  exact(middle).is_between(exact(low), exact(high), left, sharers)
+  rise(low, middle) == rise(low, high).times(ratio(left, sharers))
 }
 
-spec fn exact(x: Fraction) -> Ratio { Ratio { top: x.top(), bottom: x.bottom() } }
+spec fn rise(low: Fraction, high: Fraction) -> Ratio { high.value().minus(low.value()) }
 
 // How many of those who share a part go to the left of its cut. Rounding up makes the cut the
 // median mark when their number is odd.
@@ -49,12 +49,75 @@ pub fn dividing_point(low: Fraction, high: Fraction, sharers: Count) -> Fraction
   from_low = low.numerator.mul(high.denominator).mul_int(sharers - left)
   from_high = high.numerator.mul(low.denominator).mul_int(left)
   bottom = low.denominator.mul(high.denominator).mul_int(sharers)
-  Fraction.of_big(from_low.add(from_high), bottom) else panic("denominators are positive")
+  middle = Fraction.of_big(from_low.add(from_high), bottom) else panic("denominators are positive")
+  proof weighted_mean_divides(low.top(), low.bottom(), high.top(), high.bottom(), left, sharers)
+  middle
 }
 
-pub proof fn whole_holds_all(share: Share, zero: Fraction) {
-  require zero.top() == 0
-  claim share.fits_between(zero, share.whole, share.claimants)
+// The ends are a/b and c/d.
+proof fn weighted_mean_divides(a: Int, b: Int, c: Int, d: Int, left: Int, sharers: Int) {
+  require b > 0, d > 0, sharers > 0
+
+  spec top = a * d * (sharers - left) + c * b * left
+  spec bottom = b * d * sharers
+  claim ratio(top, bottom).minus(ratio(a, b))
+    == ratio(c, d).minus(ratio(a, b)).times(ratio(left, sharers))
+
+  ratios.difference_rule(top, bottom, a, b)
+  ratios.difference_rule(c, d, a, b)
+  ratios.product_rule(c * b - a * d, d * b, left, sharers)
+  ratios.equality_rule(top * b - a * bottom, bottom * b, (c * b - a * d) * left, d * b * sharers)
+}
+
+pub proof fn whole_holds_all(share: Share, start: Fraction) {
+  require start.value() == zero()
+  claim share.fits_between(start, share.whole, share.claimants)
+
+  ratios.equality_rule(share.claimants, share.claimants, 1, 1)
+  ratios.plain_products(share.whole.value())
+  ratios.zero_differences(share.whole.value())
+}
+
+proof fn fewer_shares_fit(share: Share, worth: Ratio, fewer: Int, sharers: Int) {
+  spec whole = share.whole.value()
+
+  require fewer > 0, sharers > 0, whole.times(ratio(sharers, share.claimants)).at_most(worth)
+
+  claim whole.times(ratio(fewer, share.claimants)).at_most(worth.times(ratio(fewer, sharers)))
+
+  (all, portion) = (ratio(sharers, share.claimants), ratio(fewer, sharers))
+  prove whole.times(all).times(portion) == whole.times(ratio(fewer, share.claimants)) by {
+    ratios.product_associates(whole, all, portion)
+    ratios.product_rule(sharers, share.claimants, fewer, sharers)
+    ratios.equality_rule(sharers * fewer, share.claimants * sharers, fewer, share.claimants)
+  }
+
+  ratios.order_rule(0, 1, fewer, sharers)
+  ratios.product_grows(portion, whole.times(all), worth)
+  ratios.product_commutes(portion, whole.times(all))
+  ratios.product_commutes(portion, worth)
+}
+
+proof fn right_has_the_rest(
+  middle: Fraction,
+  low: Fraction,
+  high: Fraction,
+  left: Int,
+  sharers: Count,
+) {
+  require divides(middle, low, high, left, sharers)
+  claim rise(middle, high) == rise(low, high).times(ratio(sharers - left, sharers))
+
+  (full, first, rest) = (rise(low, high), ratio(left, sharers), ratio(sharers - left, sharers))
+  prove first.plus(rest) == ratio(1, 1) by {
+    ratios.sum_rule(left, sharers, sharers - left, sharers)
+    ratios.equality_rule(left * sharers + (sharers - left) * sharers, sharers * sharers, 1, 1)
+  }
+
+  ratios.product_distributes(full, first, rest)
+  ratios.plain_products(full)
+  ratios.difference_undoes_sum(full.times(first), full.times(rest))
+  ratios.differences_add_up(low.value(), middle.value(), high.value())
 }
 
 // The step that makes the halving fair: a claimant's own mark leaves enough on both of its sides.
@@ -64,31 +127,16 @@ pub proof fn both_sides_hold_theirs(
   low: Fraction,
   high: Fraction,
   left: Int,
-  sharers: Int,
+  sharers: Count,
 ) {
   require 0 < left < sharers, divides(middle, low, high, left, sharers)
   require share.fits_between(low, high, sharers)
   claim share.fits_between(low, middle, left)
   claim share.fits_between(middle, high, sharers - left)
 
-  full = exact(high).minus(exact(low))
-  (whole, claimants, right) = (exact(share.whole), share.claimants, sharers - left)
-  ratios.fewer_shares_fit(whole, claimants, full, left, sharers)
-  ratios.left_of_middle(exact(middle), exact(low), exact(high), left, sharers)
-  ratios.chain(
-    whole.scaled(left, claimants),
-    full.scaled(left, sharers),
-    exact(middle).minus(exact(low)),
-  )
-
-  // The right side is the mirror image.
-  ratios.fewer_shares_fit(whole, claimants, full, right, sharers)
-  ratios.right_of_middle(exact(middle), exact(low), exact(high), left, sharers)
-  ratios.chain(
-    whole.scaled(right, claimants),
-    full.scaled(right, sharers),
-    exact(high).minus(exact(middle)),
-  )
+  fewer_shares_fit(share, rise(low, high), left, sharers)
+  fewer_shares_fit(share, rise(low, high), sharers - left, sharers)
+  right_has_the_rest(middle, low, high, left, sharers)
 }
 
 pub proof fn wider_holds_as_many(
@@ -102,7 +150,7 @@ pub proof fn wider_holds_as_many(
   require share.fits_between(low, high, shares), lower.at_most(low), high.at_most(higher)
   claim share.fits_between(lower, higher, shares)
 
-  ratios.difference_grows(exact(low), exact(high), exact(lower), exact(higher))
+  ratios.difference_grows(low.value(), high.value(), lower.value(), higher.value())
 }
 
 pub proof fn difference_holds_as_many(
@@ -112,9 +160,10 @@ pub proof fn difference_holds_as_many(
   worth: Fraction,
   shares: Int,
 ) {
-  require share.fits_between(low, high, shares), high.is_sum(low, worth)
+  require share.fits_between(low, high, shares), worth.value() == rise(low, high)
   claim share.fits_in(worth, shares)
 
-  owed = exact(share.whole).scaled(shares, share.claimants)
-  ratios.chain(owed, exact(high).minus(exact(low)), exact(worth))
+  (top, bottom) = (share.whole.top(), share.whole.bottom())
+  ratios.product_rule(top, bottom, shares, share.claimants)
+  ratios.order_rule(top * shares, bottom * share.claimants, worth.top(), worth.bottom())
 }

@@ -2,6 +2,7 @@
 // any rounding could leave someone short.
 
 import big { Integer }
+import ./ratios { Ratio, zero }
 
 // A fraction of any size. It's kept in lowest terms, so `==` compares values.
 pub type Fraction { pub readonly numerator: Integer, pub readonly denominator: Integer }
@@ -22,30 +23,19 @@ pub spec fn Fraction.is_ratio(self, top: Int, bottom: Int) -> Bool {
   @top() * bottom == top * @bottom()
 }
 
-// This is less than or equal to `other`.
-pub spec fn Fraction.at_most(self, other: Fraction) -> Bool {
+// The number that this stands for. Proofs compare these, since big's gcd isn't proved to leave a
+// Fraction in lowest terms.
+pub spec fn Fraction.value(self) -> Ratio {
   opaque
 
-  @top() * other.bottom() <= other.top() * @bottom()
+  ratios.ratio(@top(), @bottom())
 }
 
-pub proof fn order_is_total(a: Fraction, b: Fraction) {
-  about a.at_most(b)
-  claim a.at_most(b) or b.at_most(a)
-}
-
-pub proof fn order_is_transitive(a: Fraction, b: Fraction, c: Fraction) {
-  about a.at_most(b), b.at_most(c)
-  claim if a.at_most(b) and b.at_most(c) { a.at_most(c) }
-}
-
-// This is a + b.
-pub spec fn Fraction.is_sum(self, a: Fraction, b: Fraction) -> Bool {
-  @is_ratio(a.top() * b.bottom() + b.top() * a.bottom(), a.bottom() * b.bottom())
-}
+// This is less than or equal to `other`.
+pub spec fn Fraction.at_most(self, other: Fraction) -> Bool { @value().at_most(other.value()) }
 
 pub fn Fraction.from_int(n: Int) -> Fraction {
-  claim result.top() == n and result.bottom() == 1
+  claim result.top() == n and result.bottom() == 1 and result.value() == ratios.ratio(n, 1)
 
   Fraction { numerator: Integer.from_int(n), denominator: Integer.from_int(1) }
 }
@@ -62,6 +52,9 @@ pub fn Fraction.of(numerator: Int, denominator: Int) -> Fraction? {
 pub fn Fraction.of_big(numerator: Integer, denominator: Integer) -> Fraction? {
   claim (result is none) == (denominator.value() == 0)
   claim if result is some(fraction) { fraction.is_ratio(numerator.value(), denominator.value()) }
+  claim if result is some(fraction) and denominator.value() > 0 {
+    fraction.value() == ratios.ratio(numerator.value(), denominator.value())
+  }
 
   if denominator.is_zero() { return none }
   if denominator.negative { return reduced(numerator.neg(), denominator.neg()) }
@@ -71,6 +64,9 @@ pub fn Fraction.of_big(numerator: Integer, denominator: Integer) -> Fraction? {
 fn reduced(numerator: Integer, denominator: Integer) -> Fraction {
   proved require denominator.value() > 0
   claim result.is_ratio(numerator.value(), denominator.value())
+  claim result.value() == ratios.ratio(numerator.value(), denominator.value()) by {
+    ratios.equality_rule(result.top(), result.bottom(), numerator.value(), denominator.value())
+  }
 
   common = numerator.magnitude.gcd(denominator.magnitude).to_integer()
   Fraction { numerator: cancel(numerator, common), denominator: cancel(denominator, common) }
@@ -86,33 +82,57 @@ fn cancel(n: Integer, factor: Integer) -> Integer {
 }
 
 pub fn Fraction.add(self, other: Fraction) -> Fraction {
-  claim result.is_sum(self, other)
+  claim result.value() == @value().plus(other.value())
 
+  proof ratios.sum_rule(@top(), @bottom(), other.top(), other.bottom())
   top = @numerator.mul(other.denominator).add(other.numerator.mul(@denominator))
   reduced(top, @denominator.mul(other.denominator))
 }
 
 pub fn Fraction.sub(self, other: Fraction) -> Fraction {
-  claim @is_sum(other, result)
+  claim result.value() == @value().minus(other.value())
 
+  proof ratios.difference_rule(@top(), @bottom(), other.top(), other.bottom())
   top = @numerator.mul(other.denominator).sub(other.numerator.mul(@denominator))
   reduced(top, @denominator.mul(other.denominator))
 }
 
 pub fn Fraction.mul(self, other: Fraction) -> Fraction {
-  claim result.is_ratio(@top() * other.top(), @bottom() * other.bottom())
+  claim result.value() == @value().times(other.value())
 
+  proof ratios.product_rule(@top(), @bottom(), other.top(), other.bottom())
   reduced(@numerator.mul(other.numerator), @denominator.mul(other.denominator))
 }
 
 // Returns none if `other` is 0.
 pub fn Fraction.div(self, other: Fraction) -> Fraction? {
-  claim (result is none) == (other.top() == 0)
-  claim if result is some(ratio) {
-    ratio.is_ratio(@top() * other.bottom(), @bottom() * other.top())
+  claim (result is none) == (other.value() == zero())
+  claim if result is some(quotient) { other.value().times(quotient.value()) == @value() } by {
+    if result is some(found) { multiplies_back(self, other, found) }
   }
 
+  proof has_sign_of_top(other)
   Fraction.of_big(@numerator.mul(other.denominator), @denominator.mul(other.numerator))
+}
+
+proof fn multiplies_back(a: Fraction, b: Fraction, quotient: Fraction) {
+  require quotient.is_ratio(a.top() * b.bottom(), a.bottom() * b.top())
+  claim b.value().times(quotient.value()) == a.value()
+
+  ratios.product_rule(b.top(), b.bottom(), quotient.top(), quotient.bottom())
+  ratios.equality_rule(
+    b.top() * quotient.top(),
+    b.bottom() * quotient.bottom(),
+    a.top(),
+    a.bottom(),
+  )
+}
+
+proof fn has_sign_of_top(a: Fraction) {
+  claim a.value().at_most(zero()) == (a.top() <= 0) and zero().at_most(a.value()) == (a.top() >= 0)
+
+  ratios.order_rule(a.top(), a.bottom(), 0, 1)
+  ratios.order_rule(0, 1, a.top(), a.bottom())
 }
 
 // Returns -1, 0 or 1 as this is less than, equal to or greater than `other`.
@@ -120,6 +140,8 @@ pub fn Fraction.compare(self, other: Fraction) -> Int {
   claim -1 <= result <= 1
   claim (result <= 0) == @at_most(other) and (result >= 0) == other.at_most(self)
 
+  proof ratios.order_rule(@top(), @bottom(), other.top(), other.bottom())
+  proof ratios.order_rule(other.top(), other.bottom(), @top(), @bottom())
   @numerator.mul(other.denominator).compare(other.numerator.mul(@denominator))
 }
 
@@ -130,14 +152,16 @@ pub fn Fraction.is_less(self, other: Fraction) -> Bool {
 }
 
 pub fn Fraction.is_zero(self) -> Bool {
-  claim result == (@top() == 0)
+  claim result == (@value() == zero())
 
+  proof has_sign_of_top(self)
   @numerator.is_zero()
 }
 
 pub fn Fraction.is_negative(self) -> Bool {
-  claim result == (@top() < 0)
+  claim result == @value().is_below(zero())
 
+  proof has_sign_of_top(self)
   @numerator.compare(Integer.from_int(0)) < 0
 }
 

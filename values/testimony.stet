@@ -5,6 +5,7 @@
 // answers contradict each other exactly when two of their points disagree.
 
 import ../numbers/fraction { Fraction }
+import ../numbers/ratios { zero }
 import ../numbers/span { Span }
 import ./questions { Limits, Refusal }
 
@@ -35,11 +36,11 @@ pub spec fn Testimony.spans(self, position: Fraction) -> Bool {
 
 // Starts from the claimant's first answer, which is what the whole stretch is worth.
 pub fn Testimony.new(stretch: Span, whole: Fraction) -> Testimony fails Refusal {
-  claim fails == (whole.top() < 0)
+  claim fails == whole.value().is_below(zero())
   claim if succeeds {
     result.points.size == 2
       and result.points[0].position == stretch.start
-      and result.points[0].total.top() == 0
+      and result.points[0].total.value() == zero()
       and result.points[1] == Point { position: stretch.end, total: whole }
   }
 
