@@ -64,17 +64,27 @@ pub fn Claimant.worth(self) -> Fraction {
 }
 
 // They don't need asking if they've valued their part, and either it's theirs or it's worthless.
+pub spec fn Claimant.has_question(self) -> Bool {
+  not @has_valued_part() or (@sharers > 1 and not @high.total.at_most(@low.total))
+}
+
 pub fn Claimant.needs_asking(self) -> Bool {
-  not @has_valued_part() or (@sharers > 1 and @low.total != @high.total)
+  claim result == @has_question()
+
+  not @has_valued_part() or (@sharers > 1 and @low.total.is_less(@high.total))
 }
 
 pub fn Claimant.question(self) -> Ask {
+  proved require @has_question()
+
   if not @has_valued_part() { return :worth(@part) }
   :mark(Marking { part: @part, worth: @total_at_mark().sub(@low.total) })
 }
 
 fn Claimant.total_at_mark(self) -> Fraction {
+  proved require @sharers >= 2
   claim shares.divides(result, @low.total, @high.total, left_count(@sharers), @sharers)
+  claim shares.is_inside(result, @low.total, @high.total)
 
   dividing_point(@low.total, @high.total, @sharers)
 }
@@ -121,6 +131,7 @@ fn Claimant.widen_to(edit self, point: Point) {
 
 // Checks their answer to where the mark goes.
 pub fn Claimant.check_mark(self, position: Fraction) -> Point fails Refusal {
+  proved require @has_valued_part() and @has_question()
   claim if succeeds { @can_mark(result) and result.position == position }
 
   mark = Point { position, total: @total_at_mark() }
@@ -136,11 +147,10 @@ pub spec fn Claimant.can_mark(self, mark: Point) -> Bool {
 
 // Any mark is true of someone who values the part at nothing, so theirs divides it by length.
 pub fn Claimant.indifferent_mark(self) -> Point {
+  proved require @sharers >= 2 and not @has_question()
   claim @can_mark(result)
 
-  @check_mark(dividing_point(@part.start, @part.end, @sharers)) catch _ {
-    panic("a mark may be anywhere inside a worthless part")
-  }
+  Point { position: dividing_point(@part.start, @part.end, @sharers), total: @total_at_mark() }
 }
 
 // A claimant who has marked their part, and is waiting for the cut.

@@ -37,6 +37,29 @@ pub spec fn Group.has_members_of(self, other: Group) -> Bool {
     and every claimants: Int { not other.is_among(claimants) or @is_among(claimants) }
 }
 
+// A limit on the answers, marks and cuts that are still to come, which shows that the halving ends.
+pub spec fn Group.steps_left(self) -> Int {
+  opaque
+
+  claim result > 0
+
+  @waiting.size + @waiting.count(member => not member.has_valued_part()) + steps_after_marks(@size)
+}
+
+spec fn steps_after_marks(size: Int) -> Int {
+  opaque
+
+  claim size <= 0 or result > 0
+
+  3 * size * size
+}
+
+proof fn halves_take_fewer_steps(left: Int, right: Int) {
+  require left > 0, right > 0
+  claim 2 * (left + right) + steps_after_marks(left) + steps_after_marks(right)
+    < steps_after_marks(left + right)
+}
+
 // The members take their turns in the order given.
 pub fn Group.new(part: Span, take members: List<Claimant>) -> Group {
   proved require members.size > 0
@@ -61,9 +84,9 @@ pub fn Group.next(self) -> read Claimant? { @waiting.last() }
 
 // Takes an answer from the claimant whose turn it is.
 pub fn Group.answer(edit self, answer: Fraction) fails Refusal {
-  proved require @next() is some(member) and (@size >= 2 or not member.has_valued_part())
+  proved require @next() is some(member) and member.has_question()
   claim @has_members_of(old self)
-  claim if fails { identical(self, old self) }
+  claim if fails { identical(self, old self) } else { @steps_left() < (old self).steps_left() }
 
   edit member = @waiting[@waiting.size - 1]
   if member.has_valued_part() {
@@ -76,7 +99,7 @@ pub fn Group.answer(edit self, answer: Fraction) fails Refusal {
 pub fn Group.place_mark(edit self, mark: Point) {
   proved require @size >= 2
   proved require @next() is some(member) and member.has_valued_part() and member.can_mark(mark)
-  claim @has_members_of(old self)
+  claim @has_members_of(old self) and @steps_left() < (old self).steps_left()
 
   member = @waiting.pop() else never
   @bids.push(Bid.new(member, mark))
@@ -98,12 +121,19 @@ pub fn Group.cut(take self) -> (Group, Group) {
     if (old self).is_among(claimants) { left.is_among(claimants) and right.is_among(claimants) }
   }
 
+  claim left.steps_left() + right.steps_left() < (old self).steps_left() by {
+    halves_take_fewer_steps(left.size, right.size)
+    unfold left.steps_left()
+    unfold right.steps_left()
+    unfold (old self).steps_left()
+  }
+
   var bids = sorted_by_mark(take @bids)
   middle = bids[left_count(@size) - 1].mark.position
   right_bids = bids.split_off(left_count(@size))
 
-  left_part = Span.of(@part.start, middle) else panic("a mark is inside its part")
-  right_part = Span.of(middle, @part.end) else panic("a mark is inside its part")
+  left_part = Span.of(@part.start, middle) else never
+  right_part = Span.of(middle, @part.end) else never
   (left_group(bids, left_part), right_group(right_bids, right_part))
 }
 

@@ -36,11 +36,17 @@ spec fn start_of(groups: [Group], stretch: Span) -> Fraction {
 
 // Nothing more can be done without an answer, or else there's nothing left to do.
 pub spec fn Halving.is_at_rest(self) -> Bool {
-  @groups.is_empty() or (@groups[@groups.size - 1].next() is some(member) and member.needs_asking())
+  @groups.is_empty() or (@groups[@groups.size - 1].next() is some(member) and member.has_question())
 }
 
 pub spec fn Halving.is_of_same(self, other: Halving) -> Bool {
   @stretch == other.stretch and @claimants == other.claimants
+}
+
+pub spec fn Halving.steps_left(self) -> Int {
+  claim result >= 0
+
+  @groups.sum(group => group.steps_left())
 }
 
 // The members are in order of their ids, and have only said what the whole stretch is worth.
@@ -100,7 +106,9 @@ pub fn Halving.question(self) -> Question? {
 pub fn Halving.answer(edit self, answer: Fraction) fails Refusal {
   proved require @is_at_rest() and not @is_finished()
   claim @is_at_rest() and @is_of_same(old self)
-  claim if fails { identical(self, old self) }
+  claim if fails { identical(self, old self) } else { @steps_left() < (old self).steps_left() }
+  claim never panics except [fraction.cancel, "deep recursion"]
+  claim terminates
 
   @groups[@groups.size - 1].answer(answer)
   @advance()
@@ -108,9 +116,11 @@ pub fn Halving.answer(edit self, answer: Fraction) fails Refusal {
 
 // Does all that can be done without asking.
 fn Halving.advance(edit self) {
-  claim @is_at_rest() and @is_of_same(old self)
+  claim @is_at_rest() and @is_of_same(old self) and @steps_left() <= (old self).steps_left()
 
   while @groups.last() is some(group) {
+    decreases @steps_left()
+
     match group.next() {
       none => @cut_group()
       some(member) if member.needs_asking() => return
@@ -125,7 +135,7 @@ fn Halving.advance(edit self) {
 
 fn Halving.cut_group(edit self) {
   proved require @groups.last() is some(group) and group.waiting.is_empty()
-  claim @is_of_same(old self)
+  claim @is_of_same(old self) and @steps_left() < (old self).steps_left()
 
   (left, right) = (@groups.pop() else never).cut()
   @groups.push(right)
@@ -138,7 +148,7 @@ fn Halving.give_piece(edit self) {
     and group.size == 1
     and group.next() is some(member)
     and member.has_valued_part()
-  claim @is_of_same(old self)
+  claim @is_of_same(old self) and @steps_left() < (old self).steps_left()
 
   group = @groups.pop() else never
   owner = group.waiting[0]

@@ -35,6 +35,12 @@ pub spec fn divides(
   rise(low, middle) == rise(low, high).times(ratio(left, sharers))
 }
 
+// If `low` is below `high`, then `middle` is strictly between them. If they're equal, it's equal
+// too.
+pub spec fn is_inside(middle: Fraction, low: Fraction, high: Fraction) -> Bool {
+  middle.at_most(low) == high.at_most(low) and high.at_most(middle) == high.at_most(low)
+}
+
 spec fn rise(low: Fraction, high: Fraction) -> Ratio { high.value().minus(low.value()) }
 
 // How many of those who share a part go to the left of its cut. Rounding up makes the cut the
@@ -44,12 +50,15 @@ pub fn left_count(sharers: Count) -> Count { (sharers + 1) / 2 }
 // The number that's as far from `low` to `high` as the left side's shares reach.
 pub fn dividing_point(low: Fraction, high: Fraction, sharers: Count) -> Fraction {
   claim divides(result, low, high, left_count(sharers), sharers)
+  claim if sharers >= 2 { is_inside(result, low, high) } by {
+    middle_is_inside(result, low, high, left_count(sharers), sharers)
+  }
 
   left = left_count(sharers)
   from_low = low.numerator.mul(high.denominator).mul_int(sharers - left)
   from_high = high.numerator.mul(low.denominator).mul_int(left)
   bottom = low.denominator.mul(high.denominator).mul_int(sharers)
-  middle = Fraction.of_big(from_low.add(from_high), bottom) else panic("denominators are positive")
+  middle = Fraction.of_big(from_low.add(from_high), bottom) else never
   proof weighted_mean_divides(low.top(), low.bottom(), high.top(), high.bottom(), left, sharers)
   middle
 }
@@ -118,6 +127,34 @@ proof fn right_has_the_rest(
   ratios.plain_products(full)
   ratios.difference_undoes_sum(full.times(first), full.times(rest))
   ratios.differences_add_up(low.value(), middle.value(), high.value())
+}
+
+proof fn middle_is_inside(
+  middle: Fraction,
+  low: Fraction,
+  high: Fraction,
+  left: Int,
+  sharers: Count,
+) {
+  require 0 < left < sharers, divides(middle, low, high, left, sharers)
+  claim is_inside(middle, low, high)
+
+  right_has_the_rest(middle, low, high, left, sharers)
+  portion_keeps_sign(rise(low, high), left, sharers)
+  portion_keeps_sign(rise(low, high), sharers - left, sharers)
+  ratios.sign_of_difference(low.value(), high.value())
+  ratios.sign_of_difference(low.value(), middle.value())
+  ratios.sign_of_difference(middle.value(), high.value())
+}
+
+proof fn portion_keeps_sign(full: Ratio, some_of: Int, all: Int) {
+  require some_of > 0, all > 0
+  claim full.times(ratio(some_of, all)).at_most(zero()) == full.at_most(zero())
+
+  ratios.order_rule(some_of, all, 0, 1)
+  ratios.product_keeps_order(ratio(some_of, all), full, zero())
+  ratios.product_commutes(ratio(some_of, all), full)
+  ratios.plain_products(ratio(some_of, all))
 }
 
 // The step that makes the halving fair: a claimant's own mark leaves enough on both of its sides.

@@ -136,8 +136,17 @@ pub fn Testimony.check_worth_before(self, start: Fraction, end: Point, worth: Fr
   })
 }
 
+// For all that's known, the running total could reach `total` somewhere between these positions.
+pub spec fn Testimony.has_room(self, after: Fraction, before: Fraction, total: Fraction) -> Bool {
+  not before.at_most(after) and every known in @points {
+    (known.total.at_most(total) or not known.position.at_most(after))
+      and (total.at_most(known.total) or not before.at_most(known.position))
+  }
+}
+
 // Checks an answer that the running total reaches `mark.total` at `mark.position`, inside `part`.
 pub fn Testimony.check_mark(self, part: Span, mark: Point) fails Refusal {
+  proved require @has_room(part.start, part.end, mark.total)
   claim succeeds == (@allows(mark) and part.surrounds(mark.position))
 
   var after = copy part.start, before = copy part.end
@@ -145,6 +154,7 @@ pub fn Testimony.check_mark(self, part: Span, mark: Point) fails Refusal {
     invariant (not mark.position.at_most(after) and not before.at_most(mark.position))
       == (part.surrounds(mark.position)
         and every seen in @points[..index] { seen.agrees_with(mark) })
+    invariant @has_room(after, before, mark.total)
 
     order = known.total.compare(mark.total)
     if order < 0 and after.is_less(known.position) { after = known.position }
@@ -152,5 +162,5 @@ pub fn Testimony.check_mark(self, part: Span, mark: Point) fails Refusal {
   }
 
   if after.is_less(mark.position) and mark.position.is_less(before) { return }
-  fail :mark_outside(Span.of(after, before) else panic("a mark is only asked for where one can be"))
+  fail :mark_outside(Span.of(after, before) else never)
 }
