@@ -27,6 +27,10 @@ pub type Outcome {
   claim have_one_each(@pieces, @pieces.size)
   // By its claimant's answers, each piece is worth at least an equal fraction of the whole.
   claim every piece in @pieces { piece.is_fair(@pieces.size) }
+  // The table has a row for each claimant, and a column for each piece.
+  claim if @worths is some(rows) {
+    rows.size == @pieces.size and every row in rows { row.size == @pieces.size }
+  }
 
 // Searches for a claimant's piece, and returns none if there's no such claimant.
 pub fn Outcome.piece_of(self, claimant: Int) -> read Piece? {
@@ -49,15 +53,21 @@ pub type Division {
 }
   claim match @stage {
     :opening(opening) => opening.stretch == @stretch and opening.claimants == @claimants
-    :halving(halving) =>
-      halving.stretch == @stretch and halving.claimants == @claimants and halving.is_at_rest()
-    :survey(halving, _) =>
-      halving.stretch == @stretch and halving.claimants == @claimants and halving.is_finished()
+    :halving(halving) => halving.stretch == @stretch
+      and halving.claimants == @claimants
+      and halving.is_at_rest()
+      and (@valuing == :own_piece or not halving.is_finished())
+    :survey(halving, survey) => halving.stretch == @stretch
+      and halving.claimants == @claimants
+      and halving.is_finished()
+      and @valuing == :every_piece
+      and survey.spans == halving.pieces.map(piece => piece.span)
   }
 
 // Starts to divide the stretch among claimants who are numbered from 0.
 pub fn Division.new(stretch: Span, claimants: Count, valuing: Valuing = :own_piece) -> Division {
-  claim result.stretch == stretch and result.claimants == claimants and result.record.is_empty()
+  claim result.stretch == stretch and result.claimants == claimants and result.valuing == valuing
+  claim result.record.is_empty()
 
   Division {
     stretch,
@@ -76,6 +86,20 @@ pub fn Division.is_finished(self) -> Bool {
   }
 }
 
+// A limit on the number of questions that are still to come.
+pub spec fn Division.steps_left(self) -> Int {
+  opaque
+
+  claim result >= 0
+
+  square = @claimants * @claimants
+  match @stage {
+    :opening(opening) => opening.steps_left() + 6 * square
+    :halving(halving) => halving.steps_left() + square
+    :survey(_, survey) => survey.steps_left()
+  }
+}
+
 // Returns the open question, or none once the outcome is ready.
 pub fn Division.question(self) -> Question? {
   claim (result is none) == @is_finished()
@@ -89,7 +113,7 @@ pub fn Division.question(self) -> Question? {
 
 // Answers the open question, with a worth or with a mark's position.
 pub fn Division.answer(edit self, answer: Fraction) fails Refusal {
-  claim @stretch == old @stretch and @claimants == old @claimants
+  claim @stretch == old @stretch and @claimants == old @claimants and @valuing == old @valuing
 
   // A refusal changes nothing, so the same question can be answered again.
   claim if fails { identical(self, old self) }
@@ -100,6 +124,13 @@ pub fn Division.answer(edit self, answer: Fraction) fails Refusal {
       and @record == old @record + [Exchange { question, answer }]
   }
 
+  // Every accepted answer brings the end nearer.
+  claim if succeeds { @steps_left() < (old self).steps_left() }
+
+  // No answer loses the division. `cancel` only panics if big's gcd is wrong.
+  claim never panics except [fraction.cancel, "deep recursion"]
+  claim terminates
+
   question = @question() else fail :finished
   match edit @stage {
     :opening(opening) => if opening.answer(answer) is some(halving) { @stage = :halving(halving) }
@@ -108,7 +139,7 @@ pub fn Division.answer(edit self, answer: Fraction) fails Refusal {
   }
 
   if @valuing == :every_piece and @stage is :halving(halving) and halving.is_finished() {
-    @stage = :survey(halving, Survey.new(halving.pieces, halving.owners))
+    @stage = :survey(halving, Survey.new(halving))
   }
 
   @record.push(Exchange { question, answer })
@@ -118,19 +149,26 @@ pub fn Division.answer(edit self, answer: Fraction) fails Refusal {
 pub fn Division.outcome(self) -> Outcome? {
   claim (result is not none) == @is_finished()
   claim if result is some(outcome) {
-    outcome.stretch == @stretch and outcome.pieces.size == @claimants and outcome.record == @record
+    outcome.stretch == @stretch
+      and outcome.pieces.size == @claimants
+      and outcome.record == @record
+      and (outcome.worths is none) == (@valuing == :own_piece)
   }
 
   if not @is_finished() { return none }
   match @stage {
     :opening(_) => never
-    :halving(halving) => outcome_of(halving, none, @record)
-    :survey(halving, survey) => outcome_of(halving, survey.rows, @record)
+    :halving(halving) => Outcome {
+      stretch: @stretch,
+      pieces: halving.pieces,
+      worths: none,
+      record: @record,
+    }
+    :survey(halving, survey) => Outcome {
+      stretch: @stretch,
+      pieces: halving.pieces,
+      worths: survey.rows,
+      record: @record,
+    }
   }
-}
-
-fn outcome_of(halving: Halving, take worths: List<List<Fraction>>?, record: [Exchange]) -> Outcome {
-  proved require halving.is_finished()
-
-  Outcome { stretch: halving.stretch, pieces: halving.pieces, worths, record }
 }

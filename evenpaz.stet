@@ -62,6 +62,8 @@ pub fn divide(stretch: Span, curves: [Curve], valuing: Valuing = :own_piece) -> 
     result.stretch == stretch and result.pieces.size == curves.size
   }
 
+  claim terminates
+
   if curves.is_empty() { fail :no_claimants }
   for claimant, each in curves {
     if not each.span.covers(stretch) { fail :curve_too_short(claimant) }
@@ -69,6 +71,8 @@ pub fn divide(stretch: Span, curves: [Curve], valuing: Valuing = :own_piece) -> 
 
   var asking = Division.new(stretch, curves.size, valuing)
   while asking.question() is some(question) {
+    decreases asking.steps_left()
+
     answer = curves[question.claimant].answer(question.ask) else panic("a mark is within its part")
     asking.answer(answer) catch _ { panic("a curve's answers agree with each other") }
   }

@@ -1,8 +1,8 @@
 // The optional last round, which finds what every piece is worth to every claimant. It takes the
 // claimants in order, and goes through the pieces from left to right for each.
 
-import ./cutting/claimant { Claimant }
-import ./cutting/piece { Piece }
+import ./cutting/halving { Halving }
+import ./cutting/piece { Piece, pieces_are_in_order, run_between }
 import ./numbers/fraction { Fraction }
 import ./numbers/span { Span }
 import ./values/questions { Question, Refusal }
@@ -12,26 +12,68 @@ import ./values/testimony { Point, Testimony }
 // dropped, so that each answer is quick to check. An answer that agrees with the last point agrees
 // with those too.
 pub type Survey {
-  spans: List<Span>,
+  stretch: ProofOnly<Span>,
+  pub readonly spans: List<Span>,
   testimonies: List<Testimony>,
   pub readonly rows: List<List<Fraction>>,
   row: List<Fraction>,
 }
+  claim are_in_line(@spans, @stretch)
+  claim @testimonies.size == @spans.size and @rows.size <= @spans.size and @row.size < @spans.size
+  claim every done in @rows { done.size == @spans.size }
+  claim every testimony in @testimonies {
+    testimony.is_about(@stretch) and testimony.points.size > 2
+  }
+  claim every id in @rows.size..@testimonies.size {
+    @testimonies[id].last().position == @spans[if id == @rows.size { @row.size } else { 0 }].start
+  }
 
-pub fn Survey.new(pieces: [Piece], owners: [Claimant]) -> Survey {
+spec fn are_in_line(spans: [Span], stretch: Span) -> Bool {
+  (every span in spans { stretch.contains(span) })
+    and every i in 1..spans.size { spans[i].start == spans[i - 1].end }
+}
+
+pub fn Survey.new(halving: Halving) -> Survey {
+  proved require halving.is_finished()
+  claim result.spans == halving.pieces.map(piece => piece.span)
+
   var testimonies = List<Testimony>()
-  for owner in owners.sorted_by(owner => owner.id) {
+  for id, owner in halving.everyone() {
+    invariant testimonies.size == id
+    invariant every earlier in testimonies {
+      earlier.is_about(halving.stretch)
+        and earlier.points.size > 2
+        and earlier.last().position == halving.stretch.start
+    }
+
     var testimony = copy owner.testimony
     testimony.add(testimony.points[0])
     testimonies.push(testimony)
   }
 
-  var survey = Survey { spans: pieces.map(piece => piece.span), testimonies, rows: [], row: [] }
+  proof pieces_are_in_order(halving.pieces, halving.stretch.start, halving.stretch.end)
+  var survey = Survey {
+    stretch: proof_only(halving.stretch),
+    spans: halving.pieces.map(piece => piece.span),
+    testimonies,
+    rows: [],
+    row: [],
+  }
+
   survey.advance()
   survey
 }
 
-pub fn Survey.is_finished(self) -> Bool { @rows.size == @testimonies.size }
+pub fn Survey.is_finished(self) -> Bool { @rows.size == @spans.size }
+
+// How many worths are still to be found.
+pub spec fn Survey.steps_left(self) -> Int {
+  opaque
+
+  claim 0 <= result <= @spans.size * @spans.size
+
+  if @is_finished() { 0 } else { (@spans.size - @rows.size) * @spans.size - @row.size }
+}
 
 // Returns the open question, or none once the survey is finished.
 pub fn Survey.question(self) -> Question? {
@@ -40,30 +82,30 @@ pub fn Survey.question(self) -> Question? {
 }
 
 pub fn Survey.answer(edit self, worth: Fraction) fails Refusal {
-  claim if fails { identical(self, old self) }
+  proved require not @is_finished()
+  claim @spans == old @spans
+  claim if fails { identical(self, old self) } else { @steps_left() < (old self).steps_left() }
 
   testimony = @testimonies[@rows.size]
-  @move_to(testimony.check_worth_after(testimony.last(), @next_cut(), worth))
+  @move_to(testimony.check_worth_after(testimony.last(), @spans[@row.size].end, worth))
   @advance()
 }
 
 // Fills in the worths that earlier answers imply, up to one that has to be asked for.
 fn Survey.advance(edit self) {
+  claim @spans == old @spans and @steps_left() <= (old self).steps_left()
+
   while not @is_finished() {
-    @move_to(@testimonies[@rows.size].implied_point(@next_cut()) else return)
+    decreases @steps_left()
+
+    @move_to(@testimonies[@rows.size].implied_point(@spans[@row.size].end) else return)
   }
 }
 
-fn Survey.next_cut(self) -> read Fraction {
-  claim @testimonies[@rows.size].spans(result)
-
-  cut = @spans[@row.size].end
-  if not @testimonies[@rows.size].reaches(cut) { panic("every piece is within the stretch") }
-  cut
-}
-
 fn Survey.move_to(edit self, take point: Point) {
-  proved require @rows.size < @testimonies.size and @testimonies[@rows.size].allows(point)
+  proved require not @is_finished() and point.position == @spans[@row.size].end
+  proved require @testimonies[@rows.size].allows(point)
+  claim @spans == old @spans and @steps_left() < (old self).steps_left()
 
   edit testimony = @testimonies[@rows.size]
   @row.push(point.total.sub(testimony.last().total))

@@ -6,6 +6,7 @@ import ../numbers/ratios { zero }
 import ../numbers/span { Span }
 import ../values/questions { Ask, Marking, Refusal }
 import ../values/testimony { Point, Testimony }
+import ./hearing { Hearing }
 import ./shares { Count, Share, dividing_point, left_count }
 
 // `part` is the span that they share with others, and `sharers` counts them too. `low` and `high`
@@ -37,6 +38,7 @@ pub fn Claimant.new(id: Size, claimants: Count, stretch: Span, whole: Fraction) 
       and result.share == Share { whole, claimants }
       and result.part == stretch
       and result.sharers == claimants
+      and result.testimony.is_about(stretch)
   }
 
   testimony = Testimony.new(stretch, whole)
@@ -45,8 +47,29 @@ pub fn Claimant.new(id: Size, claimants: Count, stretch: Span, whole: Fraction) 
   Claimant { id, share, part: stretch, sharers: claimants, testimony, low, high }
 }
 
+// What stays with a claimant as they move from group to group.
+pub spec data Account { id: Int, share: Share, start: Fraction, end: Fraction }
+
+pub spec fn Claimant.account(self) -> Account {
+  Account {
+    id: @id,
+    share: @share,
+    start: @testimony.points[0].position,
+    end: @testimony.points[1].position,
+  }
+}
+
+pub spec fn Account.is_in(self, hearing: Hearing) -> Bool {
+  0 <= @id < hearing.claimants
+    and @share.claimants == hearing.claimants
+    and @start == hearing.stretch.start
+    and @end == hearing.stretch.end
+}
+
+pub spec fn Claimant.is_in(self, hearing: Hearing) -> Bool { @account().is_in(hearing) }
+
 pub spec fn Claimant.is_in_place_of(self, other: Claimant) -> Bool {
-  @id == other.id and @share == other.share and @part == other.part and @sharers == other.sharers
+  @account() == other.account() and @part == other.part and @sharers == other.sharers
 }
 
 pub fn Claimant.has_valued_part(self) -> Bool {
@@ -210,7 +233,7 @@ pub spec fn Bid.can_go_right(self, side: Span) -> Bool {
 
 pub fn Bid.go_left(take self, side: Span) -> Claimant {
   proved require @can_go_left(side)
-  claim result.id == old @claimant.id and result.share == old @claimant.share
+  claim result.account() == (old @claimant).account()
   claim result.part == side and result.sharers == (old self).left_count()
 
   sharers = @left_count()
@@ -222,7 +245,7 @@ pub fn Bid.go_left(take self, side: Span) -> Claimant {
 
 pub fn Bid.go_right(take self, side: Span) -> Claimant {
   proved require @can_go_right(side)
-  claim result.id == old @claimant.id and result.share == old @claimant.share
+  claim result.account() == (old @claimant).account()
   claim result.part == side and result.sharers == (old self).right_count()
 
   sharers = @right_count()

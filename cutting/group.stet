@@ -5,6 +5,7 @@ import ../numbers/span { Span }
 import ../values/questions { Refusal }
 import ../values/testimony { Point }
 import ./claimant { Bid, Claimant }
+import ./hearing { Hearing }
 import ./ranking { sorted_by_mark }
 import ./shares { Count, left_count }
 
@@ -24,17 +25,16 @@ pub spec fn Group.count_of(self, id: Int) -> Int {
   @waiting.count(member => member.id == id) + @bids.count(bid => bid.claimant.id == id)
 }
 
-// Everyone in the group is owed one share out of `claimants`.
-pub spec fn Group.is_among(self, claimants: Int) -> Bool {
-  (every member in @waiting { member.share.claimants == claimants })
-    and every bid in @bids { bid.claimant.share.claimants == claimants }
+pub spec fn Group.is_in(self, hearing: Hearing) -> Bool {
+  (every member in @waiting { member.is_in(hearing) })
+    and every bid in @bids { bid.claimant.is_in(hearing) }
 }
 
 pub spec fn Group.has_members_of(self, other: Group) -> Bool {
   @part == other.part
     and @size == other.size
     and (every id: Int { @count_of(id) == other.count_of(id) })
-    and every claimants: Int { not other.is_among(claimants) or @is_among(claimants) }
+    and every hearing: Hearing { not other.is_in(hearing) or @is_in(hearing) }
 }
 
 // A limit on the answers, marks and cuts that are still to come, which shows that the halving ends.
@@ -65,14 +65,13 @@ pub fn Group.new(part: Span, take members: List<Claimant>) -> Group {
   proved require members.size > 0
   proved require every member in members { member.part == part and member.sharers == members.size }
   claim result.part == part and result.size == (old members).size
+  claim result.steps_left() <= 5 * result.size * result.size
   claim every id: Int {
     result.count_of(id) == (old members).count(member => member.id == id)
   }
 
-  claim every claimants: Int {
-    if (old members).all(member => member.share.claimants == claimants) {
-      result.is_among(claimants)
-    }
+  claim every hearing: Hearing {
+    if (old members).all(member => member.is_in(hearing)) { result.is_in(hearing) }
   }
 
   members.reverse()
@@ -117,8 +116,8 @@ pub fn Group.cut(take self) -> (Group, Group) {
     left.count_of(id) + right.count_of(id) == (old self).count_of(id)
   }
 
-  claim every claimants: Int {
-    if (old self).is_among(claimants) { left.is_among(claimants) and right.is_among(claimants) }
+  claim every hearing: Hearing {
+    if (old self).is_in(hearing) { left.is_in(hearing) and right.is_in(hearing) }
   }
 
   claim left.steps_left() + right.steps_left() < (old self).steps_left() by {
@@ -140,8 +139,8 @@ pub fn Group.cut(take self) -> (Group, Group) {
 spec fn Group.is_made_from(self, bids: [Bid]) -> Bool {
   @size == bids.size
     and (every id: Int { @count_of(id) == bids.count(bid => bid.claimant.id == id) })
-    and every claimants: Int {
-      not bids.all(bid => bid.claimant.share.claimants == claimants) or @is_among(claimants)
+    and every hearing: Hearing {
+      not bids.all(bid => bid.claimant.is_in(hearing)) or @is_in(hearing)
     }
 }
 
@@ -177,8 +176,7 @@ fn right_group(take bids: List<Bid>, side: Span) -> Group {
 
 spec fn are_moved(members: [Claimant], bids: [Bid], side: Span, sharers: Int) -> Bool {
   members.size == bids.size and every i, member in members {
-    member.id == bids[i].claimant.id
-      and member.share == bids[i].claimant.share
+    member.account() == bids[i].claimant.account()
       and member.part == side
       and member.sharers == sharers
   }

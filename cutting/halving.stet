@@ -6,6 +6,7 @@ import ../numbers/span { Span }
 import ../values/questions { Question, Refusal }
 import ./claimant { Claimant }
 import ./group { Group }
+import ./hearing { Hearing }
 import ./piece { Piece, have_one_each, run_between }
 import ./shares { Count }
 
@@ -14,7 +15,7 @@ pub type Halving {
   pub readonly stretch: Span,
   pub readonly claimants: Count,
   pub readonly pieces: List<Piece>,
-  pub readonly owners: List<Claimant>,
+  owners: List<Claimant>,
   groups: List<Group>,
 }
   // The pieces, and then the groups' parts, cover the stretch.
@@ -27,7 +28,15 @@ pub type Halving {
   }
   claim @pieces.size + @groups.sum(group => group.size) == @claimants
   claim every piece in @pieces { piece.is_fair(@claimants) }
-  claim every group in @groups { group.is_among(@claimants) }
+  claim every group in @groups {
+    group.is_in(Hearing { stretch: @stretch, claimants: @claimants })
+  }
+  claim are_owners(@owners, @pieces, Hearing { stretch: @stretch, claimants: @claimants })
+
+pub spec fn are_owners(owners: [Claimant], pieces: [Piece], hearing: Hearing) -> Bool {
+  owners.size == pieces.size
+    and every i, owner in owners { owner.id == pieces[i].claimant and owner.is_in(hearing) }
+}
 
 // Where the leftmost group starts.
 spec fn start_of(groups: [Group], stretch: Span) -> Fraction {
@@ -55,13 +64,14 @@ pub spec fn are_newcomers(members: [Claimant], stretch: Span, claimants: Int) ->
     member.id == id
       and member.part == stretch
       and member.sharers == claimants
-      and member.share.claimants == claimants
+      and member.is_in(Hearing { stretch, claimants })
   }
 }
 
 pub fn Halving.new(stretch: Span, take members: List<Claimant>) -> Halving {
   proved require members.size > 0 and are_newcomers(members, stretch, members.size)
   claim result.is_at_rest() and result.stretch == stretch and result.claimants == (old members).size
+  claim result.steps_left() <= 5 * result.claimants * result.claimants
 
   proof newcomers_are_distinct(members, stretch, members.size)
   claimants = members.size
@@ -94,6 +104,43 @@ pub fn Halving.is_finished(self) -> Bool {
   @groups.is_empty()
 }
 
+// The claimants in order of their numbers.
+pub fn Halving.everyone(self) -> List<Claimant> {
+  proved require @is_finished()
+  claim result.size == @claimants
+  claim every id, owner in result {
+    owner.id == id and owner.is_in(Hearing { stretch: @stretch, claimants: @claimants })
+  }
+
+  everyone = @owners.sorted_by(owner => owner.id)
+  spec ids = everyone.map(owner => Int(owner.id))
+  prove every id in 0..ids.size { ids.count_of(id) == 1 } by {
+    prove @owners.count(owner => owner.id == id) == @pieces.count(piece => piece.claimant == id)
+    prove everyone.count(owner => owner.id == id) == 1
+    prove ids.count_of(id) == everyone.count(owner => owner.id == id)
+  }
+
+  proof sorted_ids_are_positions(ids)
+  everyone
+}
+
+proof fn sorted_ids_are_positions(ids: [Int]) {
+  require every j in 0..ids.size {
+    every i in 0..=j { ids[i] <= ids[j] }
+  }
+
+  require every id in ids { 0 <= id < ids.size }
+  require every id in 0..ids.size { ids.count_of(id) == 1 }
+  claim every position, id in ids { id == position }
+
+  if ids.is_empty() { return }
+  last = ids.size - 1
+  prove ids.count_of(last) == 1
+  prove ids[last] == last
+  prove ids[..last].count_of(last) == 0
+  sorted_ids_are_positions(ids[..last])
+}
+
 // Returns the open question, or none once the halving is finished.
 pub fn Halving.question(self) -> Question? {
   proved require @is_at_rest()
@@ -107,8 +154,6 @@ pub fn Halving.answer(edit self, answer: Fraction) fails Refusal {
   proved require @is_at_rest() and not @is_finished()
   claim @is_at_rest() and @is_of_same(old self)
   claim if fails { identical(self, old self) } else { @steps_left() < (old self).steps_left() }
-  claim never panics except [fraction.cancel, "deep recursion"]
-  claim terminates
 
   @groups[@groups.size - 1].answer(answer)
   @advance()

@@ -25,3 +25,19 @@ pub spec fn have_one_each(pieces: [Piece], claimants: Int) -> Bool {
     pieces.count(piece => piece.claimant == id) == if 0 <= id < claimants { 1 } else { 0 }
   }
 }
+
+pub proof fn pieces_are_in_order(pieces: [Piece], start: Fraction, end: Fraction) {
+  require run_between(pieces, start, end)
+  claim every piece in pieces {
+    start.at_most(piece.span.start) and piece.span.end.at_most(end)
+  }
+
+  // No position is given twice.
+  claim every j in 0..pieces.size {
+    every i in 0..j { pieces[i].span.end.at_most(pieces[j].span.start) }
+  }
+
+  if pieces.last() is some(last) {
+    pieces_are_in_order(pieces[..pieces.size - 1], start, last.span.start)
+  }
+}

@@ -34,6 +34,10 @@ pub spec fn Testimony.spans(self, position: Fraction) -> Bool {
   @points[0].position.at_most(position) and position.at_most(@points[1].position)
 }
 
+pub spec fn Testimony.is_about(self, stretch: Span) -> Bool {
+  @points[0].position == stretch.start and @points[1].position == stretch.end
+}
+
 // Starts from the claimant's first answer, which is what the whole stretch is worth.
 pub fn Testimony.new(stretch: Span, whole: Fraction) -> Testimony fails Refusal {
   claim fails == whole.value().is_below(zero())
@@ -49,12 +53,6 @@ pub fn Testimony.new(stretch: Span, whole: Fraction) -> Testimony fails Refusal 
   Testimony { points: [start, Point { position: stretch.end, total: whole }] }
 }
 
-pub fn Testimony.reaches(self, position: Fraction) -> Bool {
-  claim result == @spans(position)
-
-  not position.is_less(@points[0].position) and not @points[1].position.is_less(position)
-}
-
 pub fn Testimony.last(self) -> read Point { @points[@points.size - 1] }
 
 pub fn Testimony.add(edit self, take point: Point) {
@@ -65,8 +63,8 @@ pub fn Testimony.add(edit self, take point: Point) {
 }
 
 pub fn Testimony.replace_last(edit self, take point: Point) {
-  require @points.size > 2
-  proved require @allows(point)
+  proved require @points.size > 2 and @allows(point)
+  claim @points == (old @points).with_item_at(old @points.size - 1, old point)
 
   @points[@points.size - 1] = point
 }
