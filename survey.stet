@@ -5,8 +5,9 @@ import ./cutting/halving { Halving }
 import ./cutting/piece { Piece, pieces_are_in_order, run_between }
 import ./numbers/fraction { Fraction }
 import ./numbers/span { Span }
+import ./values/points { Point }
 import ./values/questions { Question, Refusal }
-import ./values/testimony { Point, Testimony }
+import ./values/testimony { Testimony }
 
 // A testimony's last point is where that claimant has got to. Their points at earlier cuts are
 // dropped, so that each answer is quick to check. An answer that agrees with the last point agrees

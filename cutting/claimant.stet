@@ -4,8 +4,9 @@
 import ../numbers/fraction { Fraction }
 import ../numbers/ratios { zero }
 import ../numbers/span { Span }
+import ../values/points { Point }
 import ../values/questions { Ask, Marking, Refusal }
-import ../values/testimony { Point, Testimony }
+import ../values/testimony { Testimony }
 import ./hearing { Hearing }
 import ./shares { Count, Share, dividing_point, left_count }
 

@@ -2,8 +2,8 @@
 
 import ../numbers/fraction { Fraction }
 import ../numbers/span { Span }
+import ../values/points { Point }
 import ../values/questions { Refusal }
-import ../values/testimony { Point }
 import ./claimant { Bid, Claimant }
 import ./hearing { Hearing }
 import ./ranking { sorted_by_mark }

@@ -7,15 +7,8 @@
 import ../numbers/fraction { Fraction }
 import ../numbers/ratios { zero }
 import ../numbers/span { Span }
+import ./points { Point }
 import ./questions { Limits, Refusal }
-
-// The stretch up to `position` is worth `total`.
-pub data Point { position: Fraction, total: Fraction }
-
-pub spec fn Point.agrees_with(self, other: Point) -> Bool {
-  (not @position.at_most(other.position) or @total.at_most(other.total))
-    and (not other.position.at_most(@position) or other.total.at_most(@total))
-}
 
 // The halving adds at most two points for each level, so searching all of them is cheap.
 pub type Testimony { pub readonly points: List<Point> }
