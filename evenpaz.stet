@@ -14,6 +14,7 @@ import ./numbers/span
 import ./values/curve
 import ./values/questions
 import ./numbers/ratios
+import ./values/valuation
 
 pub type Fraction = fraction.Fraction
 pub type Span = span.Span
@@ -37,6 +38,7 @@ pub type Exchange = questions.Exchange
 
 // These are only for claims.
 pub type Ratio = ratios.Ratio
+pub type Statement = valuation.Statement
 
 pub type DivideError =
   | no_claimants

@@ -8,10 +8,10 @@ import ./numbers/span { Span }
 import ./values/points { Point }
 import ./values/questions { Question, Refusal }
 import ./values/testimony { Testimony }
+import ./values/valuation { Statement, is_worth }
 
 // A testimony's last point is where that claimant has got to. Their points at earlier cuts are
-// dropped, so that each answer is quick to check. An answer that agrees with the last point agrees
-// with those too.
+// dropped, so that each answer is quick to check. `dropped_points_agree` proves that's safe.
 pub type Survey {
   stretch: ProofOnly<Span>,
   pub readonly spans: List<Span>,
@@ -48,7 +48,7 @@ pub fn Survey.new(halving: Halving) -> Survey {
     }
 
     var testimony = copy owner.testimony
-    testimony.add(testimony.points[0])
+    testimony.rewind()
     testimonies.push(testimony)
   }
 
@@ -88,7 +88,8 @@ pub fn Survey.answer(edit self, worth: Fraction) fails Refusal {
   claim if fails { identical(self, old self) } else { @steps_left() < (old self).steps_left() }
 
   testimony = @testimonies[@rows.size]
-  @move_to(testimony.check_worth_after(testimony.last(), @spans[@row.size].end, worth))
+  point = testimony.check_worth_after(testimony.last(), @spans[@row.size].end, worth)
+  @move_to(point, proof_only(testimony.said + [is_worth(@spans[@row.size], worth)]))
   @advance()
 }
 
@@ -99,17 +100,18 @@ fn Survey.advance(edit self) {
   while not @is_finished() {
     decreases @steps_left()
 
-    @move_to(@testimonies[@rows.size].implied_point(@spans[@row.size].end) else return)
+    point = @testimonies[@rows.size].implied_point(@spans[@row.size].end) else return
+    @move_to(point, @testimonies[@rows.size].said)
   }
 }
 
-fn Survey.move_to(edit self, take point: Point) {
+fn Survey.move_to(edit self, take point: Point, said: ProofOnly<List<Statement>>) {
   proved require not @is_finished() and point.position == @spans[@row.size].end
-  proved require @testimonies[@rows.size].allows(point)
+  proved require @testimonies[@rows.size].can_add(point, said)
   claim @spans == old @spans and @steps_left() < (old self).steps_left()
 
   edit testimony = @testimonies[@rows.size]
   @row.push(point.total.sub(testimony.last().total))
-  testimony.replace_last(point)
+  testimony.replace_last(point, said)
   if @row.size == @spans.size { @rows.push(replace(edit @row, [])) }
 }

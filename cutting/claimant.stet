@@ -2,11 +2,14 @@
 // cut, until they have a part to themselves.
 
 import ../numbers/fraction { Fraction }
-import ../numbers/ratios { zero }
+import ../numbers/ratios { ratio, zero }
 import ../numbers/span { Span }
 import ../values/points { Point }
 import ../values/questions { Ask, Marking, Refusal }
-import ../values/testimony { Testimony }
+import ../values/testimony {
+  Testimony, allows_just_the_consistent, can_add_level_point, implies_worth_between,
+}
+import ../values/valuation { Statement, are_consistent, implies, is_worth }
 import ./hearing { Hearing }
 import ./shares { Count, Share, dividing_point, left_count }
 
@@ -28,7 +31,7 @@ pub type Claimant {
   claim @share.fits_between(@low.total, @high.total, @sharers)
   claim @part.start.at_most(@low.position) and @high.position.at_most(@part.end)
   claim @low.position == @part.start or @high.position == @part.end
-  claim @testimony.spans(@part.start) and @testimony.spans(@part.end)
+  claim @testimony.spans(@part.start) and @testimony.spans(@part.end) and @testimony.is_complete()
 
 // Starts from the claimant's first answer, which is what the whole stretch is worth.
 pub fn Claimant.new(id: Size, claimants: Count, stretch: Span, whole: Fraction) -> Claimant
@@ -40,7 +43,10 @@ pub fn Claimant.new(id: Size, claimants: Count, stretch: Span, whole: Fraction) 
       and result.part == stretch
       and result.sharers == claimants
       and result.testimony.is_about(stretch)
+      and result.testimony.said == [is_worth(stretch, whole)]
   }
+
+  claim succeeds == are_consistent([is_worth(stretch, whole)])
 
   testimony = Testimony.new(stretch, whole)
   (share, low, high) = (Share { whole, claimants }, testimony.points[0], testimony.points[1])
@@ -81,6 +87,9 @@ pub fn Claimant.has_valued_part(self) -> Bool {
 pub fn Claimant.worth(self) -> Fraction {
   proved require @has_valued_part()
   claim @share.fits_in(result, @sharers)
+  claim implies(@testimony.said, is_worth(@part, result)) by {
+    implies_worth_between(@testimony, @low, @high)
+  }
 
   worth = @high.total.sub(@low.total)
   proof shares.difference_holds_as_many(@share, @low.total, @high.total, worth, @sharers)
@@ -98,8 +107,23 @@ pub fn Claimant.needs_asking(self) -> Bool {
   not @has_valued_part() or (@sharers > 1 and @low.total.is_less(@high.total))
 }
 
+// What an answer is taken to say. A mark is owed the left side's fraction of the part's worth.
+pub spec fn Claimant.statement(self, answer: Fraction) -> Statement {
+  if not @has_valued_part() { return is_worth(@part, answer) }
+  worth = shares.rise(@low.total, @high.total).times(ratio(left_count(@sharers), @sharers))
+  Statement { start: @part.start, end: answer, worth }
+}
+
+// All that they'll have said once they've answered.
+pub spec fn Claimant.said_with(self, answer: Fraction) -> [Statement] {
+  @testimony.said + [@statement(answer)]
+}
+
 pub fn Claimant.question(self) -> Ask {
   proved require @has_question()
+
+  // The answer is taken to say just what the question asked.
+  claim every answer: Fraction { result.statement(answer) == @statement(answer) }
 
   if not @has_valued_part() { return :worth(@part) }
   :mark(Marking { part: @part, worth: @total_at_mark().sub(@low.total) })
@@ -115,27 +139,31 @@ fn Claimant.total_at_mark(self) -> Fraction {
 
 // Takes their answer to what the part is worth.
 pub fn Claimant.value_part(edit self, worth: Fraction) fails Refusal {
+  proved require not @has_valued_part()
+  claim succeeds == are_consistent((old self).said_with(worth))
   claim if fails {
     identical(self, old self)
   } else {
-    @has_valued_part() and @is_in_place_of(old self)
+    @has_valued_part()
+      and @is_in_place_of(old self)
+      and @testimony.said == (old self).said_with(worth)
   }
 
-  @widen_to(
-    if @low.position == @part.start {
-      @testimony.check_worth_after(@low, @part.end, worth)
-    } else {
-      @testimony.check_worth_before(@part.start, @high, worth)
-    }
-  )
+  point = if @low.position == @part.start {
+    @testimony.check_worth_after(@low, @part.end, worth)
+  } else {
+    @testimony.check_worth_before(@part.start, @high, worth)
+  }
+
+  @widen_to(point, proof_only(@said_with(worth)))
 }
 
 // Values the part without asking, if their answers leave only one worth possible.
 fn Claimant.infer_worth(edit self) {
-  claim @is_in_place_of(old self)
+  claim @is_in_place_of(old self) and @testimony.said == old @testimony.said
 
   if @has_valued_part() { return }
-  if @testimony.implied_point(@cut()) is some(point) { @widen_to(point) }
+  if @testimony.implied_point(@cut()) is some(point) { @widen_to(point, @testimony.said) }
 }
 
 // The end of the part that they haven't valued.
@@ -143,12 +171,12 @@ fn Claimant.cut(self) -> read Fraction {
   if @low.position == @part.start { @part.end } else { @part.start }
 }
 
-fn Claimant.widen_to(edit self, point: Point) {
-  proved require point.position == @cut() and @testimony.allows(point)
-  claim @has_valued_part() and @is_in_place_of(old self)
+fn Claimant.widen_to(edit self, point: Point, said: ProofOnly<List<Statement>>) {
+  proved require point.position == @cut() and @testimony.can_add(point, said)
+  claim @has_valued_part() and @is_in_place_of(old self) and @testimony.said == said
 
   spec (low, high) = (@low, @high)
-  @testimony.add(point)
+  @testimony.add(point, said)
   if @low.position == @part.start { @high = point } else { @low = point }
   proof shares.wider_holds_as_many(@share, low.total, high.total, @low.total, @high.total, @sharers)
 }
@@ -156,15 +184,22 @@ fn Claimant.widen_to(edit self, point: Point) {
 // Checks their answer to where the mark goes.
 pub fn Claimant.check_mark(self, position: Fraction) -> Point fails Refusal {
   proved require @has_valued_part() and @has_question()
+  claim succeeds == are_consistent(@said_with(position))
   claim if succeeds { @can_mark(result) and result.position == position }
 
   mark = Point { position, total: @total_at_mark() }
+  proof allows_just_the_consistent(@testimony, @low, mark, @statement(position))
   @testimony.check_mark(@part, mark)
   mark
 }
 
+// A mark that they weren't asked for adds nothing to what they've said.
+pub spec fn Claimant.said_after(self, mark: Point) -> [Statement] {
+  if @has_question() { @said_with(mark.position) } else { @testimony.said }
+}
+
 pub spec fn Claimant.can_mark(self, mark: Point) -> Bool {
-  @testimony.allows(mark)
+  @testimony.can_add(mark, @said_after(mark))
     and @part.surrounds(mark.position)
     and shares.divides(mark.total, @low.total, @high.total, left_count(@sharers), @sharers)
 }
@@ -174,7 +209,13 @@ pub fn Claimant.indifferent_mark(self) -> Point {
   proved require @sharers >= 2 and not @has_question()
   claim @can_mark(result)
 
-  Point { position: dividing_point(@part.start, @part.end, @sharers), total: @total_at_mark() }
+  mark = Point {
+    position: dividing_point(@part.start, @part.end, @sharers),
+    total: @total_at_mark(),
+  }
+
+  proof can_add_level_point(@testimony, @low, mark, @high)
+  mark
 }
 
 // A claimant who has marked their part, and is waiting for the cut.
@@ -196,6 +237,7 @@ pub type Bid { pub readonly claimant: Claimant, pub readonly mark: Point }
 pub fn Bid.new(take claimant: Claimant, mark: Point) -> Bid {
   proved require claimant.sharers >= 2 and claimant.has_valued_part() and claimant.can_mark(mark)
   claim result.claimant.is_in_place_of(old claimant) and result.mark == mark
+  claim result.claimant.testimony.said == (old claimant).said_after(mark)
 
   spec (low, high, sharers) = (claimant.low.total, claimant.high.total, claimant.sharers)
   proof shares.both_sides_hold_theirs(
@@ -206,7 +248,7 @@ pub fn Bid.new(take claimant: Claimant, mark: Point) -> Bid {
     left_count(sharers),
     sharers,
   )
-  claimant.testimony.add(mark)
+  claimant.testimony.add(mark, proof_only(claimant.said_after(mark)))
   Bid { claimant, mark }
 }
 

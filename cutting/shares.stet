@@ -41,7 +41,7 @@ pub spec fn is_inside(middle: Fraction, low: Fraction, high: Fraction) -> Bool {
   middle.at_most(low) == high.at_most(low) and high.at_most(middle) == high.at_most(low)
 }
 
-spec fn rise(low: Fraction, high: Fraction) -> Ratio { high.value().minus(low.value()) }
+pub spec fn rise(low: Fraction, high: Fraction) -> Ratio { high.value().minus(low.value()) }
 
 // How many of those who share a part go to the left of its cut. Rounding up makes the cut the
 // median mark when their number is odd.

@@ -2,6 +2,7 @@
 
 import ../numbers/fraction { Fraction }
 import ../numbers/span { Span }
+import ./valuation { Statement, is_worth }
 
 // Claimants are numbered from 0.
 pub data Question { claimant: Size, ask: Ask }
@@ -13,6 +14,18 @@ pub type Ask =
   | mark(Marking)
 
 pub data Marking { part: Span, worth: Fraction }
+
+// What a claimant is saying when they give this answer.
+pub spec fn Ask.statement(self, answer: Fraction) -> Statement {
+  match self {
+    :worth(span) => is_worth(span, answer)
+    :mark(marking) => Statement {
+      start: marking.part.start,
+      end: answer,
+      worth: marking.worth.value(),
+    }
+  }
+}
 
 // An entry in the record. The answer is a worth, or a mark's position.
 pub data Exchange { question: Question, answer: Fraction }

@@ -11,7 +11,7 @@ fn with_gap() -> Testimony {
   var testimony = Testimony.new(between(0, 10), number(100))
   for known in [point(6, 30), point(4, 30)] {
     testimony.check_mark(between(0, 10), known)
-    testimony.add(known)
+    testimony.add(known, proof_only(testimony.said + [testimony.points[0].up_to(known)]))
   }
 
   testimony

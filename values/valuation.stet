@@ -102,6 +102,17 @@ pub proof fn worth_never_falls(values: Valuation, start: Fraction, a: Fraction, 
   )
 }
 
+pub proof fn negative_is_inconsistent(span: Span, worth: Fraction) {
+  claim if are_consistent([is_worth(span, worth)]) { zero().at_most(worth.value()) }
+
+  prove every values: Valuation {
+    not values.explains([is_worth(span, worth)]) or zero().at_most(worth.value())
+  } by {
+    worth_never_falls(values, span.start, span.start, span.end)
+    ratios.zero_differences(values.total(span.start.value()))
+  }
+}
+
 // Sampled values pass through a sample if none before it is higher.
 pub proof fn meets_sample(samples: [Sample], sample: Sample) {
   spec total = Valuation.sampled(samples).total(sample.position)
