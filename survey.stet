@@ -2,32 +2,42 @@
 // claimants in order, and goes through the pieces from left to right for each.
 
 import ./cutting/halving { Halving }
+import ./cutting/hearing { Hearing, Turn, turn_of }
 import ./cutting/piece { Piece, pieces_are_in_order, run_between }
 import ./numbers/fraction { Fraction }
 import ./numbers/span { Span }
 import ./values/points { Point }
 import ./values/questions { Question, Refusal }
-import ./values/testimony { Testimony }
-import ./values/valuation { Statement, is_worth }
+import ./values/testimony { Testimony, implies_step_to }
+import ./values/valuation { Statement, implies, is_worth, stays_implied }
 
 // A testimony's last point is where that claimant has got to. Their points at earlier cuts are
 // dropped, so that each answer is quick to check. `dropped_points_agree` proves that's safe.
 pub type Survey {
-  stretch: ProofOnly<Span>,
+  pub readonly hearing: ProofOnly<Hearing>,
   pub readonly spans: List<Span>,
   testimonies: List<Testimony>,
   pub readonly rows: List<List<Fraction>>,
   row: List<Fraction>,
 }
-  claim are_in_line(@spans, @stretch)
+  claim are_in_line(@spans, @hearing.stretch)
   claim @testimonies.size == @spans.size and @rows.size <= @spans.size and @row.size < @spans.size
   claim every done in @rows { done.size == @spans.size }
   claim every testimony in @testimonies {
-    testimony.is_about(@stretch) and testimony.points.size > 2
+    testimony.is_about(@hearing.stretch) and testimony.points.size > 2
   }
   claim every id in @rows.size..@testimonies.size {
     @testimonies[id].last().position == @spans[if id == @rows.size { @row.size } else { 0 }].start
   }
+  claim @hearing.said.size == @spans.size
+  claim every id, testimony in @testimonies { testimony.said == @hearing.said[id] }
+  // Every worth that's been found follows from what its claimant said.
+  claim every id, done in @rows { are_implied(done, @spans, @hearing.said[id]) }
+  claim @rows.size == @spans.size or are_implied(@row, @spans, @hearing.said[@rows.size])
+
+spec fn are_implied(row: [Fraction], spans: [Span], said: [Statement]) -> Bool {
+  row.size <= spans.size and every i, worth in row { implies(said, is_worth(spans[i], worth)) }
+}
 
 spec fn are_in_line(spans: [Span], stretch: Span) -> Bool {
   (every span in spans { stretch.contains(span) })
@@ -37,10 +47,12 @@ spec fn are_in_line(spans: [Span], stretch: Span) -> Bool {
 pub fn Survey.new(halving: Halving) -> Survey {
   proved require halving.is_finished()
   claim result.spans == halving.pieces.map(piece => piece.span)
+    and result.hearing == halving.hearing
 
   var testimonies = List<Testimony>()
   for id, owner in halving.everyone() {
     invariant testimonies.size == id
+    invariant every i, earlier in testimonies { earlier.said == halving.hearing.said[i] }
     invariant every earlier in testimonies {
       earlier.is_about(halving.stretch)
         and earlier.points.size > 2
@@ -54,7 +66,7 @@ pub fn Survey.new(halving: Halving) -> Survey {
 
   proof pieces_are_in_order(halving.pieces, halving.stretch.start, halving.stretch.end)
   var survey = Survey {
-    stretch: proof_only(halving.stretch),
+    hearing: halving.hearing,
     spans: halving.pieces.map(piece => piece.span),
     testimonies,
     rows: [],
@@ -76,6 +88,10 @@ pub spec fn Survey.steps_left(self) -> Int {
   if @is_finished() { 0 } else { (@spans.size - @rows.size) * @spans.size - @row.size }
 }
 
+pub spec fn Survey.turn(self, worth: Fraction) -> Turn {
+  Turn { claimant: @rows.size, statement: is_worth(@spans[@row.size], worth) }
+}
+
 // Returns the open question, or none once the survey is finished.
 pub fn Survey.question(self) -> Question? {
   if @is_finished() { return none }
@@ -86,18 +102,24 @@ pub fn Survey.answer(edit self, worth: Fraction) fails Refusal {
   proved require not @is_finished()
   claim @spans == old @spans
   claim if fails { identical(self, old self) } else { @steps_left() < (old self).steps_left() }
+  spec turn = (old self).turn(worth)
+  claim succeeds == (old @hearing).admits(turn)
+  claim if succeeds { @hearing == (old @hearing).after(turn) }
 
   testimony = @testimonies[@rows.size]
   point = testimony.check_worth_after(testimony.last(), @spans[@row.size].end, worth)
-  @move_to(point, proof_only(testimony.said + [is_worth(@spans[@row.size], worth)]))
+  proof stays_implied(testimony.said, turn.statement)
+  @move_to(point, proof_only(testimony.said + [turn.statement]))
   @advance()
 }
 
 // Fills in the worths that earlier answers imply, up to one that has to be asked for.
 fn Survey.advance(edit self) {
   claim @spans == old @spans and @steps_left() <= (old self).steps_left()
+  claim @hearing == old @hearing
 
   while not @is_finished() {
+    invariant @hearing == old @hearing
     decreases @steps_left()
 
     point = @testimonies[@rows.size].implied_point(@spans[@row.size].end) else return
@@ -107,9 +129,12 @@ fn Survey.advance(edit self) {
 
 fn Survey.move_to(edit self, take point: Point, said: ProofOnly<List<Statement>>) {
   proved require not @is_finished() and point.position == @spans[@row.size].end
-  proved require @testimonies[@rows.size].can_add(point, said)
+  proved require @testimonies[@rows.size].can_add(point, said) and are_implied(@row, @spans, said)
+  claim @hearing == (old @hearing).with_said(old @rows.size, said)
   claim @spans == old @spans and @steps_left() < (old self).steps_left()
 
+  proof implies_step_to(@testimonies[@rows.size], point, said)
+  @hearing = proof_only(@hearing.with_said(@rows.size, said))
   edit testimony = @testimonies[@rows.size]
   @row.push(point.total.sub(testimony.last().total))
   testimony.replace_last(point, said)

@@ -7,10 +7,11 @@ import ../numbers/span { Span }
 import ../values/points { Point }
 import ../values/questions { Ask, Marking, Refusal }
 import ../values/testimony {
-  Testimony, allows_just_the_consistent, can_add_level_point, implies_worth_between,
+  Testimony, allows_just_the_consistent, can_add_level_point, implies_whole, implies_worth_between,
 }
 import ../values/valuation { Statement, are_consistent, implies, is_worth }
-import ./hearing { Hearing }
+import ./hearing { Hearing, Turn }
+import ./piece { Piece }
 import ./shares { Count, Share, dividing_point, left_count }
 
 // `part` is the span that they share with others, and `sharers` counts them too. `low` and `high`
@@ -67,13 +68,19 @@ pub spec fn Claimant.account(self) -> Account {
 }
 
 pub spec fn Account.is_in(self, hearing: Hearing) -> Bool {
-  0 <= @id < hearing.claimants
-    and @share.claimants == hearing.claimants
+  0 <= @id < hearing.said.size
+    and @share.claimants == hearing.said.size
     and @start == hearing.stretch.start
     and @end == hearing.stretch.end
 }
 
-pub spec fn Claimant.is_in(self, hearing: Hearing) -> Bool { @account().is_in(hearing) }
+pub spec fn Claimant.is_in(self, hearing: Hearing) -> Bool {
+  @account().is_in(hearing) and @testimony.said == hearing.said[@id]
+}
+
+pub spec fn Claimant.is_same_as(self, other: Claimant) -> Bool {
+  @account() == other.account() and @testimony.said == other.testimony.said
+}
 
 pub spec fn Claimant.is_in_place_of(self, other: Claimant) -> Bool {
   @account() == other.account() and @part == other.part and @sharers == other.sharers
@@ -96,6 +103,17 @@ pub fn Claimant.worth(self) -> Fraction {
   worth
 }
 
+// Their part, once they have it to themselves.
+pub fn Claimant.piece(self) -> Piece {
+  proved require @has_valued_part() and @sharers == 1
+  claim result.claimant == @id and result.span == @part and result.is_fair(@share.claimants)
+  claim every hearing: Hearing { not @is_in(hearing) or hearing.backs(result) } by {
+    implies_whole(@testimony, hearing.stretch)
+  }
+
+  Piece { claimant: @id, span: @part, worth: @worth(), whole: @share.whole }
+}
+
 // They don't need asking if they've valued their part, and either it's theirs or it's worthless.
 pub spec fn Claimant.has_question(self) -> Bool {
   not @has_valued_part() or (@sharers > 1 and not @high.total.at_most(@low.total))
@@ -112,6 +130,10 @@ pub spec fn Claimant.statement(self, answer: Fraction) -> Statement {
   if not @has_valued_part() { return is_worth(@part, answer) }
   worth = shares.rise(@low.total, @high.total).times(ratio(left_count(@sharers), @sharers))
   Statement { start: @part.start, end: answer, worth }
+}
+
+pub spec fn Claimant.turn(self, answer: Fraction) -> Turn {
+  Turn { claimant: @id, statement: @statement(answer) }
 }
 
 // All that they'll have said once they've answered.
@@ -276,7 +298,7 @@ pub spec fn Bid.can_go_right(self, side: Span) -> Bool {
 
 pub fn Bid.go_left(take self, side: Span) -> Claimant {
   proved require @can_go_left(side)
-  claim result.account() == (old @claimant).account()
+  claim result.is_same_as(old @claimant)
   claim result.part == side and result.sharers == (old self).left_count()
 
   sharers = @left_count()
@@ -288,7 +310,7 @@ pub fn Bid.go_left(take self, side: Span) -> Claimant {
 
 pub fn Bid.go_right(take self, side: Span) -> Claimant {
   proved require @can_go_right(side)
-  claim result.account() == (old @claimant).account()
+  claim result.is_same_as(old @claimant)
   claim result.part == side and result.sharers == (old self).right_count()
 
   sharers = @right_count()

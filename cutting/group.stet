@@ -4,8 +4,9 @@ import ../numbers/fraction { Fraction }
 import ../numbers/span { Span }
 import ../values/points { Point }
 import ../values/questions { Refusal }
+import ../values/valuation { are_consistent }
 import ./claimant { Bid, Claimant }
-import ./hearing { Hearing }
+import ./hearing { Hearing, Turn }
 import ./ranking { sorted_by_mark }
 import ./shares { Count, left_count }
 
@@ -33,8 +34,13 @@ pub spec fn Group.is_in(self, hearing: Hearing) -> Bool {
 pub spec fn Group.has_members_of(self, other: Group) -> Bool {
   @part == other.part
     and @size == other.size
-    and (every id: Int { @count_of(id) == other.count_of(id) })
-    and every hearing: Hearing { not other.is_in(hearing) or @is_in(hearing) }
+    and every id: Int { @count_of(id) == other.count_of(id) }
+}
+
+// What someone says leaves the groups that they aren't in as they were.
+pub proof fn others_are_unmoved(group: Group, hearing: Hearing, turn: Turn) {
+  require group.is_in(hearing), group.count_of(turn.claimant) == 0
+  claim group.is_in(hearing.after(turn))
 }
 
 // A limit on the answers, marks and cuts that are still to come, which shows that the halving ends.
@@ -81,11 +87,26 @@ pub fn Group.new(part: Span, take members: List<Claimant>) -> Group {
 // Returns whose turn it is, or none once everyone has marked.
 pub fn Group.next(self) -> read Claimant? { @waiting.last() }
 
+pub spec fn Group.turn(self, answer: Fraction) -> Turn {
+  require not @waiting.is_empty()
+
+  @waiting[@waiting.size - 1].turn(answer)
+}
+
 // Takes an answer from the claimant whose turn it is.
 pub fn Group.answer(edit self, answer: Fraction) fails Refusal {
   proved require @next() is some(member) and member.has_question()
   claim @has_members_of(old self)
   claim if fails { identical(self, old self) } else { @steps_left() < (old self).steps_left() }
+
+  // The answer is judged by all that this claimant has said, and is then added to that.
+  spec turn = (old self).turn(answer)
+  claim (old self).next() is some(member) and succeeds == are_consistent(member.said_with(answer))
+  claim every hearing: Hearing {
+    if succeeds and (old self).is_in(hearing) and (old self).count_of(turn.claimant) == 1 {
+      @is_in(hearing.after(turn))
+    }
+  }
 
   edit member = @waiting[@waiting.size - 1]
   if member.has_valued_part() {
@@ -99,6 +120,12 @@ pub fn Group.place_mark(edit self, mark: Point) {
   proved require @size >= 2
   proved require @next() is some(member) and member.has_valued_part() and member.can_mark(mark)
   claim @has_members_of(old self) and @steps_left() < (old self).steps_left()
+  claim @waiting == (old @waiting)[..old @waiting.size - 1]
+  claim @bids.last() is some(bid)
+    and (old self).next() is some(member)
+    and @bids == old @bids + [bid]
+    and bid.claimant.account() == member.account()
+    and bid.claimant.testimony.said == member.said_after(mark)
 
   member = @waiting.pop() else never
   @bids.push(Bid.new(member, mark))
@@ -176,8 +203,6 @@ fn right_group(take bids: List<Bid>, side: Span) -> Group {
 
 spec fn are_moved(members: [Claimant], bids: [Bid], side: Span, sharers: Int) -> Bool {
   members.size == bids.size and every i, member in members {
-    member.account() == bids[i].claimant.account()
-      and member.part == side
-      and member.sharers == sharers
+    member.is_same_as(bids[i].claimant) and member.part == side and member.sharers == sharers
   }
 }

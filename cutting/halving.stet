@@ -5,8 +5,8 @@ import ../numbers/fraction { Fraction }
 import ../numbers/span { Span }
 import ../values/questions { Question, Refusal }
 import ./claimant { Claimant }
-import ./group { Group }
-import ./hearing { Hearing }
+import ./group { Group, others_are_unmoved }
+import ./hearing { Hearing, Turn, turn_of }
 import ./piece { Piece, have_one_each, run_between }
 import ./shares { Count }
 
@@ -15,6 +15,7 @@ pub type Halving {
   pub readonly stretch: Span,
   pub readonly claimants: Count,
   pub readonly pieces: List<Piece>,
+  pub readonly hearing: ProofOnly<Hearing>,
   owners: List<Claimant>,
   groups: List<Group>,
 }
@@ -28,10 +29,10 @@ pub type Halving {
   }
   claim @pieces.size + @groups.sum(group => group.size) == @claimants
   claim every piece in @pieces { piece.is_fair(@claimants) }
-  claim every group in @groups {
-    group.is_in(Hearing { stretch: @stretch, claimants: @claimants })
-  }
-  claim are_owners(@owners, @pieces, Hearing { stretch: @stretch, claimants: @claimants })
+  claim every group in @groups { group.is_in(@hearing) }
+  claim @hearing.stretch == @stretch and @hearing.said.size == @claimants
+  claim every piece in @pieces { @hearing.backs(piece) }
+  claim are_owners(@owners, @pieces, @hearing)
 
 pub spec fn are_owners(owners: [Claimant], pieces: [Piece], hearing: Hearing) -> Bool {
   owners.size == pieces.size
@@ -59,26 +60,33 @@ pub spec fn Halving.steps_left(self) -> Int {
 }
 
 // The members are in order of their ids, and have only said what the whole stretch is worth.
-pub spec fn are_newcomers(members: [Claimant], stretch: Span, claimants: Int) -> Bool {
+pub spec fn are_newcomers(members: [Claimant], hearing: Hearing) -> Bool {
   every id, member in members {
     member.id == id
-      and member.part == stretch
-      and member.sharers == claimants
-      and member.is_in(Hearing { stretch, claimants })
+      and member.part == hearing.stretch
+      and member.sharers == hearing.said.size
+      and member.is_in(hearing)
   }
 }
 
-pub fn Halving.new(stretch: Span, take members: List<Claimant>) -> Halving {
-  proved require members.size > 0 and are_newcomers(members, stretch, members.size)
+pub fn Halving.new(
+  stretch: Span,
+  take members: List<Claimant>,
+  hearing: ProofOnly<Hearing>,
+) -> Halving {
+  proved require hearing.stretch == stretch and hearing.said.size == members.size
+  proved require members.size > 0 and are_newcomers(members, hearing)
+  claim result.hearing == hearing
   claim result.is_at_rest() and result.stretch == stretch and result.claimants == (old members).size
   claim result.steps_left() <= 5 * result.claimants * result.claimants
 
-  proof newcomers_are_distinct(members, stretch, members.size)
+  proof newcomers_are_distinct(members, hearing)
   claimants = members.size
   var halving = Halving {
     stretch,
     claimants,
     pieces: [],
+    hearing,
     owners: [],
     groups: [Group.new(stretch, members)],
   }
@@ -87,8 +95,8 @@ pub fn Halving.new(stretch: Span, take members: List<Claimant>) -> Halving {
   halving
 }
 
-proof fn newcomers_are_distinct(members: [Claimant], stretch: Span, claimants: Int) {
-  require are_newcomers(members, stretch, claimants)
+proof fn newcomers_are_distinct(members: [Claimant], hearing: Hearing) {
+  require are_newcomers(members, hearing)
   claim every id: Int {
     members.count(member => member.id == id) == if 0 <= id < members.size { 1 } else { 0 }
   }
@@ -108,9 +116,7 @@ pub fn Halving.is_finished(self) -> Bool {
 pub fn Halving.everyone(self) -> List<Claimant> {
   proved require @is_finished()
   claim result.size == @claimants
-  claim every id, owner in result {
-    owner.id == id and owner.is_in(Hearing { stretch: @stretch, claimants: @claimants })
-  }
+  claim every id, owner in result { owner.id == id and owner.is_in(@hearing) }
 
   everyone = @owners.sorted_by(owner => owner.id)
   spec ids = everyone.map(owner => Int(owner.id))
@@ -141,10 +147,20 @@ proof fn sorted_ids_are_positions(ids: [Int]) {
   sorted_ids_are_positions(ids[..last])
 }
 
+pub spec fn Halving.turn(self, answer: Fraction) -> Turn {
+  require @is_at_rest() and not @is_finished()
+
+  @groups[@groups.size - 1].turn(answer)
+}
+
 // Returns the open question, or none once the halving is finished.
 pub fn Halving.question(self) -> Question? {
   proved require @is_at_rest()
   claim (result is none) == @is_finished()
+  claim if result is some(question) {
+    question.claimant < @claimants
+      and every answer: Fraction { turn_of(question, answer) == @turn(answer) }
+  }
 
   member = try (try @groups.last()).next()
   Question { claimant: member.id, ask: member.question() }
@@ -154,9 +170,43 @@ pub fn Halving.answer(edit self, answer: Fraction) fails Refusal {
   proved require @is_at_rest() and not @is_finished()
   claim @is_at_rest() and @is_of_same(old self)
   claim if fails { identical(self, old self) } else { @steps_left() < (old self).steps_left() }
+  spec turn = (old self).turn(answer)
+  claim succeeds == (old @hearing).admits(turn)
+  claim if succeeds { @hearing == (old @hearing).after(turn) }
 
+  proof is_in_one_place(self, turn)
+  hearing: ProofOnly<Hearing> = proof_only(@hearing.after(turn))
   @groups[@groups.size - 1].answer(answer)
+  @hearing = hearing
   @advance()
+}
+
+// The claimant whose turn it is has no piece, and isn't in any other group.
+proof fn is_in_one_place(halving: Halving, turn: Turn) {
+  require halving.groups.last() is some(group)
+    and group.next() is some(member)
+    and member.id == turn.claimant
+
+  spec last = halving.groups.size - 1
+  spec next = halving.hearing.after(turn)
+  claim halving.groups[last].count_of(turn.claimant) == 1
+  claim every other in halving.groups[..last] { other.is_in(next) }
+  claim are_owners(halving.owners, halving.pieces, next)
+  claim every piece in halving.pieces { next.backs(piece) }
+
+  id = turn.claimant
+  prove halving.groups[last].count_of(id) >= 1
+  sum_le(halving.groups[..last], _ => 0, group => group.count_of(id))
+  prove halving.groups.sum(group => group.count_of(id))
+    == halving.groups[..last].sum(group => group.count_of(id)) + halving.groups[last].count_of(id)
+  prove halving.pieces.count(piece => piece.claimant == id)
+      + halving.groups.sum(group => group.count_of(id))
+    <= 1
+  prove halving.groups[..last].sum(group => group.count_of(id)) == 0
+  prove halving.pieces.count(piece => piece.claimant == id) == 0
+  prove every other in halving.groups[..last] { other.is_in(next) } by {
+    others_are_unmoved(other, halving.hearing, turn)
+  }
 }
 
 // Does all that can be done without asking.
@@ -197,12 +247,6 @@ fn Halving.give_piece(edit self) {
 
   group = @groups.pop() else never
   owner = group.waiting[0]
-  @pieces.push(Piece {
-    claimant: owner.id,
-    span: owner.part,
-    worth: owner.worth(),
-    whole: owner.share.whole,
-  })
-
+  @pieces.push(owner.piece())
   @owners.push(owner)
 }

@@ -1,11 +1,14 @@
 import ../tests/helpers { between, number }
 import ../values/questions { Marking }
+import ./opening { Opening }
 
 fn halving_of(wholes: [Int]) -> Halving {
-  stretch = between(0, 12)
-  members =
-    List.filled_by(wholes.size, id => Claimant.new(id, wholes.size, stretch, number(wholes[id])))
-  Halving.new(stretch, members)
+  var opening = Opening.new(between(0, 12), wholes.size)
+  for whole in wholes {
+    if opening.answer(number(whole)) is some(halving) { return halving }
+  }
+
+  panic("the opening didn't end")
 }
 
 fn piece(claimant: Size, start: Int, end: Int, worth: Int, whole: Int) -> Piece {

@@ -5,17 +5,26 @@ import ../numbers/span { Span }
 import ../values/questions { Question, Refusal }
 import ./claimant { Claimant }
 import ./halving { Halving, are_newcomers }
+import ./hearing { Hearing, turn_of }
 import ./shares { Count }
 
 pub type Opening {
   pub readonly stretch: Span,
   pub readonly claimants: Count,
+  pub readonly hearing: ProofOnly<Hearing>,
   members: List<Claimant>,
 }
-  claim @members.size < @claimants and are_newcomers(@members, @stretch, @claimants)
+  claim @hearing.stretch == @stretch and @hearing.said.size == @claimants
+  claim @members.size < @claimants and are_newcomers(@members, @hearing)
+  claim every id in @members.size..@claimants { @hearing.said[id].is_empty() }
 
 pub fn Opening.new(stretch: Span, claimants: Count) -> Opening {
-  Opening { stretch, claimants, members: [] }
+  Opening {
+    stretch,
+    claimants,
+    hearing: proof_only(Hearing.silent(stretch, claimants)),
+    members: [],
+  }
 }
 
 pub fn Opening.question(self) -> Question {
@@ -36,8 +45,19 @@ pub fn Opening.answer(edit self, whole: Fraction) -> Halving? fails Refusal {
   }
 
   claim if succeeds and result is none { @steps_left() < (old self).steps_left() }
+  spec turn = turn_of((old self).question(), whole)
+  claim succeeds == (old @hearing).admits(turn)
+  claim if succeeds {
+    (old @hearing).after(turn) == if result is some(halving) { halving.hearing } else { @hearing }
+  }
 
+  hearing: ProofOnly<Hearing> = proof_only(@hearing.after(turn))
   @members.push(Claimant.new(@members.size, @claimants, @stretch, whole))
-  if @members.size < @claimants { return none }
-  Halving.new(@stretch, replace(edit @members, []))
+  if @members.size < @claimants {
+    @hearing = hearing
+    return none
+  }
+
+  @hearing = proof_only(Hearing.silent(@stretch, @claimants))
+  Halving.new(@stretch, replace(edit @members, []), hearing)
 }

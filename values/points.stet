@@ -13,6 +13,8 @@ pub spec fn Point.agrees_with(self, other: Point) -> Bool {
 }
 
 pub spec fn all_agree(points: [Point]) -> Bool {
+  opaque
+
   every a in points {
     every b in points { a.agrees_with(b) }
   }

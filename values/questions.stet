@@ -30,6 +30,27 @@ pub spec fn Ask.statement(self, answer: Fraction) -> Statement {
 // An entry in the record. The answer is a worth, or a mark's position.
 pub data Exchange { question: Question, answer: Fraction }
 
+// All that the record has this claimant saying, in order.
+pub spec fn said_by(record: [Exchange], claimant: Int) -> [Statement] {
+  opaque
+
+  own = record.filter(exchange => exchange.question.claimant == claimant)
+  own.map(exchange => exchange.question.ask.statement(exchange.answer))
+}
+
+pub proof fn said_after_one_more(record: [Exchange], next: Exchange, claimant: Int) {
+  spec before = said_by(record, claimant)
+  claim said_by(record + [next], claimant)
+    == if next.question.claimant == claimant {
+      before + [next.question.ask.statement(next.answer)]
+    } else {
+      before
+    }
+
+  unfold said_by(record + [next], claimant)
+  unfold said_by(record, claimant)
+}
+
 // From `least` to `most`, including both.
 pub data Limits { least: Fraction, most: Fraction }
 

@@ -9,7 +9,7 @@ part testimony_proofs
 import ../numbers/fraction { Fraction }
 import ../numbers/ratios { zero }
 import ../numbers/span { Span }
-import ./points { Point }
+import ./points { Point, all_agree }
 import ./questions { Limits, Refusal }
 import ./valuation { Statement, are_consistent, is_worth }
 
@@ -23,9 +23,7 @@ pub type Testimony {
   // The first two points are the ends of the stretch.
   claim @points.size >= 2
   // No two answers contradict each other.
-  claim every a in @points {
-    every b in @points { a.agrees_with(b) }
-  }
+  claim all_agree(@points)
   claim are_faithful(@fixed, @said, @points[0])
   claim are_kept_after(@points, @fixed, @points[@points.size - 1].position)
 

@@ -9,7 +9,7 @@ spec fn are_faithful(fixed: [Point], said: [Statement], start: Point) -> Bool {
   opaque
 
   points.sum_up(fixed, said, start.position)
-    and points.all_agree(fixed)
+    and all_agree(fixed)
     and fixed.has(start)
     and start.total.value() == zero()
     and every point in fixed { zero().at_most(point.total.value()) }
@@ -112,8 +112,14 @@ pub proof fn allows_just_the_consistent(
 
 pub proof fn can_add_level_point(testimony: Testimony, below: Point, next: Point, above: Point) {
   require testimony.points.has(below), testimony.points.has(above), next.is_level_with(below, above)
-  require testimony.allows(next), testimony.spans(next.position), testimony.can_judge(next.position)
+  require testimony.spans(next.position), testimony.can_judge(next.position)
   claim testimony.can_add(next, testimony.said)
+
+  prove every known in testimony.points {
+    known.agrees_with(below) and known.agrees_with(above)
+  } by {
+    unfold all_agree(testimony.points)
+  }
 
   (fixed, said, start) = (testimony.fixed, testimony.said, testimony.points[0])
   knows_its_points(testimony)
@@ -134,6 +140,16 @@ pub proof fn implies_worth_between(testimony: Testimony, a: Point, b: Point) {
     a,
     b,
   )
+}
+
+pub proof fn implies_step_to(testimony: Testimony, next: Point, said: [Statement]) {
+  require testimony.can_add(next, said)
+  claim valuation.implies(said, testimony.last().up_to(next))
+
+  (fixed, start) = (testimony.fixed + [next], testimony.points[0])
+  knows_its_points(testimony)
+  prove points.sum_up(fixed, said, start.position) by { unfold are_faithful(fixed, said, start) }
+  points.known_points_give_worth(fixed, said, start.position, testimony.last(), next)
 }
 
 pub proof fn implies_whole(testimony: Testimony, stretch: Span) {
