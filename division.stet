@@ -1,13 +1,17 @@
 // A division in progress, which asks its questions one at a time and keeps the record.
 
 import ./cutting/halving { Halving }
+import ./cutting/hearing {
+  Hearing, goes_on_backing, silence_is_true_to_no_record, stays_true_to_record, turn_of,
+}
 import ./cutting/opening { Opening }
 import ./cutting/piece { Piece, have_one_each, run_between }
 import ./cutting/shares { Count }
 import ./numbers/fraction { Fraction }
 import ./numbers/span { Span }
 import ./survey { Survey }
-import ./values/questions { Exchange, Question, Refusal }
+import ./values/questions { Exchange, Question, Refusal, said_by }
+import ./values/valuation { are_consistent, implies, is_worth }
 
 // Which pieces each claimant values. `every_piece` adds up to n × n questions for n claimants.
 pub type Valuing = own_piece | every_piece
@@ -25,11 +29,26 @@ pub type Outcome {
   claim run_between(@pieces, @stretch.start, @stretch.end)
   // Each claimant has one piece.
   claim have_one_each(@pieces, @pieces.size)
-  // By its claimant's answers, each piece is worth at least an equal fraction of the whole.
+  // Each piece's `worth` is at least an equal fraction of its `whole`.
   claim every piece in @pieces { piece.is_fair(@pieces.size) }
+  // Those two numbers follow from its claimant's answers in the record.
+  claim every piece in @pieces {
+    implies(said_by(@record, piece.claimant), is_worth(piece.span, piece.worth))
+      and implies(said_by(@record, piece.claimant), is_worth(@stretch, piece.whole))
+  }
+  // Nobody's answers contradict each other. If they did, anything would follow from them.
+  claim every id in 0..@pieces.size { are_consistent(said_by(@record, id)) }
   // The table has a row for each claimant, and a column for each piece.
   claim if @worths is some(rows) {
     rows.size == @pieces.size and every row in rows { row.size == @pieces.size }
+  }
+  // Each entry follows from that claimant's answers in the record.
+  claim if @worths is some(rows) {
+    every id, row in rows {
+      every i, worth in row {
+        implies(said_by(@record, id), is_worth(@pieces[i].span, worth))
+      }
+    }
   }
 
 // Searches for a claimant's piece, and returns none if there's no such claimant.
@@ -51,24 +70,37 @@ pub type Division {
   pub readonly record: List<Exchange>,
   stage: Stage,
 }
-  claim match @stage {
-    :opening(opening) => opening.stretch == @stretch and opening.claimants == @claimants
-    :halving(halving) => halving.stretch == @stretch
-      and halving.claimants == @claimants
-      and halving.is_at_rest()
-      and (@valuing == :own_piece or not halving.is_finished())
-    :survey(halving, survey) => halving.stretch == @stretch
-      and halving.claimants == @claimants
+  claim @stage.is_for(@stretch, @claimants, @valuing)
+  // What the stage works from is just what's in the record.
+  claim @stage.hearing().is_true_to(@record)
+
+spec fn Stage.is_for(self, stretch: Span, claimants: Int, valuing: Valuing) -> Bool {
+  @hearing().stretch == stretch and @hearing().said.size == claimants and match self {
+    :opening(_) => true
+    :halving(halving) =>
+      halving.is_at_rest() and (valuing == :own_piece or not halving.is_finished())
+    :survey(halving, survey) => valuing == :every_piece
       and halving.is_finished()
-      and @valuing == :every_piece
+      and halving.stretch == stretch
       and survey.spans == halving.pieces.map(piece => piece.span)
+      and every piece in halving.pieces { survey.hearing.backs(piece) }
   }
+}
+
+spec fn Stage.hearing(self) -> Hearing {
+  match self {
+    :opening(opening) => opening.hearing
+    :halving(halving) => halving.hearing
+    :survey(_, survey) => survey.hearing
+  }
+}
 
 // Starts to divide the stretch among claimants who are numbered from 0.
 pub fn Division.new(stretch: Span, claimants: Count, valuing: Valuing = :own_piece) -> Division {
   claim result.stretch == stretch and result.claimants == claimants and result.valuing == valuing
   claim result.record.is_empty()
 
+  proof silence_is_true_to_no_record(stretch, claimants)
   Division {
     stretch,
     claimants,
@@ -103,6 +135,7 @@ pub spec fn Division.steps_left(self) -> Int {
 // Returns the open question, or none once the outcome is ready.
 pub fn Division.question(self) -> Question? {
   claim (result is none) == @is_finished()
+  claim if result is some(question) { question.claimant < @claimants }
 
   match @stage {
     :opening(opening) => opening.question()
@@ -114,6 +147,14 @@ pub fn Division.question(self) -> Question? {
 // Answers the open question, with a worth or with a mark's position.
 pub fn Division.answer(edit self, answer: Fraction) fails Refusal {
   claim @stretch == old @stretch and @claimants == old @claimants and @valuing == old @valuing
+
+  // An answer is accepted exactly when some values explain it, along with all that the record has
+  // that claimant saying.
+  claim succeeds
+    == ((old self).question() is some(question)
+      and are_consistent(
+        said_by(old @record, question.claimant) + [question.ask.statement(answer)]
+      ))
 
   // A refusal changes nothing, so the same question can be answered again.
   claim if fails { identical(self, old self) }
@@ -132,6 +173,8 @@ pub fn Division.answer(edit self, answer: Fraction) fails Refusal {
   claim terminates
 
   question = @question() else fail :finished
+  proof stays_true_to_record(@stage.hearing(), @record, Exchange { question, answer })
+  proof goes_on_backing(@stage.hearing(), turn_of(question, answer))
   match edit @stage {
     :opening(opening) => if opening.answer(answer) is some(halving) { @stage = :halving(halving) }
     :halving(halving) => halving.answer(answer)

@@ -2,7 +2,7 @@
 
 import ../numbers/fraction { Fraction }
 import ../numbers/span { Span }
-import ../values/questions { Question }
+import ../values/questions { Exchange, Question }
 import ../values/valuation { Statement, are_consistent, implies, is_worth }
 import ./piece { Piece }
 
@@ -48,4 +48,37 @@ pub spec fn Hearing.with_said(self, claimant: Int, said: [Statement]) -> Hearing
 pub spec fn Hearing.backs(self, piece: Piece) -> Bool {
   implies(@said_by(piece.claimant), is_worth(piece.span, piece.worth))
     and implies(@said_by(piece.claimant), is_worth(@stretch, piece.whole))
+}
+
+pub proof fn goes_on_backing(hearing: Hearing, turn: Turn) {
+  claim every piece: Piece { not hearing.backs(piece) or hearing.after(turn).backs(piece) }
+
+  valuation.stays_implied(hearing.said_by(turn.claimant), turn.statement)
+}
+
+// Each claimant has said just what the record has, and it has no contradiction.
+pub spec fn Hearing.is_true_to(self, record: [Exchange]) -> Bool {
+  every id, said in @said {
+    said == questions.said_by(record, id) and are_consistent(said)
+  }
+}
+
+pub proof fn silence_is_true_to_no_record(stretch: Span, claimants: Size) {
+  claim Hearing.silent(stretch, claimants).is_true_to([])
+
+  valuation.silence_is_consistent()
+}
+
+pub proof fn stays_true_to_record(hearing: Hearing, record: [Exchange], next: Exchange) {
+  spec turn = turn_of(next.question, next.answer)
+
+  require hearing.is_true_to(record)
+
+  claim if hearing.admits(turn) { hearing.after(turn).is_true_to(record + [next]) }
+
+  prove every id, said in hearing.after(turn).said {
+    said == questions.said_by(record + [next], id)
+  } by {
+    questions.said_after_one_more(record, next, id)
+  }
 }

@@ -67,6 +67,12 @@ pub spec fn implies(said: [Statement], conclusion: Statement) -> Bool {
   every values: Valuation { not values.explains(said) or values.bears_out(conclusion) }
 }
 
+pub proof fn silence_is_consistent() {
+  claim are_consistent([])
+
+  prove Valuation.sampled([]).explains([])
+}
+
 pub proof fn explains_one_more(values: Valuation, said: [Statement], next: Statement) {
   claim values.explains(said + [next]) == (values.explains(said) and values.bears_out(next))
 }
