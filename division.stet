@@ -29,6 +29,7 @@ pub type Outcome {
   claim run_between(@pieces, @stretch.start, @stretch.end)
   // Each claimant has one piece.
   claim have_one_each(@pieces, @pieces.size)
+  claim every piece in @pieces { piece.claimant < @pieces.size }
   // Each piece's `worth` is at least an equal fraction of its `whole`.
   claim every piece in @pieces { piece.is_fair(@pieces.size) }
   // Those two numbers follow from its claimant's answers in the record.
@@ -135,7 +136,10 @@ pub spec fn Division.steps_left(self) -> Int {
 // Returns the open question, or none once the outcome is ready.
 pub fn Division.question(self) -> Question? {
   claim (result is none) == @is_finished()
-  claim if result is some(question) { question.claimant < @claimants }
+  claim if result is some(question) {
+    question.claimant < @claimants
+      and question.ask.is_answerable(said_by(@record, question.claimant))
+  }
 
   match @stage {
     :opening(opening) => opening.question()

@@ -6,6 +6,10 @@
 
 pub module
 
+part evenpaz_proofs
+
+must only panic explicitly
+
 import ./cutting/piece
 import ./cutting/shares
 import ./division
@@ -15,6 +19,8 @@ import ./values/curve
 import ./values/questions
 import ./numbers/ratios
 import ./values/valuation
+
+pub type Sample = valuation.Sample
 
 pub type Fraction = fraction.Fraction
 pub type Span = span.Span
@@ -39,6 +45,7 @@ pub type Exchange = questions.Exchange
 // These are only for claims.
 pub type Ratio = ratios.Ratio
 pub type Statement = valuation.Statement
+pub type Valuation = valuation.Valuation
 
 pub type DivideError =
   | no_claimants
@@ -64,32 +71,64 @@ pub fn divide(stretch: Span, curves: [Curve], valuing: Valuing = :own_piece) -> 
     result.stretch == stretch and result.pieces.size == curves.size
   }
 
+  // The worths that it reports, by which an Outcome is fair, are those of the claimants' curves.
+  claim if succeeds {
+    every owned in result.pieces {
+      curves.get(owned.claimant) is some(own)
+        and owned.worth.value() == own.worth_between(owned.span.start, owned.span.end)
+        and owned.whole.value() == own.worth_between(stretch.start, stretch.end)
+    }
+  }
+
+  claim if succeeds { (result.worths is none) == (valuing == :own_piece) }
+  claim if succeeds and result.worths is some(rows) {
+    every claimant, own in curves {
+      every i, owned in result.pieces {
+        rows[claimant][i].value() == own.worth_between(owned.span.start, owned.span.end)
+      }
+    }
+  }
+
+  claim if succeeds { are_truthful(curves, result.record) }
+  claim never panics except [fraction.cancel, "deep recursion"]
   claim terminates
 
   if curves.is_empty() { fail :no_claimants }
   for claimant, each in curves {
+    invariant every earlier in curves[..claimant] { earlier.span.contains(stretch) }
+
     if not each.span.covers(stretch) { fail :curve_too_short(claimant) }
   }
 
   var asking = Division.new(stretch, curves.size, valuing)
-  while asking.question() is some(question) {
-    decreases asking.steps_left()
-
-    answer = curves[question.claimant].answer(question.ask) else panic("a mark is within its part")
-    asking.answer(answer) catch _ { panic("a curve's answers agree with each other") }
-  }
-
-  outcome = asking.outcome() else panic("there's no question left")
-  check_worths(outcome, curves)
+  answer_by_curves(edit asking, curves)
+  outcome = asking.outcome() else never
+  proof worths_are_the_curves(outcome, curves)
   outcome
 }
 
-// An Outcome is proved fair by the worths that it reports. This checks that they're the curves'.
-fn check_worths(outcome: Outcome, curves: [Curve]) {
-  for owned in outcome.pieces {
-    values = curves[owned.claimant]
-    if owned.worth != values.worth(owned.span) or owned.whole != values.worth(outcome.stretch) {
-      panic("a piece's worth isn't what its claimant's curve says")
-    }
+// Every answer in the record is true of its claimant's curve.
+pub spec fn are_truthful(curves: [Curve], record: [Exchange]) -> Bool {
+  every claimant, own in curves {
+    Valuation.stepped(own).explains(questions.said_by(record, claimant))
+  }
+}
+
+fn answer_by_curves(edit asking: Division, curves: [Curve]) {
+  proved require asking.claimants == curves.size and asking.record.is_empty()
+  claim asking.is_finished() and are_truthful(curves, asking.record)
+  claim asking.stretch == old asking.stretch
+    and asking.claimants == curves.size
+    and asking.valuing == old asking.valuing
+
+  while asking.question() is some(question) {
+    invariant are_truthful(curves, asking.record)
+    decreases asking.steps_left()
+
+    own = curves[question.claimant]
+    proof valuation.stepped_has_curves_worths(own)
+    answer = own.answer(question.ask) else never
+    proof stay_truthful(curves, asking.record, Exchange { question, answer })
+    asking.answer(answer) catch _ { never }
   }
 }

@@ -146,9 +146,17 @@ pub fn Claimant.question(self) -> Ask {
 
   // The answer is taken to say just what the question asked.
   claim every answer: Fraction { result.statement(answer) == @statement(answer) }
+  claim result.is_answerable(@testimony.said)
 
   if not @has_valued_part() { return :worth(@part) }
-  :mark(Marking { part: @part, worth: @total_at_mark().sub(@low.total) })
+  total = @total_at_mark()
+  proof {
+    implies_worth_between(@testimony, @low, @high)
+    ratios.sign_of_difference(@low.total.value(), total.value())
+    ratios.difference_keeps_order(total.value(), @high.total.value(), @low.total.value())
+  }
+
+  :mark(Marking { part: @part, worth: total.sub(@low.total) })
 }
 
 fn Claimant.total_at_mark(self) -> Fraction {

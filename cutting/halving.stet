@@ -158,6 +158,10 @@ pub fn Halving.question(self) -> Question? {
   proved require @is_at_rest()
   claim (result is none) == @is_finished()
   claim if result is some(question) {
+    question.ask.is_answerable(@hearing.said_by(question.claimant))
+  }
+
+  claim if result is some(question) {
     question.claimant < @claimants
       and every answer: Fraction { turn_of(question, answer) == @turn(answer) }
   }

@@ -46,7 +46,8 @@ pub spec fn Hearing.with_said(self, claimant: Int, said: [Statement]) -> Hearing
 
 // The piece's `worth` and `whole` follow from what its claimant said.
 pub spec fn Hearing.backs(self, piece: Piece) -> Bool {
-  implies(@said_by(piece.claimant), is_worth(piece.span, piece.worth))
+  piece.claimant < @said.size
+    and implies(@said_by(piece.claimant), is_worth(piece.span, piece.worth))
     and implies(@said_by(piece.claimant), is_worth(@stretch, piece.whole))
 }
 

@@ -6,6 +6,7 @@ import ../numbers/fraction { Fraction }
 import ../numbers/ratios { Ratio, zero }
 import ../numbers/span { Span }
 import ./questions { Ask }
+import ./valuation { Valuation }
 
 // From the end of the step before, up to `until`, each unit of length is worth `rate`.
 pub data Step { until: Fraction, rate: Fraction }
@@ -166,6 +167,14 @@ fn Curve.first_to_reach(self, target: Fraction) -> Fraction? {
 
 // Answers as a claimant with this curve would. Returns none for a mark that the curve can't reach.
 pub fn Curve.answer(self, ask: Ask) -> Fraction? {
+  claim if result is some(answer) { Valuation.stepped(self).bears_out(ask.statement(answer)) }
+  claim if result is none {
+    ask is :mark(marking)
+      and (marking.worth.value().is_below(zero())
+        or @worth_between(marking.part.start, marking.part.end).is_below(marking.worth.value()))
+  }
+
+  proof valuation.stepped_has_curves_worths(self)
   match ask {
     :worth(span) => @worth(span)
     :mark(marking) => @mark(marking.part.start, marking.worth)

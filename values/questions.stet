@@ -1,8 +1,9 @@
 // What claimants are asked, and why an answer may be refused.
 
 import ../numbers/fraction { Fraction }
+import ../numbers/ratios { zero }
 import ../numbers/span { Span }
-import ./valuation { Statement, is_worth }
+import ./valuation { Statement, Valuation, is_worth }
 
 // Claimants are numbered from 0.
 pub data Question { claimant: Size, ask: Ask }
@@ -24,6 +25,17 @@ pub spec fn Ask.statement(self, answer: Fraction) -> Statement {
       end: answer,
       worth: marking.worth.value(),
     }
+  }
+}
+
+// Whatever values lie behind what was said, a mark asks for no more than its part is worth.
+pub spec fn Ask.is_answerable(self, said: [Statement]) -> Bool {
+  opaque
+
+  :mark(marking) = self else return true
+  zero().at_most(marking.worth.value()) and every values: Valuation {
+    not values.explains(said)
+      or marking.worth.value().at_most(values.worth(marking.part.start, marking.part.end))
   }
 }
 

@@ -67,6 +67,12 @@ pub spec fn implies(said: [Statement], conclusion: Statement) -> Bool {
   every values: Valuation { not values.explains(said) or values.bears_out(conclusion) }
 }
 
+pub proof fn stepped_has_curves_worths(steps: Curve) {
+  claim every position: Ratio {
+    Valuation.stepped(steps).total(position) == steps.total(position)
+  }
+}
+
 pub proof fn silence_is_consistent() {
   claim are_consistent([])
 
@@ -75,6 +81,20 @@ pub proof fn silence_is_consistent() {
 
 pub proof fn explains_one_more(values: Valuation, said: [Statement], next: Statement) {
   claim values.explains(said + [next]) == (values.explains(said) and values.bears_out(next))
+}
+
+pub proof fn true_statement_is_consistent(values: Valuation, said: [Statement], next: Statement) {
+  require values.explains(said), values.bears_out(next)
+  claim values.explains(said + [next]) and are_consistent(said + [next])
+
+  explains_one_more(values, said, next)
+}
+
+pub proof fn bears_out_what_is_implied(values: Valuation, said: [Statement]) {
+  require values.explains(said)
+  claim every conclusion: Statement {
+    not implies(said, conclusion) or values.bears_out(conclusion)
+  }
 }
 
 pub proof fn stays_implied(said: [Statement], next: Statement) {
