@@ -202,6 +202,8 @@ pub fn Division.outcome(self) -> Outcome? {
       and (outcome.worths is none) == (@valuing == :own_piece)
   }
 
+  claim never panics
+
   if not @is_finished() { return none }
   match @stage {
     :opening(_) => never

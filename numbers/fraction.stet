@@ -34,8 +34,10 @@ pub spec fn Fraction.value(self) -> Ratio {
 // This is less than or equal to `other`.
 pub spec fn Fraction.at_most(self, other: Fraction) -> Bool { @value().at_most(other.value()) }
 
+pub spec fn Fraction.is_int(self, n: Int) -> Bool { @value() == ratios.ratio(n, 1) }
+
 pub fn Fraction.from_int(n: Int) -> Fraction {
-  claim result.top() == n and result.bottom() == 1 and result.value() == ratios.ratio(n, 1)
+  claim result.top() == n and result.bottom() == 1 and result.is_int(n)
 
   Fraction { numerator: Integer.from_int(n), denominator: Integer.from_int(1) }
 }
@@ -167,6 +169,8 @@ pub fn Fraction.is_negative(self) -> Bool {
 
 // Reads a whole number, a fraction or a decimal, such as "3", "-22/7" or "0.25".
 pub fn Fraction.parse(text: Str) -> Fraction? {
+  claim never panics except [cancel, "deep recursion"]
+
   if text.cut('/') is (top, some(bottom)) {
     return Fraction.of_big(try parse_integer(top), try parse_integer(bottom))
   }

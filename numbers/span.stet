@@ -1,4 +1,5 @@
 import ./fraction { Fraction }
+import ./ratios
 
 // A connected part of the line, from `start` up to `end`. It's never empty.
 pub type Span { pub readonly start: Fraction, pub readonly end: Fraction }
@@ -20,6 +21,10 @@ pub fn Span.of(start: Fraction, end: Fraction) -> Span? {
 
 // Returns none unless `start` is before `end`.
 pub fn Span.of_ints(start: Int, end: Int) -> Span? {
+  claim (result is none) == (end <= start)
+  claim if result is some(span) { span.start.is_int(start) and span.end.is_int(end) }
+
+  proof ratios.order_rule(end, 1, start, 1)
   Span.of(Fraction.from_int(start), Fraction.from_int(end))
 }
 

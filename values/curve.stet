@@ -78,6 +78,7 @@ pub spec fn are_valid(start: Fraction, steps: [Step]) -> Bool {
 pub fn Curve.new(start: Fraction, steps: [Step]) -> Curve fails CurveError {
   claim succeeds == (steps.size > 0 and are_valid(start, steps))
   claim if succeeds { result.span.start == start and result.steps() == steps }
+  claim never panics except [fraction.cancel, "deep recursion"]
 
   var segments = List<Segment>(), position = start, total = Fraction.from_int(0)
   for index, step in steps {
@@ -109,6 +110,14 @@ pub fn Curve.new(start: Fraction, steps: [Step]) -> Curve fails CurveError {
 
 // Makes a curve from whole numbers. Each step is `(until, rate)`.
 pub fn Curve.of_ints(start: Int, steps: [(Int, Int)]) -> Curve fails CurveError {
+  claim if succeeds {
+    result.span.start.is_int(start)
+      and result.steps().size == steps.size
+      and every i, step in result.steps() {
+        step.until.is_int(steps[i].0) and step.rate.is_int(steps[i].1)
+      }
+  }
+
   exact = steps.map(((until, rate)) => {
     Step { until: Fraction.from_int(until), rate: Fraction.from_int(rate) }
   })
