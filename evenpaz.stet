@@ -9,18 +9,17 @@ pub module
 part evenpaz_proofs
 
 must only panic explicitly
+must terminate
 
 import ./cutting/piece
 import ./cutting/shares
 import ./division
 import ./numbers/fraction
+import ./numbers/ratios
 import ./numbers/span
 import ./values/curve
 import ./values/questions
-import ./numbers/ratios
 import ./values/valuation
-
-pub type Sample = valuation.Sample
 
 pub type Fraction = fraction.Fraction
 pub type Span = span.Span
@@ -44,6 +43,7 @@ pub type Exchange = questions.Exchange
 
 // These are only for claims.
 pub type Ratio = ratios.Ratio
+pub type Sample = valuation.Sample
 pub type Statement = valuation.Statement
 pub type Valuation = valuation.Valuation
 

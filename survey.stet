@@ -2,8 +2,8 @@
 // claimants in order, and goes through the pieces from left to right for each.
 
 import ./cutting/halving { Halving }
-import ./cutting/hearing { Hearing, Turn, turn_of }
-import ./cutting/piece { Piece, pieces_are_in_order, run_between }
+import ./cutting/hearing { Hearing, Turn }
+import ./cutting/piece { pieces_are_in_order }
 import ./numbers/fraction { Fraction }
 import ./numbers/span { Span }
 import ./values/points { Point }
