@@ -177,8 +177,9 @@ pub fn Division.answer(edit self, answer: Fraction) fails Refusal {
   claim terminates
 
   question = @question() else fail :finished
-  proof stays_true_to_record(@stage.hearing(), @record, Exchange { question, answer })
-  proof goes_on_backing(@stage.hearing(), turn_of(question, answer))
+  spec (hearing, turn) = (@stage.hearing(), turn_of(question, answer))
+  proof stays_true_to_record(hearing, @record, Exchange { question, answer })
+  proof goes_on_backing(hearing, turn)
   match edit @stage {
     :opening(opening) => if opening.answer(answer) is some(halving) { @stage = :halving(halving) }
     :halving(halving) => halving.answer(answer)
@@ -189,6 +190,7 @@ pub fn Division.answer(edit self, answer: Fraction) fails Refusal {
     @stage = :survey(halving, Survey.new(halving))
   }
 
+  prove @stage.hearing() == hearing.after(turn)
   @record.push(Exchange { question, answer })
 }
 

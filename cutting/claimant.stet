@@ -125,7 +125,7 @@ pub fn Claimant.needs_asking(self) -> Bool {
   not @has_valued_part() or (@sharers > 1 and @low.total.is_less(@high.total))
 }
 
-// What an answer is taken to say. A mark is owed the left side's fraction of the part's worth.
+// What an answer is taken to say. Up to a mark lies the left side's fraction of the part's worth.
 pub spec fn Claimant.statement(self, answer: Fraction) -> Statement {
   if not @has_valued_part() { return is_worth(@part, answer) }
   worth = shares.rise(@low.total, @high.total).times(ratio(left_count(@sharers), @sharers))

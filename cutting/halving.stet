@@ -1,6 +1,8 @@
 // Even-Paz halving, a question at a time. It always works on the leftmost group, so the pieces are
 // settled from left to right.
 
+part halving_proofs
+
 import ../numbers/fraction { Fraction }
 import ../numbers/span { Span }
 import ../values/questions { Question, Refusal }
@@ -34,7 +36,7 @@ pub type Halving {
   claim every piece in @pieces { @hearing.backs(piece) }
   claim are_owners(@owners, @pieces, @hearing)
 
-pub spec fn are_owners(owners: [Claimant], pieces: [Piece], hearing: Hearing) -> Bool {
+spec fn are_owners(owners: [Claimant], pieces: [Piece], hearing: Hearing) -> Bool {
   owners.size == pieces.size
     and every i, owner in owners { owner.id == pieces[i].claimant and owner.is_in(hearing) }
 }
@@ -95,13 +97,6 @@ pub fn Halving.new(
   halving
 }
 
-proof fn newcomers_are_distinct(members: [Claimant], hearing: Hearing) {
-  require are_newcomers(members, hearing)
-  claim every id: Int {
-    members.count(member => member.id == id) == if 0 <= id < members.size { 1 } else { 0 }
-  }
-}
-
 pub fn Halving.is_finished(self) -> Bool {
   claim if result {
     @pieces.size == @claimants
@@ -128,23 +123,6 @@ pub fn Halving.everyone(self) -> List<Claimant> {
 
   proof sorted_ids_are_positions(ids)
   everyone
-}
-
-proof fn sorted_ids_are_positions(ids: [Int]) {
-  require every j in 0..ids.size {
-    every i in 0..=j { ids[i] <= ids[j] }
-  }
-
-  require every id in ids { 0 <= id < ids.size }
-  require every id in 0..ids.size { ids.count_of(id) == 1 }
-  claim every position, id in ids { id == position }
-
-  if ids.is_empty() { return }
-  last = ids.size - 1
-  prove ids.count_of(last) == 1
-  prove ids[last] == last
-  prove ids[..last].count_of(last) == 0
-  sorted_ids_are_positions(ids[..last])
 }
 
 pub spec fn Halving.turn(self, answer: Fraction) -> Turn {
@@ -183,34 +161,6 @@ pub fn Halving.answer(edit self, answer: Fraction) fails Refusal {
   @groups[@groups.size - 1].answer(answer)
   @hearing = hearing
   @advance()
-}
-
-// The claimant whose turn it is has no piece, and isn't in any other group.
-proof fn is_in_one_place(halving: Halving, turn: Turn) {
-  require halving.groups.last() is some(group)
-    and group.next() is some(member)
-    and member.id == turn.claimant
-
-  spec last = halving.groups.size - 1
-  spec next = halving.hearing.after(turn)
-  claim halving.groups[last].count_of(turn.claimant) == 1
-  claim every other in halving.groups[..last] { other.is_in(next) }
-  claim are_owners(halving.owners, halving.pieces, next)
-  claim every piece in halving.pieces { next.backs(piece) }
-
-  id = turn.claimant
-  prove halving.groups[last].count_of(id) >= 1
-  sum_le(halving.groups[..last], _ => 0, group => group.count_of(id))
-  prove halving.groups.sum(group => group.count_of(id))
-    == halving.groups[..last].sum(group => group.count_of(id)) + halving.groups[last].count_of(id)
-  prove halving.pieces.count(piece => piece.claimant == id)
-      + halving.groups.sum(group => group.count_of(id))
-    <= 1
-  prove halving.groups[..last].sum(group => group.count_of(id)) == 0
-  prove halving.pieces.count(piece => piece.claimant == id) == 0
-  prove every other in halving.groups[..last] { other.is_in(next) } by {
-    others_are_unmoved(other, halving.hearing, turn)
-  }
 }
 
 // Does all that can be done without asking.

@@ -59,6 +59,8 @@ pub proof fn goes_on_backing(hearing: Hearing, turn: Turn) {
 
 // Each claimant has said just what the record has, and it has no contradiction.
 pub spec fn Hearing.is_true_to(self, record: [Exchange]) -> Bool {
+  opaque
+
   every id, said in @said {
     said == questions.said_by(record, id) and are_consistent(said)
   }
@@ -74,6 +76,10 @@ pub proof fn stays_true_to_record(hearing: Hearing, record: [Exchange], next: Ex
   spec turn = turn_of(next.question, next.answer)
 
   require hearing.is_true_to(record)
+
+  claim if turn.claimant < hearing.said.size {
+    hearing.said_by(turn.claimant) == questions.said_by(record, turn.claimant)
+  }
 
   claim if hearing.admits(turn) { hearing.after(turn).is_true_to(record + [next]) }
 
