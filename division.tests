@@ -68,6 +68,19 @@ test "a division resumes from its record" {
   expect second.question() == first.question() and second.record == first.record
 }
 
+// The proof that no answer panics leaves out big's gcd and its recursion, which long numbers use.
+test "answers of thousands of digits are judged exactly" {
+  tiny = Fraction.parse("1/{"7".repeat(4_000)}") else panic("wasn't read")
+  var division = Division.new(between(0, 12), 2)
+  for answer in [number(10), tiny.add(tiny), tiny, number(12).sub(tiny)] { division.answer(answer) }
+  expect division.answer(tiny.sub(tiny.mul(tiny))) fails :worth_outside(_)
+  division.answer(tiny)
+
+  outcome = division.outcome() else panic("isn't finished")
+  expect outcome.pieces.map(piece => piece.span.end) == [tiny, number(12)]
+  expect outcome.pieces.map(piece => piece.worth) == [number(5), tiny]
+}
+
 expect answered(2, [5, -1]) fails :negative_worth
 
 test "a refusal says what would be accepted" {

@@ -47,3 +47,12 @@ test "a number of 6,000 digits is read, but is too large for a float" {
   expect "{huge}" == "9".repeat(6_000)
   expect huge.to_float() is none
 }
+
+// big's gcd isn't proved. Powers of 2 and 3 share no factor, so these are the lowest terms.
+test "a common factor of any length cancels exactly" {
+  (size, common) = (each(1, 63, 64, 200, 9_000), Integer.from_int(210).pow(each(0, 9, 40, 3_000)))
+  (top, bottom) = (Integer.from_int(-2).pow(size), Integer.from_int(3).pow(size))
+  expect Fraction.of_big(top.mul(common), bottom.mul(common)) is some(x)
+    and x.numerator == top
+    and x.denominator == bottom
+}
