@@ -12,7 +12,6 @@ proof fn stay_truthful(curves: [Curve], record: [Exchange], next: Exchange) {
 
   claim valuation.are_consistent(said + [statement]) and are_truthful(curves, record + [next])
 
-  valuation.true_statement_is_consistent(Valuation.stepped(curves[claimant]), said, statement)
   prove every id, own in curves {
     Valuation.stepped(own).explains(questions.said_by(record + [next], id))
   } by {

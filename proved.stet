@@ -16,6 +16,7 @@ pub proof fn nobody_truthful_is_short(outcome: Outcome, mine: Piece, my_values: 
   spec worth = my_values.worth(mine.span.start, mine.span.end)
   claim whole.times(ratio(1, outcome.pieces.size)).at_most(worth)
 
+  // My values explain my answers, so they give the `worth` and `whole` that those imply.
   bears_out_what_is_implied(my_values, said_by(outcome.record, mine.claimant))
   fair_piece_holds_a_share(mine, outcome.pieces.size)
 }

@@ -50,15 +50,7 @@ pub fn Survey.new(halving: Halving) -> Survey {
     and result.hearing == halving.hearing
 
   var testimonies = List<Testimony>()
-  for id, owner in halving.everyone() {
-    invariant testimonies.size == id
-    invariant every i, earlier in testimonies { earlier.said == halving.hearing.said[i] }
-    invariant every earlier in testimonies {
-      earlier.is_about(halving.stretch)
-        and earlier.points.size > 2
-        and earlier.last().position == halving.stretch.start
-    }
-
+  for owner in halving.everyone() {
     var testimony = copy owner.testimony
     testimony.rewind()
     testimonies.push(testimony)

@@ -117,7 +117,6 @@ pub fn Halving.everyone(self) -> List<Claimant> {
   spec ids = everyone.map(owner => Int(owner.id))
   prove every id in 0..ids.size { ids.count_of(id) == 1 } by {
     prove @owners.count(owner => owner.id == id) == @pieces.count(piece => piece.claimant == id)
-    prove everyone.count(owner => owner.id == id) == 1
     prove ids.count_of(id) == everyone.count(owner => owner.id == id)
   }
 

@@ -20,9 +20,6 @@ proof fn sorted_ids_are_positions(ids: [Int]) {
 
   if ids.is_empty() { return }
   last = ids.size - 1
-  prove ids.count_of(last) == 1
-  prove ids[last] == last
-  prove ids[..last].count_of(last) == 0
   sorted_ids_are_positions(ids[..last])
 }
 
@@ -41,8 +38,6 @@ proof fn is_in_one_place(halving: Halving, turn: Turn) {
 
   id = turn.claimant
   owned = halving.pieces.count(piece => piece.claimant == id)
-  prove halving.groups[last].count_of(id) >= 1
-  prove owned + halving.groups.sum(group => group.count_of(id)) <= 1
   last_takes_it_all(halving.groups, group => group.count_of(id))
   prove owned == 0
   prove every other in halving.groups[..last] { other.is_in(next) } by {

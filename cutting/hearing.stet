@@ -85,7 +85,5 @@ pub proof fn stays_true_to_record(hearing: Hearing, record: [Exchange], next: Ex
 
   prove every id, said in hearing.after(turn).said {
     said == questions.said_by(record + [next], id)
-  } by {
-    questions.said_after_one_more(record, next, id)
   }
 }

@@ -73,7 +73,6 @@ proof fn weighted_mean_divides(a: Int, b: Int, c: Int, d: Int, left: Int, sharer
     == ratio(c, d).minus(ratio(a, b)).times(ratio(left, sharers))
 
   ratios.difference_rule(top, bottom, a, b)
-  ratios.difference_rule(c, d, a, b)
   ratios.product_rule(c * b - a * d, d * b, left, sharers)
   ratios.equality_rule(top * b - a * bottom, bottom * b, (c * b - a * d) * left, d * b * sharers)
 }
@@ -101,10 +100,7 @@ proof fn fewer_shares_fit(share: Share, worth: Ratio, fewer: Int, sharers: Int) 
     ratios.equality_rule(sharers * fewer, share.claimants * sharers, fewer, share.claimants)
   }
 
-  ratios.order_rule(0, 1, fewer, sharers)
   ratios.product_grows(portion, whole.times(all), worth)
-  ratios.product_commutes(portion, whole.times(all))
-  ratios.product_commutes(portion, worth)
 }
 
 proof fn right_has_the_rest(
@@ -142,7 +138,6 @@ proof fn middle_is_inside(
   right_has_the_rest(middle, low, high, left, sharers)
   portion_keeps_sign(rise(low, high), left, sharers)
   portion_keeps_sign(rise(low, high), sharers - left, sharers)
-  ratios.sign_of_difference(low.value(), high.value())
   ratios.sign_of_difference(low.value(), middle.value())
   ratios.sign_of_difference(middle.value(), high.value())
 }
@@ -151,9 +146,7 @@ proof fn portion_keeps_sign(full: Ratio, some_of: Int, all: Int) {
   require some_of > 0, all > 0
   claim full.times(ratio(some_of, all)).at_most(zero()) == full.at_most(zero())
 
-  ratios.order_rule(some_of, all, 0, 1)
   ratios.product_keeps_order(ratio(some_of, all), full, zero())
-  ratios.product_commutes(ratio(some_of, all), full)
   ratios.plain_products(ratio(some_of, all))
 }
 

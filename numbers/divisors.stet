@@ -27,8 +27,6 @@ spec fn remainder(a: Int, b: Int) -> Int {
 proof fn quotient_scales(a: Int, b: Int, factor: Int) {
   require b > 0, factor > 0
   claim quotient(a * factor, b * factor) == quotient(a, b)
-
-  prove 0 <= a - quotient(a * factor, b * factor) * b < b
 }
 
 proof fn gcd_scales(a: Int, b: Int, factor: Int) {
@@ -38,7 +36,6 @@ proof fn gcd_scales(a: Int, b: Int, factor: Int) {
 
   if b > 0 {
     quotient_scales(a, b, factor)
-    prove remainder(a * factor, b * factor) == remainder(a, b) * factor
     gcd_scales(b, remainder(a, b), factor)
   }
 }
@@ -78,5 +75,4 @@ pub proof fn lowest_terms_are_unique(a: Int, b: Int, c: Int, d: Int) {
 
   gcd_scales(a, b, d)
   gcd_scales(c, d, b)
-  prove b == d
 }

@@ -132,9 +132,6 @@ proof fn multiplies_back(a: Fraction, b: Fraction, quotient: Fraction) {
 
 proof fn has_sign_of_top(a: Fraction) {
   claim a.value().at_most(zero()) == (a.top() <= 0) and zero().at_most(a.value()) == (a.top() >= 0)
-
-  ratios.order_rule(a.top(), a.bottom(), 0, 1)
-  ratios.order_rule(0, 1, a.top(), a.bottom())
 }
 
 // Returns -1, 0 or 1 as this is less than, equal to or greater than `other`.
@@ -163,7 +160,6 @@ pub fn Fraction.is_zero(self) -> Bool {
 pub fn Fraction.is_negative(self) -> Bool {
   claim result == @value().is_below(zero())
 
-  proof has_sign_of_top(self)
   @numerator.compare(Integer.from_int(0)) < 0
 }
 

@@ -56,24 +56,16 @@ proof fn keeps_value(top: Int, bottom: Int) {
   claim ratio(top, bottom).top * bottom == top * ratio(top, bottom).bottom
 
   divisors.leaves_no_factor(top, bottom)
-  unfold ratio(top, bottom)
 }
 
 proof fn has_one_form(a: Ratio, b: Ratio) {
   require a.top * b.bottom == b.top * a.bottom
   claim a == b
 
-  unfold are_coprime(a.top, a.bottom)
-  unfold are_coprime(b.top, b.bottom)
   divisors.lowest_terms_are_unique(a.top, a.bottom, b.top, b.bottom)
 }
 
-proof fn is_own_ratio(a: Ratio) {
-  claim ratio(a.top, a.bottom) == a
-
-  keeps_value(a.top, a.bottom)
-  has_one_form(ratio(a.top, a.bottom), a)
-}
+proof fn is_own_ratio(a: Ratio) { claim ratio(a.top, a.bottom) == a }
 
 // The school rules for a/b and c/d, which needn't be in lowest terms.
 
@@ -82,8 +74,6 @@ pub proof fn order_rule(a: Int, b: Int, c: Int, d: Int) {
   claim ratio(a, b).at_most(ratio(c, d)) == (a * d <= c * b)
 
   keeps_value(a, b)
-  keeps_value(c, d)
-  unfold ratio(a, b).at_most(ratio(c, d))
 }
 
 pub proof fn order_is_total(a: Ratio, b: Ratio) {
@@ -102,7 +92,6 @@ pub proof fn equality_rule(a: Int, b: Int, c: Int, d: Int) {
   claim ratio(a, b) == ratio(c, d)
 
   order_rule(a, b, c, d)
-  order_rule(c, d, a, b)
 }
 
 pub proof fn sum_rule(a: Int, b: Int, c: Int, d: Int) {
@@ -110,10 +99,7 @@ pub proof fn sum_rule(a: Int, b: Int, c: Int, d: Int) {
   claim ratio(a, b).plus(ratio(c, d)) == ratio(a * d + c * b, b * d)
 
   (x, y) = (ratio(a, b), ratio(c, d))
-  keeps_value(a, b)
-  keeps_value(c, d)
   equality_rule(x.top * y.bottom + y.top * x.bottom, x.bottom * y.bottom, a * d + c * b, b * d)
-  unfold x.plus(y)
 }
 
 pub proof fn difference_rule(a: Int, b: Int, c: Int, d: Int) {
@@ -121,10 +107,7 @@ pub proof fn difference_rule(a: Int, b: Int, c: Int, d: Int) {
   claim ratio(a, b).minus(ratio(c, d)) == ratio(a * d - c * b, b * d)
 
   (x, y) = (ratio(a, b), ratio(c, d))
-  keeps_value(a, b)
-  keeps_value(c, d)
   equality_rule(x.top * y.bottom - y.top * x.bottom, x.bottom * y.bottom, a * d - c * b, b * d)
-  unfold x.minus(y)
 }
 
 pub proof fn product_rule(a: Int, b: Int, c: Int, d: Int) {
@@ -132,28 +115,15 @@ pub proof fn product_rule(a: Int, b: Int, c: Int, d: Int) {
   claim ratio(a, b).times(ratio(c, d)) == ratio(a * c, b * d)
 
   (x, y) = (ratio(a, b), ratio(c, d))
-  keeps_value(a, b)
-  keeps_value(c, d)
   equality_rule(x.top * y.top, x.bottom * y.bottom, a * c, b * d)
-  unfold x.times(y)
 }
 
 // Laws of sums and differences.
-
-pub proof fn sum_commutes(a: Ratio, b: Ratio) {
-  claim a.plus(b) == b.plus(a)
-
-  unfold a.plus(b)
-  unfold b.plus(a)
-}
 
 proof fn sum_associates(a: Ratio, b: Ratio, c: Ratio) {
   claim a.plus(b).plus(c) == a.plus(b.plus(c))
 
   is_own_ratio(a)
-  is_own_ratio(c)
-  unfold a.plus(b)
-  unfold b.plus(c)
   sum_rule(a.top * b.bottom + b.top * a.bottom, a.bottom * b.bottom, c.top, c.bottom)
   sum_rule(a.top, a.bottom, b.top * c.bottom + c.top * b.bottom, b.bottom * c.bottom)
 }
@@ -170,8 +140,6 @@ pub proof fn difference_adds_back(low: Ratio, high: Ratio) {
 
   (top, bottom) = (high.top * low.bottom - low.top * high.bottom, high.bottom * low.bottom)
   is_own_ratio(low)
-  is_own_ratio(high)
-  unfold high.minus(low)
   sum_rule(low.top, low.bottom, top, bottom)
   equality_rule(low.top * bottom + top * low.bottom, low.bottom * bottom, high.top, high.bottom)
 }
@@ -179,9 +147,6 @@ pub proof fn difference_adds_back(low: Ratio, high: Ratio) {
 pub proof fn sum_keeps_order(base: Ratio, a: Ratio, b: Ratio) {
   claim base.plus(a).at_most(base.plus(b)) == a.at_most(b)
 
-  unfold base.plus(a)
-  unfold base.plus(b)
-  unfold a.at_most(b)
   order_rule(
     base.top * a.bottom + a.top * base.bottom,
     base.bottom * a.bottom,
@@ -202,7 +167,6 @@ pub proof fn difference_is_undone(high: Ratio, a: Ratio) {
   claim high.minus(high.minus(a)) == a
 
   difference_adds_back(a, high)
-  sum_commutes(a, high.minus(a))
   difference_undoes_sum(high.minus(a), a)
 }
 
@@ -219,17 +183,14 @@ pub proof fn differences_add_up(a: Ratio, b: Ratio, c: Ratio) {
   claim c.minus(a).minus(b.minus(a)) == c.minus(b)
 
   difference_adds_back(a, b)
-  difference_adds_back(b, c)
   sum_associates(a, b.minus(a), c.minus(b))
   difference_undoes_sum(a, b.minus(a).plus(c.minus(b)))
-  difference_undoes_sum(b.minus(a), c.minus(b))
 }
 
 pub proof fn difference_keeps_order(a: Ratio, b: Ratio, low: Ratio) {
   claim a.minus(low).at_most(b.minus(low)) == a.at_most(b)
 
   difference_adds_back(low, a)
-  difference_adds_back(low, b)
   sum_keeps_order(low, a.minus(low), b.minus(low))
 }
 
@@ -239,7 +200,6 @@ pub proof fn sign_of_difference(low: Ratio, high: Ratio) {
 
   zero_differences(low)
   difference_keeps_order(low, high, low)
-  difference_keeps_order(high, low, low)
 }
 
 pub proof fn sum_grows(a: Ratio, b: Ratio, more_a: Ratio, more_b: Ratio) {
@@ -248,8 +208,6 @@ pub proof fn sum_grows(a: Ratio, b: Ratio, more_a: Ratio, more_b: Ratio) {
 
   sum_keeps_order(a, b, more_b)
   sum_keeps_order(more_b, a, more_a)
-  sum_commutes(a, more_b)
-  sum_commutes(more_a, more_b)
 }
 
 pub proof fn difference_grows(low: Ratio, high: Ratio, lower: Ratio, higher: Ratio) {
@@ -257,27 +215,18 @@ pub proof fn difference_grows(low: Ratio, high: Ratio, lower: Ratio, higher: Rat
   claim high.minus(low).at_most(higher.minus(lower))
 
   difference_adds_back(low, high)
-  difference_adds_back(lower, higher)
   sum_grows(lower, high.minus(low), low, high.minus(low))
   sum_keeps_order(lower, high.minus(low), higher.minus(lower))
 }
 
 // Laws of products.
 
-pub proof fn product_commutes(a: Ratio, b: Ratio) {
-  claim a.times(b) == b.times(a)
-
-  unfold a.times(b)
-  unfold b.times(a)
-}
+pub proof fn product_commutes(a: Ratio, b: Ratio) { claim a.times(b) == b.times(a) }
 
 pub proof fn product_associates(a: Ratio, b: Ratio, c: Ratio) {
   claim a.times(b).times(c) == a.times(b.times(c))
 
   is_own_ratio(a)
-  is_own_ratio(c)
-  unfold a.times(b)
-  unfold b.times(c)
   product_rule(a.top * b.top, a.bottom * b.bottom, c.top, c.bottom)
   product_rule(a.top, a.bottom, b.top * c.top, b.bottom * c.bottom)
 }
@@ -285,9 +234,7 @@ pub proof fn product_associates(a: Ratio, b: Ratio, c: Ratio) {
 pub proof fn plain_products(a: Ratio) {
   claim a.times(zero()) == zero() and a.times(ratio(1, 1)) == a
 
-  is_own_ratio(a)
   product_rule(a.top, a.bottom, 0, 1)
-  product_rule(a.top, a.bottom, 1, 1)
   equality_rule(0, a.bottom, 0, 1)
 }
 
@@ -298,9 +245,6 @@ pub proof fn product_distributes(factor: Ratio, a: Ratio, b: Ratio) {
   (p, q) = (factor.top * a.top, factor.bottom * a.bottom)
   (r, s) = (factor.top * b.top, factor.bottom * b.bottom)
   is_own_ratio(factor)
-  unfold a.plus(b)
-  unfold factor.times(a)
-  unfold factor.times(b)
   product_rule(factor.top, factor.bottom, top, bottom)
   sum_rule(p, q, r, s)
   equality_rule(factor.top * top, factor.bottom * bottom, p * s + r * q, q * s)
@@ -310,14 +254,8 @@ pub proof fn product_keeps_order(factor: Ratio, a: Ratio, b: Ratio) {
   require zero().is_below(factor)
   claim factor.times(a).at_most(factor.times(b)) == a.at_most(b)
 
-  prove factor.top > 0 by {
-    is_own_ratio(factor)
-    order_rule(factor.top, factor.bottom, 0, 1)
-  }
+  prove factor.top > 0
 
-  unfold factor.times(a)
-  unfold factor.times(b)
-  unfold a.at_most(b)
   order_rule(
     factor.top * a.top,
     factor.bottom * a.bottom,
@@ -333,8 +271,6 @@ pub proof fn product_grows(factor: Ratio, a: Ratio, b: Ratio) {
   if factor == zero() {
     plain_products(a)
     plain_products(b)
-    product_commutes(factor, a)
-    product_commutes(factor, b)
   } else {
     product_keeps_order(factor, a, b)
   }

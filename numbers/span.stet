@@ -24,7 +24,6 @@ pub fn Span.of_ints(start: Int, end: Int) -> Span? {
   claim (result is none) == (end <= start)
   claim if result is some(span) { span.start.is_int(start) and span.end.is_int(end) }
 
-  proof ratios.order_rule(end, 1, start, 1)
   Span.of(Fraction.from_int(start), Fraction.from_int(end))
 }
 

@@ -223,7 +223,7 @@ fn Curve.count_below(self, measure: Measure, limit: Fraction) -> Size {
 
   var low: Size = 0, high: Size = @segments.size
   while low < high {
-    invariant low <= high <= @segments.size
+    // The segment before `low` measures less than the limit, and the one at `high` doesn't.
     invariant low == 0 or not limit.at_most(@segments[low - 1].measured(measure))
     invariant high == @segments.size or limit.at_most(@segments[high].measured(measure))
 

@@ -55,12 +55,6 @@ proof fn sum_never_falls(segments: [Segment], count: Int, a: Ratio, b: Ratio) {
   segment_never_falls(last, a, b)
   ratios.zero_adds_nothing(zero())
   ratios.sum_grows(zero(), zero(), before, last.worth_before(a))
-  ratios.sum_grows(
-    before,
-    last.worth_before(a),
-    plain_total(segments, count - 1, b),
-    last.worth_before(b),
-  )
 }
 
 pub proof fn total_never_falls(curve: Curve, a: Ratio, b: Ratio) {
@@ -143,7 +137,6 @@ proof fn target_stands_for_worth(curve: Curve, start: Fraction, worth: Ratio) {
       start.at_most(position)
     }
   } by {
-    ratios.difference_keeps_order(target, curve.total(position.value()), base)
     if position.at_most(start) { total_never_falls(curve, position.value(), start.value()) }
   }
 

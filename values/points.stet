@@ -59,9 +59,7 @@ proof fn two_settle_the_third(values: Valuation, origin: Fraction, a: Point, b: 
     values.total(b.position.value()),
   )
   ratios.difference_adds_back(to_a, to_b)
-  ratios.difference_adds_back(a.total.value(), b.total.value())
   ratios.difference_is_undone(to_b, to_a)
-  ratios.difference_is_undone(b.total.value(), a.total.value())
 }
 
 pub proof fn ends_sum_up_the_whole(start: Point, end: Point) {
@@ -93,23 +91,8 @@ pub proof fn answer_adds_its_point(
     values.explains(said + [answer]) == meets_all(values, origin, points + [next])
   } by {
     valuation.explains_one_more(values, said, answer)
-    meets_one_more(values, origin, points, next)
-    explaining_meets_each(values, points, said, origin)
     two_settle_the_third(values, origin, known, next)
     two_settle_the_third(values, origin, next, known)
-  }
-}
-
-proof fn explaining_meets_each(
-  values: Valuation,
-  points: [Point],
-  said: [Statement],
-  origin: Fraction,
-) {
-  require sum_up(points, said, origin)
-  claim values.explains(said) == meets_all(values, origin, points)
-  claim if values.explains(said) {
-    every point in points { meets(values, origin, point) }
   }
 }
 
@@ -138,8 +121,9 @@ pub proof fn level_point_adds_nothing(
     values.explains(said) == meets_all(values, origin, points + [next])
   } by {
     meets_one_more(values, origin, points, next)
-    explaining_meets_each(values, points, said, origin)
     valuation.worth_never_falls(values, origin, below.position, next.position)
+
+    // The total is held from above as well as from below.
     valuation.worth_never_falls(values, origin, next.position, above.position)
   }
 }
@@ -155,7 +139,6 @@ pub proof fn known_points_give_worth(
   claim implies(said, a.up_to(b))
 
   prove every values: Valuation { not values.explains(said) or values.bears_out(a.up_to(b)) } by {
-    explaining_meets_each(values, points, said, origin)
     two_settle_the_third(values, origin, a, b)
   }
 }
@@ -165,7 +148,6 @@ pub proof fn consistent_points_agree(points: [Point], said: [Statement], origin:
   claim all_agree(points)
 
   prove every values: Valuation { not values.explains(said) or all_agree(points) } by {
-    explaining_meets_each(values, points, said, origin)
     met_points_agree(values, origin, points)
   }
 }
@@ -176,7 +158,6 @@ proof fn met_points_agree(values: Valuation, origin: Fraction, points: [Point]) 
     every b in points { a.agrees_with(b) }
   } by {
     valuation.worth_never_falls(values, origin, a.position, b.position)
-    valuation.worth_never_falls(values, origin, b.position, a.position)
   }
 }
 
@@ -196,9 +177,6 @@ pub proof fn agreeing_points_are_consistent(points: [Point], said: [Statement], 
   prove every point in points { meets(values, start.position, point) } by {
     ratios.zero_differences(point.total.value())
   }
-
-  explaining_meets_each(values, points, said, start.position)
-  prove values.explains(said) by { unfold meets_all(values, start.position, points) }
 }
 
 spec fn Point.sample(self) -> Sample {

@@ -58,9 +58,6 @@ pub proof fn said_after_one_more(record: [Exchange], next: Exchange, claimant: I
     } else {
       before
     }
-
-  unfold said_by(record + [next], claimant)
-  unfold said_by(record, claimant)
 }
 
 // From `least` to `most`, including both.

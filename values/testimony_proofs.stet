@@ -31,7 +31,6 @@ proof fn ends_are_faithful(stretch: Span, start: Point, end: Point) {
 
   ratios.zero_differences(end.total.value())
   points.ends_sum_up_the_whole(start, end)
-  unfold are_faithful([start, end], [is_worth(stretch, end.total)], start)
   faithful_is_consistent([start, end], [is_worth(stretch, end.total)], start)
 }
 
@@ -43,9 +42,7 @@ proof fn dropped_points_agree(testimony: Testimony, next: Point) {
 
   if testimony.is_complete() { return }
   unfold are_kept_after(testimony.points, testimony.fixed, testimony.last().position)
-  prove every point in testimony.fixed { point.agrees_with(testimony.last()) } by {
-    unfold are_faithful(testimony.fixed, testimony.said, testimony.points[0])
-  }
+  prove every point in testimony.fixed { point.agrees_with(testimony.last()) }
 }
 
 proof fn knows_its_points(testimony: Testimony) {
@@ -66,14 +63,12 @@ proof fn stay_faithful(
   claim are_faithful(fixed + [next], said, start)
 
   unfold are_faithful(fixed, before, start)
-  unfold are_faithful(fixed + [next], said, start)
 }
 
 proof fn faithful_is_consistent(fixed: [Point], said: [Statement], start: Point) {
   require are_faithful(fixed, said, start)
   claim are_consistent(said)
 
-  unfold are_faithful(fixed, said, start)
   points.agreeing_points_are_consistent(fixed, said, start)
 }
 
@@ -115,24 +110,17 @@ pub proof fn can_add_level_point(testimony: Testimony, below: Point, next: Point
   require testimony.spans(next.position), testimony.can_judge(next.position)
   claim testimony.can_add(next, testimony.said)
 
-  prove every known in testimony.points {
-    known.agrees_with(below) and known.agrees_with(above)
-  } by {
-    unfold all_agree(testimony.points)
-  }
+  prove every known in testimony.points { known.agrees_with(below) and known.agrees_with(above) }
 
   (fixed, said, start) = (testimony.fixed, testimony.said, testimony.points[0])
-  knows_its_points(testimony)
   points.level_point_adds_nothing(fixed, said, start.position, below, next, above)
   dropped_points_agree(testimony, next)
-  stay_faithful(fixed, said, start, next, said)
 }
 
 pub proof fn implies_worth_between(testimony: Testimony, a: Point, b: Point) {
   require testimony.points.has(a), testimony.points.has(b)
   claim valuation.implies(testimony.said, a.up_to(b))
 
-  knows_its_points(testimony)
   points.known_points_give_worth(
     testimony.fixed,
     testimony.said,
@@ -147,8 +135,6 @@ pub proof fn implies_step_to(testimony: Testimony, next: Point, said: [Statement
   claim valuation.implies(said, testimony.last().up_to(next))
 
   (fixed, start) = (testimony.fixed + [next], testimony.points[0])
-  knows_its_points(testimony)
-  prove points.sum_up(fixed, said, start.position) by { unfold are_faithful(fixed, said, start) }
   points.known_points_give_worth(fixed, said, start.position, testimony.last(), next)
 }
 
@@ -157,6 +143,4 @@ pub proof fn implies_whole(testimony: Testimony, stretch: Span) {
   claim valuation.implies(testimony.said, is_worth(stretch, testimony.points[1].total))
 
   knows_its_points(testimony)
-  implies_worth_between(testimony, testimony.points[0], testimony.points[1])
-  ratios.zero_differences(testimony.points[1].total.value())
 }

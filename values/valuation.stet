@@ -83,13 +83,6 @@ pub proof fn explains_one_more(values: Valuation, said: [Statement], next: State
   claim values.explains(said + [next]) == (values.explains(said) and values.bears_out(next))
 }
 
-pub proof fn true_statement_is_consistent(values: Valuation, said: [Statement], next: Statement) {
-  require values.explains(said), values.bears_out(next)
-  claim values.explains(said + [next]) and are_consistent(said + [next])
-
-  explains_one_more(values, said, next)
-}
-
 pub proof fn bears_out_what_is_implied(values: Valuation, said: [Statement]) {
   require values.explains(said)
   claim every conclusion: Statement {
@@ -100,10 +93,6 @@ pub proof fn bears_out_what_is_implied(values: Valuation, said: [Statement]) {
 pub proof fn stays_implied(said: [Statement], next: Statement) {
   claim every conclusion: Statement {
     if implies(said, conclusion) { implies(said + [next], conclusion) }
-  }
-
-  prove every values: Valuation { not values.explains(said + [next]) or values.explains(said) } by {
-    explains_one_more(values, said, next)
   }
 }
 
@@ -120,7 +109,6 @@ pub proof fn worth_never_falls(values: Valuation, start: Fraction, a: Fraction, 
   if not a.at_most(b) { return }
   if values is :stepped(steps) { curve.total_never_falls(steps, a.value(), b.value()) }
   if values is :sampled(samples) { highest_never_falls(samples, a.value(), b.value()) }
-  prove values.total(a.value()).at_most(values.total(b.value()))
   ratios.difference_keeps_order(
     values.total(a.value()),
     values.total(b.value()),
