@@ -10,6 +10,8 @@
 3. By my own values, my piece is worth at least an equal fraction of the whole, whatever the others answer. Nothing is lost to rounding.
 4. An answer that contradicts my earlier ones is refused, and changes nothing. An answer that doesn't is never refused.
 5. I'm only asked what a span is worth, or where I'd put a mark. The record has every answer that was accepted, in order.
+6. Every worth that's reported for me is what my answers imply, and with `divide`, what my curve gives. My row of `worths` adds up to my whole.
+7. No answer, mine or anyone else's, can crash a division, and its questions come to an end.
 
 ## Other rules
 - Worth adds up along the line, is never negative, and no single position has any. Answers contradict each other if no such values fit them all.

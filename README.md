@@ -77,17 +77,38 @@ demo/main.stet divides by curves, and demo/ask.stet asks its questions at the te
 
 A `Fraction` comes from `from_int(3)`, `of(22, 7)` or `parse("2.5")`. It has `add`, `sub`, `mul`, `div`, `compare`, `is_less`, `==` and `to_float`. If you round the cuts, say to whole minutes, someone may fall short of their share. A fair share also doesn't rule out envy: a claimant may prefer another's piece.
 
-5,000 claimants with curves of 24 steps take about two seconds (test/large.stet).
+5,000 claimants with curves of 24 steps take a second or two (test/large.stet).
 
 ## What's proved
-These hold of every call that returns, for any number of claimants and any answers.
-- The pieces cover the stretch exactly, without overlap, and none is empty.
-- Each claimant has exactly one piece.
-- Each piece's reported `worth` is at least 1/n of its reported `whole`. The halving is proved to achieve that, and doesn't test it afterward.
-- The check of a worth or a mark passes exactly when it agrees with all that's been kept of that claimant's earlier answers, and a mark is also inside the part that's being cut.
+These hold for any stretch, any number of claimants, and any answers or curves. A claimant's *values* are any running total along the line that never falls, and needn't be a step curve (values/valuation.stet).
+
+**The pieces** (division.stet and proved.stet)
+- They cover the stretch exactly, without overlap, and none is empty. Each claimant has exactly one.
+- By any values that fit a claimant's answers in the record, their piece is worth at least 1/n of the whole, whatever the others answered. There always are such values, and they all give the `worth` and `whole` that the piece reports.
+- `worths` is there just when you ask for it, and has n rows of n. Each entry is what that claimant's answers imply. Their row adds up to their `whole`, and has their own piece at its `worth`.
+
+**The answers** (`Division.answer`)
+- An answer to an open question is accepted exactly when some values fit both it and all of that claimant's answers in the record. That includes the extra questions of `:every_piece`.
 - A refused answer changes nothing, and an accepted one is added to the record with its question.
-- Fractions are added, subtracted, multiplied, divided and compared exactly.
+- A mark never asks for more than its part is worth to that claimant.
+- The questions come to an end, as long as they get answers that are accepted.
 
-**Checked on every call.** `divide` checks that each piece's `worth` and `whole` are what its claimant's curve gives, and panics if they aren't. Reducing a fraction checks that the common factor divides it.
+**The curves** (values/curve.stet and `divide`)
+- `Curve.new` accepts exactly those lists of one or more steps that move forward and have no negative rate, and the curve has the steps that it was given.
+- A curve's `worth` is the sum of each step's rate times its overlap with the span. Its `mark` is the first position that has the worth, and is none only if there's no such position.
+- `divide` fails only if there are no curves, or one doesn't cover the stretch. Every answer in its record, and every `worth`, `whole` and entry of `worths`, is true of that claimant's curve.
 
-**Only tested.** A model that reads just the record tests the link between the proofs and what claimants said: that `worth`, `whole` and `worths` are what their answers imply, that the right answers are kept and checked against, and that a refusal's limits are exact. A curve's worths and marks are tested against a plain sum. Also only tested are the number of questions, that the cut is at the middle mark, that a division ends without a panic, and fractions' lowest terms, reading and printing.
+**The numbers.** Fractions are added, subtracted, multiplied, divided and ordered exactly.
+
+**Every call ends, and no answer causes a panic.** Nor does any input to `divide`, `Curve.new` or `Fraction.parse`. That proof leaves out three things:
+- The gcd of Stet's `big` package isn't proved. Reducing a fraction checks, on every call, that the factor divides it, and panics if not. Those are the package's only two calls of `panic`.
+- Running out of stack, in `big`'s arithmetic or in the merge sort of the marks.
+- Running out of memory. Nothing limits a number's digits, so limit the length of text that comes from strangers.
+
+`stet add` also tells you of two loops that may not end. Its count doesn't use all of the claims, by which both are proved to.
+
+## What's only tested
+- A refusal's kind and limits are right, every question has an answer that would be accepted, and nobody is asked for a worth that their answers already fix. A model that reads just the record judges arbitrary answers (tests/any_answers.tests).
+- The cut is at the middle mark, and ties and worthless parts go as NOTES.md says. That's compared with a plain halving, on uneven curves (tests/uneven_curves.tests).
+- The number and the order of the questions, and which step or claimant an error names.
+- Fractions are in lowest terms, which `==` relies on. They're read, printed and turned into floats correctly, and `Curve.of_ints` accepts what `Curve.new` would.
