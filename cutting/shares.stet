@@ -60,6 +60,11 @@ pub fn dividing_point(low: Fraction, high: Fraction, sharers: Count) -> Fraction
   bottom = low.denominator.mul(high.denominator).mul_int(sharers)
   middle = Fraction.of_big(from_low.add(from_high), bottom) else never
   proof weighted_mean_divides(low.top(), low.bottom(), high.top(), high.bottom(), left, sharers)
+
+  // These keep the search short in a program that adds the package.
+  proof unfold low.value()
+  proof unfold high.value()
+  proof unfold divides(middle, low, high, left, sharers)
   middle
 }
 
