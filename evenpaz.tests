@@ -10,6 +10,12 @@ expect divide(between(0, 1), []) fails :no_claimants
 expect divide(between(0, 9), [flat(0, 9, 1), flat(0, 8, 1)]) fails :curve_too_short(1)
 expect divide(between(0, 9), [flat(1, 9, 1), flat(0, 9, 1)]) fails :curve_too_short(0)
 
+test "a curve that divide refuses doesn't answer a division's first question either" {
+  (stretch, short) = (between(0, 12), flat(0, 2, 1))
+  expect divide(stretch, [short, flat(0, 12, 1)]) fails :curve_too_short(0)
+  expect Division.new(stretch, 2).question() is some(first) and short.answer(first.ask) is none
+}
+
 test "claimants with the same values get exactly equal shares, in order" {
   expect summary(divide(between(0, 1), List.filled(3, flat(0, 1, 1))))
     == ["0: 0 to 1/3, 1/3 of 1", "1: 1/3 to 2/3, 1/3 of 1", "2: 2/3 to 1, 1/3 of 1"]
