@@ -177,7 +177,10 @@ fn Curve.first_to_reach(self, target: Fraction) -> Fraction? {
 // Answers as a claimant with this curve would. Returns none for a mark that the curve can't reach.
 pub fn Curve.answer(self, ask: Ask) -> Fraction? {
   claim if result is some(answer) { Valuation.stepped(self).bears_out(ask.statement(answer)) }
-  claim if result is none {
+
+  // It never speaks for its claimant about any of the line that they left out.
+  claim @span.contains(ask.span()) or result is none
+  claim if result is none and @span.contains(ask.span()) {
     ask is :mark(marking)
       and (marking.worth.value().is_below(zero())
         or @worth_between(marking.part.start, marking.part.end).is_below(marking.worth.value()))

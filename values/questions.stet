@@ -16,6 +16,14 @@ pub type Ask =
 
 pub data Marking { part: Span, worth: Fraction }
 
+// The span that's to be valued or marked.
+pub fn Ask.span(self) -> read Span {
+  match self {
+    :worth(span) => span
+    :mark(marking) => marking.part
+  }
+}
+
 // What a claimant is saying when they give this answer.
 pub spec fn Ask.statement(self, answer: Fraction) -> Statement {
   match self {
