@@ -23,3 +23,4 @@
 - Someone who values the whole at nothing is asked no more, and their marks divide each part by length.
 - Refused answers aren't in the record.
 - `divide` refuses a curve that doesn't cover the stretch, and ignores any part of one that's outside it.
+- A curve's own `worth` and `mark` count what's outside the curve as worth nothing.

@@ -63,7 +63,7 @@ No: by earlier answers, the worth is at least 5 and at most 10
 0 gets 0 to 4
 1 gets 4 to 12
 ```
-A refusal holds the answers that would be accepted, and leaves the question open. If only some claimants have curves, `curve.answer(question.ask)` answers for them. To resume a division later, or take an answer back, start a new one and give it the answers in `division.record` that you want to keep.
+A refusal holds the answers that would be accepted, and leaves the question open. If only some claimants have curves, `curve.answer(question.ask)` answers for them, or returns none if their curve doesn't cover what's asked about. To resume a division later, or take an answer back, start a new one and give it the answers in `division.record` that you want to keep.
 
 demo/main.stet divides by curves, and demo/ask.stet asks its questions at the terminal.
 
@@ -90,12 +90,13 @@ These hold for any stretch, any number of claimants, and any answers or curves. 
 **The answers** (`Division.answer`)
 - An answer to an open question is accepted exactly when some values fit both it and all of that claimant's answers in the record. That includes the extra questions of `:every_piece`.
 - A refused answer changes nothing, and an accepted one is added to the record with its question.
-- A mark never asks for more than its part is worth to that claimant.
+- Every question is about a part of the stretch, and a mark never asks for more than its part is worth to that claimant.
 - The questions come to an end, as long as they get answers that are accepted.
 
 **The curves** (values/curve.stet and `divide`)
 - `Curve.new` accepts exactly those lists of one or more steps that move forward and have no negative rate, and the curve has the steps that it was given.
 - A curve's `worth` is the sum of each step's rate times its overlap with the span. Its `mark` is the first position that has the worth, and is none only if there's no such position.
+- A curve's `answer` is true of it. There's none for a span that it doesn't cover, and otherwise always one, unless a mark asks for less than 0 or more than its part is worth.
 - `divide` fails only if there are no curves, or one doesn't cover the stretch. Every answer in its record, and every `worth`, `whole` and entry of `worths`, is true of that claimant's curve.
 
 **The numbers.** Fractions are added, subtracted, multiplied, divided and ordered exactly.

@@ -138,6 +138,7 @@ pub fn Division.question(self) -> Question? {
   claim (result is none) == @is_finished()
   claim if result is some(question) {
     question.claimant < @claimants
+      and @stretch.contains(question.ask.span())
       and question.ask.is_answerable(said_by(@record, question.claimant))
   }
 

@@ -116,6 +116,7 @@ pub spec fn are_truthful(curves: [Curve], record: [Exchange]) -> Bool {
 
 fn answer_by_curves(edit asking: Division, curves: [Curve]) {
   proved require asking.claimants == curves.size and asking.record.is_empty()
+  proved require every own in curves { own.span.contains(asking.stretch) }
   claim asking.is_finished() and are_truthful(curves, asking.record)
   claim asking.stretch == old asking.stretch
     and asking.claimants == curves.size

@@ -146,7 +146,7 @@ pub fn Claimant.question(self) -> Ask {
 
   // The answer is taken to say just what the question asked.
   claim every answer: Fraction { result.statement(answer) == @statement(answer) }
-  claim result.is_answerable(@testimony.said)
+  claim result.span() == @part and result.is_answerable(@testimony.said)
 
   if not @has_valued_part() { return :worth(@part) }
   total = @total_at_mark()

@@ -135,7 +135,8 @@ pub fn Halving.question(self) -> Question? {
   proved require @is_at_rest()
   claim (result is none) == @is_finished()
   claim if result is some(question) {
-    question.ask.is_answerable(@hearing.said_by(question.claimant))
+    @stretch.contains(question.ask.span())
+      and question.ask.is_answerable(@hearing.said_by(question.claimant))
   }
 
   claim if result is some(question) {

@@ -174,7 +174,8 @@ fn Curve.first_to_reach(self, target: Fraction) -> Fraction? {
   segment.span.start.add(length)
 }
 
-// Answers as a claimant with this curve would. Returns none for a mark that the curve can't reach.
+// Answers as a claimant with this curve would. Returns none for a mark that the curve can't reach,
+// or a span that it doesn't cover. To guess that the rest is worthless could cost them their share.
 pub fn Curve.answer(self, ask: Ask) -> Fraction? {
   claim if result is some(answer) { Valuation.stepped(self).bears_out(ask.statement(answer)) }
 
@@ -186,6 +187,7 @@ pub fn Curve.answer(self, ask: Ask) -> Fraction? {
         or @worth_between(marking.part.start, marking.part.end).is_below(marking.worth.value()))
   }
 
+  if not @span.covers(ask.span()) { return none }
   proof valuation.stepped_has_curves_worths(self)
   match ask {
     :worth(span) => @worth(span)
