@@ -1,3 +1,5 @@
+import json { Json }
+
 fn ratio(top: Int, bottom: Int) -> Fraction { Fraction.of(top, bottom) else panic("divides by 0") }
 
 expect ratio(6, -4) == ratio(-3, 2)
@@ -46,6 +48,17 @@ test "a number of 6,000 digits is read, but is too large for a float" {
   huge = Fraction.parse("9".repeat(6_000)) else panic("wasn't read")
   expect "{huge}" == "9".repeat(6_000)
   expect huge.to_float() is none
+}
+
+// A caller's own record, which a format reads without the caller ever seeing the number's text.
+data Reply { answer: Fraction }
+
+Reply is Json
+
+test "an answer of 200,000 digits isn't read from JSON" {
+  body = "\{\"answer\": \"{"7".repeat(100_000)}/{"3".repeat(100_000)}\"}"
+  is_read = json.try_decode<Reply>(body) is not none
+  expect not is_read
 }
 
 // big's gcd isn't proved. Powers of 2 and 3 share no factor, so these are the lowest terms.
