@@ -1,3 +1,4 @@
+import bytes { Bytes }
 import json { Json }
 
 fn ratio(top: Int, bottom: Int) -> Fraction { Fraction.of(top, bottom) else panic("divides by 0") }
@@ -53,12 +54,33 @@ test "a number of 6,000 digits is read, but is too large for a float" {
 // A caller's own record, which a format reads without the caller ever seeing the number's text.
 data Reply { answer: Fraction }
 
-Reply is Json
+Reply is Json, Bytes
 
 test "an answer of 200,000 digits isn't read from JSON" {
   body = "\{\"answer\": \"{"7".repeat(100_000)}/{"3".repeat(100_000)}\"}"
   is_read = json.try_decode<Reply>(body) is not none
   expect not is_read
+}
+
+test "however it's written and read, a number has up to 5,000 digits above and below its line" {
+  size = each(3, 5_000, 5_001, 9_000)
+  (all, fewer) = ("7".repeat(size), "7".repeat(size - 1))
+  text =
+    each("", "-") + [all, "{all}/3", "3/{all}", "{fewer}.7", "0.{fewer}", ".{fewer}"][each(0..6)]
+
+  parsed = Fraction.parse(text)
+  expect (parsed is not none) == (size <= 5_000)
+  expect json.try_decode<Reply>("\{\"answer\": \"{text}\"}")?.answer == parsed
+
+  // An answer that was let in can't spoil a saved record.
+  reply = Reply { answer: parsed else return }
+  expect json.try_decode<Reply>(json.encode(reply)) == reply
+}
+
+test "a number of any length reads back from bytes" {
+  answer = Fraction.of_big(Integer.from_int(7).pow(9_000), Integer.from_int(3).pow(20_000))
+  reply = Reply { answer: answer else panic("divides by 0") }
+  expect bytes.try_decode<Reply>(bytes.encode(reply)) == reply
 }
 
 // big's gcd isn't proved. Powers of 2 and 3 share no factor, so these are the lowest terms.
