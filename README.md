@@ -77,6 +77,8 @@ demo/main.stet divides by curves, and demo/ask.stet asks its questions at the te
 
 A `Fraction` comes from `from_int(3)`, `of(22, 7)` or `parse("2.5")`. It has `add`, `sub`, `mul`, `div`, `compare`, `is_less`, `==` and `to_float`. If you round the cuts, say to whole minutes, someone may fall short of their share. A fair share also doesn't rule out envy: a claimant may prefer another's piece.
 
+`parse` reads up to 5,000 digits above and below the line, so that one claimant's answer can't stall your program. Pass `max_digits` to change that. A Fraction in your own record is written as a string. JSON keeps to the same limit when it reads one, while Stet's bytes and SQL rows read back any length.
+
 5,000 claimants with curves of 24 steps take a second or two (test/large.stet).
 
 ## What's proved
@@ -104,7 +106,7 @@ These hold for any stretch, any number of claimants, and any answers or curves. 
 **Every call ends, and no answer causes a panic.** Nor does any input to `divide`, `Curve.new` or `Fraction.parse`. That proof leaves out three things:
 - The gcd of Stet's `big` package isn't proved. Reducing a fraction checks, on every call, that the factor divides it, and panics if not. Those are the package's only two calls of `panic`.
 - Running out of stack, in `big`'s arithmetic or in the merge sort of the marks.
-- Running out of memory. Nothing limits a number's digits, so limit the length of text that comes from strangers.
+- Running out of memory. Only reading limits a number's digits, and arithmetic doesn't.
 
 `stet add` also tells you of two loops that may not end. Its count doesn't use all of the claims, by which both are proved to.
 

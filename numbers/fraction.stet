@@ -163,22 +163,25 @@ pub fn Fraction.is_negative(self) -> Bool {
   @numerator.compare(Integer.from_int(0)) < 0
 }
 
-// Reads a whole number, a fraction or a decimal, such as "3", "-22/7" or "0.25".
-pub fn Fraction.parse(text: Str) -> Fraction? {
+// Reads a whole number, a fraction or a decimal, such as "3", "-22/7" or "0.25". Returns none if
+// its numerator or denominator has more than `max_digits` before it's reduced, since reducing takes
+// time by the square of their length. For text that you trust, pass the text's size.
+pub fn Fraction.parse(text: Str, max_digits: Size = big.max_decimal_digits) -> Fraction? {
   claim never panics except [cancel, "deep recursion"]
 
   if text.cut('/') is (top, some(bottom)) {
-    return Fraction.of_big(try parse_integer(top), try parse_integer(bottom))
+    numerator = try Integer.parse_decimal(top, max_digits)
+    return Fraction.of_big(numerator, try Integer.parse_decimal(bottom, max_digits))
   }
 
   (whole, after_point) = text.cut('.')
   digits = after_point else ""
-  if not digits.bytes.all(byte => byte.is_digit()) { return none }
-  Fraction.of_big(try parse_integer("{whole}{digits}"), power_of_ten(digits.size))
-}
 
-// There's no limit on the digits, so that any fraction that's printed can be read back.
-fn parse_integer(text: Str) -> Integer? { Integer.parse_decimal(text, max_digits: text.size) }
+  // The denominator has one more digit than there are after the point.
+  if digits.size >= max_digits or not digits.bytes.all(byte => byte.is_digit()) { return none }
+  numerator = try Integer.parse_decimal("{whole}{digits}", max_digits)
+  Fraction.of_big(numerator, power_of_ten(digits.size))
+}
 
 fn power_of_ten(exponent: Size) -> Integer { Integer.from_int(10).pow(exponent) }
 
@@ -190,7 +193,11 @@ Fraction is Shown {
 }
 
 pub Fraction is FromText {
+  misfit = `must be a number such as "2.5" or "22/7", of up to 5,000 digits`
+
   fn read(text: Str) -> Fraction? { Fraction.parse(text) }
+
+  fn read_saved(text: Str) -> Fraction? { Fraction.parse(text, max_digits: text.size) }
 }
 
 // Returns the nearest float, for display, or none if that would be infinite.

@@ -45,8 +45,8 @@ test "what's printed reads back" (top: Int, bottom: Int) {
   expect Fraction.parse("{x}") == x
 }
 
-test "a number of 6,000 digits is read, but is too large for a float" {
-  huge = Fraction.parse("9".repeat(6_000)) else panic("wasn't read")
+test "a number of 6,000 digits is read on request, but is too large for a float" {
+  huge = Fraction.parse("9".repeat(6_000), max_digits: 6_000) else panic("wasn't read")
   expect "{huge}" == "9".repeat(6_000)
   expect huge.to_float() is none
 }
