@@ -1,0 +1,38 @@
+// Times work on long numbers. The unit is the time to reduce one of them from scratch, so the
+// machine's speed doesn't matter.
+import evenpaz { Curve, Fraction, Step }
+import random
+
+// The best of several runs, since other work may hold up any one of them.
+fn time_of(work: fn() -> Fraction?) -> Duration {
+  var best = 1h
+  for _ in 0..3 {
+    started = Clock.monotonic()
+    if (work() else panic("divides by 0")).is_zero() { panic("a result is wrong") }
+    best = min(best, Clock.monotonic() - started)
+  }
+
+  best
+}
+
+fn time_to_reduce(long: Fraction) -> Duration {
+  time_of(() => Fraction.of_big(long.numerator, long.denominator))
+}
+
+// Each hour's rate has a denominator of its own, so the total grows to some 25,000 digits.
+fn build_a_year_of_hours() {
+  var rng = random.new(1), steps = List<Step>()
+  for hour in 1..=8_760 {
+    rate = Fraction.of(1 + rng.below(1_000), 1 + rng.below(1_000_000)) else panic("divides by 0")
+    steps.push(Step { until: Fraction.from_int(hour), rate })
+  }
+
+  started = Clock.monotonic()
+  curve = Curve.new(Fraction.from_int(0), steps)
+  took = Clock.monotonic() - started
+  limit = time_to_reduce(curve.worth(curve.span)) * 1_500
+  Console.print("a year of hours took {took}, of {limit} allowed")
+  if took > limit { panic("a curve of fractional rates is slow to build") }
+}
+
+fn main() { build_a_year_of_hours() }
