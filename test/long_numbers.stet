@@ -1,5 +1,6 @@
 // Times work on long numbers. The unit is the time to reduce one of them from scratch, so the
 // machine's speed doesn't matter.
+import big { Integer }
 import evenpaz { Curve, Fraction, Step }
 import random
 
@@ -35,4 +36,26 @@ fn build_a_year_of_hours() {
   if took > limit { panic("a curve of fractional rates is slow to build") }
 }
 
-fn main() { build_a_year_of_hours() }
+// Only a short factor can cancel, so no operation should come near to reducing from scratch.
+fn combine_long_with_short() {
+  (top, bottom) = (Integer.from_int(3).pow(400_000), Integer.from_int(14).pow(160_000))
+  long = Fraction.of_big(top, bottom) else panic("divides by 0")
+  short = Fraction.of(-22, 21) else panic("divides by 0")
+  limit = time_to_reduce(long) / 10
+  for (a, b) in [(long, short), (short, long)] {
+    times = [
+      time_of(() => a.add(b)),
+      time_of(() => a.sub(b)),
+      time_of(() => a.mul(b)),
+      time_of(() => a.div(b)),
+    ]
+
+    Console.print("add, sub, mul and div took {times}, of {limit} allowed")
+    if times.any(took => took > limit) { panic("arithmetic with a short number is slow") }
+  }
+}
+
+fn main() {
+  combine_long_with_short()
+  build_a_year_of_hours()
+}
