@@ -79,7 +79,7 @@ A `Fraction` comes from `from_int(3)`, `of(22, 7)` or `parse("2.5")`. It has `ad
 
 `parse` reads up to 5,000 digits above and below the line, so that one claimant's answer can't stall your program. Pass `max_digits` to change that. A Fraction in your own record is written as a string. JSON keeps to the same limit when it reads one, while Stet's bytes and SQL rows read back any length.
 
-5,000 claimants with curves of 24 steps take a second or two (test/large.stet).
+5,000 claimants with curves of 24 steps take a second or two (test/large.stet). If a curve's rates have many different denominators, its exact totals grow with each step, and its memory with the square of their number: about 150 MB for 8,760 such steps. Whole and decimal rates don't do that.
 
 ## What's proved
 These hold for any stretch, any number of claimants, and any answers or curves. A claimant's *values* are any running total along the line that never falls, and needn't be a step curve (values/valuation.stet).

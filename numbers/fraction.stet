@@ -1,7 +1,7 @@
 // Exact fractions. A cut rarely falls on a round number, and a share often has nothing to spare, so
 // any rounding could leave someone short.
 
-import big { Integer }
+import big { Integer, Nat }
 import ./ratios { Ratio, zero }
 
 // A fraction of any size. It's kept in lowest terms, so `==` compares values.
@@ -59,19 +59,31 @@ pub fn Fraction.of_big(numerator: Integer, denominator: Integer) -> Fraction? {
   }
 
   if denominator.is_zero() { return none }
-  if denominator.negative { return reduced(numerator.neg(), denominator.neg()) }
-  reduced(numerator, denominator)
+  reduced(numerator, denominator, gcd(numerator, denominator))
 }
 
-fn reduced(numerator: Integer, denominator: Integer) -> Fraction {
-  proved require denominator.value() > 0
+// `common` is the greatest factor that the two share. A gcd of two long numbers is slow, so the
+// arithmetic works that out from its operands, one of which is often short.
+fn reduced(numerator: Integer, denominator: Integer, take common: Nat) -> Fraction {
+  proved require denominator.value() != 0
   claim result.is_ratio(numerator.value(), denominator.value())
-  claim result.value() == ratios.ratio(numerator.value(), denominator.value()) by {
+  claim if denominator.value() > 0 {
+    result.value() == ratios.ratio(numerator.value(), denominator.value())
+  } by {
     ratios.equality_rule(result.top(), result.bottom(), numerator.value(), denominator.value())
   }
 
-  common = numerator.magnitude.gcd(denominator.magnitude).to_integer()
-  Fraction { numerator: cancel(numerator, common), denominator: cancel(denominator, common) }
+  factor = Integer.from_sign_and_magnitude(denominator.negative, common)
+  Fraction { numerator: cancel(numerator, factor), denominator: cancel(denominator, factor) }
+}
+
+fn gcd(a: Integer, b: Integer) -> Nat { a.magnitude.gcd(b.magnitude) }
+
+// What cancels from the sum or difference of `a` and `b`, whose numerator is `top`. They're in
+// lowest terms, so it divides the square of what their denominators share.
+fn common_in_sum(top: Integer, a: Fraction, b: Fraction) -> Nat {
+  in_both = gcd(a.denominator, b.denominator)
+  top.magnitude.gcd(in_both.mul(in_both))
 }
 
 // big's gcd isn't proved, so this checks that it's a factor.
@@ -88,7 +100,7 @@ pub fn Fraction.add(self, other: Fraction) -> Fraction {
 
   proof ratios.sum_rule(@top(), @bottom(), other.top(), other.bottom())
   top = @numerator.mul(other.denominator).add(other.numerator.mul(@denominator))
-  reduced(top, @denominator.mul(other.denominator))
+  reduced(top, @denominator.mul(other.denominator), common_in_sum(top, self, other))
 }
 
 pub fn Fraction.sub(self, other: Fraction) -> Fraction {
@@ -96,14 +108,15 @@ pub fn Fraction.sub(self, other: Fraction) -> Fraction {
 
   proof ratios.difference_rule(@top(), @bottom(), other.top(), other.bottom())
   top = @numerator.mul(other.denominator).sub(other.numerator.mul(@denominator))
-  reduced(top, @denominator.mul(other.denominator))
+  reduced(top, @denominator.mul(other.denominator), common_in_sum(top, self, other))
 }
 
 pub fn Fraction.mul(self, other: Fraction) -> Fraction {
   claim result.value() == @value().times(other.value())
 
   proof ratios.product_rule(@top(), @bottom(), other.top(), other.bottom())
-  reduced(@numerator.mul(other.numerator), @denominator.mul(other.denominator))
+  common = gcd(@numerator, other.denominator).mul(gcd(other.numerator, @denominator))
+  reduced(@numerator.mul(other.numerator), @denominator.mul(other.denominator), common)
 }
 
 // Returns none if `other` is 0.
@@ -114,7 +127,9 @@ pub fn Fraction.div(self, other: Fraction) -> Fraction? {
   }
 
   proof has_sign_of_top(other)
-  Fraction.of_big(@numerator.mul(other.denominator), @denominator.mul(other.numerator))
+  if other.is_zero() { return none }
+  common = gcd(@numerator, other.numerator).mul(gcd(@denominator, other.denominator))
+  reduced(@numerator.mul(other.denominator), @denominator.mul(other.numerator), common)
 }
 
 proof fn multiplies_back(a: Fraction, b: Fraction, quotient: Fraction) {

@@ -12,7 +12,7 @@ expect ratio(1, 2).div(ratio(0, 1)) is none
 type Top = Int where -30_000 <= it <= 30_000
 type Bottom = Int where 1 <= it <= 30_000
 
-test "arithmetic follows the school rules, in lowest terms" (a: Top, b: Bottom, c: Top, d: Bottom) {
+fn expect_school_rules(a: Top, b: Bottom, c: Top, d: Bottom) {
   (x, y) = (ratio(a, b), ratio(c, d))
   expect x.numerator.to_int() == a / a.gcd(b) and x.denominator.to_int() == b / a.gcd(b)
   expect x.add(y) == ratio(a * d + c * b, b * d)
@@ -20,6 +20,19 @@ test "arithmetic follows the school rules, in lowest terms" (a: Top, b: Bottom, 
   expect x.mul(y) == ratio(a * c, b * d)
   expect x.div(y) == Fraction.of(a * d, b * c)
   expect x.compare(y) == (a * d - c * b).sign()
+}
+
+test "arithmetic follows the school rules, in lowest terms" (a: Top, b: Bottom, c: Top, d: Bottom) {
+  expect_school_rules(a, b, c, d)
+}
+
+// Drawn numbers seldom share a factor more than once.
+test "a factor cancels however often it's in each of the four parts" {
+  (tops, bottoms) = ([-12, -1, 0, 1, 2, 3, 4, 5, 9, 35], [1, 2, 3, 4, 8, 9, 12, 36])
+  (a, b) = (tops[each(0..tops.size)], bottoms[each(0..bottoms.size)])
+  for c in tops {
+    for d in bottoms { expect_school_rules(a, b, c, d) }
+  }
 }
 
 test "nothing is lost beyond 64 bits" (a: Int, b: Int) {
