@@ -1,7 +1,7 @@
 # evenpaz
 Divides a line, such as airtime, a shoreline or a night on a telescope, into one connected piece per claimant. By their own values, each of n claimants gets at least 1/n of the whole, whatever the others say.
 
-It uses Even-Paz halving. Everyone marks where they would divide the stretch, it's cut at the middle mark, and the same is done on each side. A claimant answers at most 1 + 2⌈log₂ n⌉ questions. All numbers are exact fractions, and the package reaches nothing outside itself.
+It uses Even-Paz halving. Everyone marks where they would divide the stretch, it's cut at the middle mark, and the same is done on each side. A claimant answers at most 1 + 2⌈log₂ n⌉ questions to get their piece. All numbers are exact fractions, and the package reaches nothing outside itself.
 
 To add it to a program, run `stet add PATH/TO/evenpaz local/evenpaz`.
 
@@ -63,7 +63,9 @@ No: by earlier answers, the worth is at least 5 and at most 10
 0 gets 0 to 4
 1 gets 4 to 12
 ```
-A refusal holds the answers that would be accepted, and leaves the question open. If only some claimants have curves, `curve.answer(question.ask)` answers for them, or returns none if their curve doesn't cover what's asked about. To resume a division later, or take an answer back, start a new one and give it the answers in `division.record` that you want to keep.
+A refusal holds the answers that would be accepted, and leaves the question open. If only some claimants have curves, `curve.answer(question.ask)` answers for them, or returns none if their curve doesn't cover what's asked about.
+
+To resume a division later, start a new one with the same arguments, and give it the answers in `division.record` in order. To take an answer back, stop just before it, and ask the rest again. Don't replay the later answers, since they could go to other questions and other claimants.
 
 demo/main.stet divides by curves, and demo/ask.stet asks its questions at the terminal.
 
@@ -113,5 +115,5 @@ These hold for any stretch, any number of claimants, and any answers or curves. 
 ## What's only tested
 - A refusal's kind and limits are right, every question has an answer that would be accepted, and nobody is asked for a worth that their answers already fix. A model that reads just the record judges arbitrary answers (tests/any_answers.tests).
 - The cut is at the middle mark, and ties and worthless parts go as NOTES.md says. That's compared with a plain halving, on uneven curves (tests/uneven_curves.tests).
-- The number and the order of the questions, and which step or claimant an error names.
+- The number and the order of the questions, resuming from a record, and which step or claimant an error names.
 - Fractions are in lowest terms, which `==` relies on. They're read, printed and turned into floats correctly, and `Curve.of_ints` accepts what `Curve.new` would.

@@ -70,6 +70,17 @@ fn expect_fair_by_record(outcome: Outcome, claimants: Int) {
   }
 }
 
+// A new division asks the record's questions again, so it can be resumed from any point.
+fn expect_replays(outcome: Outcome, valuing: Valuing) {
+  var again = Division.new(stretch, outcome.pieces.size, valuing)
+  for exchange in outcome.record {
+    expect again.question() == exchange.question
+    again.answer(exchange.answer)
+  }
+
+  expect again.outcome()?.pieces == outcome.pieces
+}
+
 type Few = Int where 1 <= it <= 9
 
 test "just the contradictions are refused, and the rest lead to fair pieces" (
@@ -82,6 +93,7 @@ test "just the contradictions are refused, and the rest lead to fair pieces" (
   while division.question() is some(question) { answer_somehow(edit division, question, edit rng) }
   outcome = division.outcome() else panic("isn't finished")
   expect_fair_by_record(outcome, claimants)
+  expect_replays(outcome, valuing)
   expect outcome.worths?.size == if valuing == :every_piece { some(claimants) } else { none }
   for claimant, row in outcome.worths else [] {
     expect row.map(worth => some(exactly(worth)))
