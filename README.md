@@ -98,10 +98,10 @@ These hold for any stretch, any number of claimants, and any answers or curves. 
 - The questions come to an end, as long as they get answers that are accepted.
 
 **The curves** (values/curve.stet and `divide`)
-- `Curve.new` accepts exactly those lists of one or more steps that move forward and have no negative rate, and the curve has the steps that it was given.
+- `Curve.new` accepts exactly those lists of one or more steps that move forward and have no negative rate, and the curve has the steps that it was given. So does `Curve.of_ints`. If `Curve.new` blames a step, that step has the fault that it names.
 - A curve's `worth` is the sum of each step's rate times its overlap with the span. Its `mark` is the first position that has the worth, and is none only if there's no such position.
 - A curve's `answer` is true of it. There's none for a span that it doesn't cover, and otherwise always one, unless a mark asks for less than 0 or more than its part is worth.
-- `divide` fails only if there are no curves, or one doesn't cover the stretch. Every answer in its record, and every `worth`, `whole` and entry of `worths`, is true of that claimant's curve.
+- `divide` fails only if there are no curves, or one doesn't cover the stretch, and its error says which. Every answer in its record, and every `worth`, `whole` and entry of `worths`, is true of that claimant's curve.
 
 **The numbers.** Fractions are added, subtracted, multiplied, divided and ordered exactly.
 
@@ -115,5 +115,6 @@ These hold for any stretch, any number of claimants, and any answers or curves. 
 ## What's only tested
 - A refusal's kind and limits are right, every question has an answer that would be accepted, and nobody is asked for a worth that their answers already fix. A model that reads just the record judges arbitrary answers (tests/any_answers.tests).
 - The cut is at the middle mark, and ties and worthless parts go as NOTES.md says. That's compared with a plain halving, on uneven curves (tests/uneven_curves.tests).
-- The number and the order of the questions, resuming from a record, and which step or claimant an error names.
-- Fractions are in lowest terms, which `==` relies on. They're read, printed and turned into floats correctly, and `Curve.of_ints` accepts what `Curve.new` would.
+- The number and the order of the questions, and resuming from a record.
+- Fractions are in lowest terms, which `==` relies on. They're read, printed and turned into floats correctly, and reading keeps to its limit on digits.
+- Arithmetic between a long number and a short one is quick (test/long_numbers.stet).

@@ -142,6 +142,8 @@ pub fn Division.question(self) -> Question? {
       and question.ask.is_answerable(said_by(@record, question.claimant))
   }
 
+  claim never panics except [fraction.cancel, "deep recursion"]
+
   match @stage {
     :opening(opening) => opening.question()
     :halving(halving) => halving.question()

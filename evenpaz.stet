@@ -67,6 +67,11 @@ DivideError is Shown {
 pub fn divide(stretch: Span, curves: [Curve], valuing: Valuing = :own_piece) -> Outcome
     fails DivideError {
   claim fails == (curves.is_empty() or curves.any(each => not each.span.contains(stretch)))
+  claim (fails :no_claimants) == curves.is_empty()
+  claim if fails :curve_too_short(blamed) {
+    curves.get(blamed) is some(own) and not own.span.contains(stretch)
+  }
+
   claim if succeeds {
     result.stretch == stretch and result.pieces.size == curves.size
   }

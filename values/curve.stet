@@ -78,6 +78,14 @@ pub spec fn are_valid(start: Fraction, steps: [Step]) -> Bool {
 pub fn Curve.new(start: Fraction, steps: [Step]) -> Curve fails CurveError {
   claim succeeds == (steps.size > 0 and are_valid(start, steps))
   claim if succeeds { result.span.start == start and result.steps() == steps }
+
+  // An error blames the right step, for the right reason.
+  claim (fails :no_steps) == steps.is_empty()
+  claim if fails :out_of_order(i) {
+    i < steps.size and steps[i].until.at_most(if i == 0 { start } else { steps[i - 1].until })
+  }
+
+  claim if fails :negative_rate(i) { i < steps.size and steps[i].rate.value().is_below(zero()) }
   claim never panics except [fraction.cancel, "deep recursion"]
 
   var segments = List<Segment>(), position = start, total = Fraction.from_int(0)
@@ -108,8 +116,15 @@ pub fn Curve.new(start: Fraction, steps: [Step]) -> Curve fails CurveError {
   Curve { span: Span.of(start, position) else never, segments }
 }
 
+pub spec fn are_valid_ints(start: Int, steps: [(Int, Int)]) -> Bool {
+  every i, step in steps {
+    step.0 > (if i == 0 { start } else { steps[i - 1].0 }) and step.1 >= 0
+  }
+}
+
 // Makes a curve from whole numbers. Each step is `(until, rate)`.
 pub fn Curve.of_ints(start: Int, steps: [(Int, Int)]) -> Curve fails CurveError {
+  claim succeeds == (steps.size > 0 and are_valid_ints(start, steps))
   claim if succeeds {
     result.span.start.is_int(start)
       and result.steps().size == steps.size
@@ -122,7 +137,9 @@ pub fn Curve.of_ints(start: Int, steps: [(Int, Int)]) -> Curve fails CurveError 
     Step { until: Fraction.from_int(until), rate: Fraction.from_int(rate) }
   })
 
-  Curve.new(Fraction.from_int(start), exact)
+  exact_start = Fraction.from_int(start)
+  proof are_as_valid_as_their_ints(start, steps, exact_start, exact)
+  Curve.new(exact_start, exact)
 }
 
 pub fn Curve.worth(self, span: Span) -> Fraction {

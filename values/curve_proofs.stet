@@ -208,3 +208,26 @@ proof fn is_first_reached(curve: Curve, index: Int, target: Ratio, length: Ratio
   is_reached_within(segment, target, length)
   total_within(curve, index, found)
 }
+
+proof fn are_as_valid_as_their_ints(
+  start: Int,
+  steps: [(Int, Int)],
+  exact_start: Fraction,
+  exact: [Step],
+) {
+  require exact_start.is_int(start), exact.size == steps.size
+  require every i, step in exact {
+    step.until.is_int(steps[i].0) and step.rate.is_int(steps[i].1)
+  }
+
+  claim are_valid(exact_start, exact) == are_valid_ints(start, steps)
+
+  prove every i, step in steps {
+    exact[i].until.at_most(if i == 0 { exact_start } else { exact[i - 1].until })
+        == (step.0 <= if i == 0 { start } else { steps[i - 1].0 })
+      and zero().at_most(exact[i].rate.value()) == (step.1 >= 0)
+  } by {
+    ratios.order_rule(step.0, 1, if i == 0 { start } else { steps[i - 1].0 }, 1)
+    ratios.order_rule(0, 1, step.1, 1)
+  }
+}
