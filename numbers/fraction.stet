@@ -126,7 +126,6 @@ pub fn Fraction.div(self, other: Fraction) -> Fraction? {
     if result is some(found) { multiplies_back(self, other, found) }
   }
 
-  proof has_sign_of_top(other)
   if other.is_zero() { return none }
   common = gcd(@numerator, other.numerator).mul(gcd(@denominator, other.denominator))
   reduced(@numerator.mul(other.denominator), @denominator.mul(other.numerator), common)

@@ -132,7 +132,6 @@ pub proof fn zero_adds_nothing(a: Ratio) {
   claim a.plus(zero()) == a
 
   is_own_ratio(a)
-  sum_rule(a.top, a.bottom, 0, 1)
 }
 
 pub proof fn difference_adds_back(low: Ratio, high: Ratio) {

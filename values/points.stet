@@ -42,11 +42,6 @@ spec fn meets_all(values: Valuation, origin: Fraction, points: [Point]) -> Bool 
   every point in points { meets(values, origin, point) }
 }
 
-proof fn meets_one_more(values: Valuation, origin: Fraction, points: [Point], next: Point) {
-  claim meets_all(values, origin, points + [next])
-    == (meets_all(values, origin, points) and meets(values, origin, next))
-}
-
 // Of two points and the worth between them, any two settle the third.
 proof fn two_settle_the_third(values: Valuation, origin: Fraction, a: Point, b: Point) {
   claim if meets(values, origin, a) { meets(values, origin, b) == values.bears_out(a.up_to(b)) }
@@ -120,7 +115,6 @@ pub proof fn level_point_adds_nothing(
   prove every values: Valuation {
     values.explains(said) == meets_all(values, origin, points + [next])
   } by {
-    meets_one_more(values, origin, points, next)
     valuation.worth_never_falls(values, origin, below.position, next.position)
 
     // The total is held from above as well as from below.
