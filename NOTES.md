@@ -3,6 +3,7 @@
 ## Open questions about the spec
 - **"Their worth to each claimant"** may mean each piece's worth to its owner, or to everyone. The first comes with the halving, and is always returned. The second takes up to n × n more questions, so it's returned when the caller asks for `:every_piece`.
 - **A claimant who values the whole stretch at nothing** isn't mentioned. They're accepted and get a piece like anyone else, though the others would do better without them.
+- **How long a number may be** isn't mentioned. Text and JSON are read up to 5,000 digits, so a longer cut, which a long curve of fractional rates can give, doesn't read back from JSON. Without a limit, an answer of 2 MB takes seconds just to read.
 
 ## Rules that must always hold
 1. The pieces cover the stretch exactly. Nothing is left over, and nothing is given twice.

@@ -79,7 +79,7 @@ demo/main.stet divides by curves, and demo/ask.stet asks its questions at the te
 
 A `Fraction` comes from `from_int(3)`, `of(22, 7)` or `parse("2.5")`. It has `add`, `sub`, `mul`, `div`, `compare`, `is_less`, `==` and `to_float`. If you round the cuts, say to whole minutes, someone may fall short of their share. A fair share also doesn't rule out envy: a claimant may prefer another's piece.
 
-`parse` reads up to 5,000 digits above and below the line, so that one claimant's answer can't stall your program. Pass `max_digits` to change that. A Fraction in your own record is written as a string. JSON keeps to the same limit when it reads one, while Stet's bytes and SQL rows read back any length.
+`parse` reads up to 5,000 digits above and below the line, since a claimant could stall your program by sending millions. Pass `max_digits` to change that. A Fraction in your own record is written as a string. JSON keeps to the same limit when it reads one, while Stet's bytes and SQL rows read back any length.
 
 5,000 claimants with curves of 24 steps take a second or two (test/large.stet). If a curve's rates have many different denominators, its exact totals grow with each step, and its memory with the square of their number: about 150 MB for 8,760 such steps. Whole and decimal rates don't do that.
 
@@ -106,7 +106,7 @@ These hold for any stretch, any number of claimants, and any answers or curves. 
 **The numbers.** Fractions are added, subtracted, multiplied, divided and ordered exactly.
 
 **Every call ends, and no answer causes a panic.** Nor does any input to `divide`, `Curve.new` or `Fraction.parse`. That proof leaves out three things:
-- The gcd of Stet's `big` package isn't proved. Reducing a fraction checks, on every call, that the factor divides it, and panics if not. Those are the package's only two calls of `panic`.
+- The gcd of Stet's `big` package isn't proved, and so neither is the common factor that's worked out with it. Reducing a fraction checks, on every call, that the factor divides it, and panics if not. Those are the package's only two calls of `panic`.
 - Running out of stack, in `big`'s arithmetic or in the merge sort of the marks.
 - Running out of memory. Only reading limits a number's digits, and arithmetic doesn't.
 

@@ -175,7 +175,7 @@ pub fn Division.answer(edit self, answer: Fraction) fails Refusal {
   // Every accepted answer brings the end nearer.
   claim if succeeds { @steps_left() < (old self).steps_left() }
 
-  // No answer loses the division. `cancel` only panics if big's gcd is wrong.
+  // No answer loses the division. `cancel` only panics if it's given a wrong factor.
   claim never panics except [fraction.cancel, "deep recursion"]
   claim terminates
 

@@ -86,7 +86,7 @@ fn common_in_sum(top: Integer, a: Fraction, b: Fraction) -> Nat {
   top.magnitude.gcd(in_both.mul(in_both))
 }
 
-// big's gcd isn't proved, so this checks that it's a factor.
+// big's gcd isn't proved, so this checks that what's made from it is a factor.
 fn cancel(n: Integer, factor: Integer) -> Integer {
   claim result.value() * factor.value() == n.value() and factor.value() != 0
 
