@@ -1,27 +1,38 @@
 # Notes
 
 ## Open questions about the spec
-- **"Their worth to each claimant"** may mean each piece's worth to its owner, or to everyone. The first comes with the halving, and is always returned. The second takes up to n × n more questions, so it's returned when the caller asks for `:every_piece`.
-- **A claimant who values the whole stretch at nothing** isn't mentioned. They're accepted and get a piece like anyone else, though the others would do better without them.
-- **How long a number may be** isn't mentioned. Text and JSON are read up to 5,000 digits, so a longer cut, which a long curve of fractional rates can give, doesn't read back from JSON. Without a limit, an answer of 2 MB takes seconds just to read.
+None.
 
 ## Rules that must always hold
 1. The pieces cover the stretch exactly. Nothing is left over, and nothing is given twice.
-2. Every claimant gets one piece, which is connected and longer than nothing.
-3. By my own values, my piece is worth at least an equal fraction of the whole, whatever the others answer. Nothing is lost to rounding.
+2. Every claimant gets one piece, which is connected and longer than nothing. With slots, every cut is on a boundary, so a piece has at least one slot.
+3. My *share* is 1/n of my whole. By any values that fit my answers, and whatever the others answer:
+   - Without slots, my piece is worth at least my share. Nothing is lost to rounding.
+   - With slots, I'm never short by more than the worth of the one slot outside my piece that I value most.
 4. An answer that contradicts my earlier ones is refused, and changes nothing. An answer that doesn't is never refused.
 5. I'm only asked what a span is worth, or where I'd put a mark. The record has every answer that was accepted, in order.
-6. Every worth that's reported for me is what my answers imply, and with `divide`, what my curve gives. My row of `worths` adds up to my whole.
+6. Every worth that's reported for me is what my answers imply, and with `divide`, what my curve gives. My row of `worths` adds up to my whole. My shortfall is my share less my piece's worth, or zero if I have my share.
 7. No answer, mine or anyone else's, can crash a division, and its questions come to an end.
 
 ## Other rules
 - Worth adds up along the line, is never negative, and no single position has any. Answers contradict each other if no such values fit them all.
 - Everyone values the whole stretch first, in order of their numbers. After that, the leftmost part is finished before the next is begun.
-- With an odd number in a part, the left side gets the extra claimant, and the cut is the median mark. With an even number, it's the earlier of the two middle marks.
+- With an odd number in a part, the left side gets the extra claimant. Without slots, the cut is the last mark that goes left.
 - Of equal marks, the one that was made first goes left.
 - Where a worthless span makes many marks true, any of them is accepted, and a curve gives the first.
 - Nobody is asked for a worth that their answers already fix, so the record doesn't have it.
-- Someone who values the whole at nothing is asked no more, and their marks divide each part by length.
+- Someone who values the whole at nothing gets a piece like anyone else. They're asked no more, and their marks divide each part by length.
+- Each piece's worth to its owner is always returned. The full table comes only on request.
+- Text and JSON are read up to 5,000 digits by default, so a longer cut doesn't read back from JSON.
 - Refused answers aren't in the record.
 - `divide` refuses a curve that doesn't cover the stretch, and ignores any part of one that's outside it.
 - A curve's own `worth` and `mark` count what's outside the curve as worth nothing.
+
+## Other rules, with slots
+- Slots are given by a length, counted from the stretch's start, or by a list of boundaries in increasing order. The stretch's ends are always boundaries, and may be listed. With a length, the last slot may be shorter, and time and memory don't grow with the count of slots.
+- These are refused before any question: a length that isn't positive, a listed boundary that's outside the stretch or not after the one before it, and fewer slots than claimants. The first bad boundary is the one that's named, and if it has both faults, it's called outside.
+- A mark asks for the lesser of the amount without slots, and the part's worth to that claimant less one of their shares for each claimant on the right side. If that's zero or less, they aren't asked, and their mark is the part's start, unless they value the whole at nothing. A mark that isn't asked for is made in its claimant's turn.
+- Marks may fall anywhere, and decide who goes left just as they do without slots. Then:
+  1. The cut is the boundary nearest to halfway between the last mark that goes left and the first that goes right, or the later of two equally near.
+  2. But if both of those marks are strictly inside one slot, and anyone in the part values it at less than one of their shares for each claimant in it, the cut is that slot's end.
+  3. Then, if a side would have fewer slots than claimants, the cut moves just far enough to give it one each.
