@@ -13,6 +13,7 @@ must terminate
 
 import ./cutting/piece
 import ./cutting/shares
+import ./cutting/slots
 import ./division
 import ./numbers/fraction
 import ./numbers/ratios
@@ -27,6 +28,11 @@ pub type Span = span.Span
 pub type Curve = curve.Curve
 pub type Step = curve.Step
 pub type CurveError = curve.CurveError
+
+pub type Slots = slots.Slots
+pub type SlotError = slots.SlotError
+pub type Listed = slots.Listed
+pub type Shortage = slots.Shortage
 
 pub type Division = division.Division
 pub type Valuing = division.Valuing

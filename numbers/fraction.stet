@@ -42,6 +42,12 @@ pub fn Fraction.from_int(n: Int) -> Fraction {
   Fraction { numerator: Integer.from_int(n), denominator: Integer.from_int(1) }
 }
 
+pub fn Fraction.from_big(n: Integer) -> Fraction {
+  claim result.is_int(n.value())
+
+  Fraction { numerator: n, denominator: Integer.from_int(1) }
+}
+
 // Returns none if the denominator is 0.
 pub fn Fraction.of(numerator: Int, denominator: Int) -> Fraction? {
   claim (result is none) == (denominator == 0)
@@ -175,6 +181,17 @@ pub fn Fraction.is_negative(self) -> Bool {
   claim result == @value().is_below(zero())
 
   @numerator.compare(Integer.from_int(0)) < 0
+}
+
+// Rounds down to a whole number.
+pub fn Fraction.floor(self) -> Integer {
+  (@numerator.div_rem_floor(@denominator) else never).quotient
+}
+
+// Rounds up to a whole number.
+pub fn Fraction.ceiling(self) -> Integer {
+  division = @numerator.div_rem_floor(@denominator) else never
+  if division.remainder.is_zero() { division.quotient } else { division.quotient.add_int(1) }
 }
 
 // Reads a whole number, a fraction or a decimal, such as "3", "-22/7" or "0.25". Returns none if

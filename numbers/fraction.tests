@@ -26,6 +26,12 @@ test "arithmetic follows the school rules, in lowest terms" (a: Top, b: Bottom, 
   expect_school_rules(a, b, c, d)
 }
 
+test "a fraction is rounded down and up as an Int's division is" {
+  (top, bottom) = (each(-7..=7), each(1..=3))
+  expect ratio(top, bottom).floor().to_int() == top.floor_div(bottom)
+  expect ratio(top, bottom).ceiling().to_int() == top.ceil_div(bottom)
+}
+
 // Drawn numbers seldom share a factor more than once.
 test "a factor cancels however often it's in each of the four parts" {
   (tops, bottoms) = ([-12, -1, 0, 1, 2, 3, 4, 5, 9, 35], [1, 2, 3, 4, 8, 9, 12, 36])
