@@ -2,7 +2,7 @@
 // cut, until they have a part to themselves.
 
 import ../numbers/fraction { Fraction }
-import ../numbers/ratios { ratio, zero }
+import ../numbers/ratios { Ratio, ratio, zero }
 import ../numbers/span { Span }
 import ../values/points { Point }
 import ../values/questions { Ask, Marking, Refusal }
@@ -13,30 +13,39 @@ import ../values/valuation { Statement, are_consistent, implies, is_worth }
 import ./hearing { Hearing, Turn }
 import ./piece { Piece }
 import ./shares { Count, Share, dividing_point, left_count }
+import ./slots { Slots }
 
 // `part` is the span that they share with others, and `sharers` counts them too. `low` and `high`
-// are the outermost points in it that are known to be enough. Just after a cut, one of those is
-// their mark, and valuing the new part moves it out to the cut.
+// are their points at its ends. Just after a cut, one of those is their mark, and valuing the new
+// part moves it to the cut.
 pub type Claimant {
   pub readonly id: Size,
   pub readonly share: Share,
   pub readonly part: Span,
   pub readonly sharers: Count,
   pub readonly testimony: Testimony,
+  pub readonly slots: ProofOnly<Slots?>,
+  is_in_slots: Bool,
   low: Point,
   high: Point,
 }
-  // By their own answers, the part holds a share for everyone who's in it.
+  claim @is_in_slots == (@slots is not none)
   claim @share.whole == @testimony.points[1].total
   claim @testimony.points.has(@low) and @testimony.points.has(@high)
-  claim @share.fits_between(@low.total, @high.total, @sharers)
-  claim @part.start.at_most(@low.position) and @high.position.at_most(@part.end)
+  // Without slots, by their own answers, the part holds a share for everyone who's in it.
+  claim @is_in_slots or @share.fits_between(@low.total, @high.total, @sharers)
+  claim @is_in_slots or (@part.start.at_most(@low.position) and @high.position.at_most(@part.end))
   claim @low.position == @part.start or @high.position == @part.end
   claim @testimony.spans(@part.start) and @testimony.spans(@part.end) and @testimony.is_complete()
 
 // Starts from the claimant's first answer, which is what the whole stretch is worth.
-pub fn Claimant.new(id: Size, claimants: Count, stretch: Span, whole: Fraction) -> Claimant
-    fails Refusal {
+pub fn Claimant.new(
+  id: Size,
+  claimants: Count,
+  stretch: Span,
+  whole: Fraction,
+  slots: Slots? = none,
+) -> Claimant fails Refusal {
   claim fails == whole.value().is_below(zero())
   claim if succeeds {
     result.id == id
@@ -52,7 +61,17 @@ pub fn Claimant.new(id: Size, claimants: Count, stretch: Span, whole: Fraction) 
   testimony = Testimony.new(stretch, whole)
   (share, low, high) = (Share { whole, claimants }, testimony.points[0], testimony.points[1])
   proof shares.whole_holds_all(share, low.total)
-  Claimant { id, share, part: stretch, sharers: claimants, testimony, low, high }
+  Claimant {
+    id,
+    share,
+    part: stretch,
+    sharers: claimants,
+    testimony,
+    slots: proof_only(slots),
+    is_in_slots: slots is not none,
+    low,
+    high,
+  }
 }
 
 // What stays with a claimant as they move from group to group.
@@ -93,43 +112,73 @@ pub fn Claimant.has_valued_part(self) -> Bool {
 // What the part is worth to them.
 pub fn Claimant.worth(self) -> Fraction {
   proved require @has_valued_part()
-  claim @share.fits_in(result, @sharers)
+  claim @is_in_slots or @share.fits_in(result, @sharers)
   claim implies(@testimony.said, is_worth(@part, result)) by {
     implies_worth_between(@testimony, @low, @high)
   }
 
   worth = @high.total.sub(@low.total)
-  proof shares.difference_holds_as_many(@share, @low.total, @high.total, worth, @sharers)
+  proof if not @is_in_slots {
+    shares.difference_holds_as_many(@share, @low.total, @high.total, worth, @sharers)
+  }
+
   worth
+}
+
+// The part is worth less to them than one of their shares for each claimant in it.
+pub spec fn Claimant.lacks_shares(self) -> Bool {
+  not @share.fits_between(@low.total, @high.total, @sharers)
+}
+
+// Nobody is short without slots, so then there's nothing to work out.
+pub fn Claimant.is_short(self) -> Bool {
+  proved require @has_valued_part()
+  claim result == @lacks_shares()
+
+  @is_in_slots and @worth().is_less(@share.times(@sharers))
 }
 
 // Their part, once they have it to themselves.
 pub fn Claimant.piece(self) -> Piece {
   proved require @has_valued_part() and @sharers == 1
-  claim result.claimant == @id and result.span == @part and result.is_fair(@share.claimants)
+  claim result.claimant == @id and result.span == @part
+  claim @is_in_slots or result.is_fair(@share.claimants)
   claim every hearing: Hearing { not @is_in(hearing) or hearing.backs(result) } by {
     implies_whole(@testimony, hearing.stretch)
   }
 
-  Piece { claimant: @id, span: @part, worth: @worth(), whole: @share.whole }
+  worth = @worth()
+  shortfall = if @is_short() { @share.times(1).sub(worth) } else { Fraction.from_int(0) }
+  Piece { claimant: @id, span: @part, worth, whole: @share.whole, shortfall }
 }
 
-// They don't need asking if they've valued their part, and either it's theirs or it's worthless.
+// What their mark is to have on its left. It's the lesser of two amounts: the left side's fraction
+// of the part's worth, and what's over once the right side has its shares. The second is the lesser
+// just when they're short.
+spec fn Claimant.worth_to_mark(self) -> Ratio {
+  (worth, left) = (shares.rise(@low.total, @high.total), left_count(@sharers))
+  if @lacks_shares() { return worth.minus(@share.worth_of(@sharers - left)) }
+  worth.times(ratio(left, @sharers))
+}
+
+// They don't need asking if they've valued their part, and either it's theirs or there's no worth
+// to mark.
 pub spec fn Claimant.has_question(self) -> Bool {
-  not @has_valued_part() or (@sharers > 1 and not @high.total.at_most(@low.total))
+  not @has_valued_part() or (@sharers > 1 and zero().is_below(@worth_to_mark()))
 }
 
 pub fn Claimant.needs_asking(self) -> Bool {
   claim result == @has_question()
 
-  not @has_valued_part() or (@sharers > 1 and @low.total.is_less(@high.total))
+  if not @has_valued_part() { return true }
+  if @sharers == 1 { return false }
+  if @is_short() { @low.total.is_less(@total_at_mark()) } else { @low.total.is_less(@high.total) }
 }
 
-// What an answer is taken to say. Up to a mark lies the left side's fraction of the part's worth.
+// What an answer is taken to say.
 pub spec fn Claimant.statement(self, answer: Fraction) -> Statement {
   if not @has_valued_part() { return is_worth(@part, answer) }
-  worth = shares.rise(@low.total, @high.total).times(ratio(left_count(@sharers), @sharers))
-  Statement { start: @part.start, end: answer, worth }
+  Statement { start: @part.start, end: answer, worth: @worth_to_mark() }
 }
 
 pub spec fn Claimant.turn(self, answer: Fraction) -> Turn {
@@ -160,9 +209,17 @@ pub fn Claimant.question(self) -> Ask {
 }
 
 fn Claimant.total_at_mark(self) -> Fraction {
-  proved require @sharers >= 2
-  claim shares.divides(result, @low.total, @high.total, left_count(@sharers), @sharers)
-  claim shares.is_inside(result, @low.total, @high.total)
+  proved require @sharers >= 2 and @has_valued_part()
+  claim shares.rise(@low.total, result) == @worth_to_mark()
+  claim if @lacks_shares() {
+    not @high.total.at_most(result)
+  } else {
+    shares.is_inside(result, @low.total, @high.total)
+  }
+
+  if @is_short() {
+    return @high.total.sub(@share.times(@sharers - left_count(@sharers)))
+  }
 
   dividing_point(@low.total, @high.total, @sharers)
 }
@@ -208,7 +265,9 @@ fn Claimant.widen_to(edit self, point: Point, said: ProofOnly<List<Statement>>) 
   spec (low, high) = (@low, @high)
   @testimony.add(point, said)
   if @low.position == @part.start { @high = point } else { @low = point }
-  proof shares.wider_holds_as_many(@share, low.total, high.total, @low.total, @high.total, @sharers)
+  proof if not @is_in_slots {
+    shares.wider_holds_as_many(@share, low.total, high.total, @low.total, @high.total, @sharers)
+  }
 }
 
 // Checks their answer to where the mark goes.
@@ -229,16 +288,21 @@ pub spec fn Claimant.said_after(self, mark: Point) -> [Statement] {
 }
 
 pub spec fn Claimant.can_mark(self, mark: Point) -> Bool {
-  @testimony.can_add(mark, @said_after(mark))
-    and @part.surrounds(mark.position)
-    and shares.divides(mark.total, @low.total, @high.total, left_count(@sharers), @sharers)
+  @testimony.can_add(mark, @said_after(mark)) and @is_own_mark(mark)
 }
 
-// Any mark is true of someone who values the part at nothing, so theirs divides it by length.
-pub fn Claimant.indifferent_mark(self) -> Point {
+spec fn Claimant.is_own_mark(self, mark: Point) -> Bool {
+  if @lacks_shares() and not @has_question() { return mark == @low }
+  @part.surrounds(mark.position) and shares.rise(@low.total, mark.total) == @worth_to_mark()
+}
+
+// Someone who's too short to spare any of the part marks its start. Anyone else who isn't asked
+// values the whole at nothing. Any mark is true of them, so theirs divides the part by length.
+pub fn Claimant.unasked_mark(self) -> Point {
   proved require @sharers >= 2 and not @has_question()
   claim @can_mark(result)
 
+  if @is_short() { return @low }
   mark = Point {
     position: dividing_point(@part.start, @part.end, @sharers),
     total: @total_at_mark(),
@@ -251,18 +315,16 @@ pub fn Claimant.indifferent_mark(self) -> Point {
 // A claimant who has marked their part, and is waiting for the cut.
 pub type Bid { pub readonly claimant: Claimant, pub readonly mark: Point }
   claim @claimant.sharers >= 2 and @claimant.has_valued_part()
-  claim @claimant.part.surrounds(@mark.position) and @claimant.testimony.points.has(@mark)
-  // Whichever side they're sent to, it holds a share for everyone who goes there.
-  claim @claimant.share.fits_between(
-    @claimant.low.total,
-    @mark.total,
-    left_count(@claimant.sharers),
-  )
-  claim @claimant.share.fits_between(
-    @mark.total,
-    @claimant.high.total,
-    @claimant.sharers - left_count(@claimant.sharers),
-  )
+  claim @claimant.is_own_mark(@mark) and @claimant.testimony.points.has(@mark)
+  // Unless they're short, each side of their mark holds a share for everyone who goes to that side.
+  claim @claimant.lacks_shares()
+    or @claimant.share.fits_between(@claimant.low.total, @mark.total, left_count(@claimant.sharers))
+  claim @claimant.lacks_shares()
+    or @claimant.share.fits_between(
+      @mark.total,
+      @claimant.high.total,
+      @claimant.sharers - left_count(@claimant.sharers),
+    )
 
 pub fn Bid.new(take claimant: Claimant, mark: Point) -> Bid {
   proved require claimant.sharers >= 2 and claimant.has_valued_part() and claimant.can_mark(mark)
@@ -270,14 +332,17 @@ pub fn Bid.new(take claimant: Claimant, mark: Point) -> Bid {
   claim result.claimant.testimony.said == (old claimant).said_after(mark)
 
   spec (low, high, sharers) = (claimant.low.total, claimant.high.total, claimant.sharers)
-  proof shares.both_sides_hold_theirs(
-    claimant.share,
-    mark.total,
-    low,
-    high,
-    left_count(sharers),
-    sharers,
-  )
+  proof if not claimant.lacks_shares() {
+    shares.both_sides_hold_theirs(
+      claimant.share,
+      mark.total,
+      low,
+      high,
+      left_count(sharers),
+      sharers,
+    )
+  }
+
   claimant.testimony.add(mark, proof_only(claimant.said_after(mark)))
   Bid { claimant, mark }
 }
@@ -290,17 +355,17 @@ pub fn Bid.left_count(self) -> Count { left_count(@claimant.sharers) }
 
 pub fn Bid.right_count(self) -> Count { @claimant.sharers - @left_count() }
 
-// `side` reaches from the part's start at least as far as their mark.
+// `side` reaches from the part's start, and without slots, at least as far as their mark.
 pub spec fn Bid.can_go_left(self, side: Span) -> Bool {
   side.start == @claimant.part.start
-    and @mark.position.at_most(side.end)
+    and (@claimant.is_in_slots or @mark.position.at_most(side.end))
     and side.end.at_most(@claimant.part.end)
 }
 
-// `side` reaches from the part's end at least as far back as their mark.
+// `side` reaches from the part's end, and without slots, at least as far back as their mark.
 pub spec fn Bid.can_go_right(self, side: Span) -> Bool {
   side.end == @claimant.part.end
-    and side.start.at_most(@mark.position)
+    and (@claimant.is_in_slots or side.start.at_most(@mark.position))
     and @claimant.part.start.at_most(side.start)
 }
 

@@ -33,5 +33,37 @@ test "the right side can't be worth less than their mark left over" {
 
 test "someone who values nothing isn't asked for a mark" {
   claimant = Claimant.new(0, 3, between(0, 9), number(0))
-  expect not claimant.needs_asking() and claimant.indifferent_mark().position == number(6)
+  expect not claimant.needs_asking() and claimant.unasked_mark().position == number(6)
+}
+
+// One of four claimants, whose share is 20. They marked 5, but the cut was at 4, and they say that
+// their side is worth `worth`.
+fn cut_short(worth: Int) -> Claimant {
+  claimant =
+    Claimant.new(0, 4, between(0, 10), number(80), Slots.of_length(between(0, 10), number(2)))
+  var moved = Bid.new(claimant, claimant.check_mark(number(5))).go_left(between(0, 4))
+  moved.value_part(number(worth))
+  moved
+}
+
+test "a side that ends before their mark can't be worth more than they marked" {
+  expect cut_short(41) fails :worth_outside(_)
+  expect not cut_short(40).is_short() and cut_short(39).is_short()
+}
+
+test "someone who's short marks what's over once the right side has its shares" {
+  expect cut_short(30).question() == :mark(Marking { part: between(0, 4), worth: number(10) })
+}
+
+test "someone with nothing over isn't asked, and marks the part's start" {
+  claimant = cut_short(each(0, 7, 20))
+  expect not claimant.needs_asking() and claimant.unasked_mark().position == number(0)
+}
+
+test "a piece reports how far it is from their share" {
+  (mark, worth, shortfall) = each((1, 0, 20), (1, 19, 1), (1, 20, 0), (3, 21, 0))
+  claimant = cut_short(30)
+  var owner = Bid.new(claimant, claimant.check_mark(number(mark))).go_right(between(2, 4))
+  owner.value_part(number(worth))
+  expect owner.piece().shortfall == number(shortfall)
 }

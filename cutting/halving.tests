@@ -12,7 +12,13 @@ fn halving_of(wholes: [Int]) -> Halving {
 }
 
 fn piece(claimant: Size, start: Int, end: Int, worth: Int, whole: Int) -> Piece {
-  Piece { claimant, span: between(start, end), worth: number(worth), whole: number(whole) }
+  Piece {
+    claimant,
+    span: between(start, end),
+    worth: number(worth),
+    whole: number(whole),
+    shortfall: number(0),
+  }
 }
 
 test "a lone claimant gets it all, and isn't asked any more" {

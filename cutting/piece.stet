@@ -4,7 +4,8 @@ import ../numbers/fraction { Fraction }
 import ../numbers/span { Span }
 
 // `worth` is what the piece is worth to its claimant, and `whole` is what the whole stretch is.
-pub data Piece { claimant: Size, span: Span, worth: Fraction, whole: Fraction }
+// `shortfall` is their share of that whole less `worth`, or 0 if they have their share.
+pub data Piece { claimant: Size, span: Span, worth: Fraction, whole: Fraction, shortfall: Fraction }
 
 // worth >= whole / claimants
 pub spec fn Piece.is_fair(self, claimants: Int) -> Bool {

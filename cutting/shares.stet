@@ -10,6 +10,17 @@ pub type Count = Int where 1 <= it <= Size.max_items()
 // What one claimant is owed, which is `whole / claimants`.
 pub data Share { whole: Fraction, claimants: Count }
 
+// What this many shares come to.
+pub spec fn Share.worth_of(self, shares: Int) -> Ratio {
+  @whole.value().times(ratio(shares, @claimants))
+}
+
+pub fn Share.times(self, shares: Count) -> Fraction {
+  claim result.value() == @worth_of(shares)
+
+  @whole.mul(Fraction.of(shares, @claimants) else never)
+}
+
 // worth >= shares * whole / claimants
 pub spec fn Share.fits_in(self, worth: Fraction, shares: Int) -> Bool {
   shares * @whole.top() * worth.bottom() <= @claimants * worth.top() * @whole.bottom()
@@ -19,7 +30,7 @@ pub spec fn Share.fits_in(self, worth: Fraction, shares: Int) -> Bool {
 pub spec fn Share.fits_between(self, low: Fraction, high: Fraction, shares: Int) -> Bool {
   opaque
 
-  @whole.value().times(ratio(shares, @claimants)).at_most(rise(low, high))
+  @worth_of(shares).at_most(rise(low, high))
 }
 
 // middle - low == (high - low) * left / sharers
