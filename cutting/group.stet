@@ -8,7 +8,9 @@ import ../values/valuation { are_consistent }
 import ./claimant { Bid, Claimant }
 import ./hearing { Hearing, Turn }
 import ./ranking { sorted_by_mark }
+import ./rounding { Parting, cut_in_slots }
 import ./shares { Count, left_count }
+import ./slots { Slots }
 
 // Claimants take their turns from the end of `waiting`, and move to `bids` once they've marked.
 pub type Group {
@@ -131,9 +133,9 @@ pub fn Group.place_mark(edit self, mark: Point) {
   @bids.push(Bid.new(member, mark))
 }
 
-// Cuts at the middle mark, and returns the groups on its left and right. Those whose marks are at
-// or before the cut go left, and the rest have marks at or after it, so nobody's side is too small.
-pub fn Group.cut(take self) -> (Group, Group) {
+// Cuts the part, and returns the groups on its left and right. Those with the earlier marks go
+// left.
+pub fn Group.cut(take self, slots: Slots? = none) -> (Group, Group) {
   proved require @waiting.is_empty()
   spec left = result.0
   spec right = result.1
@@ -155,12 +157,29 @@ pub fn Group.cut(take self) -> (Group, Group) {
   }
 
   var bids = sorted_by_mark(take @bids)
-  middle = bids[left_count(@size) - 1].mark.position
+  middle = position_of_cut(@part, bids, slots)
   right_bids = bids.split_off(left_count(@size))
 
   left_part = Span.of(@part.start, middle) else never
   right_part = Span.of(middle, @part.end) else never
   (left_group(bids, left_part), right_group(right_bids, right_part))
+}
+
+// Without slots, it's the middle mark. Those who go left have marks at or before that, and the rest
+// have marks at or after it, so nobody's side is too small.
+fn position_of_cut(part: Span, bids: [Bid], slots: Slots?) -> Fraction {
+  left = left_count(bids.size)
+  last_left_mark = bids[left - 1].mark.position
+  given = slots else return last_left_mark
+  parting = Parting {
+    left,
+    right: bids.size - left,
+    last_left_mark,
+    first_right_mark: bids[left].mark.position,
+    is_anyone_short: bids.any(bid => bid.claimant.is_short()),
+  }
+
+  cut_in_slots(given, part, parting)
 }
 
 spec fn Group.is_made_from(self, bids: [Bid]) -> Bool {

@@ -1,9 +1,11 @@
 import ../tests/helpers { between, number }
 
 // Everyone values 0 to 10 at 60, and they answer with these marks in turn.
-fn marked(marks: [Int]) -> Group {
-  members =
-    List.filled_by(marks.size, id => Claimant.new(id, marks.size, between(0, 10), number(60)))
+fn marked(marks: [Int], slots: Slots? = none) -> Group {
+  members = List.filled_by(
+    marks.size,
+    id => Claimant.new(id, marks.size, between(0, 10), number(60), slots),
+  )
   var group = Group.new(between(0, 10), members)
   for mark in marks { group.answer(number(mark)) }
   group
@@ -30,4 +32,11 @@ test "of equal marks, the one that was made first goes left" {
 
 test "a mark at an end of the part is refused, since a side would be empty" {
   expect marked([5, each(0, 10)]) fails :mark_outside(_)
+}
+
+test "in slots, the marks decide who goes left, even if the cut is on their other side" {
+  slots = Slots.of_length(between(0, 10), number(2))
+  (left, right) = marked([9, 8, 7, 9], slots).cut(slots)
+  expect left.part == between(0, 6) and left.turns() == [2, 1]
+  expect right.part == between(6, 10) and right.turns() == [0, 3]
 }
