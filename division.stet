@@ -7,6 +7,7 @@ import ./cutting/hearing {
 import ./cutting/opening { Opening }
 import ./cutting/piece { Piece, have_one_each, run_between }
 import ./cutting/shares { Count }
+import ./cutting/slots { SlotError, Slots }
 import ./numbers/fraction { Fraction }
 import ./numbers/span { Span }
 import ./survey { Survey }
@@ -18,9 +19,11 @@ pub type Valuing = own_piece | every_piece
 
 // A finished division. The pieces are in order along the line, and the record is in the order that
 // its questions were asked. With `:every_piece`, `worths[claimant][i]` is what `pieces[i]` is worth
-// to that claimant. With `:own_piece`, `worths` is none.
+// to that claimant. With `:own_piece`, `worths` is none. `slots` is none if cuts could fall
+// anywhere.
 pub type Outcome {
   pub readonly stretch: Span,
+  pub readonly slots: Slots?,
   pub readonly pieces: List<Piece>,
   pub readonly worths: List<List<Fraction>>?,
   pub readonly record: List<Exchange>,
@@ -30,8 +33,8 @@ pub type Outcome {
   // Each claimant has one piece.
   claim have_one_each(@pieces, @pieces.size)
   claim every piece in @pieces { piece.claimant < @pieces.size }
-  // Each piece's `worth` is at least an equal fraction of its `whole`.
-  claim every piece in @pieces { piece.is_fair(@pieces.size) }
+  // Without slots, each piece's `worth` is at least an equal fraction of its `whole`.
+  claim @slots is not none or every piece in @pieces { piece.is_fair(@pieces.size) }
   // Those two numbers follow from its claimant's answers in the record.
   claim every piece in @pieces {
     implies(said_by(@record, piece.claimant), is_worth(piece.span, piece.worth))
@@ -66,6 +69,7 @@ type Stage = opening(Opening) | halving(Halving) | survey(Halving, Survey)
 
 pub type Division {
   pub readonly stretch: Span,
+  pub readonly slots: Slots?,
   pub readonly claimants: Count,
   pub readonly valuing: Valuing,
   pub readonly record: List<Exchange>,
@@ -99,15 +103,27 @@ spec fn Stage.hearing(self) -> Hearing {
 // Starts to divide the stretch among claimants who are numbered from 0.
 pub fn Division.new(stretch: Span, claimants: Count, valuing: Valuing = :own_piece) -> Division {
   claim result.stretch == stretch and result.claimants == claimants and result.valuing == valuing
-  claim result.record.is_empty()
+  claim result.record.is_empty() and result.slots is none
 
+  Division.start(stretch, none, claimants, valuing)
+}
+
+// Starts to divide the slots' stretch in whole slots. It fails if there are fewer than claimants.
+pub fn Division.in_slots(slots: Slots, claimants: Count, valuing: Valuing = :own_piece) -> Division
+    fails SlotError {
+  slots.check_room(claimants)
+  Division.start(slots.stretch, slots, claimants, valuing)
+}
+
+fn Division.start(stretch: Span, slots: Slots?, claimants: Count, valuing: Valuing) -> Division {
   proof silence_is_true_to_no_record(stretch, claimants)
   Division {
     stretch,
+    slots,
     claimants,
     valuing,
     record: [],
-    stage: :opening(Opening.new(stretch, claimants)),
+    stage: :opening(Opening.new(stretch, claimants, slots)),
   }
 }
 
@@ -214,12 +230,14 @@ pub fn Division.outcome(self) -> Outcome? {
     :opening(_) => never
     :halving(halving) => Outcome {
       stretch: @stretch,
+      slots: @slots,
       pieces: halving.pieces,
       worths: none,
       record: @record,
     }
     :survey(halving, survey) => Outcome {
       stretch: @stretch,
+      slots: @slots,
       pieces: halving.pieces,
       worths: survey.rows,
       record: @record,

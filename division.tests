@@ -89,3 +89,38 @@ test "a refusal says what would be accepted" {
   expect "{Refusal.mark_outside(between(0, 2))}"
     == "by earlier answers, the mark is after 0 and before 2"
 }
+
+test "one question at a time, in slots" {
+  var division = Division.in_slots(Slots.of_length(between(0, 12), number(3)), 2)
+  division.expect_asks(0, worth_of(0, 12), 10)
+  division.expect_asks(1, worth_of(0, 12), 10)
+  division.expect_asks(0, mark_in(0, 12, 5), 4)
+  division.expect_asks(1, mark_in(0, 12, 5), 8)
+  expect division.answer(number(3)) fails :worth_outside(limits)
+    and limits == Limits { least: number(5), most: number(10) }
+  division.expect_asks(0, worth_of(0, 6), 7)
+  division.expect_asks(1, worth_of(6, 12), 6)
+
+  outcome = division.outcome() else panic("isn't finished")
+  expect outcome.pieces.map(
+    piece => "{piece.claimant}: {piece.span}, {piece.worth}, short by {piece.shortfall}"
+  ) == ["0: 0 to 6, 7, short by 0", "1: 6 to 12, 6, short by 0"]
+}
+
+test "fewer slots than claimants are refused before any question" {
+  fives = Slots.of_length(between(0, 12), number(5))
+  expect Division.in_slots(fives, 4) fails :too_few_slots(counts)
+    and counts.slots == 3
+    and counts.claimants == 4
+}
+
+test "an empty list is one slot, which is enough for one claimant" {
+  one = Slots.of_boundaries(between(0, 12), [])
+  expect Division.in_slots(one, 2) fails :too_few_slots(counts)
+    and counts.slots == 1
+    and counts.claimants == 2
+
+  var division = Division.in_slots(one, 1)
+  division.expect_asks(0, worth_of(0, 12), 10)
+  expect division.outcome()?.pieces.map(piece => piece.span) == [between(0, 12)]
+}

@@ -8,8 +8,10 @@ import ./numbers/ratios { Ratio, ratio, zero }
 import ./values/questions { said_by }
 import ./values/valuation { Valuation, bears_out_what_is_implied }
 
-// If my own answers were truthful, I'm never short of my share, whatever the others answered.
+// Without slots, if my own answers were truthful, I'm never short of my share, whatever the others
+// answered.
 pub proof fn nobody_truthful_is_short(outcome: Outcome, mine: Piece, my_values: Valuation) {
+  require outcome.slots is none
   require outcome.pieces.has(mine), my_values.explains(said_by(outcome.record, mine.claimant))
 
   spec whole = my_values.worth(outcome.stretch.start, outcome.stretch.end)

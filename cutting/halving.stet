@@ -11,11 +11,13 @@ import ./group { Group, others_are_unmoved }
 import ./hearing { Hearing, Turn, turn_of }
 import ./piece { Piece, have_one_each, run_between }
 import ./shares { Count }
+import ./slots { Slots }
 
 // `owners` has each piece's claimant. `groups` is a stack, with the leftmost last.
 pub type Halving {
   pub readonly stretch: Span,
   pub readonly claimants: Count,
+  pub readonly slots: Slots?,
   pub readonly pieces: List<Piece>,
   pub readonly hearing: ProofOnly<Hearing>,
   owners: List<Claimant>,
@@ -30,7 +32,7 @@ pub type Halving {
       == if 0 <= id < @claimants { 1 } else { 0 }
   }
   claim @pieces.size + @groups.sum(group => group.size) == @claimants
-  claim every piece in @pieces { piece.is_fair(@claimants) }
+  claim @slots is not none or every piece in @pieces { piece.is_fair(@claimants) }
   claim every group in @groups { group.is_in(@hearing) }
   claim @hearing.stretch == @stretch and @hearing.said.size == @claimants
   claim every piece in @pieces { @hearing.backs(piece) }
@@ -73,6 +75,7 @@ pub spec fn are_newcomers(members: [Claimant], hearing: Hearing) -> Bool {
 
 pub fn Halving.new(
   stretch: Span,
+  slots: Slots?,
   take members: List<Claimant>,
   hearing: ProofOnly<Hearing>,
 ) -> Halving {
@@ -87,6 +90,7 @@ pub fn Halving.new(
   var halving = Halving {
     stretch,
     claimants,
+    slots,
     pieces: [],
     hearing,
     owners: [],
@@ -186,7 +190,7 @@ fn Halving.cut_group(edit self) {
   proved require @groups.last() is some(group) and group.waiting.is_empty()
   claim @is_of_same(old self) and @steps_left() < (old self).steps_left()
 
-  (left, right) = (@groups.pop() else never).cut()
+  (left, right) = (@groups.pop() else never).cut(@slots)
   @groups.push(right)
   @groups.push(left)
 }

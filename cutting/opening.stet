@@ -7,10 +7,12 @@ import ./claimant { Claimant }
 import ./halving { Halving, are_newcomers }
 import ./hearing { Hearing, turn_of }
 import ./shares { Count }
+import ./slots { Slots }
 
 pub type Opening {
   pub readonly stretch: Span,
   pub readonly claimants: Count,
+  pub readonly slots: Slots?,
   pub readonly hearing: ProofOnly<Hearing>,
   members: List<Claimant>,
 }
@@ -18,10 +20,11 @@ pub type Opening {
   claim @members.size < @claimants and are_newcomers(@members, @hearing)
   claim every id in @members.size..@claimants { @hearing.said[id].is_empty() }
 
-pub fn Opening.new(stretch: Span, claimants: Count) -> Opening {
+pub fn Opening.new(stretch: Span, claimants: Count, slots: Slots? = none) -> Opening {
   Opening {
     stretch,
     claimants,
+    slots,
     hearing: proof_only(Hearing.silent(stretch, claimants)),
     members: [],
   }
@@ -52,12 +55,12 @@ pub fn Opening.answer(edit self, whole: Fraction) -> Halving? fails Refusal {
   }
 
   hearing: ProofOnly<Hearing> = proof_only(@hearing.after(turn))
-  @members.push(Claimant.new(@members.size, @claimants, @stretch, whole))
+  @members.push(Claimant.new(@members.size, @claimants, @stretch, whole, @slots))
   if @members.size < @claimants {
     @hearing = hearing
     return none
   }
 
   @hearing = proof_only(Hearing.silent(@stretch, @claimants))
-  Halving.new(@stretch, replace(edit @members, []), hearing)
+  Halving.new(@stretch, @slots, replace(edit @members, []), hearing)
 }
