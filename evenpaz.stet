@@ -2,7 +2,8 @@
 // everyone gets at least an equal fraction of the whole.
 //
 // Call `divide` if you have each claimant's values as a `Curve`, or start a `Division` to answer
-// its questions one at a time.
+// its questions one at a time. If cuts may only fall in some places, make `Slots` of those, and
+// call `divide_in_slots` or `Division.in_slots`.
 
 pub module
 
@@ -79,43 +80,46 @@ pub fn divide(stretch: Span, curves: [Curve], valuing: Valuing = :own_piece) -> 
   }
 
   claim if succeeds {
-    result.stretch == stretch and result.pieces.size == curves.size
-  }
-
-  // The worths that it reports, by which an Outcome is fair, are those of the claimants' curves.
-  claim if succeeds {
-    every owned in result.pieces {
-      curves.get(owned.claimant) is some(own)
-        and owned.worth.value() == own.worth_between(owned.span.start, owned.span.end)
-        and owned.whole.value() == own.worth_between(stretch.start, stretch.end)
-    }
+    result.stretch == stretch and result.slots is none and result.pieces.size == curves.size
   }
 
   claim if succeeds { (result.worths is none) == (valuing == :own_piece) }
-  claim if succeeds and result.worths is some(rows) {
-    every claimant, own in curves {
-      every i, owned in result.pieces {
-        rows[claimant][i].value() == own.worth_between(owned.span.start, owned.span.end)
-      }
-    }
+  claim if succeeds {
+    reports_the_curves(result, curves) and are_truthful(curves, result.record)
   }
 
-  claim if succeeds { are_truthful(curves, result.record) }
   claim never panics except [fraction.cancel, "deep recursion"]
   claim terminates
 
-  if curves.is_empty() { fail :no_claimants }
-  for claimant, each in curves {
-    invariant every earlier in curves[..claimant] { earlier.span.contains(stretch) }
+  check_curves(stretch, curves)
+  outcome_by_curves(Division.new(stretch, curves.size, valuing), curves)
+}
 
-    if not each.span.covers(stretch) { fail :curve_too_short(claimant) }
-  }
+// Divides the slots' stretch as `divide` does, but in whole slots. That can leave a claimant short
+// of their share, so see each piece's `shortfall`.
+pub fn divide_in_slots(slots: Slots, curves: [Curve], valuing: Valuing = :own_piece) -> Outcome
+    fails DivideError | SlotError {
+  check_curves(slots.stretch, curves)
+  outcome_by_curves(Division.in_slots(slots, curves.size, valuing), curves)
+}
 
-  var asking = Division.new(stretch, curves.size, valuing)
-  answer_by_curves(edit asking, curves)
-  outcome = asking.outcome() else never
-  proof worths_are_the_curves(outcome, curves)
-  outcome
+// The worths that it reports, by which an Outcome is fair, are those of the claimants' curves.
+pub spec fn reports_the_curves(outcome: Outcome, curves: [Curve]) -> Bool {
+  outcome.pieces.size == curves.size
+    and (every owned in outcome.pieces {
+      curves.get(owned.claimant) is some(own)
+        and owned.worth.value() == own.worth_between(owned.span.start, owned.span.end)
+        and owned.whole.value() == own.worth_between(outcome.stretch.start, outcome.stretch.end)
+    })
+    and if outcome.worths is some(rows) {
+      every claimant, own in curves {
+        every i, owned in outcome.pieces {
+          rows[claimant][i].value() == own.worth_between(owned.span.start, owned.span.end)
+        }
+      }
+    } else {
+      true
+    }
 }
 
 // Every answer in the record is true of its claimant's curve.
@@ -123,6 +127,22 @@ pub spec fn are_truthful(curves: [Curve], record: [Exchange]) -> Bool {
   every claimant, own in curves {
     Valuation.stepped(own).explains(questions.said_by(record, claimant))
   }
+}
+
+fn check_curves(stretch: Span, curves: [Curve]) fails DivideError {
+  if curves.is_empty() { fail :no_claimants }
+  for claimant, each in curves {
+    invariant every earlier in curves[..claimant] { earlier.span.contains(stretch) }
+
+    if not each.span.covers(stretch) { fail :curve_too_short(claimant) }
+  }
+}
+
+fn outcome_by_curves(take asking: Division, curves: [Curve]) -> Outcome {
+  answer_by_curves(edit asking, curves)
+  outcome = asking.outcome() else never
+  proof worths_are_the_curves(outcome, curves)
+  outcome
 }
 
 fn answer_by_curves(edit asking: Division, curves: [Curve]) {
