@@ -1,5 +1,5 @@
 // Divides large inputs in the built package, and checks the pieces against the curves.
-import evenpaz { Curve, Fraction, Outcome, Span, Valuing }
+import evenpaz { Curve, Fraction, Outcome, Slots, Span, Valuing }
 import random
 
 const length = 86_400_000
@@ -17,7 +17,8 @@ fn check(outcome: Outcome, curves: [Curve]) {
   var reached = copy outcome.stretch.start
   for piece in outcome.pieces {
     curve = curves[piece.claimant]
-    scaled = curve.worth(piece.span).mul(Fraction.from_int(curves.size))
+    if outcome.slots is none and not piece.shortfall.is_zero() { panic("a piece is short") }
+    scaled = curve.worth(piece.span).add(piece.shortfall).mul(Fraction.from_int(curves.size))
     if scaled.is_less(curve.worth(outcome.stretch)) { panic("a piece is too small") }
     if piece.span.start != reached { panic("two pieces don't meet") }
     reached = piece.span.end
@@ -26,21 +27,46 @@ fn check(outcome: Outcome, curves: [Curve]) {
   if reached != outcome.stretch.end { panic("some of the stretch is left over") }
 }
 
-fn run(claimants: Int, steps: Int, valuing: Valuing) {
+fn run(claimants: Int, steps: Int, valuing: Valuing, slots: Slots? = none) -> Outcome {
   var rng = random.new(1), curves = List<Curve>()
   for _ in 0..claimants { curves.push(random_curve(edit rng, steps)) }
 
   started = Clock.monotonic()
-  outcome = evenpaz.divide(curves[0].span, curves, valuing)
+  outcome = match slots {
+    none => evenpaz.divide(curves[0].span, curves, valuing)
+    some(given) => evenpaz.divide_in_slots(given, curves, valuing)
+  }
+
   took = Clock.monotonic() - started
   check(outcome, curves)
   Console.print(
     "{claimants} claimants, {steps} steps, {valuing}: {outcome.record.size} questions in {took}"
   )
+
+  outcome
+}
+
+// Each of these slots' boundaries is a whole number of `slot_length`.
+fn run_in_slots(claimants: Int, slots: Slots, slot_length: Fraction) {
+  Console.print("In {slots.count} slots:")
+  for piece in run(claimants, 24, :own_piece, slots).pieces {
+    if piece.span.end.div(slot_length)?.denominator.to_int() != 1 {
+      panic("a cut is inside a slot")
+    }
+  }
 }
 
 fn main() {
-  run(5_000, 24, :own_piece)
-  run(3, 100_000, :own_piece)
-  run(300, 24, :every_piece)
+  _ = run(5_000, 24, :own_piece)
+  _ = run(3, 100_000, :own_piece)
+  _ = run(300, 24, :every_piece)
+
+  day = Span.of_ints(0, length) else panic("the day is empty")
+  for text in ["17280", "1/1{"0".repeat(30)}"] {
+    slot_length = Fraction.parse(text) else panic("wasn't read")
+    run_in_slots(5_000, Slots.of_length(day, slot_length), slot_length)
+  }
+
+  listed = Slots.of_boundaries(day, List.filled_by(864_000, i => Fraction.from_int(100 * i)))
+  run_in_slots(5_000, listed, Fraction.from_int(100))
 }

@@ -1,7 +1,7 @@
 // Claimants answer as they please, and the model judges what the division does with each answer.
-import evenpaz { Division, Exchange, Fraction, Limits, Outcome, Question, Refusal, Valuing }
+import evenpaz { Division, Exchange, Fraction, Limits, Outcome, Question, Refusal, Slots, Valuing }
 import random
-import ./helpers { between, number, ratio }
+import ./helpers { Rate, between, number, ratio }
 import ./model { possible_worths }
 
 const stretch = between(0, 6)
@@ -66,19 +66,39 @@ fn expect_fair_by_record(outcome: Outcome, claimants: Int) {
   for piece in outcome.pieces {
     expect possible_worths(outcome.record, piece.claimant, piece.span) == exactly(piece.worth)
     expect possible_worths(outcome.record, piece.claimant, stretch) == exactly(piece.whole)
-    expect not piece.worth.mul(number(claimants)).is_less(piece.whole)
+    missing = piece.whole.mul(ratio(1, claimants)).sub(piece.worth)
+    expect piece.shortfall == if missing.is_negative() { number(0) } else { missing }
+    if outcome.slots is none {
+      expect not piece.worth.mul(number(claimants)).is_less(piece.whole)
+    }
   }
 }
 
 // A new division asks the record's questions again, so it can be resumed from any point.
-fn expect_replays(outcome: Outcome, valuing: Valuing) {
-  var again = Division.new(stretch, outcome.pieces.size, valuing)
+fn expect_replays(outcome: Outcome, take again: Division) {
   for exchange in outcome.record {
     expect again.question() == exchange.question
     again.answer(exchange.answer)
   }
 
   expect again.outcome()?.pieces == outcome.pieces
+}
+
+// Answers all of a new division's questions, and has the model judge each step and the outcome.
+fn judged_outcome(start: Division, seed: u64) -> Outcome {
+  (claimants, valuing) = (start.claimants, start.valuing)
+  var division = copy start, rng = random.new(seed)
+  while division.question() is some(question) { answer_somehow(edit division, question, edit rng) }
+  outcome = division.outcome() else panic("isn't finished")
+  expect_fair_by_record(outcome, claimants)
+  expect_replays(outcome, start)
+  expect outcome.worths?.size == if valuing == :every_piece { some(claimants) } else { none }
+  for claimant, row in outcome.worths else [] {
+    expect row.map(worth => some(exactly(worth)))
+      == outcome.pieces.map(piece => possible_worths(outcome.record, claimant, piece.span))
+  }
+
+  outcome
 }
 
 type Few = Int where 1 <= it <= 9
@@ -89,14 +109,19 @@ test "just the contradictions are refused, and the rest lead to fair pieces" (
   seed: u64,
 ) {
   set_time_limit(120s)
-  var division = Division.new(stretch, claimants, valuing), rng = random.new(seed)
-  while division.question() is some(question) { answer_somehow(edit division, question, edit rng) }
-  outcome = division.outcome() else panic("isn't finished")
-  expect_fair_by_record(outcome, claimants)
-  expect_replays(outcome, valuing)
-  expect outcome.worths?.size == if valuing == :every_piece { some(claimants) } else { none }
-  for claimant, row in outcome.worths else [] {
-    expect row.map(worth => some(exactly(worth)))
-      == outcome.pieces.map(piece => possible_worths(outcome.record, claimant, piece.span))
-  }
+  expect judged_outcome(Division.new(stretch, claimants, valuing), seed).slots is none
+}
+
+test "in slots too, just the contradictions are refused, and every cut is on a boundary" (
+  claimants: Few,
+  spare: Rate,
+  valuing: Valuing,
+  seed: u64,
+) {
+  set_time_limit(120s)
+  count = claimants + spare * spare
+  slots = Slots.of_length(stretch, ratio(6, count))
+  outcome = judged_outcome(Division.in_slots(slots, claimants, valuing), seed)
+  boundaries = List.filled_by(count + 1, i => ratio(6 * i, count))
+  expect outcome.pieces.all(piece => boundaries.has(piece.span.end))
 }
