@@ -1,4 +1,4 @@
-import ../tests/helpers { between, number, ratio }
+import ../tests/helpers { between, number }
 
 fn listed(boundaries: [Int]) -> Slots {
   Slots.of_boundaries(between(0, 12), boundaries.map(number))
@@ -12,8 +12,8 @@ test "slots of a length are counted from the stretch's start, and the last may b
   expect Slots.of_length(between(-1, 7), number(4)).all_boundaries() == [-1, 3, 7].map(number)
   expect Slots.of_length(between(1, 11), number(4)).all_boundaries() == [1, 5, 9, 11].map(number)
   expect Slots.of_length(between(1, 11), number(99)).all_boundaries() == [1, 11].map(number)
-  expect Slots.of_length(between(0, 1), ratio(2, 5)).all_boundaries()
-    == [0, 2, 4, 5].map(fifths => ratio(fifths, 5))
+  expect Slots.of_length(between(0, 1), helpers.ratio(2, 5)).all_boundaries()
+    == [0, 2, 4, 5].map(fifths => helpers.ratio(fifths, 5))
 }
 
 test "the stretch's ends are boundaries, whether they're listed or not" {
@@ -25,8 +25,12 @@ test "the stretch's ends are boundaries, whether they're listed or not" {
 }
 
 test "a position is found at the last boundary that isn't after it" {
-  position = ratio(each(0..=24), 2)
-  for slots in [listed([]), listed([1, 4, 5, 11]), Slots.of_length(between(0, 12), ratio(5, 2))] {
+  position = helpers.ratio(each(0..=24), 2)
+  for slots in [
+    listed([]),
+    listed([1, 4, 5, 11]),
+    Slots.of_length(between(0, 12), helpers.ratio(5, 2)),
+  ] {
     expect slots.index_at(position).to_int()
       == slots.all_boundaries().find_last_where(boundary => not position.is_less(boundary))
   }

@@ -185,13 +185,38 @@ pub fn Fraction.is_negative(self) -> Bool {
 
 // Rounds down to a whole number.
 pub fn Fraction.floor(self) -> Integer {
-  (@numerator.div_rem_floor(@denominator) else never).quotient
+  claim ratios.ratio(result.value(), 1).at_most(@value())
+  claim @value().is_below(ratios.ratio(result.value() + 1, 1))
+
+  whole = (@numerator.div_rem_floor(@denominator) else never).quotient
+  proof compares_with_whole(self, whole.value())
+  proof compares_with_whole(self, whole.value() + 1)
+  whole
 }
 
 // Rounds up to a whole number.
 pub fn Fraction.ceiling(self) -> Integer {
+  claim @value().at_most(ratios.ratio(result.value(), 1))
+  claim ratios.ratio(result.value() - 1, 1).is_below(@value())
+
   division = @numerator.div_rem_floor(@denominator) else never
-  if division.remainder.is_zero() { division.quotient } else { division.quotient.add_int(1) }
+  whole = if division.remainder.is_zero() {
+    division.quotient
+  } else {
+    division.quotient.add_int(1)
+  }
+
+  proof compares_with_whole(self, whole.value())
+  proof compares_with_whole(self, whole.value() - 1)
+  whole
+}
+
+proof fn compares_with_whole(a: Fraction, n: Int) {
+  claim a.value().at_most(ratios.ratio(n, 1)) == (a.top() <= n * a.bottom())
+  claim ratios.ratio(n, 1).at_most(a.value()) == (n * a.bottom() <= a.top())
+
+  ratios.order_rule(a.top(), a.bottom(), n, 1)
+  ratios.order_rule(n, 1, a.top(), a.bottom())
 }
 
 // Reads a whole number, a fraction or a decimal, such as "3", "-22/7" or "0.25". Returns none if

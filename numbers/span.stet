@@ -27,6 +27,11 @@ pub fn Span.of_ints(start: Int, end: Int) -> Span? {
   Span.of(Fraction.from_int(start), Fraction.from_int(end))
 }
 
+// The position is inside, or at an end.
+pub spec fn Span.has(self, position: Fraction) -> Bool {
+  @start.at_most(position) and position.at_most(@end)
+}
+
 // The position is inside, and not at an end.
 pub spec fn Span.surrounds(self, position: Fraction) -> Bool {
   not position.at_most(@start) and not @end.at_most(position)
