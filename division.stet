@@ -7,7 +7,7 @@ import ./cutting/hearing {
 import ./cutting/opening { Opening }
 import ./cutting/piece { Piece, have_one_each, run_between }
 import ./cutting/shares { Count }
-import ./cutting/slots { SlotError, Slots }
+import ./cutting/slots { SlotError, Slots, are_usable }
 import ./numbers/fraction { Fraction }
 import ./numbers/span { Span }
 import ./survey { Survey }
@@ -33,9 +33,10 @@ pub type Outcome {
   // Each claimant has one piece.
   claim have_one_each(@pieces, @pieces.size)
   claim every piece in @pieces { piece.claimant < @pieces.size }
-  // Without slots, each piece's `worth` is at least an equal fraction of its `whole`.
-  claim @slots is not none or every piece in @pieces { piece.is_fair(@pieces.size) }
-  // Those two numbers follow from its claimant's answers in the record.
+  // Without slots, each piece's `worth` is at least an equal fraction of its `whole`. With them,
+  // it's made of whole slots. Either way, its `shortfall` is what it lacks of that fraction.
+  claim every piece in @pieces { piece.is_as_promised(@slots, @pieces.size) }
+  // Its `worth` and `whole` follow from its claimant's answers in the record.
   claim every piece in @pieces {
     implies(said_by(@record, piece.claimant), is_worth(piece.span, piece.worth))
       and implies(said_by(@record, piece.claimant), is_worth(@stretch, piece.whole))
@@ -75,7 +76,7 @@ pub type Division {
   pub readonly record: List<Exchange>,
   stage: Stage,
 }
-  claim @stage.is_for(@stretch, @claimants, @valuing)
+  claim @stage.is_for(@stretch, @claimants, @valuing) and @stage.hearing().slots == @slots
   // What the stage works from is just what's in the record.
   claim @stage.hearing().is_true_to(@record)
 
@@ -87,6 +88,7 @@ spec fn Stage.is_for(self, stretch: Span, claimants: Int, valuing: Valuing) -> B
     :survey(halving, survey) => valuing == :every_piece
       and halving.is_finished()
       and halving.stretch == stretch
+      and halving.slots == survey.hearing.slots
       and survey.spans == halving.pieces.map(piece => piece.span)
       and every piece in halving.pieces { survey.hearing.backs(piece) }
   }
@@ -111,12 +113,27 @@ pub fn Division.new(stretch: Span, claimants: Count, valuing: Valuing = :own_pie
 // Starts to divide the slots' stretch in whole slots. It fails if there are fewer than claimants.
 pub fn Division.in_slots(slots: Slots, claimants: Count, valuing: Valuing = :own_piece) -> Division
     fails SlotError {
+  claim fails == (slots.size() < claimants)
+  claim if fails {
+    fails :too_few_slots(counts) and counts.slots == slots.size() and counts.claimants == claimants
+  }
+
+  claim if succeeds {
+    result.stretch == slots.stretch
+      and result.slots == slots
+      and result.claimants == claimants
+      and result.valuing == valuing
+      and result.record.is_empty()
+  }
+
   slots.check_room(claimants)
   Division.start(slots.stretch, slots, claimants, valuing)
 }
 
 fn Division.start(stretch: Span, slots: Slots?, claimants: Count, valuing: Valuing) -> Division {
-  proof silence_is_true_to_no_record(stretch, claimants)
+  proved require are_usable(slots, stretch, claimants)
+
+  proof silence_is_true_to_no_record(stretch, slots, claimants)
   Division {
     stretch,
     slots,
@@ -170,6 +187,7 @@ pub fn Division.question(self) -> Question? {
 // Answers the open question, with a worth or with a mark's position.
 pub fn Division.answer(edit self, answer: Fraction) fails Refusal {
   claim @stretch == old @stretch and @claimants == old @claimants and @valuing == old @valuing
+  claim @slots == old @slots
 
   // An answer is accepted exactly when some values explain it, along with all that the record has
   // that claimant saying.
@@ -218,6 +236,7 @@ pub fn Division.outcome(self) -> Outcome? {
   claim (result is not none) == @is_finished()
   claim if result is some(outcome) {
     outcome.stretch == @stretch
+      and outcome.slots == @slots
       and outcome.pieces.size == @claimants
       and outcome.record == @record
       and (outcome.worths is none) == (@valuing == :own_piece)

@@ -73,7 +73,7 @@ DivideError is Shown {
 // position of their curve.
 pub fn divide(stretch: Span, curves: [Curve], valuing: Valuing = :own_piece) -> Outcome
     fails DivideError {
-  claim fails == (curves.is_empty() or curves.any(each => not each.span.contains(stretch)))
+  claim fails == are_unfit(stretch, curves)
   claim (fails :no_claimants) == curves.is_empty()
   claim if fails :curve_too_short(blamed) {
     curves.get(blamed) is some(own) and not own.span.contains(stretch)
@@ -99,8 +99,23 @@ pub fn divide(stretch: Span, curves: [Curve], valuing: Valuing = :own_piece) -> 
 // of their share, so see each piece's `shortfall`.
 pub fn divide_in_slots(slots: Slots, curves: [Curve], valuing: Valuing = :own_piece) -> Outcome
     fails DivideError | SlotError {
+  claim fails == (are_unfit(slots.stretch, curves) or slots.size() < curves.size)
+  claim if succeeds { result.stretch == slots.stretch and result.slots == slots }
+  claim if succeeds { (result.worths is none) == (valuing == :own_piece) }
+  claim if succeeds {
+    reports_the_curves(result, curves) and are_truthful(curves, result.record)
+  }
+
+  claim never panics except [fraction.cancel, "deep recursion"]
+  claim terminates
+
   check_curves(slots.stretch, curves)
   outcome_by_curves(Division.in_slots(slots, curves.size, valuing), curves)
+}
+
+// There are no curves, or one doesn't cover the stretch.
+pub spec fn are_unfit(stretch: Span, curves: [Curve]) -> Bool {
+  curves.is_empty() or curves.any(each => not each.span.contains(stretch))
 }
 
 // The worths that it reports, by which an Outcome is fair, are those of the claimants' curves.
@@ -139,6 +154,12 @@ fn check_curves(stretch: Span, curves: [Curve]) fails DivideError {
 }
 
 fn outcome_by_curves(take asking: Division, curves: [Curve]) -> Outcome {
+  proved require asking.claimants == curves.size and asking.record.is_empty()
+  proved require every own in curves { own.span.contains(asking.stretch) }
+  claim result.stretch == old asking.stretch and result.slots == old asking.slots
+  claim (result.worths is none) == (old asking.valuing == :own_piece)
+  claim reports_the_curves(result, curves) and are_truthful(curves, result.record)
+
   answer_by_curves(edit asking, curves)
   outcome = asking.outcome() else never
   proof worths_are_the_curves(outcome, curves)
@@ -150,6 +171,7 @@ fn answer_by_curves(edit asking: Division, curves: [Curve]) {
   proved require every own in curves { own.span.contains(asking.stretch) }
   claim asking.is_finished() and are_truthful(curves, asking.record)
   claim asking.stretch == old asking.stretch
+    and asking.slots == old asking.slots
     and asking.claimants == curves.size
     and asking.valuing == old asking.valuing
 

@@ -13,7 +13,7 @@ import ../values/valuation { Statement, are_consistent, implies, is_worth }
 import ./hearing { Hearing, Turn }
 import ./piece { Piece }
 import ./shares { Count, Share, dividing_point, left_count }
-import ./slots { Slots }
+import ./slots { Slots, are_usable, is_roomy }
 
 // `part` is the span that they share with others, and `sharers` counts them too. `low` and `high`
 // are their points at its ends. Just after a cut, one of those is their mark, and valuing the new
@@ -35,6 +35,8 @@ pub type Claimant {
   // Without slots, by their own answers, the part holds a share for everyone who's in it.
   claim @is_in_slots or @share.fits_between(@low.total, @high.total, @sharers)
   claim @is_in_slots or (@part.start.at_most(@low.position) and @high.position.at_most(@part.end))
+  // With slots, it has a slot for each of them.
+  claim is_roomy(@slots, @part, @sharers)
   claim @low.position == @part.start or @high.position == @part.end
   claim @testimony.spans(@part.start) and @testimony.spans(@part.end) and @testimony.is_complete()
 
@@ -46,10 +48,12 @@ pub fn Claimant.new(
   whole: Fraction,
   slots: Slots? = none,
 ) -> Claimant fails Refusal {
+  proved require are_usable(slots, stretch, claimants)
   claim fails == whole.value().is_below(zero())
   claim if succeeds {
     result.id == id
       and result.share == Share { whole, claimants }
+      and result.slots == slots
       and result.part == stretch
       and result.sharers == claimants
       and result.testimony.is_about(stretch)
@@ -75,12 +79,13 @@ pub fn Claimant.new(
 }
 
 // What stays with a claimant as they move from group to group.
-pub spec data Account { id: Int, share: Share, start: Fraction, end: Fraction }
+pub spec data Account { id: Int, share: Share, slots: Slots?, start: Fraction, end: Fraction }
 
 pub spec fn Claimant.account(self) -> Account {
   Account {
     id: @id,
     share: @share,
+    slots: @slots,
     start: @testimony.points[0].position,
     end: @testimony.points[1].position,
   }
@@ -89,6 +94,7 @@ pub spec fn Claimant.account(self) -> Account {
 pub spec fn Account.is_in(self, hearing: Hearing) -> Bool {
   0 <= @id < hearing.said.size
     and @share.claimants == hearing.said.size
+    and @slots == hearing.slots
     and @start == hearing.stretch.start
     and @end == hearing.stretch.end
 }
@@ -142,7 +148,7 @@ pub fn Claimant.is_short(self) -> Bool {
 pub fn Claimant.piece(self) -> Piece {
   proved require @has_valued_part() and @sharers == 1
   claim result.claimant == @id and result.span == @part
-  claim @is_in_slots or result.is_fair(@share.claimants)
+  claim result.is_as_promised(@slots, @share.claimants)
   claim every hearing: Hearing { not @is_in(hearing) or hearing.backs(result) } by {
     implies_whole(@testimony, hearing.stretch)
   }
@@ -172,6 +178,7 @@ pub fn Claimant.needs_asking(self) -> Bool {
 
   if not @has_valued_part() { return true }
   if @sharers == 1 { return false }
+  proof worth_to_mark_has_sign_of_part(self)
   if @is_short() { @low.total.is_less(@total_at_mark()) } else { @low.total.is_less(@high.total) }
 }
 
@@ -217,11 +224,31 @@ fn Claimant.total_at_mark(self) -> Fraction {
     shares.is_inside(result, @low.total, @high.total)
   }
 
-  if @is_short() {
-    return @high.total.sub(@share.times(@sharers - left_count(@sharers)))
+  claim zero().is_below(@worth_to_mark()) == not result.at_most(@low.total) by {
+    ratios.sign_of_difference(@low.total.value(), result.value())
   }
 
-  dividing_point(@low.total, @high.total, @sharers)
+  if not @is_short() { return dividing_point(@low.total, @high.total, @sharers) }
+  right = @sharers - left_count(@sharers)
+  total = @high.total.sub(@share.times(right))
+  proof ends_are_in_order(self)
+  proof shares.right_has_just_its_shares(@share, total, @low.total, @high.total, right, @sharers)
+  total
+}
+
+proof fn ends_are_in_order(claimant: Claimant) {
+  require claimant.has_valued_part()
+  claim claimant.low.total.at_most(claimant.high.total)
+
+  prove claimant.low.agrees_with(claimant.high)
+}
+
+proof fn worth_to_mark_has_sign_of_part(claimant: Claimant) {
+  spec (low, high) = (claimant.low.total, claimant.high.total)
+  claim claimant.lacks_shares() or claimant.worth_to_mark().at_most(zero()) == high.at_most(low)
+
+  shares.portion_keeps_sign(shares.rise(low, high), left_count(claimant.sharers), claimant.sharers)
+  ratios.sign_of_difference(low.value(), high.value())
 }
 
 // Takes their answer to what the part is worth.
@@ -278,6 +305,8 @@ pub fn Claimant.check_mark(self, position: Fraction) -> Point fails Refusal {
 
   mark = Point { position, total: @total_at_mark() }
   proof allows_just_the_consistent(@testimony, @low, mark, @statement(position))
+  prove not mark.total.at_most(@low.total) and not @high.total.at_most(mark.total)
+  prove every known in @testimony.points { known.agrees_with(@low) and known.agrees_with(@high) }
   @testimony.check_mark(@part, mark)
   mark
 }
@@ -302,7 +331,11 @@ pub fn Claimant.unasked_mark(self) -> Point {
   proved require @sharers >= 2 and not @has_question()
   claim @can_mark(result)
 
+  proof can_add_level_point(@testimony, @low, @low, @low)
   if @is_short() { return @low }
+
+  proof ends_are_in_order(self)
+  proof worth_to_mark_has_sign_of_part(self)
   mark = Point {
     position: dividing_point(@part.start, @part.end, @sharers),
     total: @total_at_mark(),
@@ -360,6 +393,7 @@ pub spec fn Bid.can_go_left(self, side: Span) -> Bool {
   side.start == @claimant.part.start
     and (@claimant.is_in_slots or @mark.position.at_most(side.end))
     and side.end.at_most(@claimant.part.end)
+    and is_roomy(@claimant.slots, side, @left_count())
 }
 
 // `side` reaches from the part's end, and without slots, at least as far back as their mark.
@@ -367,6 +401,7 @@ pub spec fn Bid.can_go_right(self, side: Span) -> Bool {
   side.end == @claimant.part.end
     and (@claimant.is_in_slots or side.start.at_most(@mark.position))
     and @claimant.part.start.at_most(side.start)
+    and is_roomy(@claimant.slots, side, @right_count())
 }
 
 pub fn Bid.go_left(take self, side: Span) -> Claimant {

@@ -7,7 +7,7 @@ import ../values/questions { Refusal }
 import ../values/valuation { are_consistent }
 import ./claimant { Bid, Claimant }
 import ./hearing { Hearing, Turn }
-import ./ranking { sorted_by_mark }
+import ./ranking { is_by_mark, sorted_by_mark }
 import ./rounding { Parting, cut_in_slots }
 import ./shares { Count, left_count }
 import ./slots { Slots }
@@ -136,7 +136,7 @@ pub fn Group.place_mark(edit self, mark: Point) {
 // Cuts the part, and returns the groups on its left and right. Those with the earlier marks go
 // left.
 pub fn Group.cut(take self, slots: Slots? = none) -> (Group, Group) {
-  proved require @waiting.is_empty()
+  proved require @waiting.is_empty() and every bid in @bids { bid.claimant.slots == slots }
   spec left = result.0
   spec right = result.1
   claim left.part.start == old @part.start and left.part.end == right.part.start
@@ -168,6 +168,18 @@ pub fn Group.cut(take self, slots: Slots? = none) -> (Group, Group) {
 // Without slots, it's the middle mark. Those who go left have marks at or before that, and the rest
 // have marks at or after it, so nobody's side is too small.
 fn position_of_cut(part: Span, bids: [Bid], slots: Slots?) -> Fraction {
+  proved require bids.size >= 2 and is_by_mark(bids)
+  proved require every bid in bids {
+    bid.claimant.part == part and bid.claimant.sharers == bids.size and bid.claimant.slots == slots
+  }
+
+  claim part.surrounds(result)
+  claim match slots {
+    none => result == bids[left_count(bids.size) - 1].mark.position
+    some(given) =>
+      given.leaves_room(part, result, left_count(bids.size), bids.size - left_count(bids.size))
+  }
+
   left = left_count(bids.size)
   last_left_mark = bids[left - 1].mark.position
   given = slots else return last_left_mark
@@ -176,10 +188,23 @@ fn position_of_cut(part: Span, bids: [Bid], slots: Slots?) -> Fraction {
     right: bids.size - left,
     last_left_mark,
     first_right_mark: bids[left].mark.position,
-    is_anyone_short: bids.any(bid => bid.claimant.is_short()),
+    is_anyone_short: is_anyone_short(bids),
   }
 
   cut_in_slots(given, part, parting)
+}
+
+// This is a loop, since `any` only helps a proof if its test is proved to return.
+fn is_anyone_short(bids: [Bid]) -> Bool {
+  claim result == any bid in bids { bid.claimant.lacks_shares() }
+
+  for index, bid in bids {
+    invariant every earlier in bids[..index] { not earlier.claimant.lacks_shares() }
+
+    if bid.claimant.is_short() { return true }
+  }
+
+  false
 }
 
 spec fn Group.is_made_from(self, bids: [Bid]) -> Bool {

@@ -32,9 +32,11 @@ pub type Halving {
       == if 0 <= id < @claimants { 1 } else { 0 }
   }
   claim @pieces.size + @groups.sum(group => group.size) == @claimants
-  claim @slots is not none or every piece in @pieces { piece.is_fair(@claimants) }
+  claim every piece in @pieces { piece.is_as_promised(@slots, @claimants) }
   claim every group in @groups { group.is_in(@hearing) }
-  claim @hearing.stretch == @stretch and @hearing.said.size == @claimants
+  claim @hearing.stretch == @stretch
+    and @hearing.slots == @slots
+    and @hearing.said.size == @claimants
   claim every piece in @pieces { @hearing.backs(piece) }
   claim are_owners(@owners, @pieces, @hearing)
 
@@ -54,7 +56,7 @@ pub spec fn Halving.is_at_rest(self) -> Bool {
 }
 
 pub spec fn Halving.is_of_same(self, other: Halving) -> Bool {
-  @stretch == other.stretch and @claimants == other.claimants
+  @stretch == other.stretch and @slots == other.slots and @claimants == other.claimants
 }
 
 pub spec fn Halving.steps_left(self) -> Int {
@@ -79,7 +81,9 @@ pub fn Halving.new(
   take members: List<Claimant>,
   hearing: ProofOnly<Hearing>,
 ) -> Halving {
-  proved require hearing.stretch == stretch and hearing.said.size == members.size
+  proved require hearing.stretch == stretch
+    and hearing.slots == slots
+    and hearing.said.size == members.size
   proved require members.size > 0 and are_newcomers(members, hearing)
   claim result.hearing == hearing
   claim result.is_at_rest() and result.stretch == stretch and result.claimants == (old members).size

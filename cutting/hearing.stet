@@ -5,19 +5,20 @@ import ../numbers/span { Span }
 import ../values/questions { Exchange, Question }
 import ../values/valuation { Statement, are_consistent, implies, is_worth }
 import ./piece { Piece }
+import ./slots { Slots }
 
 // `said[id]` is all that a claimant has said so far.
-pub spec data Hearing { stretch: Span, said: List<List<Statement>> }
+pub spec data Hearing { stretch: Span, slots: Slots?, said: List<List<Statement>> }
 
 // Nobody has said anything yet.
-pub spec fn Hearing.silent(stretch: Span, claimants: Size) -> Hearing {
+pub spec fn Hearing.silent(stretch: Span, slots: Slots?, claimants: Size) -> Hearing {
   opaque
 
-  claim result.stretch == stretch and result.said.size == claimants
+  claim result.stretch == stretch and result.slots == slots and result.said.size == claimants
   claim every said in result.said { said.is_empty() }
 
   nothing: [Statement] = []
-  Hearing { stretch, said: range_list(0, claimants).map(_ => nothing) }
+  Hearing { stretch, slots, said: range_list(0, claimants).map(_ => nothing) }
 }
 
 // One claimant's next statement.
@@ -41,7 +42,7 @@ pub spec fn Hearing.after(self, turn: Turn) -> Hearing {
 
 pub spec fn Hearing.with_said(self, claimant: Int, said: [Statement]) -> Hearing {
   if claimant < 0 or claimant >= @said.size { return self }
-  Hearing { stretch: @stretch, said: @said.with_item_at(claimant, said) }
+  Hearing { ..self, said: @said.with_item_at(claimant, said) }
 }
 
 // The piece's `worth` and `whole` follow from what its claimant said.
@@ -66,8 +67,8 @@ pub spec fn Hearing.is_true_to(self, record: [Exchange]) -> Bool {
   }
 }
 
-pub proof fn silence_is_true_to_no_record(stretch: Span, claimants: Size) {
-  claim Hearing.silent(stretch, claimants).is_true_to([])
+pub proof fn silence_is_true_to_no_record(stretch: Span, slots: Slots?, claimants: Size) {
+  claim Hearing.silent(stretch, slots, claimants).is_true_to([])
 
   valuation.silence_is_consistent()
 }

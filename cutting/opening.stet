@@ -7,7 +7,7 @@ import ./claimant { Claimant }
 import ./halving { Halving, are_newcomers }
 import ./hearing { Hearing, turn_of }
 import ./shares { Count }
-import ./slots { Slots }
+import ./slots { Slots, are_usable }
 
 pub type Opening {
   pub readonly stretch: Span,
@@ -17,15 +17,18 @@ pub type Opening {
   members: List<Claimant>,
 }
   claim @hearing.stretch == @stretch and @hearing.said.size == @claimants
+  claim @hearing.slots == @slots and are_usable(@slots, @stretch, @claimants)
   claim @members.size < @claimants and are_newcomers(@members, @hearing)
   claim every id in @members.size..@claimants { @hearing.said[id].is_empty() }
 
 pub fn Opening.new(stretch: Span, claimants: Count, slots: Slots? = none) -> Opening {
+  proved require are_usable(slots, stretch, claimants)
+
   Opening {
     stretch,
     claimants,
     slots,
-    hearing: proof_only(Hearing.silent(stretch, claimants)),
+    hearing: proof_only(Hearing.silent(stretch, slots, claimants)),
     members: [],
   }
 }
@@ -38,7 +41,7 @@ pub spec fn Opening.steps_left(self) -> Int { @claimants - @members.size }
 
 // Once the last claimant has answered, this hands them all over to a new halving.
 pub fn Opening.answer(edit self, whole: Fraction) -> Halving? fails Refusal {
-  claim @stretch == old @stretch and @claimants == old @claimants
+  claim @stretch == old @stretch and @slots == old @slots and @claimants == old @claimants
   claim if fails { identical(self, old self) }
   claim if succeeds and result is some(halving) {
     halving.is_at_rest()
@@ -61,6 +64,6 @@ pub fn Opening.answer(edit self, whole: Fraction) -> Halving? fails Refusal {
     return none
   }
 
-  @hearing = proof_only(Hearing.silent(@stretch, @claimants))
+  @hearing = proof_only(Hearing.silent(@stretch, @slots, @claimants))
   Halving.new(@stretch, @slots, replace(edit @members, []), hearing)
 }

@@ -1,7 +1,10 @@
 // The pieces that claimants end up with, and what it means for them to be a fair division.
 
 import ../numbers/fraction { Fraction }
+import ../numbers/ratios { ratio, zero }
 import ../numbers/span { Span }
+import ./shares { Count }
+import ./slots { Slots }
 
 // `worth` is what the piece is worth to its claimant, and `whole` is what the whole stretch is.
 // `shortfall` is their share of that whole less `worth`, or 0 if they have their share.
@@ -10,6 +13,23 @@ pub data Piece { claimant: Size, span: Span, worth: Fraction, whole: Fraction, s
 // worth >= whole / claimants
 pub spec fn Piece.is_fair(self, claimants: Int) -> Bool {
   claimants * @worth.top() * @whole.bottom() >= @whole.top() * @worth.bottom()
+}
+
+// The shortfall is whole / claimants - worth, or 0 if that's less.
+pub spec fn Piece.reports_shortfall(self, claimants: Count) -> Bool {
+  opaque
+
+  share = @whole.value().times(ratio(1, claimants))
+  @shortfall.value()
+    == if share.at_most(@worth.value()) { zero() } else { share.minus(@worth.value()) }
+}
+
+// Without slots, it's a full share. With them, it starts and ends on their boundaries.
+pub spec fn Piece.is_as_promised(self, slots: Slots?, claimants: Count) -> Bool {
+  @reports_shortfall(claimants) and match slots {
+    none => @is_fair(claimants) and @shortfall.value() == zero()
+    some(given) => given.has_boundary(@span.start) and given.has_boundary(@span.end)
+  }
 }
 
 // The pieces run from `start` to `end`, and each begins exactly where the one before it ends.

@@ -1,6 +1,7 @@
 // The arithmetic of the guarantee. `low` and `high` are a claimant's running totals at the two ends
 // of a span, so the span is worth `high - low` to them.
 
+import big { Integer }
 import ../numbers/fraction { Fraction }
 import ../numbers/ratios { Ratio, ratio, zero }
 
@@ -18,7 +19,8 @@ pub spec fn Share.worth_of(self, shares: Int) -> Ratio {
 pub fn Share.times(self, shares: Count) -> Fraction {
   claim result.value() == @worth_of(shares)
 
-  @whole.mul(Fraction.of(shares, @claimants) else never)
+  portion = Fraction.of_big(Integer.from_int(shares), Integer.from_int(@claimants)) else never
+  @whole.mul(portion)
 }
 
 // worth >= shares * whole / claimants
@@ -158,7 +160,7 @@ proof fn middle_is_inside(
   ratios.sign_of_difference(middle.value(), high.value())
 }
 
-proof fn portion_keeps_sign(full: Ratio, some_of: Int, all: Int) {
+pub proof fn portion_keeps_sign(full: Ratio, some_of: Int, all: Int) {
   require some_of > 0, all > 0
   claim full.times(ratio(some_of, all)).at_most(zero()) == full.at_most(zero())
 
@@ -212,4 +214,27 @@ pub proof fn difference_holds_as_many(
   (top, bottom) = (share.whole.top(), share.whole.bottom())
   ratios.product_rule(top, bottom, shares, share.claimants)
   ratios.order_rule(top * shares, bottom * share.claimants, worth.top(), worth.bottom())
+}
+
+// `middle` leaves exactly `right` shares above it, for someone who's short of `sharers` shares.
+pub proof fn right_has_just_its_shares(
+  share: Share,
+  middle: Fraction,
+  low: Fraction,
+  high: Fraction,
+  right: Int,
+  sharers: Int,
+) {
+  require right > 0, sharers > 0, low.at_most(high), not share.fits_between(low, high, sharers)
+  require middle.value() == high.value().minus(share.worth_of(right))
+  claim rise(low, middle) == rise(low, high).minus(share.worth_of(right))
+  claim not high.at_most(middle)
+
+  ratios.difference_is_undone(high.value(), share.worth_of(right))
+  ratios.differences_add_up(low.value(), middle.value(), high.value())
+  ratios.difference_is_undone(rise(low, high), rise(low, middle))
+  ratios.sign_of_difference(low.value(), high.value())
+  ratios.sign_of_difference(middle.value(), high.value())
+  portion_keeps_sign(share.whole.value(), sharers, share.claimants)
+  portion_keeps_sign(share.whole.value(), right, share.claimants)
 }

@@ -58,7 +58,30 @@ pub spec fn Slots.index_of(self, position: Fraction) -> Int {
 // The part's ends are boundaries, and it has a slot for each of its sharers.
 pub spec fn Slots.has_room(self, part: Span, sharers: Int) -> Bool {
   (first, last) = (@index_of(part.start), @index_of(part.end))
-  @at(first) == part.start.value() and @at(last) == part.end.value() and last - first >= sharers
+  @stretch.contains(part)
+    and @at(first) == part.start.value()
+    and @at(last) == part.end.value()
+    and last - first >= sharers
+}
+
+// Without slots, any part has room for any number.
+pub spec fn is_roomy(slots: Slots?, part: Span, sharers: Int) -> Bool {
+  given = slots else return true
+  given.has_room(part, sharers)
+}
+
+// A division of this stretch among this many claimants can use these slots.
+pub spec fn are_usable(slots: Slots?, stretch: Span, claimants: Int) -> Bool {
+  given = slots else return true
+  given.stretch == stretch and given.has_room(stretch, claimants)
+}
+
+// The cut is on a boundary inside the part, and each side has a slot for each who goes there.
+pub spec fn Slots.leaves_room(self, part: Span, cut: Fraction, left: Int, right: Int) -> Bool {
+  index = @index_of(cut)
+  part.surrounds(cut)
+    and @at(index) == cut.value()
+    and @index_of(part.start) + left <= index <= @index_of(part.end) - right
 }
 
 // A boundary in the caller's list, whose `index` counts from 0.
