@@ -41,6 +41,10 @@ pub type Outcome {
     implies(said_by(@record, piece.claimant), is_worth(piece.span, piece.worth))
       and implies(said_by(@record, piece.claimant), is_worth(@stretch, piece.whole))
   }
+  // With slots, those answers also show that it's short by no more than one slot outside it.
+  claim every piece in @pieces {
+    piece.is_within_a_slot(@slots, said_by(@record, piece.claimant))
+  }
   // Nobody's answers contradict each other. If they did, anything would follow from them.
   claim every id in 0..@pieces.size { are_consistent(said_by(@record, id)) }
   // The table has a row for each claimant, and a column for each piece.

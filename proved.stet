@@ -1,7 +1,9 @@
 // The harms that can never come to a claimant, and what the table of worths always adds up to.
 // These hold of every Outcome.
 
+import ./cutting/assurance { is_outside, slot_worth }
 import ./cutting/piece { Piece, pieces_are_in_order, run_between }
+import ./cutting/slots { Slots }
 import ./division { Outcome }
 import ./numbers/fraction { Fraction }
 import ./numbers/ratios { Ratio, ratio, zero }
@@ -21,6 +23,44 @@ pub proof fn nobody_truthful_is_short(outcome: Outcome, mine: Piece, my_values: 
   // My values explain my answers, so they give the `worth` and `whole` that those imply.
   bears_out_what_is_implied(my_values, said_by(outcome.record, mine.claimant))
   fair_piece_holds_a_share(mine, outcome.pieces.size)
+}
+
+// With slots, if my own answers were truthful, then whatever the others answered, I have my share,
+// or I'm short by no more than I value some one slot outside my piece.
+pub proof fn nobody_truthful_is_short_by_more_than_a_slot(
+  outcome: Outcome,
+  slots: Slots,
+  mine: Piece,
+  my_values: Valuation,
+) {
+  require outcome.slots == slots
+  require outcome.pieces.has(mine), my_values.explains(said_by(outcome.record, mine.claimant))
+
+  spec whole = my_values.worth(outcome.stretch.start, outcome.stretch.end)
+  spec share = whole.times(ratio(1, outcome.pieces.size))
+  spec worth = my_values.worth(mine.span.start, mine.span.end)
+  claim share.at_most(worth) or any index in 0..slots.size() {
+    is_outside(slots, index, mine.span)
+      and share.minus(worth).at_most(slot_worth(my_values, slots, index))
+  }
+
+  bears_out_what_is_implied(my_values, said_by(outcome.record, mine.claimant))
+  ratios.sign_of_difference(worth, share)
+  prove mine.reports_shortfall(outcome.pieces.size)
+  prove share.at_most(worth)
+    or assurance.one_slot_covers(my_values, slots, mine.span, share.minus(worth))
+}
+
+// With slots, my piece is a run of one or more whole slots.
+pub proof fn every_piece_is_whole_slots(outcome: Outcome, slots: Slots, mine: Piece) {
+  require outcome.slots == slots, outcome.pieces.has(mine)
+  claim any last in 1..=slots.size() {
+    any first in 0..last {
+      slots.at(first) == mine.span.start.value() and slots.at(last) == mine.span.end.value()
+    }
+  }
+
+  prove slots.has_boundary(mine.span.start) and slots.has_boundary(mine.span.end)
 }
 
 // None of my piece is also given to someone else.

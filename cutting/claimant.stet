@@ -1,6 +1,8 @@
 // One claimant's way through the halving. They value their part, mark it, and go to one side of its
 // cut, until they have a part to themselves.
 
+part claimant_proofs
+
 import ../numbers/fraction { Fraction }
 import ../numbers/ratios { Ratio, ratio, zero }
 import ../numbers/span { Span }
@@ -10,8 +12,10 @@ import ../values/testimony {
   Testimony, allows_just_the_consistent, can_add_level_point, implies_whole, implies_worth_between,
 }
 import ../values/valuation { Statement, are_consistent, implies, is_worth }
+import ./assurance { Split, is_assured }
 import ./hearing { Hearing, Turn }
 import ./piece { Piece }
+import ./rounding { suits_left, suits_right }
 import ./shares { Count, Share, dividing_point, left_count }
 import ./slots { Slots, are_usable, is_roomy }
 
@@ -35,8 +39,9 @@ pub type Claimant {
   // Without slots, by their own answers, the part holds a share for everyone who's in it.
   claim @is_in_slots or @share.fits_between(@low.total, @high.total, @sharers)
   claim @is_in_slots or (@part.start.at_most(@low.position) and @high.position.at_most(@part.end))
-  // With slots, it has a slot for each of them.
+  // With slots, it has a slot for each of them, and one slot outside it covers what it lacks.
   claim is_roomy(@slots, @part, @sharers)
+  claim is_assured(@testimony.said, @slots, @share, @part, @sharers)
   claim @low.position == @part.start or @high.position == @part.end
   claim @testimony.spans(@part.start) and @testimony.spans(@part.end) and @testimony.is_complete()
 
@@ -65,6 +70,8 @@ pub fn Claimant.new(
   testimony = Testimony.new(stretch, whole)
   (share, low, high) = (Share { whole, claimants }, testimony.points[0], testimony.points[1])
   proof shares.whole_holds_all(share, low.total)
+  proof implies_whole(testimony, stretch)
+  proof assurance.starts_assured(testimony.said, slots, share, stretch)
   Claimant {
     id,
     share,
@@ -149,6 +156,10 @@ pub fn Claimant.piece(self) -> Piece {
   proved require @has_valued_part() and @sharers == 1
   claim result.claimant == @id and result.span == @part
   claim result.is_as_promised(@slots, @share.claimants)
+      and result.is_within_a_slot(@slots, @testimony.said) by {
+    piece_is_as_promised(self, result)
+  }
+
   claim every hearing: Hearing { not @is_in(hearing) or hearing.backs(result) } by {
     implies_whole(@testimony, hearing.stretch)
   }
@@ -236,21 +247,6 @@ fn Claimant.total_at_mark(self) -> Fraction {
   total
 }
 
-proof fn ends_are_in_order(claimant: Claimant) {
-  require claimant.has_valued_part()
-  claim claimant.low.total.at_most(claimant.high.total)
-
-  prove claimant.low.agrees_with(claimant.high)
-}
-
-proof fn worth_to_mark_has_sign_of_part(claimant: Claimant) {
-  spec (low, high) = (claimant.low.total, claimant.high.total)
-  claim claimant.lacks_shares() or claimant.worth_to_mark().at_most(zero()) == high.at_most(low)
-
-  shares.portion_keeps_sign(shares.rise(low, high), left_count(claimant.sharers), claimant.sharers)
-  ratios.sign_of_difference(low.value(), high.value())
-}
-
 // Takes their answer to what the part is worth.
 pub fn Claimant.value_part(edit self, worth: Fraction) fails Refusal {
   proved require not @has_valued_part()
@@ -269,6 +265,7 @@ pub fn Claimant.value_part(edit self, worth: Fraction) fails Refusal {
     @testimony.check_worth_before(@part.start, @high, worth)
   }
 
+  proof assurance.stays_assured(@testimony.said, @statement(worth), @slots, @share, @part, @sharers)
   @widen_to(point, proof_only(@said_with(worth)))
 }
 
@@ -287,6 +284,7 @@ fn Claimant.cut(self) -> read Fraction {
 
 fn Claimant.widen_to(edit self, point: Point, said: ProofOnly<List<Statement>>) {
   proved require point.position == @cut() and @testimony.can_add(point, said)
+  proved require is_assured(said, @slots, @share, @part, @sharers)
   claim @has_valued_part() and @is_in_place_of(old self) and @testimony.said == said
 
   spec (low, high) = (@low, @high)
@@ -376,6 +374,14 @@ pub fn Bid.new(take claimant: Claimant, mark: Point) -> Bid {
     )
   }
 
+  proof assurance.stays_assured(
+    claimant.testimony.said,
+    claimant.statement(mark.position),
+    claimant.slots,
+    claimant.share,
+    claimant.part,
+    sharers,
+  )
   claimant.testimony.add(mark, proof_only(claimant.said_after(mark)))
   Bid { claimant, mark }
 }
@@ -390,18 +396,22 @@ pub fn Bid.right_count(self) -> Count { @claimant.sharers - @left_count() }
 
 // `side` reaches from the part's start, and without slots, at least as far as their mark.
 pub spec fn Bid.can_go_left(self, side: Span) -> Bool {
-  side.start == @claimant.part.start
-    and (@claimant.is_in_slots or @mark.position.at_most(side.end))
-    and side.end.at_most(@claimant.part.end)
-    and is_roomy(@claimant.slots, side, @left_count())
+  (part, cut) = (@claimant.part, side.end)
+  side.start == part.start and cut.at_most(part.end) and match @claimant.slots {
+    none => @mark.position.at_most(cut)
+    some(slots) => slots.leaves_room(part, cut, @left_count(), @right_count())
+      and suits_left(slots, part, cut, @right_count(), @mark.position, @claimant.lacks_shares())
+  }
 }
 
 // `side` reaches from the part's end, and without slots, at least as far back as their mark.
 pub spec fn Bid.can_go_right(self, side: Span) -> Bool {
-  side.end == @claimant.part.end
-    and (@claimant.is_in_slots or side.start.at_most(@mark.position))
-    and @claimant.part.start.at_most(side.start)
-    and is_roomy(@claimant.slots, side, @right_count())
+  (part, cut) = (@claimant.part, side.start)
+  side.end == part.end and part.start.at_most(cut) and match @claimant.slots {
+    none => cut.at_most(@mark.position)
+    some(slots) => slots.leaves_room(part, cut, @left_count(), @right_count())
+      and suits_right(slots, part, cut, @left_count(), @mark.position)
+  }
 }
 
 pub fn Bid.go_left(take self, side: Span) -> Claimant {
@@ -409,6 +419,7 @@ pub fn Bid.go_left(take self, side: Span) -> Claimant {
   claim result.is_same_as(old @claimant)
   claim result.part == side and result.sharers == (old self).left_count()
 
+  proof left_side_is_assured(self, side)
   sharers = @left_count()
   Bid { claimant, mark } = take self
   var moved = Claimant { ..claimant, part: side, sharers, high: mark }
@@ -421,6 +432,7 @@ pub fn Bid.go_right(take self, side: Span) -> Claimant {
   claim result.is_same_as(old @claimant)
   claim result.part == side and result.sharers == (old self).right_count()
 
+  proof right_side_is_assured(self, side)
   sharers = @right_count()
   Bid { claimant, mark } = take self
   var moved = Claimant { ..claimant, part: side, sharers, low: mark }

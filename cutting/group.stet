@@ -8,7 +8,7 @@ import ../values/valuation { are_consistent }
 import ./claimant { Bid, Claimant }
 import ./hearing { Hearing, Turn }
 import ./ranking { is_by_mark, sorted_by_mark }
-import ./rounding { Parting, cut_in_slots }
+import ./rounding { Parting, cut_in_slots, suits_left, suits_right }
 import ./shares { Count, left_count }
 import ./slots { Slots }
 
@@ -173,11 +173,18 @@ fn position_of_cut(part: Span, bids: [Bid], slots: Slots?) -> Fraction {
     bid.claimant.part == part and bid.claimant.sharers == bids.size and bid.claimant.slots == slots
   }
 
+  spec going_left = left_count(bids.size)
+  spec going_right = bids.size - going_left
   claim part.surrounds(result)
   claim match slots {
-    none => result == bids[left_count(bids.size) - 1].mark.position
-    some(given) =>
-      given.leaves_room(part, result, left_count(bids.size), bids.size - left_count(bids.size))
+    none => result == bids[going_left - 1].mark.position
+    some(given) => given.leaves_room(part, result, going_left, going_right)
+      and (every bid in bids[..going_left] {
+        suits_left(given, part, result, going_right, bid.mark.position, bid.claimant.lacks_shares())
+      })
+      and every bid in bids[going_left..] {
+        suits_right(given, part, result, going_left, bid.mark.position)
+      }
   }
 
   left = left_count(bids.size)

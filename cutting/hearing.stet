@@ -4,7 +4,7 @@ import ../numbers/fraction { Fraction }
 import ../numbers/span { Span }
 import ../values/questions { Exchange, Question }
 import ../values/valuation { Statement, are_consistent, implies, is_worth }
-import ./piece { Piece }
+import ./piece { Piece, stays_within_a_slot }
 import ./slots { Slots }
 
 // `said[id]` is all that a claimant has said so far.
@@ -45,15 +45,19 @@ pub spec fn Hearing.with_said(self, claimant: Int, said: [Statement]) -> Hearing
   Hearing { ..self, said: @said.with_item_at(claimant, said) }
 }
 
-// The piece's `worth` and `whole` follow from what its claimant said.
+// The piece's `worth` and `whole` follow from what its claimant said, and so does the limit on its
+// shortfall.
 pub spec fn Hearing.backs(self, piece: Piece) -> Bool {
   piece.claimant < @said.size
     and implies(@said_by(piece.claimant), is_worth(piece.span, piece.worth))
     and implies(@said_by(piece.claimant), is_worth(@stretch, piece.whole))
+    and piece.is_within_a_slot(@slots, @said_by(piece.claimant))
 }
 
 pub proof fn goes_on_backing(hearing: Hearing, turn: Turn) {
-  claim every piece: Piece { not hearing.backs(piece) or hearing.after(turn).backs(piece) }
+  claim every piece: Piece { not hearing.backs(piece) or hearing.after(turn).backs(piece) } by {
+    stays_within_a_slot(piece, hearing.slots, hearing.said_by(turn.claimant), turn.statement)
+  }
 
   valuation.stays_implied(hearing.said_by(turn.claimant), turn.statement)
 }

@@ -3,6 +3,8 @@
 import ../numbers/fraction { Fraction }
 import ../numbers/ratios { ratio, zero }
 import ../numbers/span { Span }
+import ../values/valuation { Statement, Valuation }
+import ./assurance { one_slot_covers }
 import ./shares { Count }
 import ./slots { Slots }
 
@@ -29,6 +31,25 @@ pub spec fn Piece.is_as_promised(self, slots: Slots?, claimants: Count) -> Bool 
   @reports_shortfall(claimants) and match slots {
     none => @is_fair(claimants) and @shortfall.value() == zero()
     some(given) => given.has_boundary(@span.start) and given.has_boundary(@span.end)
+  }
+}
+
+// Whatever values lie behind what was said, some one slot outside the piece is worth at least its
+// shortfall, if it has any.
+pub spec fn Piece.is_within_a_slot(self, slots: Slots?, said: [Statement]) -> Bool {
+  opaque
+
+  given = slots else return true
+  @shortfall.value() == zero() or every values: Valuation {
+    not values.explains(said) or one_slot_covers(values, given, @span, @shortfall.value())
+  }
+}
+
+pub proof fn stays_within_a_slot(piece: Piece, slots: Slots?, said: [Statement], next: Statement) {
+  claim if piece.is_within_a_slot(slots, said) { piece.is_within_a_slot(slots, said + [next]) }
+
+  prove every values: Valuation { not values.explains(said + [next]) or values.explains(said) } by {
+    valuation.explains_one_more(values, said, next)
   }
 }
 

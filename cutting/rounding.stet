@@ -2,6 +2,7 @@
 
 import big { Integer }
 import ../numbers/fraction { Fraction }
+import ../numbers/ratios
 import ../numbers/span { Span }
 import ./shares { Count }
 import ./slots { Slots, boundary_has_its_index, index_is_last_by }
@@ -21,10 +22,43 @@ internal spec fn Parting.is_in(self, part: Span) -> Bool {
     and not part.end.at_most(@first_right_mark)
 }
 
+// The cut is fair to someone who goes left with this mark. Either they keep all that they marked,
+// or they weren't short and lose less than a slot, or the right side is as small as it can be.
+internal spec fn suits_left(
+  slots: Slots,
+  part: Span,
+  cut: Fraction,
+  right: Int,
+  mark: Fraction,
+  is_short: Bool,
+) -> Bool {
+  index = slots.index_of(cut)
+  mark.at_most(cut)
+    or (not is_short and mark.value().at_most(slots.at(index + 1)))
+    or index == slots.index_of(part.end) - right
+}
+
+// The cut is fair to someone who goes right with this mark. Either they lose at most a slot of what
+// they marked, or the left side is as small as it can be.
+internal spec fn suits_right(
+  slots: Slots,
+  part: Span,
+  cut: Fraction,
+  left: Int,
+  mark: Fraction,
+) -> Bool {
+  index = slots.index_of(cut)
+  slots.at(index - 1).at_most(mark.value()) or index == slots.index_of(part.start) + left
+}
+
 // The boundary that the marks call for, moved just far enough to leave a slot for each claimant.
 internal fn cut_in_slots(slots: Slots, part: Span, parting: Parting) -> Fraction {
   proved require slots.has_room(part, parting.left + parting.right) and parting.is_in(part)
   claim slots.leaves_room(part, result, parting.left, parting.right)
+  claim suits_left(
+    slots, part, result, parting.right, parting.last_left_mark, parting.is_anyone_short,
+  )
+  claim suits_right(slots, part, result, parting.left, parting.first_right_mark)
 
   earliest = slots.index_at(part.start).add_int(parting.left)
   latest = slots.index_at(part.end).sub_int(parting.right)
@@ -45,7 +79,14 @@ internal fn cut_in_slots(slots: Slots, part: Span, parting: Parting) -> Fraction
 // The number of the boundary that's nearest to halfway between the two marks, or the later of two.
 fn boundary_by_marks(slots: Slots, parting: Parting) -> Integer {
   proved require parting.is_in(slots.stretch)
-  claim 0 <= result.value() <= slots.size()
+  spec chosen = result.value()
+  spec last_left = parting.last_left_mark.value()
+  claim 0 <= chosen <= slots.size()
+  claim last_left.at_most(slots.at(chosen))
+    or (not parting.is_anyone_short
+      and chosen < slots.size()
+      and last_left.at_most(slots.at(chosen + 1)))
+  claim chosen == 0 or slots.at(chosen - 1).at_most(parting.first_right_mark.value())
 
   (earlier, later) = (parting.last_left_mark, parting.first_right_mark)
   halfway = shares.dividing_point(earlier, later, 2)
@@ -57,5 +98,25 @@ fn boundary_by_marks(slots: Slots, parting: Parting) -> Integer {
   // Someone who's short has marked so that the right side has its shares, and the left side bears
   // their loss. So the left side mustn't lose any of this slot too.
   if parting.is_anyone_short and start.is_less(earlier) and later.is_less(end) { return next }
+  proof halfway_is_nearer_the_end(start, end, earlier, halfway, later)
   if halfway.sub(start).is_less(end.sub(halfway)) { index } else { next }
+}
+
+// If a slot has the earlier mark inside it and the later beyond it, its start isn't the nearer end.
+proof fn halfway_is_nearer_the_end(
+  start: Fraction,
+  end: Fraction,
+  earlier: Fraction,
+  halfway: Fraction,
+  later: Fraction,
+) {
+  require shares.divides(halfway, earlier, later, 1, 2)
+  claim if start.at_most(earlier) and end.at_most(later) {
+    shares.rise(halfway, end).at_most(shares.rise(start, halfway))
+  }
+
+  if not (start.at_most(earlier) and end.at_most(later)) { return }
+  shares.right_has_the_rest(halfway, earlier, later, 1, 2)
+  ratios.difference_grows(earlier.value(), halfway.value(), start.value(), halfway.value())
+  ratios.difference_keeps_order(end.value(), later.value(), halfway.value())
 }

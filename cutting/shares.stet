@@ -121,7 +121,7 @@ proof fn fewer_shares_fit(share: Share, worth: Ratio, fewer: Int, sharers: Int) 
   ratios.product_grows(portion, whole.times(all), worth)
 }
 
-proof fn right_has_the_rest(
+pub proof fn right_has_the_rest(
   middle: Fraction,
   low: Fraction,
   high: Fraction,
@@ -237,4 +237,13 @@ pub proof fn right_has_just_its_shares(
   ratios.sign_of_difference(middle.value(), high.value())
   portion_keeps_sign(share.whole.value(), sharers, share.claimants)
   portion_keeps_sign(share.whole.value(), right, share.claimants)
+}
+
+pub proof fn shares_add_up(share: Share, some_of: Int, others: Int) {
+  claim share.worth_of(some_of).plus(share.worth_of(others)) == share.worth_of(some_of + others)
+
+  all = share.claimants
+  ratios.sum_rule(some_of, all, others, all)
+  ratios.equality_rule(some_of * all + others * all, all * all, some_of + others, all)
+  ratios.product_distributes(share.whole.value(), ratio(some_of, all), ratio(others, all))
 }

@@ -120,6 +120,8 @@ pub proof fn product_rule(a: Int, b: Int, c: Int, d: Int) {
 
 // Laws of sums and differences.
 
+pub proof fn sum_commutes(a: Ratio, b: Ratio) { claim a.plus(b) == b.plus(a) }
+
 proof fn sum_associates(a: Ratio, b: Ratio, c: Ratio) {
   claim a.plus(b).plus(c) == a.plus(b.plus(c))
 
@@ -216,6 +218,24 @@ pub proof fn difference_grows(low: Ratio, high: Ratio, lower: Ratio, higher: Rat
   difference_adds_back(low, high)
   sum_grows(lower, high.minus(low), low, high.minus(low))
   sum_keeps_order(lower, high.minus(low), higher.minus(lower))
+}
+
+// If b is at most d, then c - a is at most (c + d) - (a + b).
+pub proof fn smaller_part_widens_difference(a: Ratio, b: Ratio, c: Ratio, d: Ratio) {
+  require b.at_most(d)
+  claim c.minus(a).at_most(c.plus(d).minus(a.plus(b)))
+
+  gap = c.minus(a)
+  prove a.plus(b).plus(gap) == c.plus(b) by {
+    difference_adds_back(a, c)
+    sum_associates(a, b, gap)
+    sum_associates(a, gap, b)
+    sum_commutes(b, gap)
+  }
+
+  sum_keeps_order(c, b, d)
+  difference_undoes_sum(a.plus(b), gap)
+  difference_keeps_order(c.plus(b), c.plus(d), a.plus(b))
 }
 
 // Laws of products.

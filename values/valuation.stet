@@ -103,12 +103,19 @@ proof fn highest_never_falls(samples: [Sample], a: Ratio, b: Ratio) {
   if not samples.is_empty() { highest_never_falls(samples[..samples.size - 1], a, b) }
 }
 
+pub proof fn total_never_falls(values: Valuation, a: Ratio, b: Ratio) {
+  require a.at_most(b)
+  claim values.total(a).at_most(values.total(b))
+
+  if values is :stepped(steps) { curve.total_never_falls(steps, a, b) }
+  if values is :sampled(samples) { highest_never_falls(samples, a, b) }
+}
+
 pub proof fn worth_never_falls(values: Valuation, start: Fraction, a: Fraction, b: Fraction) {
   claim if a.at_most(b) { values.worth(start, a).at_most(values.worth(start, b)) }
 
   if not a.at_most(b) { return }
-  if values is :stepped(steps) { curve.total_never_falls(steps, a.value(), b.value()) }
-  if values is :sampled(samples) { highest_never_falls(samples, a.value(), b.value()) }
+  total_never_falls(values, a.value(), b.value())
   ratios.difference_keeps_order(
     values.total(a.value()),
     values.total(b.value()),
