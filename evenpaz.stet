@@ -100,6 +100,15 @@ pub fn divide(stretch: Span, curves: [Curve], valuing: Valuing = :own_piece) -> 
 pub fn divide_in_slots(slots: Slots, curves: [Curve], valuing: Valuing = :own_piece) -> Outcome
     fails DivideError | SlotError {
   claim fails == (are_unfit(slots.stretch, curves) or slots.size() < curves.size)
+  claim (fails :no_claimants) == curves.is_empty()
+  claim if fails :curve_too_short(blamed) {
+    curves.get(blamed) is some(own) and not own.span.contains(slots.stretch)
+  }
+
+  claim if fails :too_few_slots(counts) {
+    counts.slots == slots.size() and counts.claimants == curves.size
+  }
+
   claim if succeeds { result.stretch == slots.stretch and result.slots == slots }
   claim if succeeds { (result.worths is none) == (valuing == :own_piece) }
   claim if succeeds {
@@ -145,6 +154,16 @@ pub spec fn are_truthful(curves: [Curve], record: [Exchange]) -> Bool {
 }
 
 fn check_curves(stretch: Span, curves: [Curve]) fails DivideError {
+  claim fails == are_unfit(stretch, curves)
+  claim (fails :no_claimants) == curves.is_empty()
+  claim if fails :curve_too_short(blamed) {
+    curves.get(blamed) is some(own) and not own.span.contains(stretch)
+  }
+
+  claim if succeeds {
+    every own in curves { own.span.contains(stretch) }
+  }
+
   if curves.is_empty() { fail :no_claimants }
   for claimant, each in curves {
     invariant every earlier in curves[..claimant] { earlier.span.contains(stretch) }

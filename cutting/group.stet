@@ -45,6 +45,21 @@ pub proof fn others_are_unmoved(group: Group, hearing: Hearing, turn: Turn) {
   claim group.is_in(hearing.after(turn))
 }
 
+// What the next member says leaves the rest of their own group as they were.
+proof fn only_the_next_is_moved(group: Group, hearing: Hearing, turn: Turn) {
+  spec next = hearing.after(turn)
+  spec last = group.waiting.size - 1
+  claim if last >= 0
+      and group.waiting[last].id == turn.claimant
+      and group.is_in(hearing)
+      and group.count_of(turn.claimant) == 1 {
+    (every member in group.waiting[..last] { member.is_in(next) })
+      and (every bid in group.bids { bid.claimant.is_in(next) })
+      and group.waiting[last].account().is_in(next)
+      and next.said[turn.claimant] == group.waiting[last].testimony.said + [turn.statement]
+  }
+}
+
 // A limit on the answers, marks and cuts that are still to come, which shows that the halving ends.
 pub spec fn Group.steps_left(self) -> Int {
   opaque
@@ -108,6 +123,9 @@ pub fn Group.answer(edit self, answer: Fraction) fails Refusal {
     if succeeds and (old self).is_in(hearing) and (old self).count_of(turn.claimant) == 1 {
       @is_in(hearing.after(turn))
     }
+  } by {
+    // This keeps the search short in a program that adds the package.
+    only_the_next_is_moved(old self, hearing, turn)
   }
 
   edit member = @waiting[@waiting.size - 1]
@@ -198,7 +216,10 @@ fn position_of_cut(part: Span, bids: [Bid], slots: Slots?) -> Fraction {
     is_anyone_short: is_anyone_short(bids),
   }
 
-  cut_in_slots(given, part, parting)
+  cut = cut_in_slots(given, part, parting)
+  prove every bid in bids[..left] { bid.mark.position.at_most(parting.last_left_mark) }
+  prove every bid in bids[left..] { parting.first_right_mark.at_most(bid.mark.position) }
+  cut
 }
 
 // This is a loop, since `any` only helps a proof if its test is proved to return.
