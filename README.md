@@ -1,5 +1,5 @@
 # evenpaz
-Divides a line, such as airtime, a shoreline or a night on a telescope, into one connected piece per claimant. By their own values, each of n claimants gets at least 1/n of the whole, whatever the others say.
+Divides a line, such as airtime, a shoreline or a night on a telescope, into one connected piece per claimant. By their own values, each of n claimants gets at least 1/n of the whole, whatever the others say. It can also divide in whole slots, such as quarter hours, and then says who falls short, and by how much.
 
 It uses Even-Paz halving. Everyone marks where they would divide the stretch, it's cut at the middle mark, and the same is done on each side. A claimant answers at most 1 + 2⌈log₂ n⌉ questions to get their piece. All numbers are exact fractions, and the package reaches nothing outside itself.
 
@@ -67,28 +67,73 @@ A refusal holds the answers that would be accepted, and leaves the question open
 
 To resume a division later, start a new one with the same arguments, and give it the answers in `division.record` in order. To take an answer back, stop just before it, and ask the rest again. Don't replay the later answers, since they could go to other questions and other claimants.
 
-demo/main.stet divides by curves, and demo/ask.stet asks its questions at the terminal.
+demo/main.stet divides by curves, with and without slots, and demo/ask.stet asks its questions at the terminal.
+
+## In whole slots
+```stet
+import local/evenpaz { Curve, Fraction, Slots, Span }
+
+fn main() {
+  night = Span.of_ints(0, 600) else panic("the night is empty")
+  quarter_hours = Slots.of_length(night, Fraction.from_int(15))
+  curves = [
+    Curve.of_ints(0, [(120, 5), (480, 1), (600, 4)]),
+    Curve.of_ints(0, [(240, 0), (540, 3), (600, 1)]),
+    Curve.of_ints(0, [(600, 1)]),
+  ]
+
+  for piece in evenpaz.divide_in_slots(quarter_hours, curves).pieces {
+    Console.print(
+      "{piece.claimant} gets {piece.span}, worth {piece.worth}, short by {piece.shortfall}"
+    )
+  }
+}
+```
+```
+2 gets 0 to 300, worth 300, short by 0
+1 gets 300 to 465, worth 495, short by 0
+0 gets 465 to 600, worth 495, short by 0
+```
+`Slots.of_length` counts from the stretch's start, so the last slot may be shorter. Time and memory don't grow with the count of such slots. For uneven ones, such as programmes, give `Slots.of_boundaries(stretch, boundaries)` a list in increasing order. The stretch's ends are always boundaries, whether or not you list them.
+
+To ask one question at a time, start with `Division.in_slots(slots, claimants)`, and go on as above. Marks may still fall anywhere. NOTES.md says how they decide the cut.
+
+A `SlotError` comes before any question. It's for a length that isn't positive, a listed boundary that's outside the stretch or not after the one before it (with its index and position), or fewer slots than claimants (with both counts).
+
+## What's guaranteed
+A claimant's *share* is 1/n of what the whole stretch is worth to them. All of this is proved, by any values that fit a claimant's answers, and whatever the others answer.
+
+| | Without slots | With slots |
+|-|-|-|
+| The pieces | cover the stretch exactly, with one connected piece for each claimant | do that too, and each is one or more whole slots |
+| A claimant gets | at least their share | at least their share, less the worth of the one slot outside their piece that they value most |
+| `shortfall` is | always 0 | their share less their piece's worth, or 0 if they have their share |
+
+So with slots, someone may get less than their share, and if a single slot is worth a share to them, they may get a piece that's worth nothing. The package doesn't search for the best division: someone may be short even where other cuts would have given everyone their share.
 
 ## What comes back
 | In an `Outcome` | What it is |
 |-|-|
-| `pieces` | The pieces from left to right, each with its `claimant`, its `span`, and its `worth` and the `whole` stretch's to that claimant |
+| `pieces` | The pieces from left to right, each with its `claimant`, its `span`, its `worth` and the `whole` stretch's to that claimant, and its `shortfall` |
 | `piece_of(claimant)` | One claimant's piece |
+| `slots` | The slots that it was divided in, or none |
 | `record` | Each `question` with its accepted `answer`, in order |
-| `worths` | What every piece is worth to every claimant, as `worths[claimant][i]` for `pieces[i]`. That takes up to n × n more questions, so it's none unless you pass `:every_piece` as the last argument of `divide` or `Division.new` |
+| `worths` | What every piece is worth to every claimant, as `worths[claimant][i]` for `pieces[i]`. That takes up to n × n more questions, so it's none unless you pass `:every_piece` as the last argument of `divide`, `divide_in_slots`, `Division.new` or `Division.in_slots` |
 
-A `Fraction` comes from `from_int(3)`, `of(22, 7)` or `parse("2.5")`. It has `add`, `sub`, `mul`, `div`, `compare`, `is_less`, `==` and `to_float`. If you round the cuts, say to whole minutes, someone may fall short of their share. A fair share also doesn't rule out envy: a claimant may prefer another's piece.
+A `Fraction` comes from `from_int(3)`, `of(22, 7)` or `parse("2.5")`. It has `add`, `sub`, `mul`, `div`, `compare`, `is_less`, `==`, `floor`, `ceiling` and `to_float`. Use slots rather than rounding the cuts yourself, which can leave someone far short, or with no piece. A fair share also doesn't rule out envy: a claimant may prefer another's piece.
 
 `parse` reads up to 5,000 digits above and below the line, since a claimant could stall your program by sending millions. Pass `max_digits` to change that. A Fraction in your own record is written as a string. JSON keeps to the same limit when it reads one, while Stet's bytes and SQL rows read back any length.
 
-5,000 claimants with curves of 24 steps take a second or two (test/large.stet). If a curve's rates have many different denominators, its exact totals grow with each step, and its memory with the square of their number: about 150 MB for 8,760 such steps. Whole and decimal rates don't do that.
+5,000 claimants with curves of 24 steps take a second or two, with slots or without (test/large.stet). If a curve's rates have many different denominators, its exact totals grow with each step, and its memory with the square of their number: about 150 MB for 8,760 such steps. Whole and decimal rates don't do that.
 
 ## What's proved
-These hold for any stretch, any number of claimants, and any answers or curves. A claimant's *values* are any running total along the line that never falls, and needn't be a step curve (values/valuation.stet).
+These hold for any stretch, any number of claimants, and any answers or curves, with slots or without unless they say which. A claimant's *values* are any running total along the line that never falls, and needn't be a step curve (values/valuation.stet).
 
 **The pieces** (division.stet and proved.stet)
 - They cover the stretch exactly, without overlap, and none is empty. Each claimant has exactly one.
-- By any values that fit a claimant's answers in the record, their piece is worth at least 1/n of the whole, whatever the others answered. There always are such values, and they all give the `worth` and `whole` that the piece reports.
+- There always are values that fit a claimant's answers in the record, and they all give the `worth` and `whole` that the piece reports. Its `shortfall` is 1/n of `whole` less `worth`, or 0 if that's negative.
+- Without slots, by any such values, their piece is worth at least 1/n of the whole, whatever the others answered, and `shortfall` is 0.
+- With slots, each piece is a run of one or more whole slots. By any such values, and whatever the others answered, either they have their share, or some one slot outside their piece is worth at least what they lack (cutting/assurance.stet has the argument).
 - `worths` is there just when you ask for it, and has n rows of n. Each entry is what that claimant's answers imply. Their row adds up to their `whole`, and has their own piece at its `worth`.
 
 **The answers** (`Division.answer`)
@@ -101,11 +146,16 @@ These hold for any stretch, any number of claimants, and any answers or curves. 
 - `Curve.new` accepts exactly those lists of one or more steps that move forward and have no negative rate, and the curve has the steps that it was given. So does `Curve.of_ints`. If `Curve.new` blames a step, that step has the fault that it names.
 - A curve's `worth` is the sum of each step's rate times its overlap with the span. Its `mark` is the first position that has the worth, and is none only if there's no such position.
 - A curve's `answer` is true of it. There's none for a span that it doesn't cover, and otherwise always one, unless a mark asks for less than 0 or more than its part is worth.
-- `divide` fails only if there are no curves, or one doesn't cover the stretch, and its error says which. Every answer in its record, and every `worth`, `whole` and entry of `worths`, is true of that claimant's curve.
+- `divide` fails only if there are no curves, or one doesn't cover the stretch, and its error says which. Every answer in its record, and every `worth`, `whole` and entry of `worths`, is true of that claimant's curve. The same goes for `divide_in_slots`, which also fails if there are too few slots.
+
+**The slots** (cutting/slots.stet)
+- `Slots.of_length` accepts exactly the positive lengths. Its boundaries are the stretch's start, each whole number of lengths on from there that's inside the stretch, and its end.
+- `Slots.of_boundaries` accepts exactly the lists that increase and stay within the stretch. Its boundaries are those and the stretch's ends. An error names the first bad boundary, which has the fault that it names.
+- `Division.in_slots` fails exactly when there are fewer slots than claimants, and gives both counts.
 
 **The numbers.** Fractions are added, subtracted, multiplied, divided and ordered exactly.
 
-**Every call ends, and no answer causes a panic.** Nor does any input to `divide`, `Curve.new` or `Fraction.parse`. That proof leaves out three things:
+**Every call ends, and no answer causes a panic.** Nor does any input to `divide`, `divide_in_slots`, `Curve.new`, `Slots.of_length`, `Slots.of_boundaries` or `Fraction.parse`. That proof leaves out three things:
 - The gcd of Stet's `big` package isn't proved, and so neither is the common factor that's worked out with it. Reducing a fraction checks, on every call, that the factor divides it, and panics if not. Those are the package's only two calls of `panic`.
 - Running out of stack, in `big`'s arithmetic or in the merge sort of the marks.
 - Running out of memory. Only reading limits a number's digits, and arithmetic doesn't.
@@ -114,7 +164,9 @@ These hold for any stretch, any number of claimants, and any answers or curves. 
 
 ## What's only tested
 - A refusal's kind and limits are right, every question has an answer that would be accepted, and nobody is asked for a worth that their answers already fix. A model that reads just the record judges arbitrary answers (tests/any_answers.tests).
-- The cut is at the middle mark, and ties and worthless parts go as NOTES.md says. That's compared with a plain halving, on uneven curves (tests/uneven_curves.tests).
+- Without slots, the cut is at the middle mark, and ties and worthless parts go as NOTES.md says. That's compared with a plain halving, on uneven curves (tests/uneven_curves.tests).
+- With slots, the amount that each mark asks for, who isn't asked, and which boundary is chosen go as NOTES.md says. That's compared with a plain halving (tests/slots_model.tests).
+- Time doesn't grow with the count of slots of one length. Tests divide 10^30 of them and more.
 - The number and the order of the questions, and resuming from a record.
 - Fractions are in lowest terms, which `==` relies on. They're read, printed and turned into floats correctly, and reading keeps to its limit on digits.
 - Arithmetic between a long number and a short one is quick (test/long_numbers.stet).

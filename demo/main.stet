@@ -1,5 +1,5 @@
 // Three teams share a night on a telescope. Positions are minutes after 20:00.
-import evenpaz { Curve, Outcome, Span }
+import evenpaz { Curve, Fraction, Outcome, Slots, Span }
 
 const teams: List<Text> = ["Comets", "Galaxies", "Pulsars"]
 
@@ -8,6 +8,8 @@ fn print_outcome(outcome: Outcome) {
     Console.print(
       "  {teams[piece.claimant]} get {piece.span}, worth {piece.worth} of {piece.whole}"
     )
+
+    if not piece.shortfall.is_zero() { Console.print("    They're short by {piece.shortfall}.") }
   }
 
   Console.print("  That took {outcome.record.size} questions.")
@@ -25,4 +27,7 @@ fn main() {
 
   Console.print("From curves:")
   print_outcome(evenpaz.divide(night, curves))
+
+  Console.print("In quarter hours:")
+  print_outcome(evenpaz.divide_in_slots(Slots.of_length(night, Fraction.from_int(15)), curves))
 }
