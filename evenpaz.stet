@@ -166,8 +166,6 @@ fn check_curves(stretch: Span, curves: [Curve]) fails DivideError {
 
   if curves.is_empty() { fail :no_claimants }
   for claimant, each in curves {
-    invariant every earlier in curves[..claimant] { earlier.span.contains(stretch) }
-
     if not each.span.covers(stretch) { fail :curve_too_short(claimant) }
   }
 }

@@ -46,7 +46,6 @@ pub proof fn nobody_truthful_is_short_by_more_than_a_slot(
 
   bears_out_what_is_implied(my_values, said_by(outcome.record, mine.claimant))
   ratios.sign_of_difference(worth, share)
-  prove mine.reports_shortfall(outcome.pieces.size)
   prove share.at_most(worth)
     or assurance.one_slot_covers(my_values, slots, mine.span, share.minus(worth))
 }
@@ -81,7 +80,6 @@ pub proof fn row_agrees_with_piece(outcome: Outcome, rows: List<List<Fraction>>,
   claim agrees
 
   said = said_by(outcome.record, mine.claimant)
-  prove valuation.are_consistent(said)
   prove every values: Valuation { not values.explains(said) or agrees } by {
     bears_out_what_is_implied(values, said)
     worths_add_up(values, outcome.pieces, row, outcome.stretch.start, outcome.stretch.end)

@@ -88,17 +88,9 @@ pub proof fn starts_assured(said: [Statement], slots: Slots?, share: Share, stre
   require valuation.implies(said, valuation.is_worth(stretch, share.whole))
   claim is_assured(said, slots, share, stretch, share.claimants)
 
-  given = slots else return
   ratios.equality_rule(share.claimants, share.claimants, 1, 1)
   ratios.plain_products(share.whole.value())
   ratios.zero_differences(share.whole.value())
-  prove every values: Valuation {
-    if values.explains(said) {
-      Standing { values, slots: given, share }.is_covered(stretch, share.claimants)
-    }
-  } by {
-    valuation.bears_out_what_is_implied(values, said)
-  }
 }
 
 pub proof fn stays_assured(
@@ -111,10 +103,6 @@ pub proof fn stays_assured(
 ) {
   require is_assured(said, slots, share, part, sharers)
   claim is_assured(said + [next], slots, share, part, sharers)
-
-  prove every values: Valuation { not values.explains(said + [next]) or values.explains(said) } by {
-    valuation.explains_one_more(values, said, next)
-  }
 }
 
 pub proof fn left_is_assured(
@@ -181,7 +169,6 @@ pub proof fn shortfall_is_covered(
       one_slot_covers(values, slots, part, share.worth_of(1).minus(worth.value()))
     }
   } by {
-    valuation.bears_out_what_is_implied(values, said)
     lone_deficit_is_covered(Standing { values, slots, share }, part)
   }
 }
@@ -266,7 +253,6 @@ proof fn right_is_covered(
   (at_cut, at_end) = (values.total(cut.value()), values.total(part.end.value()))
   if index == first + left {
     ratios.differences_add_up(values.total(part.start.value()), at_cut, at_end)
-    ratios.sum_commutes(values.worth(part.start, cut), values.worth(cut, part.end))
     run_is_modest_or_covers(own, side, first, index)
     other_side_is_modest(own, part, side, right, left, values.worth(part.start, cut))
   } else {
@@ -319,7 +305,6 @@ proof fn one_more_slot_would_do(own: Standing, side: Span, sharers: Count, index
 
   ratios.difference_keeps_order(own.share.worth_of(sharers), worth.plus(slot), worth)
   ratios.difference_undoes_sum(worth, slot)
-  prove one_slot_covers(own.values, own.slots, side, own.deficit(side, sharers))
 }
 
 // If the slots from boundary `first` to `last` are worth more than a share each on average, then
@@ -336,7 +321,6 @@ proof fn run_is_modest_or_covers(own: Standing, side: Span, first: Int, last: In
       .at_most(share.worth_of(last - first))
     or one_slot_covers(values, slots, side, share.worth_of(1))
 
-  prove is_outside(slots, last - 1, side)
   slot = slot_worth(values, slots, last - 1)
   if share.worth_of(1).at_most(slot) or last == first + 1 { return }
 
@@ -367,7 +351,7 @@ proof fn worth_grows(values: Valuation, start: Ratio, end: Ratio, earlier: Ratio
     .at_most(values.total(later).minus(values.total(earlier)))
 
   total_never_falls(values, earlier, start)
-  total_never_falls(values, end, later)
+  total_never_falls(values, end, later)  // The span may grow at either end.
   ratios.difference_grows(
     values.total(start),
     values.total(end),

@@ -70,7 +70,6 @@ pub fn Claimant.new(
   testimony = Testimony.new(stretch, whole)
   (share, low, high) = (Share { whole, claimants }, testimony.points[0], testimony.points[1])
   proof shares.whole_holds_all(share, low.total)
-  proof implies_whole(testimony, stretch)
   proof assurance.starts_assured(testimony.said, slots, share, stretch)
   Claimant {
     id,
@@ -219,7 +218,6 @@ pub fn Claimant.question(self) -> Ask {
   total = @total_at_mark()
   proof {
     implies_worth_between(@testimony, @low, @high)
-    ratios.sign_of_difference(@low.total.value(), total.value())
     ratios.difference_keeps_order(total.value(), @high.total.value(), @low.total.value())
   }
 

@@ -97,7 +97,6 @@ proof fn piece_is_as_promised(owner: Claimant, piece: Piece) {
 
   prove piece.reports_shortfall(share.claimants)
   slots = owner.slots else return
-  prove slots.has_boundary(piece.span.start) and slots.has_boundary(piece.span.end)
   if owner.lacks_shares() {
     assurance.shortfall_is_covered(said, slots, share, piece.span, piece.worth)
   }

@@ -226,9 +226,7 @@ fn position_of_cut(part: Span, bids: [Bid], slots: Slots?) -> Fraction {
 fn is_anyone_short(bids: [Bid]) -> Bool {
   claim result == any bid in bids { bid.claimant.lacks_shares() }
 
-  for index, bid in bids {
-    invariant every earlier in bids[..index] { not earlier.claimant.lacks_shares() }
-
+  for bid in bids {
     if bid.claimant.is_short() { return true }
   }
 

@@ -4,7 +4,7 @@ import ../numbers/fraction { Fraction }
 import ../numbers/span { Span }
 import ../values/questions { Exchange, Question }
 import ../values/valuation { Statement, are_consistent, implies, is_worth }
-import ./piece { Piece, stays_within_a_slot }
+import ./piece { Piece }
 import ./slots { Slots }
 
 // `said[id]` is all that a claimant has said so far.
@@ -55,9 +55,7 @@ pub spec fn Hearing.backs(self, piece: Piece) -> Bool {
 }
 
 pub proof fn goes_on_backing(hearing: Hearing, turn: Turn) {
-  claim every piece: Piece { not hearing.backs(piece) or hearing.after(turn).backs(piece) } by {
-    stays_within_a_slot(piece, hearing.slots, hearing.said_by(turn.claimant), turn.statement)
-  }
+  claim every piece: Piece { not hearing.backs(piece) or hearing.after(turn).backs(piece) }
 
   valuation.stays_implied(hearing.said_by(turn.claimant), turn.statement)
 }

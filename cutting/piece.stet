@@ -45,14 +45,6 @@ pub spec fn Piece.is_within_a_slot(self, slots: Slots?, said: [Statement]) -> Bo
   }
 }
 
-pub proof fn stays_within_a_slot(piece: Piece, slots: Slots?, said: [Statement], next: Statement) {
-  claim if piece.is_within_a_slot(slots, said) { piece.is_within_a_slot(slots, said + [next]) }
-
-  prove every values: Valuation { not values.explains(said + [next]) or values.explains(said) } by {
-    valuation.explains_one_more(values, said, next)
-  }
-}
-
 // The pieces run from `start` to `end`, and each begins exactly where the one before it ends.
 pub spec fn run_between(pieces: [Piece], start: Fraction, end: Fraction) -> Bool {
   if pieces.is_empty() { return start == end }

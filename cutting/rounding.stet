@@ -118,5 +118,4 @@ proof fn halfway_is_nearer_the_end(
   if not (start.at_most(earlier) and end.at_most(later)) { return }
   shares.right_has_the_rest(halfway, earlier, later, 1, 2)
   ratios.difference_grows(earlier.value(), halfway.value(), start.value(), halfway.value())
-  ratios.difference_keeps_order(end.value(), later.value(), halfway.value())
 }

@@ -160,8 +160,9 @@ pub fn Slots.of_boundaries(stretch: Span, boundaries: [Fraction]) -> Slots fails
   var inner = List<Fraction>()
   for index, position in boundaries {
     invariant are_valid(stretch, boundaries[..index])
+
+    // Those that are strictly inside the stretch have been kept.
     invariant inner == boundaries[..index].filter(earlier => stretch.surrounds(earlier))
-    invariant are_rising(inner)
     invariant every kept in inner { index > 0 and kept.at_most(boundaries[index - 1]) }
 
     if position.is_less(stretch.start) or stretch.end.is_less(position) {
@@ -250,6 +251,7 @@ fn count_up_to(positions: [Fraction], limit: Fraction) -> Size {
 
   var low: Size = 0, high: Size = positions.size
   while low < high {
+    // The position before `low` is at or before the limit, and the one at `high` is after it.
     invariant low == 0 or positions[low - 1].at_most(limit)
     invariant high == positions.size or not positions[high].at_most(limit)
 

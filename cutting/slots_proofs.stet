@@ -101,7 +101,6 @@ proof fn listed_boundary(slots: Slots, position: Fraction) {
 
   :listed(inner) = slots.spacing else return
   prove every i, each in inner { slots.at(i + 1) == each.value() }
-  prove every index in 1..slots.size() { slots.at(index) == inner[index - 1].value() }
   prove slots.at(0) == slots.stretch.start.value()
     and slots.at(slots.size()) == slots.stretch.end.value()
 }
@@ -123,7 +122,6 @@ pub proof fn boundaries_rise(slots: Slots, i: Int, j: Int) {
     slots.at(i).at_most(slots.at(j)) == (i <= j)
   }
 
-  if 0 <= i < j <= slots.size() { later_boundary_is_later(slots, i, j) }
   if 0 <= j < i <= slots.size() { later_boundary_is_later(slots, j, i) }
 }
 
@@ -142,16 +140,11 @@ pub proof fn index_is_last_by(slots: Slots, position: Fraction) {
 proof fn has_one_index(slots: Slots, index: Int, position: Fraction) {
   require slots.is_last_by(index, position)
   claim slots.index_of(position) == index
-
-  boundaries_rise(slots, 0, index)
-  index_is_last_by(slots, position)
 }
 
 pub proof fn boundary_has_its_index(slots: Slots, index: Int, position: Fraction) {
   require 0 <= index <= slots.size(), slots.at(index) == position.value()
   claim slots.index_of(position) == index
-
-  has_one_index(slots, index, position)
 }
 
 proof fn whole_lengths_find_slot(

@@ -230,12 +230,10 @@ pub proof fn smaller_part_widens_difference(a: Ratio, b: Ratio, c: Ratio, d: Rat
     difference_adds_back(a, c)
     sum_associates(a, b, gap)
     sum_associates(a, gap, b)
-    sum_commutes(b, gap)
   }
 
   sum_keeps_order(c, b, d)
   difference_undoes_sum(a.plus(b), gap)
-  difference_keeps_order(c.plus(b), c.plus(d), a.plus(b))
 }
 
 // Laws of products.
