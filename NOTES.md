@@ -1,13 +1,13 @@
 # Notes
 
 ## Open questions about the spec
-None.
+- **Should a wanted length ever cost someone their share?** Moving the cut as far as the ticket says can do that. Take 0 to 600 and a wanted length of 60, where claimant 0 only values 0 to 20, and claimant 1 only 0 to 40. They mark 10 and 20, and a cut at 60 would leave claimant 1 with nothing of worth. The ticket doesn't name rule 3, so that rule wins, and the cut stops at 20 (step 3 under "with a wanted length"). The price is that claimants who want the same short span still get slivers.
 
 ## Rules that must always hold
 1. The pieces cover the stretch exactly. Nothing is left over, and nothing is given twice.
 2. Every claimant gets one piece, which is connected and longer than nothing. With slots, every cut is on a boundary, so a piece has at least one slot.
 3. My *share* is 1/n of my whole. By any values that fit my answers, and whatever the others answer:
-   - Without slots, my piece is worth at least my share. Nothing is lost to rounding.
+   - Without slots, my piece is worth at least my share, with a wanted length too. Nothing is lost to rounding.
    - With slots, I'm never short by more than the worth of the one slot outside my piece that I value most.
 4. An answer that contradicts my earlier ones is refused, and changes nothing. An answer that doesn't is never refused.
 5. I'm only asked what a span is worth, or where I'd put a mark. The record has every answer that was accepted, in order.
@@ -17,7 +17,7 @@ None.
 ## Other rules
 - Worth adds up along the line, is never negative, and no single position has any. Answers contradict each other if no such values fit them all.
 - Everyone values the whole stretch first, in order of their numbers. After that, the leftmost part is finished before the next is begun.
-- With an odd number in a part, the left side gets the extra claimant. Without slots, the cut is the last mark that goes left.
+- With an odd number in a part, the left side gets the extra claimant. Without slots or a wanted length, the cut is the last mark that goes left.
 - Of equal marks, the one that was made first goes left.
 - Where a worthless span makes many marks true, any of them is accepted, and a curve gives the first.
 - Nobody is asked for a worth that their answers already fix, so the record doesn't have it.
@@ -27,6 +27,13 @@ None.
 - Refused answers aren't in the record.
 - `divide` refuses a curve that doesn't cover the stretch, and ignores any part of one that's outside it.
 - A curve's own `worth` and `mark` count what's outside the curve as worth nothing.
+
+## Other rules, with a wanted length
+- It's one length for everyone. Zero or less changes nothing, and divisions in slots don't take one. A piece that comes out shorter isn't an error.
+- Marks are asked for, and decide who goes left, just as they do without it. Each cut starts at the last mark that goes left, and never moves earlier:
+  1. If the left side would have less than the wanted length for each of its claimants, the cut moves later, just far enough to give it that.
+  2. It stops where the right side has just the wanted length for each of its own. If the right side already has no more than that, the cut stays.
+  3. It also stops at the last position where the answers so far show that the right side holds, for everyone who goes right, one of their shares for each claimant in it. That's the first mark that goes right, unless answers from earlier rounds show that more can be spared. Nothing extra is asked to find out, and `divide` goes by the answers too, so both ways give the same pieces.
 
 ## Other rules, with slots
 - Slots are given by a length, counted from the stretch's start, or by a list of boundaries in increasing order. The stretch's ends are always boundaries, and may be listed. With a length, the last slot may be shorter, and time and memory don't grow with the count of slots.
