@@ -20,8 +20,8 @@ import ./shares { Count, Share, dividing_point, left_count }
 import ./slots { Slots, are_usable, is_roomy }
 
 // `part` is the span that they share with others, and `sharers` counts them too. `low` and `high`
-// are their points at its ends. Just after a cut, one of those is their mark, and valuing the new
-// part moves it to the cut.
+// are their points at its ends. Just after a cut, one of those is their mark, or a later point if
+// the cut was moved past that, and valuing the new part moves it to the cut.
 pub type Claimant {
   pub readonly id: Size,
   pub readonly share: Share,
@@ -392,6 +392,20 @@ pub fn Bid.left_count(self) -> Count { left_count(@claimant.sharers) }
 
 pub fn Bid.right_count(self) -> Count { @claimant.sharers - @left_count() }
 
+// The last of their points from which the rest of the part holds a share for everyone who goes
+// right. It's their mark, unless an answer from an earlier round shows that they can spare more.
+pub fn Bid.latest_start(self) -> Point {
+  proved require @claimant.slots is none
+
+  most = @claimant.high.total.sub(@claimant.share.times(@right_count()))
+  var latest = copy @mark
+  for known in @claimant.testimony.points {
+    if latest.position.is_less(known.position) and not most.is_less(known.total) { latest = known }
+  }
+
+  latest
+}
+
 // `side` reaches from the part's start, and without slots, at least as far as their mark.
 pub spec fn Bid.can_go_left(self, side: Span) -> Bool {
   (part, cut) = (@claimant.part, side.end)
@@ -432,8 +446,10 @@ pub fn Bid.go_right(take self, side: Span) -> Claimant {
 
   proof right_side_is_assured(self, side)
   sharers = @right_count()
+  is_past_mark = not @claimant.is_in_slots and @mark.position.is_less(side.start)
+  later = if is_past_mark { some(@latest_start()) } else { none }
   Bid { claimant, mark } = take self
-  var moved = Claimant { ..claimant, part: side, sharers, low: mark }
+  var moved = Claimant { ..claimant, part: side, sharers, low: later else mark }
   moved.infer_worth()
   moved
 }

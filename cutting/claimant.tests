@@ -31,6 +31,29 @@ test "the right side can't be worth less than their mark left over" {
   expect not claimant.needs_asking() and claimant.worth() == number(30)
 }
 
+// They went left after that, valued 0 to 8 at `worth`, and marked half of it at 2.
+fn second_bid(worth: Int) -> Bid {
+  var claimant = bid_at_four().go_left(between(0, 8))
+  claimant.value_part(number(worth))
+  Bid.new(claimant, claimant.check_mark(number(2)))
+}
+
+test "the right side can start after their mark only if an earlier answer leaves a share in it" {
+  expect bid_at_four().latest_start().position == number(4)
+  expect second_bid(89).latest_start().position == number(2)
+  expect second_bid(90).latest_start().position == number(4)
+}
+
+test "a right side that starts after their mark is valued by what they said on both sides of that" {
+  expect second_bid(90).go_right(between(4, 8)).piece().worth == number(30)
+
+  var claimant = second_bid(90).go_right(between(3, 8))
+  expect claimant.question() == :worth(between(3, 8))
+  expect claimant.value_part(number(each(29, 46))) fails :worth_outside(_)
+  claimant.value_part(number(31))
+  expect claimant.piece().worth == number(31)
+}
+
 test "someone who values nothing isn't asked for a mark" {
   claimant = Claimant.new(0, 3, between(0, 9), number(0))
   expect not claimant.needs_asking() and claimant.unasked_mark().position == number(6)
