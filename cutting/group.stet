@@ -11,6 +11,7 @@ import ./ranking { is_by_mark, sorted_by_mark }
 import ./rounding { Parting, cut_in_slots, suits_left, suits_right }
 import ./shares { Count, left_count }
 import ./slots { Slots }
+import ./widening { Wanted, widened_cut }
 
 // Claimants take their turns from the end of `waiting`, and move to `bids` once they've marked.
 pub type Group {
@@ -152,8 +153,12 @@ pub fn Group.place_mark(edit self, mark: Point) {
 }
 
 // Cuts the part, and returns the groups on its left and right. Those with the earlier marks go
-// left.
-pub fn Group.cut(take self, slots: Slots? = none) -> (Group, Group) {
+// left. `wanted_length` is only for a cut without slots.
+pub fn Group.cut(
+  take self,
+  slots: Slots? = none,
+  wanted_length: Fraction? = none,
+) -> (Group, Group) {
   proved require @waiting.is_empty() and every bid in @bids { bid.claimant.slots == slots }
   spec left = result.0
   spec right = result.1
@@ -175,7 +180,12 @@ pub fn Group.cut(take self, slots: Slots? = none) -> (Group, Group) {
   }
 
   var bids = sorted_by_mark(take @bids)
-  middle = position_of_cut(@part, bids, slots)
+  middle = if slots is none and wanted_length is some(length) {
+    cut_for_length(@part, bids, length)
+  } else {
+    position_of_cut(@part, bids, slots)
+  }
+
   right_bids = bids.split_off(left_count(@size))
 
   left_part = Span.of(@part.start, middle) else never
@@ -219,6 +229,20 @@ fn position_of_cut(part: Span, bids: [Bid], slots: Slots?) -> Fraction {
   cut = cut_in_slots(given, part, parting)
   prove every bid in bids[..left] { bid.mark.position.at_most(parting.last_left_mark) }
   prove every bid in bids[left..] { parting.first_right_mark.at_most(bid.mark.position) }
+  cut
+}
+
+// Moves the cut on from the middle mark, as far as the wanted length calls for and everyone who
+// goes right can spare. Those who go left only gain by that.
+fn cut_for_length(part: Span, bids: [Bid], length: Fraction) -> Fraction {
+  left = left_count(bids.size)
+  wanted = Wanted { length, left, right: bids.size - left }
+  var cut = widened_cut(part, bids[left - 1].mark.position, wanted)
+  for bid in bids[left..] {
+    latest = bid.latest_start()
+    if latest.position.is_less(cut) { cut = latest.position }
+  }
+
   cut
 }
 

@@ -40,3 +40,10 @@ test "in slots, the marks decide who goes left, even if the cut is on their othe
   expect left.part == between(0, 6) and left.turns() == [2, 1]
   expect right.part == between(6, 10) and right.turns() == [0, 3]
 }
+
+test "a wanted length moves the cut, but not past the first mark that goes right" {
+  (length, cut) = each((0, 2), (1, 3), (2, 5))
+  (left, right) = marked([9, 2, 1, 5, 1]).cut(wanted_length: number(length))
+  expect left.part == between(0, cut) and left.turns() == [2, 4, 1]
+  expect right.part == between(cut, 10) and right.turns() == [3, 0]
+}
