@@ -77,6 +77,7 @@ pub type Division {
   pub readonly slots: Slots?,
   pub readonly claimants: Count,
   pub readonly valuing: Valuing,
+  pub readonly wanted_length: Fraction?,
   pub readonly record: List<Exchange>,
   stage: Stage,
 }
@@ -106,12 +107,19 @@ spec fn Stage.hearing(self) -> Hearing {
   }
 }
 
-// Starts to divide the stretch among claimants who are numbered from 0.
-pub fn Division.new(stretch: Span, claimants: Count, valuing: Valuing = :own_piece) -> Division {
+// Starts to divide the stretch among claimants who are numbered from 0. With a `wanted_length`,
+// cuts move later to bring short pieces up to it, as far as that's sure to leave everyone their
+// share. So a piece can still be shorter.
+pub fn Division.new(
+  stretch: Span,
+  claimants: Count,
+  valuing: Valuing = :own_piece,
+  wanted_length: Fraction? = none,
+) -> Division {
   claim result.stretch == stretch and result.claimants == claimants and result.valuing == valuing
-  claim result.record.is_empty() and result.slots is none
+  claim result.record.is_empty() and result.slots is none and result.wanted_length == wanted_length
 
-  Division.start(stretch, none, claimants, valuing)
+  Division.start(stretch, none, claimants, valuing, wanted_length)
 }
 
 // Starts to divide the slots' stretch in whole slots. It fails if there are fewer than claimants.
@@ -131,10 +139,16 @@ pub fn Division.in_slots(slots: Slots, claimants: Count, valuing: Valuing = :own
   }
 
   slots.check_room(claimants)
-  Division.start(slots.stretch, slots, claimants, valuing)
+  Division.start(slots.stretch, slots, claimants, valuing, wanted_length: none)
 }
 
-fn Division.start(stretch: Span, slots: Slots?, claimants: Count, valuing: Valuing) -> Division {
+fn Division.start(
+  stretch: Span,
+  slots: Slots?,
+  claimants: Count,
+  valuing: Valuing,
+  wanted_length: Fraction?,
+) -> Division {
   proved require are_usable(slots, stretch, claimants)
 
   proof silence_is_true_to_no_record(stretch, slots, claimants)
@@ -143,8 +157,9 @@ fn Division.start(stretch: Span, slots: Slots?, claimants: Count, valuing: Valui
     slots,
     claimants,
     valuing,
+    wanted_length,
     record: [],
-    stage: :opening(Opening.new(stretch, claimants, slots)),
+    stage: :opening(Opening.new(stretch, claimants, slots, wanted_length)),
   }
 }
 

@@ -124,3 +124,20 @@ test "an empty list is one slot, which is enough for one claimant" {
   division.expect_asks(0, worth_of(0, 12), 10)
   expect division.outcome()?.pieces.map(piece => piece.span) == [between(0, 12)]
 }
+
+test "one question at a time, with a wanted length" {
+  cut = ratio(11, 2)
+  var division = Division.new(between(0, 12), 2, wanted_length: cut)
+  division.expect_asks(0, worth_of(0, 12), 10)
+  division.expect_asks(1, worth_of(0, 12), 10)
+  division.expect_asks(0, mark_in(0, 12, 5), 4)
+  division.expect_asks(1, mark_in(0, 12, 5), 8)
+  expect division.answer(number(3)) fails :worth_outside(limits)
+    and limits == Limits { least: number(5), most: number(10) }
+  division.expect_asks(0, :worth(Span.of(number(0), cut) else panic("is empty")), 7)
+  division.expect_asks(1, :worth(Span.of(cut, number(12)) else panic("is empty")), 6)
+
+  outcome = division.outcome() else panic("isn't finished")
+  expect outcome.pieces.map(piece => "{piece.claimant}: {piece.span}, {piece.worth}")
+    == ["0: 0 to 11/2, 7", "1: 11/2 to 12, 6"]
+}

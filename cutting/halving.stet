@@ -18,6 +18,7 @@ pub type Halving {
   pub readonly stretch: Span,
   pub readonly claimants: Count,
   pub readonly slots: Slots?,
+  pub readonly wanted_length: Fraction?,
   pub readonly pieces: List<Piece>,
   pub readonly hearing: ProofOnly<Hearing>,
   owners: List<Claimant>,
@@ -78,6 +79,7 @@ pub spec fn are_newcomers(members: [Claimant], hearing: Hearing) -> Bool {
 pub fn Halving.new(
   stretch: Span,
   slots: Slots?,
+  wanted_length: Fraction?,
   take members: List<Claimant>,
   hearing: ProofOnly<Hearing>,
 ) -> Halving {
@@ -95,6 +97,7 @@ pub fn Halving.new(
     stretch,
     claimants,
     slots,
+    wanted_length,
     pieces: [],
     hearing,
     owners: [],
@@ -194,7 +197,7 @@ fn Halving.cut_group(edit self) {
   proved require @groups.last() is some(group) and group.waiting.is_empty()
   claim @is_of_same(old self) and @steps_left() < (old self).steps_left()
 
-  (left, right) = (@groups.pop() else never).cut(@slots)
+  (left, right) = (@groups.pop() else never).cut(@slots, @wanted_length)
   @groups.push(right)
   @groups.push(left)
 }

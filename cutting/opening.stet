@@ -13,6 +13,7 @@ pub type Opening {
   pub readonly stretch: Span,
   pub readonly claimants: Count,
   pub readonly slots: Slots?,
+  pub readonly wanted_length: Fraction?,
   pub readonly hearing: ProofOnly<Hearing>,
   members: List<Claimant>,
 }
@@ -21,13 +22,19 @@ pub type Opening {
   claim @members.size < @claimants and are_newcomers(@members, @hearing)
   claim every id in @members.size..@claimants { @hearing.said[id].is_empty() }
 
-pub fn Opening.new(stretch: Span, claimants: Count, slots: Slots? = none) -> Opening {
+pub fn Opening.new(
+  stretch: Span,
+  claimants: Count,
+  slots: Slots? = none,
+  wanted_length: Fraction? = none,
+) -> Opening {
   proved require are_usable(slots, stretch, claimants)
 
   Opening {
     stretch,
     claimants,
     slots,
+    wanted_length,
     hearing: proof_only(Hearing.silent(stretch, slots, claimants)),
     members: [],
   }
@@ -65,5 +72,5 @@ pub fn Opening.answer(edit self, whole: Fraction) -> Halving? fails Refusal {
   }
 
   @hearing = proof_only(Hearing.silent(@stretch, @slots, @claimants))
-  Halving.new(@stretch, @slots, replace(edit @members, []), hearing)
+  Halving.new(@stretch, @slots, @wanted_length, replace(edit @members, []), hearing)
 }
