@@ -70,9 +70,14 @@ DivideError is Shown {
 }
 
 // Divides the stretch among claimants whose values are these curves. A claimant's number is the
-// position of their curve.
-pub fn divide(stretch: Span, curves: [Curve], valuing: Valuing = :own_piece) -> Outcome
-    fails DivideError {
+// position of their curve. With a `wanted_length`, cuts move later to bring short pieces up to it,
+// as far as that's sure to leave everyone their share. So a piece can still be shorter.
+pub fn divide(
+  stretch: Span,
+  curves: [Curve],
+  valuing: Valuing = :own_piece,
+  wanted_length: Fraction? = none,
+) -> Outcome fails DivideError {
   claim fails == are_unfit(stretch, curves)
   claim (fails :no_claimants) == curves.is_empty()
   claim if fails :curve_too_short(blamed) {
@@ -92,7 +97,7 @@ pub fn divide(stretch: Span, curves: [Curve], valuing: Valuing = :own_piece) -> 
   claim terminates
 
   check_curves(stretch, curves)
-  outcome_by_curves(Division.new(stretch, curves.size, valuing), curves)
+  outcome_by_curves(Division.new(stretch, curves.size, valuing, wanted_length), curves)
 }
 
 // Divides the slots' stretch as `divide` does, but in whole slots. That can leave a claimant short

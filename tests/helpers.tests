@@ -1,7 +1,8 @@
-// Short ways to write test data, and a plain model of what a span is worth.
+// Short ways to write test data and outcomes, and a plain model of what a span is worth.
+import ../division { Outcome }
 import ../numbers/fraction { Fraction }
 import ../numbers/span { Span }
-import ../values/curve { Step }
+import ../values/curve { Curve, Step }
 
 pub fn number(n: Int) -> Fraction { Fraction.from_int(n) }
 
@@ -10,6 +11,22 @@ pub fn ratio(top: Int, bottom: Int) -> Fraction {
 }
 
 pub fn between(start: Int, end: Int) -> Span { Span.of_ints(start, end) else panic("is empty") }
+
+pub fn flat(end: Int) -> Curve { Curve.of_ints(0, [(end, 1)]) }
+
+pub fn summary(outcome: Outcome) -> List<Text> {
+  outcome.pieces.map(piece => {
+    short = if piece.shortfall.is_zero() { "" } else { ", short by {piece.shortfall}" }
+    "{piece.claimant}: {piece.span}, worth {piece.worth}{short}"
+  })
+}
+
+pub fn marks(outcome: Outcome) -> List<Text> {
+  outcome.record.filter_map(exchange => {
+    :mark(marking) = exchange.question.ask else return none
+    "{exchange.question.claimant}: {marking.worth} of {marking.part} at {exchange.answer}"
+  })
+}
 
 // Rates are few and often 0, so that ties and worthless spans are common.
 pub type Rate = Int where 0 <= it <= 3

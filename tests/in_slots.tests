@@ -1,24 +1,8 @@
 // Divisions in slots that were worked by hand.
-import evenpaz { Curve, Fraction, Outcome, Slots, Span }
-import ./helpers { between, number, ratio }
-
-fn flat(end: Int) -> Curve { Curve.of_ints(0, [(end, 1)]) }
+import evenpaz { Curve, Fraction, Slots }
+import ./helpers { between, flat, marks, number, ratio, summary }
 
 fn slots_of(length: Int, end: Int) -> Slots { Slots.of_length(between(0, end), number(length)) }
-
-fn summary(outcome: Outcome) -> List<Text> {
-  outcome.pieces.map(piece => {
-    short = if piece.shortfall.is_zero() { "" } else { ", short by {piece.shortfall}" }
-    "{piece.claimant}: {piece.span}, worth {piece.worth}{short}"
-  })
-}
-
-fn marks(outcome: Outcome) -> List<Text> {
-  outcome.record.filter_map(exchange => {
-    :mark(marking) = exchange.question.ask else return none
-    "{exchange.question.claimant}: {marking.worth} of {marking.part} at {exchange.answer}"
-  })
-}
 
 test "a night in quarter hours" {
   curves = [
