@@ -27,13 +27,19 @@ fn check(outcome: Outcome, curves: [Curve]) {
   if reached != outcome.stretch.end { panic("some of the stretch is left over") }
 }
 
-fn run(claimants: Int, steps: Int, valuing: Valuing, slots: Slots? = none) -> Outcome {
+fn run(
+  claimants: Int,
+  steps: Int,
+  valuing: Valuing,
+  slots: Slots? = none,
+  wanted_length: Fraction? = none,
+) -> Outcome {
   var rng = random.new(1), curves = List<Curve>()
   for _ in 0..claimants { curves.push(random_curve(edit rng, steps)) }
 
   started = Clock.monotonic()
   outcome = match slots {
-    none => evenpaz.divide(curves[0].span, curves, valuing)
+    none => evenpaz.divide(curves[0].span, curves, valuing, wanted_length)
     some(given) => evenpaz.divide_in_slots(given, curves, valuing)
   }
 
@@ -56,10 +62,19 @@ fn run_in_slots(claimants: Int, slots: Slots, slot_length: Fraction) {
   }
 }
 
+// Wants all the length that there is, so that cuts move as often as they can.
+fn run_with_wanted_length(claimants: Int, valuing: Valuing) {
+  wanted_length = Fraction.of(length, claimants) else panic("there are no claimants")
+  Console.print("Wanting {wanted_length} each:")
+  _ = run(claimants, 24, valuing, none, wanted_length)
+}
+
 fn main() {
   _ = run(5_000, 24, :own_piece)
   _ = run(3, 100_000, :own_piece)
   _ = run(300, 24, :every_piece)
+  run_with_wanted_length(5_000, :own_piece)
+  run_with_wanted_length(300, :every_piece)
 
   day = Span.of_ints(0, length) else panic("the day is empty")
   for text in ["17280", "1/1{"0".repeat(30)}"] {

@@ -3,6 +3,7 @@ import evenpaz { Division, Exchange, Fraction, Limits, Outcome, Question, Refusa
 import random
 import ./helpers { Rate, between, number, ratio }
 import ./model { possible_worths }
+import ./wanted_model { Quarters, expect_widened }
 
 const stretch = between(0, 6)
 
@@ -124,4 +125,15 @@ test "in slots too, just the contradictions are refused, and every cut is on a b
   outcome = judged_outcome(Division.in_slots(slots, claimants, valuing), seed)
   boundaries = List.filled_by(count + 1, i => ratio(6 * i, count))
   expect outcome.pieces.all(piece => boundaries.has(piece.span.end))
+}
+
+test "with a wanted length too, just the contradictions are refused, and the pieces are fair" (
+  claimants: Few,
+  quarters: Quarters,
+  valuing: Valuing,
+  seed: u64,
+) {
+  set_time_limit(120s)
+  wanted = ratio(6 * quarters, 4 * claimants)
+  expect_widened(judged_outcome(Division.new(stretch, claimants, valuing, wanted), seed), wanted)
 }
