@@ -392,14 +392,44 @@ pub fn Bid.left_count(self) -> Count { left_count(@claimant.sharers) }
 
 pub fn Bid.right_count(self) -> Count { @claimant.sharers - @left_count() }
 
+// From this point on, the part holds one of their shares for everyone who goes right.
+spec fn Bid.has_shares_after(self, point: Point) -> Bool {
+  @claimant.share.fits_between(point.total, @claimant.high.total, @right_count())
+}
+
+// Their answers show that a right side which starts here holds its shares.
+pub spec fn Bid.can_start_at(self, cut: Fraction) -> Bool {
+  opaque
+
+  any known in @claimant.testimony.points {
+    cut.at_most(known.position) and @has_shares_after(known)
+  }
+}
+
 // The last of their points from which the rest of the part holds a share for everyone who goes
 // right. It's their mark, unless an answer from an earlier round shows that they can spare more.
 pub fn Bid.latest_start(self) -> Point {
   proved require @claimant.slots is none
+  claim @claimant.testimony.points.has(result) and @has_shares_after(result)
+  claim @mark.position.at_most(result.position)
+  claim every cut: Fraction { @can_start_at(cut) == cut.at_most(result.position) }
 
   most = @claimant.high.total.sub(@claimant.share.times(@right_count()))
   var latest = copy @mark
-  for known in @claimant.testimony.points {
+  for index, known in @claimant.testimony.points {
+    invariant @claimant.testimony.points.has(latest) and @has_shares_after(latest)
+    invariant @mark.position.at_most(latest.position)
+    invariant every seen in @claimant.testimony.points[..index] {
+      not @has_shares_after(seen) or seen.position.at_most(latest.position)
+    }
+
+    proof shares.fits_up_to(
+      @claimant.share,
+      known.total,
+      most,
+      @claimant.high.total,
+      @right_count(),
+    )
     if latest.position.is_less(known.position) and not most.is_less(known.total) { latest = known }
   }
 
@@ -416,11 +446,12 @@ pub spec fn Bid.can_go_left(self, side: Span) -> Bool {
   }
 }
 
-// `side` reaches from the part's end, and without slots, at least as far back as their mark.
+// `side` reaches from the part's end, and without slots, at least as far back as their mark, or
+// some other point that leaves it its shares.
 pub spec fn Bid.can_go_right(self, side: Span) -> Bool {
   (part, cut) = (@claimant.part, side.start)
   side.end == part.end and part.start.at_most(cut) and match @claimant.slots {
-    none => cut.at_most(@mark.position)
+    none => cut.at_most(@mark.position) or @can_start_at(cut)
     some(slots) => slots.leaves_room(part, cut, @left_count(), @right_count())
       and suits_right(slots, part, cut, @left_count(), @mark.position)
   }

@@ -1,6 +1,7 @@
 // The claimants who share one part of the stretch, and the cut that parts them.
 
 import ../numbers/fraction { Fraction }
+import ../numbers/ratios { zero }
 import ../numbers/span { Span }
 import ../values/points { Point }
 import ../values/questions { Refusal }
@@ -235,14 +236,41 @@ fn position_of_cut(part: Span, bids: [Bid], slots: Slots?) -> Fraction {
 // Moves the cut on from the middle mark, as far as the wanted length calls for and everyone who
 // goes right can spare. Those who go left only gain by that.
 fn cut_for_length(part: Span, bids: [Bid], length: Fraction) -> Fraction {
+  proved require bids.size >= 2 and is_by_mark(bids)
+  proved require every bid in bids {
+    bid.claimant.part == part and bid.claimant.sharers == bids.size and bid.claimant.slots is none
+  }
+
+  spec going_left = left_count(bids.size)
+  spec mark = bids[going_left - 1].mark.position
+  spec lengths = Wanted { length, left: going_left, right: bids.size - going_left }
+  claim part.surrounds(result) and mark.at_most(result)
+  claim every bid in bids[going_left..] { bid.can_start_at(result) }
+  claim result.at_most(mark) or lengths.allows(part, result)
+  claim if length.value().at_most(zero()) { result == mark }
+
+  // It only stops early if there's no later cut that everyone who goes right can spare.
+  claim lengths.stops_at(part, result) or every later: Fraction {
+    if bids[going_left..].all(bid => bid.can_start_at(later)) { later.at_most(result) }
+  }
+
   left = left_count(bids.size)
   wanted = Wanted { length, left, right: bids.size - left }
   var cut = widened_cut(part, bids[left - 1].mark.position, wanted)
-  for bid in bids[left..] {
+  spec furthest = cut
+  for index, bid in bids[left..] {
+    invariant mark.at_most(cut) and (cut == furthest or not furthest.at_most(cut))
+    invariant every other: Fraction {
+      other.at_most(cut)
+        == (other.at_most(furthest)
+          and every seen in bids[left..][..index] { seen.can_start_at(other) })
+    }
+
     latest = bid.latest_start()
     if latest.position.is_less(cut) { cut = latest.position }
   }
 
+  proof widening.allows_less(wanted, part, cut, furthest)
   cut
 }
 

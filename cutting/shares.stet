@@ -239,6 +239,15 @@ pub proof fn right_has_just_its_shares(
   portion_keeps_sign(share.whole.value(), right, share.claimants)
 }
 
+// `most` leaves exactly these shares above it, so they fit above just the totals up to it.
+pub proof fn fits_up_to(share: Share, low: Fraction, most: Fraction, high: Fraction, shares: Int) {
+  require most.value() == high.value().minus(share.worth_of(shares))
+  claim share.fits_between(low, high, shares) == low.at_most(most)
+
+  ratios.difference_is_undone(high.value(), share.worth_of(shares))
+  ratios.difference_reverses_order(low.value(), most.value(), high.value())
+}
+
 pub proof fn shares_add_up(share: Share, some_of: Int, others: Int) {
   claim share.worth_of(some_of).plus(share.worth_of(others)) == share.worth_of(some_of + others)
 

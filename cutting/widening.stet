@@ -2,17 +2,85 @@
 // made may have to stop sooner, for the sake of someone's share.
 
 import ../numbers/fraction { Fraction }
+import ../numbers/ratios { Ratio, ratio, zero }
 import ../numbers/span { Span }
-import ./shares { Count }
+import ./shares { Count, rise }
 
 // `length` is wanted for each claimant. `left` and `right` count those who go to each side.
 internal data Wanted { length: Fraction, left: Count, right: Count }
 
+spec fn Wanted.length_for(self, claimants: Int) -> Ratio {
+  @length.value().times(ratio(claimants, 1))
+}
+
+// A cut may move this far: the left side has at most its length, and the right at least its own.
+internal spec fn Wanted.allows(self, part: Span, cut: Fraction) -> Bool {
+  opaque
+
+  rise(part.start, cut).at_most(@length_for(@left))
+    and @length_for(@right).at_most(rise(cut, part.end))
+}
+
+// A cut moves no further: the left side has its length, or the right has no more than its own.
+internal spec fn Wanted.stops_at(self, part: Span, cut: Fraction) -> Bool {
+  opaque
+
+  @length_for(@left).at_most(rise(part.start, cut))
+    or rise(cut, part.end).at_most(@length_for(@right))
+}
+
 // Moves a cut later from `mark`, until the left side has its length, or the right is down to its
 // own.
 internal fn widened_cut(part: Span, mark: Fraction, wanted: Wanted) -> Fraction {
+  proved require part.surrounds(mark)
+  claim mark.at_most(result) and part.surrounds(result) and wanted.stops_at(part, result)
+  claim result.at_most(mark) or wanted.allows(part, result)
+  claim if wanted.length.value().at_most(zero()) { result == mark }
+
   for_left = part.start.add(wanted.length.mul(Fraction.from_int(wanted.left)))
   for_right = part.end.sub(wanted.length.mul(Fraction.from_int(wanted.right)))
   furthest = if for_right.is_less(for_left) { for_right } else { for_left }
-  if mark.is_less(furthest) { furthest } else { mark }
+  cut = if mark.is_less(furthest) { furthest } else { mark }
+  proof {
+    left_side_grows(part.start, cut, for_left, wanted.length_for(wanted.left))
+    right_side_shrinks(part.end, cut, for_right, wanted.length_for(wanted.right))
+    shares.portion_keeps_sign(wanted.length.value(), wanted.left, 1)
+    shares.portion_keeps_sign(wanted.length.value(), wanted.right, 1)
+  }
+
+  cut
+}
+
+internal proof fn allows_less(wanted: Wanted, part: Span, cut: Fraction, later: Fraction) {
+  require cut.at_most(later)
+  claim if wanted.allows(part, later) { wanted.allows(part, cut) }
+
+  ratios.difference_keeps_order(cut.value(), later.value(), part.start.value())
+  ratios.difference_reverses_order(cut.value(), later.value(), part.end.value())
+}
+
+// A cut at `exact` gives the left side just this length.
+proof fn left_side_grows(start: Fraction, cut: Fraction, exact: Fraction, length: Ratio) {
+  require exact.value() == start.value().plus(length)
+  claim rise(start, cut).at_most(length) == cut.at_most(exact)
+  claim length.at_most(rise(start, cut)) == exact.at_most(cut)
+  claim length.at_most(zero()) == exact.at_most(start)
+
+  ratios.difference_undoes_sum(start.value(), length)
+  ratios.difference_keeps_order(cut.value(), exact.value(), start.value())
+  ratios.difference_keeps_order(exact.value(), cut.value(), start.value())
+  ratios.sign_of_difference(start.value(), exact.value())
+}
+
+// A cut at `exact` gives the right side just this length.
+proof fn right_side_shrinks(end: Fraction, cut: Fraction, exact: Fraction, length: Ratio) {
+  require exact.value() == end.value().minus(length)
+  claim length.at_most(rise(cut, end)) == cut.at_most(exact)
+  claim rise(cut, end).at_most(length) == exact.at_most(cut)
+  claim length.at_most(zero()) == end.at_most(exact)
+
+  ratios.difference_is_undone(end.value(), length)
+  ratios.difference_reverses_order(cut.value(), exact.value(), end.value())
+  ratios.difference_reverses_order(exact.value(), cut.value(), end.value())
+  ratios.sign_of_difference(exact.value(), end.value())
 }

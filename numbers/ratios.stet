@@ -220,6 +220,14 @@ pub proof fn difference_grows(low: Ratio, high: Ratio, lower: Ratio, higher: Rat
   sum_keeps_order(lower, high.minus(low), higher.minus(lower))
 }
 
+pub proof fn difference_reverses_order(a: Ratio, b: Ratio, high: Ratio) {
+  claim high.minus(b).at_most(high.minus(a)) == a.at_most(b)
+
+  difference_is_undone(high, a)
+  difference_is_undone(high, b)
+  if a.at_most(b) { difference_grows(b, high, a, high) } else { difference_grows(a, high, b, high) }
+}
+
 // If b is at most d, then c - a is at most (c + d) - (a + b).
 pub proof fn smaller_part_widens_difference(a: Ratio, b: Ratio, c: Ratio, d: Ratio) {
   require b.at_most(d)
