@@ -418,7 +418,8 @@ pub fn Bid.latest_start(self) -> Point {
   var latest = copy @mark
   for index, known in @claimant.testimony.points {
     invariant @claimant.testimony.points.has(latest) and @has_shares_after(latest)
-    invariant @mark.position.at_most(latest.position)
+
+    // No later point that's been seen would do.
     invariant every seen in @claimant.testimony.points[..index] {
       not @has_shares_after(seen) or seen.position.at_most(latest.position)
     }

@@ -224,7 +224,6 @@ pub proof fn difference_reverses_order(a: Ratio, b: Ratio, high: Ratio) {
   claim high.minus(b).at_most(high.minus(a)) == a.at_most(b)
 
   difference_is_undone(high, a)
-  difference_is_undone(high, b)
   if a.at_most(b) { difference_grows(b, high, a, high) } else { difference_grows(a, high, b, high) }
 }
 
