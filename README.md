@@ -1,5 +1,5 @@
 # evenpaz
-Divides a line, such as airtime, a shoreline or a night on a telescope, into one connected piece per claimant. By their own values, each of n claimants gets at least 1/n of the whole, whatever the others say. It can also divide in whole slots, such as quarter hours, and then says who falls short, and by how much.
+Divides a line, such as airtime, a shoreline or a night on a telescope, into one connected piece per claimant. By their own values, each of n claimants gets at least 1/n of the whole, whatever the others say. It can widen slivers towards a wanted length. It can also divide in whole slots, such as quarter hours, and then says who falls short, and by how much.
 
 It uses Even-Paz halving. Everyone marks where they would divide the stretch, it's cut at the middle mark, and the same is done on each side. A claimant answers at most 1 + 2⌈log₂ n⌉ questions to get their piece. All numbers are exact fractions, and the package reaches nothing outside itself.
 
@@ -69,6 +69,32 @@ To resume a division later, start a new one with the same arguments, and give it
 
 demo/main.stet divides by curves, with and without slots, and demo/ask.stet asks its questions at the terminal.
 
+## With a wanted length
+A claimant with one sharp peak can get a sliver that's too short to use. Give `divide` or `Division.new` a `wanted_length`, and cuts move later to widen such pieces.
+```stet
+import local/evenpaz { Curve, Fraction, Span }
+
+fn main() {
+  night = Span.of_ints(0, 600) else panic("the night is empty")
+  curves = [Curve.of_ints(0, [(20, 9), (600, 0)]), Curve.of_ints(0, [(600, 1)])]
+
+  // Without the wanted length, claimant 0 would get 0 to 10.
+  for piece in evenpaz.divide(night, curves, wanted_length: Fraction.from_int(60)).pieces {
+    Console.print("{piece.claimant} gets {piece.span}, worth {piece.worth} of {piece.whole}")
+  }
+}
+```
+```
+0 gets 0 to 60, worth 180 of 180
+1 gets 60 to 600, worth 540 of 600
+```
+It's one length for everyone, and zero or less changes nothing. Each cut moves just far enough to give its left side that length for each claimant there. Divisions in slots don't take one.
+
+A piece can still be shorter than was wanted. That isn't an error, so check `piece.span.length()` if it matters. It happens in three ways:
+- **Widening it could cost someone else their share.** A cut stops at the first mark of those who go right, unless their earlier answers show that they can spare more. If claimant 1 above only valued 0 to 40, they would mark 20, and claimant 0 would get 0 to 20. `divide` also goes by the answers alone, and doesn't look at the rest of a curve.
+- **There's too little for both sides.** A cut stops where its right side has just the wanted length for each claimant there. Over 0 to 100, claimant 0 above would get 0 to 40.
+- **The short side is on the right.** A cut never moves earlier, so if two claimants mark 580 and 590, the second gets 580 to 600.
+
 ## In whole slots
 ```stet
 import local/evenpaz { Curve, Fraction, Slots, Span }
@@ -103,7 +129,7 @@ A `SlotError` comes before any question. It's for a length that isn't positive, 
 ## What's guaranteed
 A claimant's *share* is 1/n of what the whole stretch is worth to them. All of this is proved, by any values that fit a claimant's answers, and whatever the others answer.
 
-| | Without slots | With slots |
+| | Without slots, with or without a wanted length | With slots |
 |-|-|-|
 | The pieces | cover the stretch exactly, with one connected piece for each claimant | do that too, and each is one or more whole slots |
 | A claimant gets | at least their share | at least their share, less the worth of the one slot outside their piece that they value most |
@@ -118,16 +144,16 @@ So with slots, someone may get less than their share, and if a single slot is wo
 | `piece_of(claimant)` | One claimant's piece |
 | `slots` | The slots that it was divided in, or none |
 | `record` | Each `question` with its accepted `answer`, in order |
-| `worths` | What every piece is worth to every claimant, as `worths[claimant][i]` for `pieces[i]`. That takes up to n × n more questions, so it's none unless you pass `:every_piece` as the last argument of `divide`, `divide_in_slots`, `Division.new` or `Division.in_slots` |
+| `worths` | What every piece is worth to every claimant, as `worths[claimant][i]` for `pieces[i]`. That takes up to n × n more questions, so it's none unless you pass `:every_piece` as the third argument of `divide`, `divide_in_slots`, `Division.new` or `Division.in_slots` |
 
 A `Fraction` comes from `from_int(3)`, `of(22, 7)` or `parse("2.5")`. It has `add`, `sub`, `mul`, `div`, `compare`, `is_less`, `==`, `floor`, `ceiling` and `to_float`. Use slots rather than rounding the cuts yourself, which can leave someone far short, or with no piece. A fair share also doesn't rule out envy: a claimant may prefer another's piece.
 
 `parse` reads up to 5,000 digits above and below the line, since a claimant could stall your program by sending millions. Pass `max_digits` to change that. A Fraction in your own record is written as a string. JSON keeps to the same limit when it reads one, while Stet's bytes and SQL rows read back any length.
 
-5,000 claimants with curves of 24 steps take a second or two, with slots or without (test/large.stet). If a curve's rates have many different denominators, its exact totals grow with each step, and its memory with the square of their number: about 150 MB for 8,760 such steps. Whole and decimal rates don't do that.
+5,000 claimants with curves of 24 steps take a second or two, with slots, a wanted length or neither (test/large.stet). If a curve's rates have many different denominators, its exact totals grow with each step, and its memory with the square of their number: about 150 MB for 8,760 such steps. Whole and decimal rates don't do that.
 
 ## What's proved
-These hold for any stretch, any number of claimants, and any answers or curves, with slots or without unless they say which. A claimant's *values* are any running total along the line that never falls, and needn't be a step curve (values/valuation.stet).
+These hold for any stretch, any number of claimants, and any answers or curves, with slots or without unless they say which. Those without slots hold for any wanted length too. A claimant's *values* are any running total along the line that never falls, and needn't be a step curve (values/valuation.stet).
 
 **The pieces** (division.stet and proved.stet)
 - They cover the stretch exactly, without overlap, and none is empty. Each claimant has exactly one.
@@ -153,6 +179,11 @@ These hold for any stretch, any number of claimants, and any answers or curves, 
 - `Slots.of_boundaries` accepts exactly the lists that increase and stay within the stretch. Its boundaries are those and the stretch's ends. An error names the first bad boundary, which has the fault that it names.
 - `Division.in_slots` fails exactly when there are fewer slots than claimants, and gives both counts.
 
+**A wanted length** (`cut_for_length` in cutting/group.stet). This is proved of the function that places one cut. That every cut of a division is placed by it, with the length that you gave, is only tested.
+- The cut is never before the last mark that goes left, and with a length of zero or less, it's that mark.
+- If it moves, the left side has at most the wanted length for each of its claimants, and the right side at least that for each of its own.
+- It goes on until the left side has its length, or the right has no more than its own, or it's at the last position that someone on the right has marked or valued which leaves that side its shares.
+
 **The numbers.** Fractions are added, subtracted, multiplied, divided and ordered exactly.
 
 **Every call ends, and no answer causes a panic.** Nor does any input to `divide`, `divide_in_slots`, `Curve.new`, `Slots.of_length`, `Slots.of_boundaries` or `Fraction.parse`. That proof leaves out three things:
@@ -164,7 +195,8 @@ These hold for any stretch, any number of claimants, and any answers or curves, 
 
 ## What's only tested
 - A refusal's kind and limits are right, every question has an answer that would be accepted, and nobody is asked for a worth that their answers already fix. A model that reads just the record judges arbitrary answers (tests/any_answers.tests).
-- Without slots, the cut is at the middle mark, and ties and worthless parts go as NOTES.md says. That's compared with a plain halving, on uneven curves (tests/uneven_curves.tests).
+- Without slots or a wanted length, the cut is at the middle mark, and ties and worthless parts go as NOTES.md says. That's compared with a plain halving, on uneven curves (tests/uneven_curves.tests).
+- With a wanted length, the marks, who goes left and each cut go as NOTES.md says, and a cut only stops early where some values that fit the answers would leave the right side short beyond it. A model that reads just the record judges that (tests/wanted_model.tests).
 - With slots, the amount that each mark asks for, who isn't asked, and which boundary is chosen go as NOTES.md says. That's compared with a plain halving (tests/slots_model.tests).
 - Time doesn't grow with the count of slots of one length. Tests divide 10^30 of them and more.
 - The number and the order of the questions, and resuming from a record.
