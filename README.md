@@ -153,12 +153,12 @@ A `Fraction` comes from `from_int(3)`, `of(22, 7)` or `parse("2.5")`. It has `ad
 5,000 claimants with curves of 24 steps take a second or two, with slots, a wanted length or neither (test/large.stet). If a curve's rates have many different denominators, its exact totals grow with each step, and its memory with the square of their number: about 150 MB for 8,760 such steps. Whole and decimal rates don't do that.
 
 ## What's proved
-These hold for any stretch, any number of claimants, and any answers or curves, with slots or without unless they say which. Those without slots hold for any wanted length too. A claimant's *values* are any running total along the line that never falls, and needn't be a step curve (values/valuation.stet).
+These hold for any stretch, one or more claimants, and any answers or curves. Unless a rule says otherwise, it holds with slots, with a wanted length, and with neither. A claimant's *values* are any running total along the line that never falls, and needn't be a step curve (values/valuation.stet).
 
 **The pieces** (division.stet and proved.stet)
 - They cover the stretch exactly, without overlap, and none is empty. Each claimant has exactly one.
-- There always are values that fit a claimant's answers in the record, and they all give the `worth` and `whole` that the piece reports. Its `shortfall` is 1/n of `whole` less `worth`, or 0 if that's negative.
-- Without slots, by any such values, their piece is worth at least 1/n of the whole, whatever the others answered, and `shortfall` is 0.
+- A claimant's answers in the record never contradict each other, and any values that fit them give the `worth` and `whole` that their piece reports. Its `shortfall` is 1/n of `whole` less `worth`, or 0 if that's negative.
+- Without slots, their piece is worth at least 1/n of the whole, and `shortfall` is 0. That's by any such values, whatever the others answered, and whatever length was wanted.
 - With slots, each piece is a run of one or more whole slots. By any such values, and whatever the others answered, either they have their share, or some one slot outside their piece is worth at least what they lack (cutting/assurance.stet has the argument).
 - `worths` is there just when you ask for it, and has n rows of n. Each entry is what that claimant's answers imply. Their row adds up to their `whole`, and has their own piece at its `worth`.
 
@@ -182,7 +182,7 @@ These hold for any stretch, any number of claimants, and any answers or curves, 
 **A wanted length** (`cut_for_length` in cutting/group.stet). This is proved of the function that places one cut. That every cut of a division is placed by it, with the length that you gave, is only tested.
 - The cut is never before the last mark that goes left, and with a length of zero or less, it's that mark.
 - If it moves, the left side has at most the wanted length for each of its claimants, and the right side at least that for each of its own.
-- It goes on until the left side has its length, or the right has no more than its own, or it's at the last position that someone on the right has marked or valued which leaves that side its shares.
+- It only leaves the left side with less than its length for one of two reasons. Either the right side has no length to spare, or someone who goes right hasn't shown, by a position that they've marked or valued, that they can spare more. So no piece is sure to reach the wanted length.
 
 **The numbers.** Fractions are added, subtracted, multiplied, divided and ordered exactly.
 
@@ -191,7 +191,9 @@ These hold for any stretch, any number of claimants, and any answers or curves, 
 - Running out of stack, in `big`'s arithmetic or in the merge sort of the marks.
 - Running out of memory. Only reading limits a number's digits, and arithmetic doesn't.
 
-`stet add` also tells you of two loops that may not end. Its count doesn't use all of the claims, by which both are proved to.
+`Division.new` and `Division.in_slots` need at least one claimant. A count of 0 or less panics in your own code, so check it first.
+
+`stet add` also tells you of two loops that may not end. Both are proved to end, by claims that its count doesn't use.
 
 ## What's only tested
 - A refusal's kind and limits are right, every question has an answer that would be accepted, and nobody is asked for a worth that their answers already fix. A model that reads just the record judges arbitrary answers (tests/any_answers.tests).
