@@ -26,3 +26,23 @@ README.md or NOTES.md allows each of these, but they could hurt a user.
 4. **Answers can be saved as JSON that won't read back.** Three curves of 8,760 steps, with rates of 1/k for k from 10,000 to 30,000, gave a cut whose denominator has 7,791 digits. Writing the answers succeeds, and reading them fails at the limit of 5,000 digits, so the user only finds out on resuming.
 5. **Resuming with the wrong arguments can go unnoticed.** Over 0 to 12 with 11/2 wanted, the answers 10, 10, 4, 8, 5 and 6 finish a division. Replayed without the wanted length, claimant 0's answer of 5 is accepted as claimant 1's, and the division finishes with another cut. Only the spare last answer is refused. A caller could compare each question with the record's, but the record can't be written as JSON, since a `Span` can't.
 6. **A count of 0 claimants panics in the caller of `Division.new`,** since its type is `Count`. `divide` returns `no_claimants` for the same mistake.
+
+## 2027-01-08, of c96ffd2
+**No bug found.** This looked where the review above didn't, again from a separate program that adds the package.
+
+### What was tried
+- 6,000 divisions of 1 to 65 claimants, each repeated with six changes that shouldn't move a cut: other units of worth, a shifted and stretched line, steps split in two, curves that run past the stretch, the full table, and either the same slots as a list or a wanted length that can't matter. No cut moved, and every piece's worth and shortfall matched its curve.
+- Input with a known answer. In slots, nobody was short in 20,000 divisions where each claimant values only their own run of slots, and flat claimants' pieces never differed by more than one slot. With a wanted length, 2,000 nights with one peak in each hour gave everyone just an hour.
+- 12,000 pairs of awkward fractions against Python's: powers of two and their neighbours, Fibonacci numbers, long shared factors and the edges of the floats' range.
+- A JavaScript build, with 600 such divisions and 600 such pairs. They all agreed too.
+- `stet release` of the package, and of a program that adds it under `must only panic explicitly`. There, `stet prove deps --fresh` passes and saves no proof.
+- Answers saved as Stet's bytes, whole and cut short at every byte. A copy of a division that's answered differently, and an answer after the end.
+- demo/ask.stet with CR LF, blank lines, a decimal comma, bytes that aren't text, a line that's too long and input that ends early.
+- A claimant who answers the full table's questions with 5,000 digits each time. Among 128 claimants, that adds 1.5 s.
+
+### For the owner to decide
+README.md or NOTES.md allows each of these, but they could hurt a user. The six above are still open.
+
+7. **With slots, someone who values nothing can be given the only slot that anyone wants.** Take 0 to 45 in slots of 15. Claimant 0's rate is 0 throughout, and claimant 1's is 1 from 15 to 30 and otherwise 0. Claimant 0 gets 0 to 30, and claimant 1 gets 30 to 45, worth 0 and short by 15/2. A cut at 15 would cost nobody anything, and it's known from the first answer that claimant 0 has nothing to lose. Unlike in gap 3, nobody competes for the slot. Likewise, a flat claimant between two who value nothing gets 195 of 600 in quarter hours, and is short by 5. Should a mark that only divides by length give way to those who value the part?
+8. **One claimant can make another's true answer too long to read.** Over 0 to 12, two claimants value the whole at 12. Claimant 0 marks 1/99…9, with 5,000 nines, which `parse` reads, and claimant 1, who is flat, marks 6. The worth that claimant 1 is then asked for has 5,002 digits above the line, so `parse` returns none for it. They can only go on by rounding, and then the reported worth isn't quite their own. A higher `max_digits` doesn't help if it's the same for both.
+9. **Rates with many different denominators cost time, and README.md only warns of memory.** Take 30 claimants with 8,760 steps each, whose rates are random fractions with denominators up to 1,000,000. They take 17 s, or 85 s with `:every_piece`, and a cut's denominator has 31,499 digits. With denominators up to 1,000, the same takes 0.2 s. A plain halving in Python's fractions took 14 s and 50 s, so exact arithmetic is most of that cost.
