@@ -76,6 +76,39 @@ test "claimants who value nothing mark by length, and are never short" {
   expect outcome.record.size == 3
 }
 
+fn worthless(end: Int) -> Curve { Curve.of_ints(0, [(end, 0)]) }
+
+test "the only wanted slot goes to the claimant who wants it" {
+  curves = [worthless(45), Curve.of_ints(0, [(15, 0), (30, 1), (45, 0)])]
+  outcome = evenpaz.divide_in_slots(slots_of(15, 45), curves)
+  expect marks(outcome) == ["1: 15/2 of 0 to 45 at 45/2"]
+  expect summary(outcome) == ["1: 0 to 30, worth 15", "0: 30 to 45, worth 0"]
+}
+
+test "of two uneven slots, the wanted one goes to the claimant who wants it" {
+  curves = [worthless(45), Curve.of_ints(0, [(30, 0), (40, 1), (45, 0)])]
+  outcome = evenpaz.divide_in_slots(Slots.of_boundaries(between(0, 45), [number(40)]), curves)
+  expect marks(outcome) == ["1: 5 of 0 to 45 at 35"]
+  expect summary(outcome) == ["1: 0 to 40, worth 10", "0: 40 to 45, worth 0"]
+}
+
+test "two claimants who are clouded out get a slot each" {
+  curves = [worthless(600), flat(600), worthless(600)]
+  expect summary(evenpaz.divide_in_slots(slots_of(15, 600), curves))
+    == ["1: 0 to 570, worth 570", "0: 570 to 585, worth 0", "2: 585 to 600, worth 0"]
+}
+
+test "one claimant who is clouded out gets a slot, and the others divide the rest" {
+  curves = [flat(600), flat(600), worthless(600)]
+  expect summary(evenpaz.divide_in_slots(slots_of(15, 600), curves))
+    == ["0: 0 to 300, worth 300", "1: 300 to 585, worth 285", "2: 585 to 600, worth 0"]
+}
+
+test "a night that nobody values is divided by length" {
+  expect summary(evenpaz.divide_in_slots(slots_of(15, 600), List.filled(3, worthless(600))))
+    == ["0: 0 to 210, worth 0", "1: 210 to 405, worth 0", "2: 405 to 600, worth 0"]
+}
+
 test "too few slots, no curves and a short curve are refused" {
   expect evenpaz.divide_in_slots(slots_of(5, 12), List.filled(4, flat(12))) fails :too_few_slots(
     counts
