@@ -5,10 +5,11 @@ import ./cutting/hearing {
   Hearing, goes_on_backing, silence_is_true_to_no_record, stays_true_to_record, turn_of,
 }
 import ./cutting/opening { Opening }
-import ./cutting/piece { Piece, have_one_each, run_between }
+import ./cutting/piece { Piece, have_one_each, run_between, valuers_among }
 import ./cutting/shares { Count }
 import ./cutting/slots { SlotError, Slots, are_usable }
 import ./numbers/fraction { Fraction }
+import ./numbers/ratios { zero }
 import ./numbers/span { Span }
 import ./survey { Survey }
 import ./values/questions { Exchange, Question, Refusal, said_by }
@@ -44,6 +45,16 @@ pub type Outcome {
   // With slots, those answers also show that it's short by no more than one slot outside it.
   claim every piece in @pieces {
     piece.is_within_a_slot(@slots, said_by(@record, piece.claimant))
+  }
+  // With slots, if anyone values the stretch, whoever values it at nothing has exactly one slot.
+  claim if @slots is some(given) and valuers_among(@pieces) > 0 {
+    every piece in @pieces { piece.is_of_valuer() or given.is_one_slot(piece.span) }
+  }
+  // If only one claimant values the stretch, they aren't short.
+  claim if valuers_among(@pieces) == 1 {
+    every piece in @pieces {
+      not piece.is_of_valuer() or piece.shortfall.value() == zero()
+    }
   }
   // Nobody's answers contradict each other. If they did, anything would follow from them.
   claim every id in 0..@pieces.size { are_consistent(said_by(@record, id)) }

@@ -45,6 +45,11 @@ pub spec fn Piece.is_within_a_slot(self, slots: Slots?, said: [Statement]) -> Bo
   }
 }
 
+// A valuer is a claimant who values the whole stretch at more than nothing.
+pub spec fn Piece.is_of_valuer(self) -> Bool { @whole.value() != zero() }
+
+pub spec fn valuers_among(pieces: [Piece]) -> Int { pieces.count(piece => piece.is_of_valuer()) }
+
 // The pieces run from `start` to `end`, and each begins exactly where the one before it ends.
 pub spec fn run_between(pieces: [Piece], start: Fraction, end: Fraction) -> Bool {
   if pieces.is_empty() { return start == end }

@@ -46,6 +46,15 @@ pub spec fn Slots.has_boundary(self, position: Fraction) -> Bool {
   any index in 0..=@size() { @at(index) == position.value() }
 }
 
+// The span runs from some boundary to the next.
+pub spec fn Slots.is_one_slot(self, span: Span) -> Bool {
+  opaque
+
+  any index in 0..@size() {
+    @at(index) == span.start.value() and @at(index + 1) == span.end.value()
+  }
+}
+
 // The number of the last boundary that's at or before `position`.
 pub spec fn Slots.index_of(self, position: Fraction) -> Int {
   opaque
