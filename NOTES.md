@@ -13,6 +13,7 @@
 5. I'm only asked what a span is worth, or where I'd put a mark. The record has every answer that was accepted, in order.
 6. Every worth that's reported for me is what my answers imply, and with `divide`, what my curve gives. My row of `worths` adds up to my whole. My shortfall is my share less my piece's worth, or zero if I have my share.
 7. No answer, mine or anyone else's, can crash a division, and its questions come to an end.
+8. With slots, if anyone values the stretch, whoever values it at nothing gets exactly one slot. If only one claimant values it, they're never short.
 
 ## Other rules
 - Worth adds up along the line, is never negative, and no single position has any. Answers contradict each other if no such values fit them all.
@@ -21,7 +22,7 @@
 - Of equal marks, the one that was made first goes left.
 - Where a worthless span makes many marks true, any of them is accepted, and a curve gives the first.
 - Nobody is asked for a worth that their answers already fix, so the record doesn't have it.
-- Someone who values the whole at nothing gets a piece like anyone else. They're asked no more, and their marks divide each part by length.
+- Someone who values the whole at nothing gets a piece like anyone else. They're asked no more, and without slots, their marks divide each part by length.
 - Each piece's worth to its owner is always returned. The full table comes only on request.
 - Text and JSON are read up to 5,000 digits by default, so a longer cut doesn't read back from JSON.
 - Refused answers aren't in the record.
@@ -39,7 +40,8 @@
 - Slots are given by a length, counted from the stretch's start, or by a list of boundaries in increasing order. The stretch's ends are always boundaries, and may be listed. With a length, the last slot may be shorter, and time and memory don't grow with the count of slots.
 - These are refused before any question: a length that isn't positive, a listed boundary that's outside the stretch or not after the one before it, and fewer slots than claimants. The first bad boundary is the one that's named, and if it has both faults, it's called outside.
 - A mark asks for the lesser of the amount without slots, and the part's worth to that claimant less one of their shares for each claimant on the right side. If that's zero or less, they aren't asked, and their mark is the part's start, unless they value the whole at nothing. A mark that isn't asked for is made in its claimant's turn.
-- Marks may fall anywhere, and decide who goes left just as they do without slots. Then:
+- Someone who values the whole at nothing marks the boundary nearest to where they would divide the part by length, or the later of two equally near. That mark moves just far enough to leave each side a slot for each of its claimants.
+- Marks may fall anywhere, and decide who goes left just as they do without slots. If everyone on one side values the whole at nothing, and someone on the other doesn't, that first side gets just one slot for each claimant. Otherwise:
   1. The cut is the boundary nearest to halfway between the last mark that goes left and the first that goes right, or the later of two equally near.
   2. But if both of those marks are strictly inside one slot, and anyone in the part values it at less than one of their shares for each claimant in it, the cut is that slot's end.
   3. Then, if a side would have fewer slots than claimants, the cut moves just far enough to give it one each.

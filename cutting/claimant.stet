@@ -15,7 +15,7 @@ import ../values/valuation { Statement, are_consistent, implies, is_worth }
 import ./assurance { Split, is_assured }
 import ./hearing { Hearing, Turn }
 import ./piece { Piece }
-import ./rounding { suits_left, suits_right }
+import ./rounding { cut_near, suits_left, suits_right }
 import ./shares { Count, Share, dividing_point, left_count }
 import ./slots { Slots, are_usable, is_roomy }
 
@@ -116,6 +116,9 @@ pub spec fn Claimant.is_same_as(self, other: Claimant) -> Bool {
 pub spec fn Claimant.is_in_place_of(self, other: Claimant) -> Bool {
   @account() == other.account() and @part == other.part and @sharers == other.sharers
 }
+
+// They value the whole stretch at more than nothing.
+pub spec fn Claimant.is_valuer(self) -> Bool { @share.whole.value() != zero() }
 
 pub fn Claimant.has_valued_part(self) -> Bool {
   @low.position == @part.start and @high.position == @part.end
@@ -323,8 +326,10 @@ spec fn Claimant.is_own_mark(self, mark: Point) -> Bool {
 
 // Someone who's too short to spare any of the part marks its start. Anyone else who isn't asked
 // values the whole at nothing. Any mark is true of them, so theirs divides the part by length.
-pub fn Claimant.unasked_mark(self) -> Point {
-  proved require @sharers >= 2 and not @has_question()
+// With slots, it then moves to where a cut could be, so that anyone who marks on one side of it can
+// keep all that they marked.
+pub fn Claimant.unasked_mark(self, slots: Slots? = none) -> Point {
+  proved require @sharers >= 2 and not @has_question() and slots == @slots
   claim @can_mark(result)
 
   proof can_add_level_point(@testimony, @low, @low, @low)
@@ -332,11 +337,13 @@ pub fn Claimant.unasked_mark(self) -> Point {
 
   proof ends_are_in_order(self)
   proof worth_to_mark_has_sign_of_part(self)
-  mark = Point {
-    position: dividing_point(@part.start, @part.end, @sharers),
-    total: @total_at_mark(),
+  (by_length, left) = (dividing_point(@part.start, @part.end, @sharers), left_count(@sharers))
+  position = match slots {
+    none => by_length
+    some(given) => cut_near(given, @part, by_length, left, @sharers - left)
   }
 
+  mark = Point { position, total: @total_at_mark() }
   proof can_add_level_point(@testimony, @low, mark, @high)
   mark
 }

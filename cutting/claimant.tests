@@ -59,6 +59,23 @@ test "someone who values nothing isn't asked for a mark" {
   expect not claimant.needs_asking() and claimant.unasked_mark().position == number(6)
 }
 
+test "in slots, someone who values nothing marks the nearest boundary that leaves everyone a slot" {
+  // By length, the mark would be at 45/2 among two claimants, and at 30 among three.
+  cases: List<(Count, List<Int>, Int)> = [
+    (2, [15, 30], 30),
+    (2, [16, 30], 16),
+    (2, [40], 40),
+    (3, [30, 44], 44),
+    (3, [1, 2], 2),
+  ]
+
+  for (claimants, boundaries, mark) in cases {
+    slots = Slots.of_boundaries(between(0, 45), boundaries.map(number))
+    claimant = Claimant.new(0, claimants, between(0, 45), number(0), slots)
+    expect not claimant.needs_asking() and claimant.unasked_mark(slots).position == number(mark)
+  }
+}
+
 // One of four claimants, whose share is 20. They marked 5, but the cut was at 4, and they say that
 // their side is worth `worth`.
 fn cut_short(worth: Int) -> Claimant {

@@ -9,7 +9,7 @@ import ../values/valuation { are_consistent }
 import ./claimant { Bid, Claimant }
 import ./hearing { Hearing, Turn }
 import ./ranking { is_by_mark, sorted_by_mark }
-import ./rounding { Parting, cut_in_slots, suits_left, suits_right }
+import ./rounding { Parting, cut_in_slots, suits_left, suits_right, tight_cut }
 import ./shares { Count, left_count }
 import ./slots { Slots }
 import ./widening { Wanted, widened_cut }
@@ -195,7 +195,8 @@ pub fn Group.cut(
 }
 
 // Without slots, it's the middle mark. Those who go left have marks at or before that, and the rest
-// have marks at or after it, so nobody's side is too small.
+// have marks at or after it, so nobody's side is too small. With slots, a side where everyone
+// values the whole at nothing gives way to one where someone doesn't.
 fn position_of_cut(part: Span, bids: [Bid], slots: Slots?) -> Fraction {
   proved require bids.size >= 2 and is_by_mark(bids)
   proved require every bid in bids {
@@ -219,9 +220,15 @@ fn position_of_cut(part: Span, bids: [Bid], slots: Slots?) -> Fraction {
   left = left_count(bids.size)
   last_left_mark = bids[left - 1].mark.position
   given = slots else return last_left_mark
+  right = bids.size - left
+  (is_left_wanted, is_right_wanted) = (has_valuer(bids[..left]), has_valuer(bids[left..]))
+  if is_left_wanted != is_right_wanted {
+    return tight_cut(given, part, if is_left_wanted { :right } else { :left }, left, right)
+  }
+
   parting = Parting {
     left,
-    right: bids.size - left,
+    right,
     last_left_mark,
     first_right_mark: bids[left].mark.position,
     is_anyone_short: is_anyone_short(bids),
@@ -274,12 +281,22 @@ fn cut_for_length(part: Span, bids: [Bid], length: Fraction) -> Fraction {
   cut
 }
 
-// This is a loop, since `any` only helps a proof if its test is proved to return.
+// This and `has_valuer` are loops, since `any` only helps a proof if its test is proved to return.
 fn is_anyone_short(bids: [Bid]) -> Bool {
   claim result == any bid in bids { bid.claimant.lacks_shares() }
 
   for bid in bids {
     if bid.claimant.is_short() { return true }
+  }
+
+  false
+}
+
+fn has_valuer(bids: [Bid]) -> Bool {
+  claim result == any bid in bids { bid.claimant.is_valuer() }
+
+  for bid in bids {
+    if not bid.claimant.share.whole.is_zero() { return true }
   }
 
   false

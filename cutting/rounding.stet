@@ -76,6 +76,56 @@ internal fn cut_in_slots(slots: Slots, part: Span, parting: Parting) -> Fraction
   cut
 }
 
+// The boundary nearest to `position`, or the later of two, moved just far enough to leave a slot
+// for each claimant. That's where the cut would be if everyone marked that position.
+internal fn cut_near(
+  slots: Slots,
+  part: Span,
+  position: Fraction,
+  left: Count,
+  right: Count,
+) -> Fraction {
+  proved require slots.has_room(part, left + right) and part.surrounds(position)
+  claim slots.leaves_room(part, result, left, right)
+
+  parting = Parting {
+    left,
+    right,
+    last_left_mark: position,
+    first_right_mark: position,
+    is_anyone_short: false,
+  }
+
+  cut_in_slots(slots, part, parting)
+}
+
+internal type Side = left | right
+
+// The boundary that gives one side just a slot for each of its claimants.
+internal fn tight_cut(
+  slots: Slots,
+  part: Span,
+  tight: Side,
+  left: Count,
+  right: Count,
+) -> Fraction {
+  proved require slots.has_room(part, left + right)
+  claim slots.leaves_room(part, result, left, right)
+  claim slots.index_of(result) == match tight {
+    :left => slots.index_of(part.start) + left
+    :right => slots.index_of(part.end) - right
+  }
+
+  index = match tight {
+    :left => slots.index_at(part.start).add_int(left)
+    :right => slots.index_at(part.end).sub_int(right)
+  }
+
+  cut = slots.boundary(index)
+  proof boundary_has_its_index(slots, index.value(), cut)
+  cut
+}
+
 // The number of the boundary that's nearest to halfway between the two marks, or the later of two.
 fn boundary_by_marks(slots: Slots, parting: Parting) -> Integer {
   proved require parting.is_in(slots.stretch)

@@ -20,6 +20,18 @@ fn Night.shares(self, id: Int, count: Int) -> Fraction {
   @curves[id].worth(@stretch()).mul(ratio(count, @curves.size))
 }
 
+// The number of the boundary that's nearest, or the later of two.
+fn Night.nearest(self, position: Fraction) -> Int {
+  var best = 0
+  for i, boundary in @boundaries {
+    if not distance(@boundaries[best], position).is_less(distance(boundary, position)) { best = i }
+  }
+
+  best
+}
+
+fn Night.value_nothing(self, ids: [Int]) -> Bool { ids.all(id => @shares(id, 1).is_zero()) }
+
 // The rules in NOTES.md, for the part from boundary `first` to boundary `last`.
 fn Night.halve(self, sharers: [Int], first: Int, last: Int, edit plan: Plan) {
   part = span(@boundaries[first], @boundaries[last])
@@ -35,7 +47,8 @@ fn Night.halve(self, sharers: [Int], first: Int, last: Int, edit plan: Plan) {
     (usual, spare) = (worth.mul(ratio(left, sharers.size)), worth.sub(@shares(id, right)))
     amount = if spare.is_less(usual) { spare } else { usual }
     if @shares(id, 1).is_zero() {
-      marks.push((id, part.start.add(part.length().mul(ratio(left, sharers.size)))))
+      by_length = part.start.add(part.length().mul(ratio(left, sharers.size)))
+      marks.push((id, @boundaries[@nearest(by_length).clamp(first + left, last - right)]))
     } else if number(0).is_less(amount) {
       plan.marks.push((id, part, amount))
       marks.push((id, @curves[id].mark(part.start, amount) else panic("has no mark")))
@@ -46,12 +59,7 @@ fn Night.halve(self, sharers: [Int], first: Int, last: Int, edit plan: Plan) {
 
   marks.sort_with((a, b) => a.1.is_less(b.1))
   (earlier, later) = (marks[left - 1].1, marks[left].1)
-  halfway = earlier.add(later).mul(ratio(1, 2))
-  var cut = 0
-  for i, boundary in @boundaries {
-    if not distance(@boundaries[cut], halfway).is_less(distance(boundary, halfway)) { cut = i }
-  }
-
+  var cut = @nearest(earlier.add(later).mul(ratio(1, 2)))
   if sharers.any(id => @curves[id].worth(part).is_less(@shares(id, sharers.size))) {
     for i in 1..@boundaries.size {
       if @boundaries[i - 1].is_less(earlier) and later.is_less(@boundaries[i]) { cut = i }
@@ -61,6 +69,8 @@ fn Night.halve(self, sharers: [Int], first: Int, last: Int, edit plan: Plan) {
   while cut - first < left { cut += 1 }
   while last - cut < right { cut -= 1 }
   ids = marks.map(mark => mark.0)
+  if @value_nothing(ids[..left]) and not @value_nothing(ids[left..]) { cut = first + left }
+  if @value_nothing(ids[left..]) and not @value_nothing(ids[..left]) { cut = last - right }
   @halve(ids[..left], first, cut, edit plan)
   @halve(ids[left..], cut, last, edit plan)
 }
