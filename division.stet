@@ -5,7 +5,9 @@ import ./cutting/hearing {
   Hearing, goes_on_backing, silence_is_true_to_no_record, stays_true_to_record, turn_of,
 }
 import ./cutting/opening { Opening }
-import ./cutting/piece { Piece, have_one_each, run_between, valuers_among }
+import ./cutting/piece {
+  Piece, have_one_each, no_valuer_is_short, others_have_one_slot, run_between, valuers_among,
+}
 import ./cutting/shares { Count }
 import ./cutting/slots { SlotError, Slots, are_usable }
 import ./numbers/fraction { Fraction }
@@ -48,14 +50,10 @@ pub type Outcome {
   }
   // With slots, if anyone values the stretch, whoever values it at nothing has exactly one slot.
   claim if @slots is some(given) and valuers_among(@pieces) > 0 {
-    every piece in @pieces { piece.is_of_valuer() or given.is_one_slot(piece.span) }
+    others_have_one_slot(@pieces, given)
   }
   // If only one claimant values the stretch, they aren't short.
-  claim if valuers_among(@pieces) == 1 {
-    every piece in @pieces {
-      not piece.is_of_valuer() or piece.shortfall.value() == zero()
-    }
-  }
+  claim if valuers_among(@pieces) == 1 { no_valuer_is_short(@pieces) }
   // Nobody's answers contradict each other. If they did, anything would follow from them.
   claim every id in 0..@pieces.size { are_consistent(said_by(@record, id)) }
   // The table has a row for each claimant, and a column for each piece.

@@ -93,6 +93,28 @@ pub proof fn starts_assured(said: [Statement], slots: Slots?, share: Share, stre
   ratios.zero_differences(share.whole.value())
 }
 
+// Someone who values the whole at nothing has no deficit in any part.
+pub proof fn nothing_is_assured(
+  said: [Statement],
+  slots: Slots?,
+  share: Share,
+  part: Span,
+  sharers: Int,
+) {
+  require share.whole.value() == zero()
+  claim is_assured(said, slots, share, part, sharers)
+
+  given = slots else return
+  shares.shares_of_nothing(share, sharers)
+  prove every values: Valuation {
+    Standing { values, slots: given, share }.is_covered(part, sharers)
+  } by {
+    total_never_falls(values, part.start.value(), part.end.value())
+    ratios.sign_of_difference(values.total(part.start.value()), values.total(part.end.value()))
+    ratios.sign_of_difference(values.worth(part.start, part.end), zero())
+  }
+}
+
 pub proof fn stays_assured(
   said: [Statement],
   next: Statement,

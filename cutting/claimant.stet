@@ -61,6 +61,7 @@ pub fn Claimant.new(
       and result.slots == slots
       and result.part == stretch
       and result.sharers == claimants
+      and result.has_shares()
       and result.testimony.is_about(stretch)
       and result.testimony.said == [is_worth(stretch, whole)]
   }
@@ -145,6 +146,17 @@ pub spec fn Claimant.lacks_shares(self) -> Bool {
   not @share.fits_between(@low.total, @high.total, @sharers)
 }
 
+// Their answers show that the part holds its shares, even if they haven't valued it yet.
+pub spec fn Claimant.has_shares(self) -> Bool {
+  not @lacks_shares() and @part.start.at_most(@low.position) and @high.position.at_most(@part.end)
+}
+
+pub spec fn Claimant.is_content(self) -> Bool {
+  opaque
+
+  not @is_valuer() or @has_shares()
+}
+
 // Nobody is short without slots, so then there's nothing to work out.
 pub fn Claimant.is_short(self) -> Bool {
   proved require @has_valued_part()
@@ -156,7 +168,8 @@ pub fn Claimant.is_short(self) -> Bool {
 // Their part, once they have it to themselves.
 pub fn Claimant.piece(self) -> Piece {
   proved require @has_valued_part() and @sharers == 1
-  claim result.claimant == @id and result.span == @part
+  claim result.claimant == @id and result.span == @part and result.whole == @share.whole
+  claim @lacks_shares() or result.shortfall.value() == zero()
   claim result.is_as_promised(@slots, @share.claimants)
       and result.is_within_a_slot(@slots, @testimony.said) by {
     piece_is_as_promised(self, result)
@@ -260,6 +273,8 @@ pub fn Claimant.value_part(edit self, worth: Fraction) fails Refusal {
       and @testimony.said == (old self).said_with(worth)
   }
 
+  claim if (old self).has_shares() { @has_shares() }
+
   point = if @low.position == @part.start {
     @testimony.check_worth_after(@low, @part.end, worth)
   } else {
@@ -273,6 +288,7 @@ pub fn Claimant.value_part(edit self, worth: Fraction) fails Refusal {
 // Values the part without asking, if their answers leave only one worth possible.
 fn Claimant.infer_worth(edit self) {
   claim @is_in_place_of(old self) and @testimony.said == old @testimony.said
+  claim if (old self).has_shares() { @has_shares() }
 
   if @has_valued_part() { return }
   if @testimony.implied_point(@cut()) is some(point) { @widen_to(point, @testimony.said) }
@@ -287,11 +303,12 @@ fn Claimant.widen_to(edit self, point: Point, said: ProofOnly<List<Statement>>) 
   proved require point.position == @cut() and @testimony.can_add(point, said)
   proved require is_assured(said, @slots, @share, @part, @sharers)
   claim @has_valued_part() and @is_in_place_of(old self) and @testimony.said == said
+  claim if (old self).has_shares() { @has_shares() }
 
-  spec (low, high) = (@low, @high)
+  spec (low, high, had_shares) = (@low, @high, @has_shares())
   @testimony.add(point, said)
   if @low.position == @part.start { @high = point } else { @low = point }
-  proof if not @is_in_slots {
+  proof if had_shares {
     shares.wider_holds_as_many(@share, low.total, high.total, @low.total, @high.total, @sharers)
   }
 }
@@ -302,6 +319,7 @@ pub fn Claimant.check_mark(self, position: Fraction) -> Point fails Refusal {
   claim succeeds == are_consistent(@said_with(position))
   claim if succeeds { @can_mark(result) and result.position == position }
 
+  proof nothing_needs_no_mark(self)
   mark = Point { position, total: @total_at_mark() }
   proof allows_just_the_consistent(@testimony, @low, mark, @statement(position))
   prove not mark.total.at_most(@low.total) and not @high.total.at_most(mark.total)
@@ -316,7 +334,16 @@ pub spec fn Claimant.said_after(self, mark: Point) -> [Statement] {
 }
 
 pub spec fn Claimant.can_mark(self, mark: Point) -> Bool {
-  @testimony.can_add(mark, @said_after(mark)) and @is_own_mark(mark)
+  @testimony.can_add(mark, @said_after(mark)) and @is_own_mark(mark) and @gives_way_at(mark)
+}
+
+// With slots, someone who values nothing marks where a cut could be.
+pub spec fn Claimant.gives_way_at(self, mark: Point) -> Bool {
+  opaque
+
+  slots = @slots else return true
+  left = left_count(@sharers)
+  @is_valuer() or slots.leaves_room(@part, mark.position, left, @sharers - left)
 }
 
 spec fn Claimant.is_own_mark(self, mark: Point) -> Bool {
@@ -332,6 +359,7 @@ pub fn Claimant.unasked_mark(self, slots: Slots? = none) -> Point {
   proved require @sharers >= 2 and not @has_question() and slots == @slots
   claim @can_mark(result)
 
+  proof nothing_needs_no_mark(self)
   proof can_add_level_point(@testimony, @low, @low, @low)
   if @is_short() { return @low }
 
@@ -352,6 +380,7 @@ pub fn Claimant.unasked_mark(self, slots: Slots? = none) -> Point {
 pub type Bid { pub readonly claimant: Claimant, pub readonly mark: Point }
   claim @claimant.sharers >= 2 and @claimant.has_valued_part()
   claim @claimant.is_own_mark(@mark) and @claimant.testimony.points.has(@mark)
+  claim @claimant.gives_way_at(@mark)
   // Unless they're short, each side of their mark holds a share for everyone who goes to that side.
   claim @claimant.lacks_shares()
     or @claimant.share.fits_between(@claimant.low.total, @mark.total, left_count(@claimant.sharers))
@@ -365,6 +394,7 @@ pub type Bid { pub readonly claimant: Claimant, pub readonly mark: Point }
 pub fn Bid.new(take claimant: Claimant, mark: Point) -> Bid {
   proved require claimant.sharers >= 2 and claimant.has_valued_part() and claimant.can_mark(mark)
   claim result.claimant.is_in_place_of(old claimant) and result.mark == mark
+  claim result.claimant.has_shares() == (old claimant).has_shares()
   claim result.claimant.testimony.said == (old claimant).said_after(mark)
 
   spec (low, high, sharers) = (claimant.low.total, claimant.high.total, claimant.sharers)
@@ -450,7 +480,8 @@ pub spec fn Bid.can_go_left(self, side: Span) -> Bool {
   side.start == part.start and cut.at_most(part.end) and match @claimant.slots {
     none => @mark.position.at_most(cut)
     some(slots) => slots.leaves_room(part, cut, @left_count(), @right_count())
-      and suits_left(slots, part, cut, @right_count(), @mark.position, @claimant.lacks_shares())
+      and (not @claimant.is_valuer()
+        or suits_left(slots, part, cut, @right_count(), @mark.position, @claimant.lacks_shares()))
   }
 }
 
@@ -461,14 +492,23 @@ pub spec fn Bid.can_go_right(self, side: Span) -> Bool {
   side.end == part.end and part.start.at_most(cut) and match @claimant.slots {
     none => cut.at_most(@mark.position) or @can_start_at(cut)
     some(slots) => slots.leaves_room(part, cut, @left_count(), @right_count())
-      and suits_right(slots, part, cut, @left_count(), @mark.position)
+      and (not @claimant.is_valuer()
+        or suits_right(slots, part, cut, @left_count(), @mark.position))
   }
+}
+
+// They're content with their part, and if they value it, `side` reaches their mark.
+pub spec fn Bid.is_content_with(self, side: Span) -> Bool {
+  opaque
+
+  not @claimant.is_valuer() or (@claimant.has_shares() and side.has(@mark.position))
 }
 
 pub fn Bid.go_left(take self, side: Span) -> Claimant {
   proved require @can_go_left(side)
   claim result.is_same_as(old @claimant)
   claim result.part == side and result.sharers == (old self).left_count()
+  claim if (old self).is_content_with(side) { result.is_content() }
 
   proof left_side_is_assured(self, side)
   sharers = @left_count()
@@ -482,6 +522,7 @@ pub fn Bid.go_right(take self, side: Span) -> Claimant {
   proved require @can_go_right(side)
   claim result.is_same_as(old @claimant)
   claim result.part == side and result.sharers == (old self).right_count()
+  claim if (old self).is_content_with(side) { result.is_content() }
 
   proof right_side_is_assured(self, side)
   sharers = @right_count()

@@ -17,6 +17,19 @@ proof fn worth_to_mark_has_sign_of_part(claimant: Claimant) {
   ratios.sign_of_difference(low.value(), high.value())
 }
 
+// Someone who values the whole at nothing is never short, and has no worth to mark.
+proof fn nothing_needs_no_mark(claimant: Claimant) {
+  require claimant.has_valued_part()
+  claim claimant.is_valuer() or not (claimant.lacks_shares() or claimant.has_question())
+
+  if claimant.is_valuer() { return }
+  testimony.total_is_within_whole(claimant.testimony, claimant.low)
+  testimony.total_is_within_whole(claimant.testimony, claimant.high)
+  shares.shares_of_nothing(claimant.share, claimant.sharers)
+  ratios.zero_differences(zero())
+  worth_to_mark_has_sign_of_part(claimant)
+}
+
 spec fn Bid.split(self) -> Split {
   Split {
     mark: @mark.position,
@@ -48,6 +61,11 @@ proof fn left_side_is_assured(bid: Bid, side: Span) {
   claim is_assured(own.testimony.said, own.slots, own.share, side, bid.left_count())
 
   slots = own.slots else return
+  if not own.is_valuer() {
+    assurance.nothing_is_assured(own.testimony.said, slots, own.share, side, bid.left_count())
+    return
+  }
+
   split_is_sound(bid)
   assurance.left_is_assured(
     own.testimony.said,
@@ -69,6 +87,11 @@ proof fn right_side_is_assured(bid: Bid, side: Span) {
   claim is_assured(own.testimony.said, own.slots, own.share, side, bid.right_count())
 
   slots = own.slots else return
+  if not own.is_valuer() {
+    assurance.nothing_is_assured(own.testimony.said, slots, own.share, side, bid.right_count())
+    return
+  }
+
   split_is_sound(bid)
   assurance.right_is_assured(
     own.testimony.said,

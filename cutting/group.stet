@@ -1,5 +1,7 @@
 // The claimants who share one part of the stretch, and the cut that parts them.
 
+part group_proofs
+
 import ../numbers/fraction { Fraction }
 import ../numbers/ratios { zero }
 import ../numbers/span { Span }
@@ -35,9 +37,36 @@ pub spec fn Group.is_in(self, hearing: Hearing) -> Bool {
     and every bid in @bids { bid.claimant.is_in(hearing) }
 }
 
+// How many members value the whole stretch at more than nothing.
+pub spec fn Group.valuers(self) -> Int {
+  opaque
+
+  claim result >= 0
+
+  @waiting.count(member => member.is_valuer()) + valuers_in(@bids)
+}
+
+spec fn valuers_in(bids: [Bid]) -> Int { bids.count(bid => bid.claimant.is_valuer()) }
+
+pub spec fn Group.is_content(self) -> Bool {
+  opaque
+
+  (every member in @waiting { member.is_content() })
+    and every bid in @bids { bid.claimant.is_content() }
+}
+
+// With slots, either someone here values the stretch, or there's just one slot for each member.
+pub spec fn Group.wastes_no_slot(self, slots: Slots?) -> Bool {
+  opaque
+
+  given = slots else return true
+  @valuers() > 0 or given.index_of(@part.end) - given.index_of(@part.start) == @size
+}
+
 pub spec fn Group.has_members_of(self, other: Group) -> Bool {
   @part == other.part
     and @size == other.size
+    and @valuers() == other.valuers()
     and every id: Int { @count_of(id) == other.count_of(id) }
 }
 
@@ -90,6 +119,8 @@ pub fn Group.new(part: Span, take members: List<Claimant>) -> Group {
   proved require members.size > 0
   proved require every member in members { member.part == part and member.sharers == members.size }
   claim result.part == part and result.size == (old members).size
+  claim result.valuers() == (old members).count(member => member.is_valuer())
+  claim if (old members).all(member => member.is_content()) { result.is_content() }
   claim result.steps_left() <= 5 * result.size * result.size
   claim every id: Int {
     result.count_of(id) == (old members).count(member => member.id == id)
@@ -116,6 +147,7 @@ pub spec fn Group.turn(self, answer: Fraction) -> Turn {
 pub fn Group.answer(edit self, answer: Fraction) fails Refusal {
   proved require @next() is some(member) and member.has_question()
   claim @has_members_of(old self)
+  claim if (old self).is_content() { @is_content() }
   claim if fails { identical(self, old self) } else { @steps_left() < (old self).steps_left() }
 
   // The answer is judged by all that this claimant has said, and is then added to that.
@@ -142,6 +174,7 @@ pub fn Group.place_mark(edit self, mark: Point) {
   proved require @size >= 2
   proved require @next() is some(member) and member.has_valued_part() and member.can_mark(mark)
   claim @has_members_of(old self) and @steps_left() < (old self).steps_left()
+  claim if (old self).is_content() { @is_content() }
   claim @waiting == (old @waiting)[..old @waiting.size - 1]
   claim @bids.last() is some(bid)
     and (old self).next() is some(member)
@@ -151,6 +184,19 @@ pub fn Group.place_mark(edit self, mark: Point) {
 
   member = @waiting.pop() else never
   @bids.push(Bid.new(member, mark))
+}
+
+// The two sides have all of its valuers and waste no more than it did, and a valuer who had no
+// rival in it is still content.
+pub spec fn Group.is_cut_for_valuers(self, slots: Slots?, left: Group, right: Group) -> Bool {
+  opaque
+
+  left.valuers() + right.valuers() == @valuers()
+    and (not @wastes_no_slot(slots) or (left.wastes_no_slot(slots) and right.wastes_no_slot(slots)))
+    and (slots is none
+      or @valuers() > 1
+      or not @is_content()
+      or (left.is_content() and right.is_content()))
 }
 
 // Cuts the part, and returns the groups on its left and right. Those with the earlier marks go
@@ -165,6 +211,7 @@ pub fn Group.cut(
   spec right = result.1
   claim left.part.start == old @part.start and left.part.end == right.part.start
   claim right.part.end == old @part.end and left.size + right.size == old @size
+  claim (old self).is_cut_for_valuers(slots, left, right)
   claim every id: Int {
     left.count_of(id) + right.count_of(id) == (old self).count_of(id)
   }
@@ -180,6 +227,7 @@ pub fn Group.cut(
     unfold (old self).steps_left()
   }
 
+  spec uncut = self
   var bids = sorted_by_mark(take @bids)
   middle = if slots is none and wanted_length is some(length) {
     cut_for_length(@part, bids, length)
@@ -187,11 +235,17 @@ pub fn Group.cut(
     position_of_cut(@part, bids, slots)
   }
 
+  spec sorted = bids
   right_bids = bids.split_off(left_count(@size))
 
   left_part = Span.of(@part.start, middle) else never
   right_part = Span.of(middle, @part.end) else never
-  (left_group(bids, left_part), right_group(right_bids, right_part))
+  prove every bid in bids { bid.can_go_left(left_part) }
+  prove every bid in right_bids { bid.can_go_right(right_part) }
+  sides = (left_group(bids, left_part), right_group(right_bids, right_part))
+  proof cut_keeps_members(uncut, sorted, sides.0, sides.1)
+  proof cut_favors_valuers(uncut, slots, sorted, sides.0, sides.1)
+  sides
 }
 
 // Without slots, it's the middle mark. Those who go left have marks at or before that, and the rest
@@ -210,12 +264,23 @@ fn position_of_cut(part: Span, bids: [Bid], slots: Slots?) -> Fraction {
     none => result == bids[going_left - 1].mark.position
     some(given) => given.leaves_room(part, result, going_left, going_right)
       and (every bid in bids[..going_left] {
-        suits_left(given, part, result, going_right, bid.mark.position, bid.claimant.lacks_shares())
+        not bid.claimant.is_valuer()
+          or suits_left(
+            given,
+            part,
+            result,
+            going_right,
+            bid.mark.position,
+            bid.claimant.lacks_shares(),
+          )
       })
       and every bid in bids[going_left..] {
-        suits_right(given, part, result, going_left, bid.mark.position)
+        not bid.claimant.is_valuer()
+          or suits_right(given, part, result, going_left, bid.mark.position)
       }
   }
+
+  claim gives_way(slots, part, bids, result)
 
   left = left_count(bids.size)
   last_left_mark = bids[left - 1].mark.position
@@ -294,6 +359,7 @@ fn is_anyone_short(bids: [Bid]) -> Bool {
 
 fn has_valuer(bids: [Bid]) -> Bool {
   claim result == any bid in bids { bid.claimant.is_valuer() }
+  claim result == (valuers_in(bids) > 0)
 
   for bid in bids {
     if not bid.claimant.share.whole.is_zero() { return true }
@@ -314,14 +380,20 @@ fn left_group(take bids: List<Bid>, side: Span) -> Group {
   proved require bids.size > 0
   proved require every bid in bids { bid.can_go_left(side) and bid.left_count() == bids.size }
   claim result.part == side and result.is_made_from(old bids)
+  claim result.has_valuers_of(old bids)
 
   var members = List<Claimant>()
   for index, bid in take bids {
+    invariant members.size == index
     invariant are_moved(members, (old bids)[..index], side, (old bids).size)
 
-    members.push(bid.go_left(side))
+    member = bid.go_left(side)
+    proof one_more_is_moved(members, member, old bids, side)
+    members.push(member)
   }
 
+  proof moving_keeps_ids(members, old bids, side)
+  proof moving_keeps_valuers(members, old bids, side)
   Group.new(side, members)
 }
 
@@ -329,19 +401,19 @@ fn right_group(take bids: List<Bid>, side: Span) -> Group {
   proved require bids.size > 0
   proved require every bid in bids { bid.can_go_right(side) and bid.right_count() == bids.size }
   claim result.part == side and result.is_made_from(old bids)
+  claim result.has_valuers_of(old bids)
 
   var members = List<Claimant>()
   for index, bid in take bids {
+    invariant members.size == index
     invariant are_moved(members, (old bids)[..index], side, (old bids).size)
 
-    members.push(bid.go_right(side))
+    member = bid.go_right(side)
+    proof one_more_is_moved(members, member, old bids, side)
+    members.push(member)
   }
 
+  proof moving_keeps_ids(members, old bids, side)
+  proof moving_keeps_valuers(members, old bids, side)
   Group.new(side, members)
-}
-
-spec fn are_moved(members: [Claimant], bids: [Bid], side: Span, sharers: Int) -> Bool {
-  members.size == bids.size and every i, member in members {
-    member.is_same_as(bids[i].claimant) and member.part == side and member.sharers == sharers
-  }
 }

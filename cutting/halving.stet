@@ -4,12 +4,15 @@
 part halving_proofs
 
 import ../numbers/fraction { Fraction }
+import ../numbers/ratios { zero }
 import ../numbers/span { Span }
 import ../values/questions { Question, Refusal }
 import ./claimant { Claimant }
 import ./group { Group, others_are_unmoved }
 import ./hearing { Hearing, Turn, turn_of }
-import ./piece { Piece, have_one_each, run_between }
+import ./piece {
+  Piece, have_one_each, no_valuer_is_short, others_have_one_slot, run_between, valuers_among,
+}
 import ./shares { Count }
 import ./slots { Slots }
 
@@ -40,6 +43,20 @@ pub type Halving {
     and @hearing.said.size == @claimants
   claim every piece in @pieces { @hearing.backs(piece) }
   claim are_owners(@owners, @pieces, @hearing)
+  claim valuers_come_first(@pieces, @groups, @slots)
+
+// With slots, if anyone values the stretch, those who don't have just a slot each. If only one
+// does, they have their shares.
+spec fn valuers_come_first(pieces: [Piece], groups: [Group], slots: Slots?) -> Bool {
+  opaque
+
+  given = slots else return true
+  valuers = valuers_among(pieces) + groups.sum(group => group.valuers())
+  waste_no_slot = others_have_one_slot(pieces, given)
+    and every group in groups { group.wastes_no_slot(slots) }
+  are_content = no_valuer_is_short(pieces) and every group in groups { group.is_content() }
+  (valuers == 0 or waste_no_slot) and (valuers != 1 or are_content)
+}
 
 spec fn are_owners(owners: [Claimant], pieces: [Piece], hearing: Hearing) -> Bool {
   owners.size == pieces.size
@@ -73,6 +90,7 @@ pub spec fn are_newcomers(members: [Claimant], hearing: Hearing) -> Bool {
       and member.part == hearing.stretch
       and member.sharers == hearing.said.size
       and member.is_in(hearing)
+      and member.has_shares()
   }
 }
 
@@ -113,6 +131,7 @@ pub fn Halving.is_finished(self) -> Bool {
     @pieces.size == @claimants
       and run_between(@pieces, @stretch.start, @stretch.end)
       and have_one_each(@pieces, @claimants)
+      and (valuers_among(@pieces) != 1 or no_valuer_is_short(@pieces))
   }
 
   @groups.is_empty()
@@ -197,7 +216,9 @@ fn Halving.cut_group(edit self) {
   proved require @groups.last() is some(group) and group.waiting.is_empty()
   claim @is_of_same(old self) and @steps_left() < (old self).steps_left()
 
+  spec groups = @groups
   (left, right) = (@groups.pop() else never).cut(@slots, @wanted_length)
+  proof cut_keeps_valuers_first(@pieces, groups, @slots, left, right)
   @groups.push(right)
   @groups.push(left)
 }
@@ -210,8 +231,11 @@ fn Halving.give_piece(edit self) {
     and member.has_valued_part()
   claim @is_of_same(old self) and @steps_left() < (old self).steps_left()
 
+  spec groups = @groups
   group = @groups.pop() else never
   owner = group.waiting[0]
-  @pieces.push(owner.piece())
+  owned = owner.piece()
+  proof piece_keeps_valuers_first(@pieces, groups, @slots, owned)
+  @pieces.push(owned)
   @owners.push(owner)
 }

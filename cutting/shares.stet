@@ -256,3 +256,11 @@ pub proof fn shares_add_up(share: Share, some_of: Int, others: Int) {
   ratios.equality_rule(some_of * all + others * all, all * all, some_of + others, all)
   ratios.product_distributes(share.whole.value(), ratio(some_of, all), ratio(others, all))
 }
+
+pub proof fn shares_of_nothing(share: Share, shares: Int) {
+  require share.whole.value() == zero()
+  claim share.worth_of(shares) == zero()
+
+  ratios.product_commutes(zero(), ratio(shares, share.claimants))
+  ratios.plain_products(ratio(shares, share.claimants))
+}
