@@ -14,6 +14,7 @@
 6. Every worth that's reported for me is what my answers imply, and with `divide`, what my curve gives. My row of `worths` adds up to my whole. My shortfall is my share less my piece's worth, or zero if I have my share.
 7. No answer, mine or anyone else's, can crash a division, and its questions come to an end.
 8. With slots, if anyone values the stretch, whoever values it at nothing gets exactly one slot. If only one claimant values it, they're never short.
+9. Resuming never takes an answer for another question, or from another claimant, than the record says. A record that's refused changes nothing.
 
 ## Other rules
 - Worth adds up along the line, is never negative, and no single position has any. Answers contradict each other if no such values fit them all.
@@ -26,6 +27,7 @@
 - Each piece's worth to its owner is always returned. The full table comes only on request.
 - Text and JSON are read up to 5,000 digits by default, so a longer cut doesn't read back from JSON.
 - Refused answers aren't in the record.
+- A division that already has answers takes a record from its open question on, so it refuses one that starts from the beginning.
 - `divide` refuses a curve that doesn't cover the stretch, and ignores any part of one that's outside it.
 - A curve's own `worth` and `mark` count what's outside the curve as worth nothing.
 

@@ -47,6 +47,8 @@ pub type Limits = questions.Limits
 pub type Outcome = division.Outcome
 pub type Piece = piece.Piece
 pub type Exchange = questions.Exchange
+pub type ResumeError = division.ResumeError
+pub type EntryFault = division.EntryFault
 
 // These are only for claims.
 pub type Ratio = ratios.Ratio

@@ -1,12 +1,7 @@
 // A division is resumed from a record, which may not be its own.
-import evenpaz { Curve, Division, Exchange, Slots, Valuing }
+import evenpaz { Curve, Division, Exchange, Limits, Marking, Question, ResumeError, Slots, Valuing }
 import random
-import ./helpers { Rate, between, even_steps, number, ratio }
-
-// This is how README.md says to resume.
-fn resume(edit division: Division, record: [Exchange]) {
-  for exchange in record { division.answer(exchange.answer) }
-}
+import ./helpers { Rate, between, even_steps, number, ratio, summary }
 
 fn widening() -> Division { Division.new(between(0, 12), 2, wanted_length: ratio(11, 2)) }
 
@@ -16,11 +11,60 @@ fn widened_record() -> List<Exchange> {
   division.record
 }
 
+fn worth_to(claimant: Size, start: Int, end: Int) -> Question {
+  Question { claimant, ask: :worth(between(start, end)) }
+}
+
+test "with the same arguments, a record resumes to the same finished division" {
+  var division = widening()
+  division.resume(widened_record())
+  outcome = division.outcome() else panic("isn't finished")
+  expect outcome.record == widened_record()
+  expect summary(outcome) == ["0: 0 to 11/2, worth 5", "1: 11/2 to 12, worth 6"]
+}
+
 test "if the wanted length is forgotten, claimant 0's answer isn't taken as claimant 1's" {
   var division = Division.new(between(0, 12), 2)
-  expect resume(edit division, widened_record()[..5]) fails _
+  expect division.resume(widened_record()[..each(5, 6)]) fails ResumeError { entry: 4, reason }
+    and reason == :other_question_open(worth_to(1, 4, 12))
+  expect division.record.is_empty() and division.question() == worth_to(0, 0, 12)
+}
+
+test "a third claimant's question isn't in a record of two" {
+  var division = Division.new(between(0, 12), 3, wanted_length: ratio(11, 2))
+  expect division.resume(widened_record()) fails ResumeError { entry: 2, reason }
+    and reason == :other_question_open(worth_to(2, 0, 12))
+}
+
+test "a record that stops early, or is empty, leaves the next question open" {
+  var division = Division.new(between(0, 12), 2)
+  division.resume([])
+  expect division.question() == worth_to(0, 0, 12)
+  division.resume(widened_record()[..4])
+  expect division.question() == worth_to(1, 4, 12)
+}
+
+test "a spoiled answer is refused as it would be if it were given" {
+  var division = widening(), record = widened_record()
+  record[4].answer = number(3)
+  expect division.resume(record) fails ResumeError { entry: 4, reason }
+    and reason == :answer_refused(:worth_outside(Limits { least: number(5), most: number(10) }))
   expect division.record.is_empty()
 }
+
+test "an entry after the last question is refused" {
+  var division = widening()
+  record = widened_record()
+  expect division.resume(record + [record[5]]) fails ResumeError {
+    entry: 6,
+    reason: :no_question_left,
+  }
+
+  expect division.record.is_empty()
+}
+
+expect "{ResumeError { entry: 4, reason: :answer_refused(:negative_worth) }}"
+  == "can't resume from entry 4, since its answer was refused: a worth can't be negative"
 
 type Few = Int where 1 <= it <= 5
 type Cuts = anywhere | widened(Few) | in_slots(Few)
@@ -70,8 +114,64 @@ test "with any one argument changed, a record is taken just as it stands, or not
   for mistake in mistakes {
     for size in 0..=record.size {
       var division = mistake.division(), taken = size
-      resume(edit division, record[..size]) catch _ { taken = 0 }
+      division.resume(record[..size]) catch _ { taken = 0 }
       expect division.record == record[..taken]
     }
+  }
+}
+
+// The questions that differ from this one in just one way.
+fn near_misses(question: Question) -> List<Question> {
+  (span, other) = (question.ask.span(), between(-1, 12))
+  asks: List<evenpaz.Ask> = match question.ask {
+    :worth(_) => [:worth(other), :mark(Marking { part: span, worth: number(1) })]
+    :mark(marking) => [
+      :worth(span),
+      :mark(Marking { ..marking, part: other }),
+      :mark(Marking { ..marking, worth: marking.worth.add(ratio(1, 1_000)) }),
+    ]
+  }
+
+  asks.map(ask => Question { ..question, ask })
+    + [Question { ..question, claimant: question.claimant + 1 }]
+}
+
+test "the first entry whose question is wrong in any way is the one that's named" (
+  setup: Setup,
+  seed: u64,
+) {
+  record = setup.record(seed)
+  for index, exchange in record {
+    for question in near_misses(exchange.question) {
+      var division = setup.division(), spoiled = record + record
+      spoiled[index].question = question
+      expect division.resume(spoiled) fails ResumeError { entry, reason }
+        and entry == index
+        and reason == :other_question_open(exchange.question)
+    }
+  }
+}
+
+test "a division that's resumed at any point goes on as if it had never stopped" (
+  setup: Setup,
+  seed: u64,
+) {
+  record = setup.record(seed)
+  var unbroken = setup.division()
+  for exchange in record { unbroken.answer(exchange.answer) }
+  expected = unbroken.outcome() else panic("isn't finished")
+
+  for size in 0..=record.size {
+    var division = setup.division()
+    division.resume(record[..size])
+    for exchange in record[size..] {
+      expect division.question() == exchange.question
+      division.answer(exchange.answer)
+    }
+
+    expect division.outcome() is some(outcome)
+      and outcome.record == record
+      and outcome.pieces == expected.pieces
+      and outcome.worths == expected.worths
   }
 }
