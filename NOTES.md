@@ -27,6 +27,7 @@
 - Each piece's worth to its owner is always returned. The full table comes only on request.
 - Text and JSON are read up to 5,000 digits by default, so a longer cut doesn't read back from JSON.
 - Refused answers aren't in the record.
+- A saved record is a JSON list of entries, with every number but the claimant's as a string. A missing, unknown or repeated field is refused. Reading doesn't judge the answers, which is left to resuming.
 - A division that already has answers takes a record from its open question on, so it refuses one that starts from the beginning.
 - `divide` refuses a curve that doesn't cover the stretch, and ignores any part of one that's outside it.
 - A curve's own `worth` and `mark` count what's outside the curve as worth nothing.

@@ -19,6 +19,7 @@ import ./division
 import ./numbers/fraction
 import ./numbers/ratios
 import ./numbers/span
+import ./saving
 import ./values/curve
 import ./values/questions
 import ./values/valuation
@@ -47,6 +48,7 @@ pub type Limits = questions.Limits
 pub type Outcome = division.Outcome
 pub type Piece = piece.Piece
 pub type Exchange = questions.Exchange
+pub type RecordError = saving.RecordError
 pub type ResumeError = division.ResumeError
 pub type EntryFault = division.EntryFault
 
@@ -127,6 +129,17 @@ pub fn divide_in_slots(slots: Slots, curves: [Curve], valuing: Valuing = :own_pi
 
   check_curves(slots.stretch, curves)
   outcome_by_curves(Division.in_slots(slots, curves.size, valuing), curves)
+}
+
+// Writes the record of a Division or an Outcome as JSON, with its questions.
+pub fn record_to_json(record: [Exchange]) -> Text { saving.to_json(record) }
+
+// Reads what `record_to_json` wrote. It's `Division.resume` that judges the answers.
+pub fn record_from_json(text: [u8]) -> List<Exchange> fails RecordError {
+  claim never panics except [fraction.cancel, "deep recursion"]
+  claim terminates
+
+  saving.from_json(text)
 }
 
 // There are no curves, or one doesn't cover the stretch.

@@ -1,15 +1,7 @@
 // A division is resumed from a record, which may not be its own.
-import evenpaz { Curve, Division, Exchange, Limits, Marking, Question, ResumeError, Slots, Valuing }
-import random
-import ./helpers { Rate, between, even_steps, number, ratio, summary }
-
-fn widening() -> Division { Division.new(between(0, 12), 2, wanted_length: ratio(11, 2)) }
-
-fn widened_record() -> List<Exchange> {
-  var division = widening()
-  for answer in [10, 10, 4, 8, 5, 6] { division.answer(number(answer)) }
-  division.record
-}
+import evenpaz { Division, Limits, Marking, Question, ResumeError }
+import ./helpers { between, number, ratio, summary }
+import ./setups { Setup, widened_record, widening }
 
 fn worth_to(claimant: Size, start: Int, end: Int) -> Question {
   Question { claimant, ask: :worth(between(start, end)) }
@@ -65,38 +57,6 @@ test "an entry after the last question is refused" {
 
 expect "{ResumeError { entry: 4, reason: :answer_refused(:negative_worth) }}"
   == "can't resume from entry 4, since its answer was refused: a worth can't be negative"
-
-type Few = Int where 1 <= it <= 5
-type Cuts = anywhere | widened(Few) | in_slots(Few)
-
-// The arguments that a division is started with.
-data Setup { claimants: Few, valuing: Valuing, cuts: Cuts, start: Rate }
-
-fn Setup.division(self) -> Division {
-  stretch = between(@start, 12)
-  match @cuts {
-    :anywhere => Division.new(stretch, @claimants, @valuing)
-    :widened(length) => Division.new(stretch, @claimants, @valuing, number(length))
-    :in_slots(thirds) =>
-      Division.in_slots(Slots.of_length(stretch, ratio(thirds, 3)), @claimants, @valuing)
-  }
-}
-
-// The record of a finished division, whose claimants answer by random curves.
-fn Setup.record(self, seed: u64) -> List<Exchange> {
-  var division = @division(), rng = random.new(seed), curves = List<Curve>()
-  for _ in 0..@claimants {
-    curves.push(
-      Curve.new(number(0), even_steps(List.filled_by(rng.below(7), _ => Rate(rng.below(4))), 12))
-    )
-  }
-
-  while division.question() is some(question) {
-    division.answer(curves[question.claimant].answer(question.ask) else panic("has no answer"))
-  }
-
-  division.record
-}
 
 test "with any one argument changed, a record is taken just as it stands, or not at all" (
   setup: Setup,

@@ -1,0 +1,44 @@
+// Divisions and their records, for the tests of saving and resuming.
+import evenpaz { Curve, Division, Exchange, Slots, Valuing }
+import random
+import ./helpers { Rate, between, even_steps, number, ratio }
+
+pub fn widening() -> Division { Division.new(between(0, 12), 2, wanted_length: ratio(11, 2)) }
+
+pub fn widened_record() -> List<Exchange> {
+  var division = widening()
+  for answer in [10, 10, 4, 8, 5, 6] { division.answer(number(answer)) }
+  division.record
+}
+
+pub type Few = Int where 1 <= it <= 5
+pub type Cuts = anywhere | widened(Few) | in_slots(Few)
+
+// The arguments that a division is started with.
+pub data Setup { claimants: Few, valuing: Valuing, cuts: Cuts, start: Rate }
+
+pub fn Setup.division(self) -> Division {
+  stretch = between(@start, 12)
+  match @cuts {
+    :anywhere => Division.new(stretch, @claimants, @valuing)
+    :widened(length) => Division.new(stretch, @claimants, @valuing, number(length))
+    :in_slots(thirds) =>
+      Division.in_slots(Slots.of_length(stretch, ratio(thirds, 3)), @claimants, @valuing)
+  }
+}
+
+// The record of a finished division, whose claimants answer by random curves.
+pub fn Setup.record(self, seed: u64) -> List<Exchange> {
+  var division = @division(), rng = random.new(seed), curves = List<Curve>()
+  for _ in 0..@claimants {
+    curves.push(
+      Curve.new(number(0), even_steps(List.filled_by(rng.below(7), _ => Rate(rng.below(4))), 12))
+    )
+  }
+
+  while division.question() is some(question) {
+    division.answer(curves[question.claimant].answer(question.ask) else panic("has no answer"))
+  }
+
+  division.record
+}
