@@ -1,5 +1,8 @@
 // Records whose numbers pass the default limit on digits.
-import evenpaz { Curve, Division, Exchange, Step, record_from_json, record_to_json }
+import evenpaz {
+  Curve, Division, Exchange, Fraction, Marking, Question, Span, Step, record_from_json,
+  record_to_json,
+}
 import ./helpers { between, number, ratio }
 
 // There's no way yet to say that a record is trusted.
@@ -28,4 +31,39 @@ test "a year of hours with unlike denominators is saved, read back and resumed" 
   var division = Division.new(between(0, 8_760), 3)
   division.resume(record)
   expect division.outcome()?.pieces == outcome.pieces
+}
+
+// An entry for each place where a number can be.
+fn entries_with(long: Fraction) -> List<Exchange> {
+  (short, zero) = (between(0, 1), number(0))
+  span = Span.of(long, zero) else Span.of(zero, long) else panic("is 0")
+  cases: List<(evenpaz.Ask, Fraction)> = [
+    (:worth(short), long),
+    (:worth(span), zero),
+    (:mark(Marking { part: short, worth: zero }), long),
+    (:mark(Marking { part: span, worth: zero }), zero),
+    (:mark(Marking { part: short, worth: long }), zero),
+  ]
+
+  cases.map(((ask, answer)) => Exchange { question: Question { claimant: 0, ask }, answer })
+}
+
+// Numbers of either sign, with this many digits above or below the line.
+fn numbers_of(digits: Int) -> List<Fraction> {
+  nines = "9".repeat(digits)
+  ["{nines}", "-{nines}/2", "2/{nines}", "-2/{nines}"].map(
+    text => Fraction.parse(text, max_digits: digits) else panic("wasn't read")
+  )
+}
+
+type Excess = Int where 1 <= it <= 3_000
+
+test "a number that's past the limit reads back, wherever it is in a trusted record" (
+  excess: Excess,
+) {
+  set_time_limit(120s)
+  digits = 5_000 + excess
+  for entry in numbers_of(digits).flat_map(entries_with) {
+    expect read_trusted(record_to_json([entry])) == [entry]
+  }
 }
