@@ -15,6 +15,7 @@
 7. No answer, mine or anyone else's, can crash a division, and its questions come to an end.
 8. With slots, if anyone values the stretch, whoever values it at nothing gets exactly one slot. If only one claimant values it, they're never short.
 9. Resuming never takes an answer for another question, or from another claimant, than the record says. A record that's refused changes nothing.
+10. With a high enough limit on digits, every saved record reads back exactly, and resuming with the same arguments goes on as if the division had never stopped.
 
 ## Other rules
 - Worth adds up along the line, is never negative, and no single position has any. Answers contradict each other if no such values fit them all.
@@ -25,7 +26,7 @@
 - Nobody is asked for a worth that their answers already fix, so the record doesn't have it.
 - Someone who values the whole at nothing gets a piece like anyone else. They're asked no more, and without slots, their marks divide each part by length.
 - Each piece's worth to its owner is always returned. The full table comes only on request.
-- Text and JSON are read up to 5,000 digits by default, so a longer cut doesn't read back from JSON.
+- Text and JSON are read up to 5,000 digits by default. A record is saved whatever its length, and it's reading that refuses it for too many digits, in a question or in an answer.
 - Refused answers aren't in the record.
 - A saved record is a JSON list of entries, with every number but the claimant's as a string. A missing, unknown or repeated field is refused. Reading doesn't judge the answers, which is left to resuming.
 - A division that already has answers takes a record from its open question on, so it refuses one that starts from the beginning.

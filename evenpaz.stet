@@ -12,6 +12,7 @@ part evenpaz_proofs
 must only panic explicitly
 must terminate
 
+import big
 import ./cutting/piece
 import ./cutting/shares
 import ./cutting/slots
@@ -135,11 +136,15 @@ pub fn divide_in_slots(slots: Slots, curves: [Curve], valuing: Valuing = :own_pi
 pub fn record_to_json(record: [Exchange]) -> Text { saving.to_json(record) }
 
 // Reads what `record_to_json` wrote. It's `Division.resume` that judges the answers.
-pub fn record_from_json(text: [u8]) -> List<Exchange> fails RecordError {
+//
+// Long numbers are slow to read, so one with more than `max_digits` above or below its line is
+// refused. An honest record can have those. For one that you trust, pass the text's size.
+pub fn record_from_json(text: [u8], max_digits: Size = big.max_decimal_digits) -> List<Exchange>
+    fails RecordError {
   claim never panics except [fraction.cancel, "deep recursion"]
   claim terminates
 
-  saving.from_json(text)
+  saving.from_json(text, max_digits)
 }
 
 // There are no curves, or one doesn't cover the stretch.

@@ -17,11 +17,15 @@ SavedExchange is Json { is_saved = true }
 pub type RecordError =
   // The text isn't a saved record. This says where and why.
   | not_a_record(Text)
+  // A number has more digits above or below its line than this limit.
+  | too_many_digits(Size)
 
 RecordError is Shown {
   fn text(self) -> Text {
     match self {
       :not_a_record(why) => "this isn't a saved record: {why}"
+      :too_many_digits(limit) =>
+        "the record has a number of over {limit} digits, so raise max_digits if you trust it"
     }
   }
 }
@@ -44,17 +48,20 @@ fn SavedExchange.of(exchange: Exchange) -> SavedExchange {
 
 fn SavedSpan.of(span: Span) -> SavedSpan { SavedSpan { start: "{span.start}", end: "{span.end}" } }
 
-pub fn from_json(text: [u8]) -> List<Exchange> fails RecordError {
+pub fn from_json(text: [u8], max_digits: Size) -> List<Exchange> fails RecordError {
   entries = json.decode_strict<List<SavedExchange>>(text) catch error {
     fail :not_a_record("{error}")
   }
 
   var record = List<Exchange>()
-  for entry, saved in entries { record.push(EntryReader { entry }.exchange(saved)) }
+  for entry, saved in entries {
+    record.push(EntryReader { entry, max_digits }.exchange(saved))
+  }
+
   record
 }
 
-data EntryReader { entry: Size }
+data EntryReader { entry: Size, max_digits: Size }
 
 fn EntryReader.exchange(self, saved: SavedExchange) -> Exchange fails RecordError {
   ask: Ask = match saved.question.ask {
@@ -74,5 +81,13 @@ fn EntryReader.span(self, saved: SavedSpan) -> Span fails RecordError {
 }
 
 fn EntryReader.number(self, text: Str) -> Fraction fails RecordError {
-  Fraction.parse(text) else fail :not_a_record("entry {@entry} has a number that can't be read")
+  if Fraction.parse(text, @max_digits) is some(number) { return number }
+  (top, bottom) = text.cut('/')
+  if max(digits_in(top), digits_in(bottom else "")) > @max_digits {
+    fail :too_many_digits(@max_digits)
+  }
+
+  fail :not_a_record("entry {@entry} has a number that can't be read")
 }
+
+fn digits_in(text: Str) -> Int { text.bytes.count(byte => byte.is_digit()) }

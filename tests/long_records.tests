@@ -5,9 +5,6 @@ import evenpaz {
 }
 import ./helpers { between, number, ratio }
 
-// There's no way yet to say that a record is trusted.
-fn read_trusted(text: Str) -> List<Exchange> { record_from_json(text) }
-
 test "a year of hours with unlike denominators is saved, read back and resumed" {
   set_time_limit(120s)
   var curves = List<Curve>()
@@ -25,7 +22,8 @@ test "a year of hours with unlike denominators is saved, read back and resumed" 
   expect outcome.record.map(exchange => "{exchange.answer.denominator}".size).max() == 11_145
 
   text = record_to_json(outcome.record)
-  record = read_trusted(text)
+  expect record_from_json(text) fails :too_many_digits(5_000)
+  record = record_from_json(text, max_digits: 20_000)
   expect record == outcome.record
 
   var division = Division.new(between(0, 8_760), 3)
@@ -64,6 +62,22 @@ test "a number that's past the limit reads back, wherever it is in a trusted rec
   set_time_limit(120s)
   digits = 5_000 + excess
   for entry in numbers_of(digits).flat_map(entries_with) {
-    expect read_trusted(record_to_json([entry])) == [entry]
+    text = record_to_json([entry])
+    expect record_from_json(text, max_digits: digits) == [entry]
+    expect record_from_json(text, max_digits: digits - 1) fails :too_many_digits(limit)
+      and limit == digits - 1
   }
+}
+
+test "the default limit is 5,000 digits" {
+  longest = numbers_of(5_000).flat_map(entries_with)
+  expect record_from_json(record_to_json(longest)) == longest
+  for entry in numbers_of(5_001).flat_map(entries_with) {
+    expect record_from_json(record_to_json([entry])) fails :too_many_digits(5_000)
+  }
+}
+
+test "a long word isn't called too many digits" {
+  text = record_to_json(entries_with(number(7))).replace("7", "x".repeat(6_000))
+  expect record_from_json(text) fails :not_a_record(_)
 }
