@@ -20,6 +20,21 @@ import ./values/valuation { are_consistent, implies, is_worth }
 // Which pieces each claimant values. `every_piece` adds up to n × n questions for n claimants.
 pub type Valuing = own_piece | every_piece
 
+pub type DivideError =
+  | no_claimants
+  // This claimant's curve leaves out some of the stretch. To guess that it's worthless to them
+  // could cost them their share.
+  | curve_too_short(Size)
+
+DivideError is Shown {
+  fn text(self) -> Text {
+    match self {
+      :no_claimants => "there's nobody to divide the stretch among"
+      :curve_too_short(claimant) => "claimant {claimant}'s curve doesn't cover the stretch"
+    }
+  }
+}
+
 // A finished division. The pieces are in order along the line, and the record is in the order that
 // its questions were asked. With `:every_piece`, `worths[claimant][i]` is what `pieces[i]` is worth
 // to that claimant. With `:own_piece`, `worths` is none. `slots` is none if cuts could fall
@@ -118,24 +133,36 @@ spec fn Stage.hearing(self) -> Hearing {
 
 // Starts to divide the stretch among claimants who are numbered from 0. With a `wanted_length`,
 // cuts move later to bring short pieces up to it, as far as that's sure to leave everyone their
-// share. So a piece can still be shorter.
+// share. So a piece can still be shorter. It fails if there are no claimants.
 pub fn Division.new(
   stretch: Span,
-  claimants: Count,
+  claimants: Int,
   valuing: Valuing = :own_piece,
   wanted_length: Fraction? = none,
-) -> Division {
-  claim result.stretch == stretch and result.claimants == claimants and result.valuing == valuing
-  claim result.record.is_empty() and result.slots is none and result.wanted_length == wanted_length
+) -> Division fails DivideError {
+  claim if claimants <= 0 { fails :no_claimants } else { succeeds }
+  claim if succeeds {
+    result.stretch == stretch
+      and result.claimants == claimants
+      and result.valuing == valuing
+      and result.record.is_empty()
+      and result.slots is none
+      and result.wanted_length == wanted_length
+  }
 
+  claim never panics
+
+  if claimants <= 0 { fail :no_claimants }
   Division.start(stretch, none, claimants, valuing, wanted_length)
 }
 
-// Starts to divide the slots' stretch in whole slots. It fails if there are fewer than claimants.
-pub fn Division.in_slots(slots: Slots, claimants: Count, valuing: Valuing = :own_piece) -> Division
-    fails SlotError {
-  claim fails == (slots.size() < claimants)
-  claim if fails {
+// Starts to divide the slots' stretch in whole slots. It fails if there are no claimants, or fewer
+// slots than claimants.
+pub fn Division.in_slots(slots: Slots, claimants: Int, valuing: Valuing = :own_piece) -> Division
+    fails DivideError | SlotError {
+  claim fails == (claimants <= 0 or slots.size() < claimants)
+  claim if claimants <= 0 { fails :no_claimants }
+  claim if slots.size() < claimants {
     fails :too_few_slots(counts) and counts.slots == slots.size() and counts.claimants == claimants
   }
 
@@ -147,6 +174,9 @@ pub fn Division.in_slots(slots: Slots, claimants: Count, valuing: Valuing = :own
       and result.record.is_empty()
   }
 
+  claim never panics
+
+  if claimants <= 0 { fail DivideError.no_claimants }
   slots.check_room(claimants)
   Division.start(slots.stretch, slots, claimants, valuing, wanted_length: none)
 }

@@ -38,6 +38,7 @@ pub type Listed = slots.Listed
 pub type Shortage = slots.Shortage
 
 pub type Division = division.Division
+pub type DivideError = division.DivideError
 pub type Valuing = division.Valuing
 pub type Count = shares.Count
 pub type Question = questions.Question
@@ -58,21 +59,6 @@ pub type Ratio = ratios.Ratio
 pub type Sample = valuation.Sample
 pub type Statement = valuation.Statement
 pub type Valuation = valuation.Valuation
-
-pub type DivideError =
-  | no_claimants
-  // This claimant's curve leaves out some of the stretch. To guess that it's worthless to them
-  // could cost them their share.
-  | curve_too_short(Size)
-
-DivideError is Shown {
-  fn text(self) -> Text {
-    match self {
-      :no_claimants => "there's nobody to divide the stretch among"
-      :curve_too_short(claimant) => "claimant {claimant}'s curve doesn't cover the stretch"
-    }
-  }
-}
 
 // Divides the stretch among claimants whose values are these curves. A claimant's number is the
 // position of their curve. With a `wanted_length`, cuts move later to bring short pieces up to it,

@@ -5,13 +5,14 @@ import ../numbers/span { Span }
 import ../values/questions { Exchange, Question }
 import ../values/valuation { Statement, are_consistent, implies, is_worth }
 import ./piece { Piece }
+import ./shares { Count }
 import ./slots { Slots }
 
 // `said[id]` is all that a claimant has said so far.
 pub spec data Hearing { stretch: Span, slots: Slots?, said: List<List<Statement>> }
 
 // Nobody has said anything yet.
-pub spec fn Hearing.silent(stretch: Span, slots: Slots?, claimants: Size) -> Hearing {
+pub spec fn Hearing.silent(stretch: Span, slots: Slots?, claimants: Count) -> Hearing {
   opaque
 
   claim result.stretch == stretch and result.slots == slots and result.said.size == claimants
@@ -69,7 +70,7 @@ pub spec fn Hearing.is_true_to(self, record: [Exchange]) -> Bool {
   }
 }
 
-pub proof fn silence_is_true_to_no_record(stretch: Span, slots: Slots?, claimants: Size) {
+pub proof fn silence_is_true_to_no_record(stretch: Span, slots: Slots?, claimants: Count) {
   claim Hearing.silent(stretch, slots, claimants).is_true_to([])
 
   valuation.silence_is_consistent()

@@ -6,7 +6,7 @@ import ../numbers/fraction { Fraction }
 import ../numbers/ratios { Ratio, ratio, zero }
 
 // A number of claimants.
-pub type Count = Int where 1 <= it <= Size.max_items()
+pub type Count = Int where it >= 1
 
 // What one claimant is owed, which is `whole / claimants`.
 pub data Share { whole: Fraction, claimants: Count }
@@ -58,7 +58,7 @@ pub spec fn rise(low: Fraction, high: Fraction) -> Ratio { high.value().minus(lo
 
 // How many of those who share a part go to the left of its cut. Rounding up makes the cut the
 // median mark when their number is odd.
-pub fn left_count(sharers: Count) -> Count { (sharers + 1) / 2 }
+pub fn left_count(sharers: Count) -> Count { sharers - sharers / 2 }
 
 // The number that's as far from `low` to `high` as the left side's shares reach.
 pub fn dividing_point(low: Fraction, high: Fraction, sharers: Count) -> Fraction {

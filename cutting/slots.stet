@@ -96,7 +96,7 @@ pub spec fn Slots.leaves_room(self, part: Span, cut: Fraction, left: Int, right:
 // A boundary in the caller's list, whose `index` counts from 0.
 pub data Listed { index: Size, position: Fraction }
 
-pub data Shortage { slots: Size, claimants: Count }
+pub data Shortage { slots: Int, claimants: Count }
 
 pub type SlotError =
   | length_not_positive
