@@ -1,5 +1,5 @@
 // Divides large inputs in the built package, and checks the pieces against the curves.
-import evenpaz { Curve, Fraction, Outcome, Slots, Span, Valuing }
+import evenpaz { Curve, Division, Fraction, Outcome, Slots, Span, Valuing }
 import random
 
 const length = 86_400_000
@@ -69,10 +69,40 @@ fn run_with_wanted_length(claimants: Int, valuing: Valuing) {
   _ = run(claimants, 24, valuing, none, wanted_length)
 }
 
+// Only every tenth claimant values the day, and each slot's length is 1.
+fn run_clouded_out(claimants: Int, slots: Slots) {
+  var rng = random.new(1), curves = List<Curve>()
+  for id in 0..claimants {
+    curves.push(
+      if id % 10 == 0 { random_curve(edit rng, 24) } else { Curve.of_ints(0, [(length, 0)]) }
+    )
+  }
+
+  started = Clock.monotonic()
+  outcome = evenpaz.divide_in_slots(slots, curves)
+  Console.print("{claimants} claimants, mostly clouded out: {Clock.monotonic() - started}")
+  check(outcome, curves)
+  if outcome.pieces.any(
+    piece => piece.whole.is_zero() and piece.span.length() != Fraction.from_int(1)
+  ) {
+    panic("someone who values nothing has more than a slot")
+  }
+}
+
+fn run_and_resume(claimants: Int, valuing: Valuing) {
+  outcome = run(claimants, 24, valuing)
+  started = Clock.monotonic()
+  text = evenpaz.record_to_json(outcome.record)
+  var division = Division.new(outcome.stretch, claimants, valuing)
+  division.resume(evenpaz.record_from_json(text))
+  Console.print("Saved as {text.size} bytes, read and resumed in {Clock.monotonic() - started}")
+  if division.outcome()?.pieces != outcome.pieces { panic("resuming changed the pieces") }
+}
+
 fn main() {
-  _ = run(5_000, 24, :own_piece)
+  run_and_resume(5_000, :own_piece)
   _ = run(3, 100_000, :own_piece)
-  _ = run(300, 24, :every_piece)
+  run_and_resume(300, :every_piece)
   run_with_wanted_length(5_000, :own_piece)
   run_with_wanted_length(300, :every_piece)
 
@@ -84,4 +114,5 @@ fn main() {
 
   listed = Slots.of_boundaries(day, List.filled_by(864_000, i => Fraction.from_int(100 * i)))
   run_in_slots(5_000, listed, Fraction.from_int(100))
+  run_clouded_out(5_000, Slots.of_length(day, Fraction.from_int(1)))
 }
