@@ -1,7 +1,7 @@
 # Notes
 
 ## Open questions about the spec
-- **Should a wanted length ever cost someone their share?** Moving the cut as far as the ticket says can do that. Take 0 to 600 and a wanted length of 60, where claimant 0 only values 0 to 20, and claimant 1 only 0 to 40. They mark 10 and 20, and a cut at 60 would leave claimant 1 with nothing of worth. The ticket doesn't name rule 3, so that rule wins, and the cut stops at 20 (step 3 under "with a wanted length"). The price is that claimants who want the same short span still get slivers.
+None.
 
 ## Rules that must always hold
 1. The pieces cover the stretch exactly. Nothing is left over, and nothing is given twice.
@@ -34,7 +34,7 @@
 - A curve's own `worth` and `mark` count what's outside the curve as worth nothing.
 
 ## Other rules, with a wanted length
-- It's one length for everyone. Zero or less changes nothing, and divisions in slots don't take one. A piece that comes out shorter isn't an error.
+- It's one length for everyone. Zero or less changes nothing, and divisions in slots don't take one. It never costs anyone their share, and a piece that comes out shorter isn't an error.
 - Marks are asked for, and decide who goes left, just as they do without it. Each cut starts at the last mark that goes left, and never moves earlier:
   1. If the left side would have less than the wanted length for each of its claimants, the cut moves later, just far enough to give it that.
   2. It stops where the right side has just the wanted length for each of its own. If the right side already has no more than that, the cut stays.

@@ -65,9 +65,46 @@ No: by earlier answers, the worth is at least 5 and at most 10
 ```
 A refusal holds the answers that would be accepted, and leaves the question open. If only some claimants have curves, `curve.answer(question.ask)` answers for them, or returns none if their curve doesn't cover what's asked about.
 
-To resume a division later, start a new one with the same arguments, and give it the answers in `division.record` in order. To take an answer back, stop just before it, and ask the rest again. Don't replay the later answers, since they could go to other questions and other claimants.
+With 0 claimants or fewer, `Division.new` and `Division.in_slots` fail with `no_claimants`, as `divide` does with no curves.
 
 demo/main.stet divides by curves, with and without slots, and demo/ask.stet asks its questions at the terminal.
+
+## Saving and resuming
+Save a division's `record` as JSON at any point. To go on later, start a new division with the same arguments, and give it the record.
+```stet
+import local/evenpaz { Division, Fraction, Span }
+
+fn main() {
+  shore = Span.of_ints(0, 12) else panic("the shore is empty")
+  var division = Division.new(shore, 2)
+  for answer in [10, 10, 4, 8] { division.answer(Fraction.from_int(answer)) }
+  saved = evenpaz.record_to_json(division.record)
+
+  record = evenpaz.record_from_json(saved)
+  var mistaken = Division.new(shore, 3)
+  mistaken.resume(record) catch error { Console.print("No: {error}") }
+
+  var resumed = Division.new(shore, 2)
+  resumed.resume(record)
+  resumed.answer(Fraction.from_int(7))
+  outcome = resumed.outcome() else panic("there's a question left")
+  for piece in outcome.pieces { Console.print("{piece.claimant} gets {piece.span}") }
+}
+```
+```
+No: can't resume from entry 2, since another question was open
+0 gets 0 to 4
+1 gets 4 to 12
+```
+Each entry's question has to be exactly the open one, with the same claimant, and its answer has to be accepted as usual. Otherwise nothing changes, and a `ResumeError` gives the first bad `entry`, counted from 0, and the `reason`. That's `other_question_open` with the open question, `answer_refused` with the refusal, or `no_question_left`.
+
+A record that stops early, or is empty, leaves the next question open. So to take an answer back, resume from the entries before it. The record doesn't hold the arguments, so keep those too. A wrong one is only noticed if it changes a question that's in the record.
+
+`record_from_json` fails with a `RecordError`:
+- `not_a_record` says what's wrong with the text, such as that it's cut off, or has a span that doesn't end after its start.
+- `too_many_digits` is for a number with over 5,000 digits above or below its line. An honest record can have those (see Limits). To read one that you trust, raise the limit, as in `record_from_json(saved, max_digits: 20_000)`. The text's size is always enough.
+
+As with any saved type, Stet has a program that uses these run `stet accept` before its release.
 
 ## With a wanted length
 A claimant with one sharp peak can get a sliver that's too short to use. Give `divide` or `Division.new` a `wanted_length`, and cuts move later to widen such pieces.
@@ -124,6 +161,8 @@ fn main() {
 
 To ask one question at a time, start with `Division.in_slots(slots, claimants)`, and go on as above. Marks may still fall anywhere. NOTES.md says how they decide the cut.
 
+If anyone values the stretch, whoever values it at nothing gets exactly one slot. If only one claimant values it, they're never short.
+
 A `SlotError` comes before any question. It's for a length that isn't positive, a listed boundary that's outside the stretch or not after the one before it (with its index and position), or fewer slots than claimants (with both counts).
 
 ## What's guaranteed
@@ -148,9 +187,14 @@ So with slots, someone may get less than their share, and if a single slot is wo
 
 A `Fraction` comes from `from_int(3)`, `of(22, 7)` or `parse("2.5")`. It has `add`, `sub`, `mul`, `div`, `compare`, `is_less`, `==`, `floor`, `ceiling` and `to_float`. Use slots rather than rounding the cuts yourself, which can leave someone far short, or with no piece. A fair share also doesn't rule out envy: a claimant may prefer another's piece.
 
-`parse` reads up to 5,000 digits above and below the line, since a claimant could stall your program by sending millions. Pass `max_digits` to change that. A Fraction in your own record is written as a string. JSON keeps to the same limit when it reads one, while Stet's bytes and SQL rows read back any length.
+## Limits
+`parse` reads up to 5,000 digits above and below the line, since a claimant could stall your program by sending millions. Pass `max_digits` to change that. A Fraction in a type of your own is written as a string. JSON keeps to 5,000 digits when it reads one, while Stet's bytes and SQL rows read back any length. So save a division's answers with `record_to_json`, whose reader takes a higher limit.
 
-5,000 claimants with curves of 24 steps take a second or two, with slots, a wanted length or neither (test/large.stet). If a curve's rates have many different denominators, its exact totals grow with each step, and its memory with the square of their number: about 150 MB for 8,760 such steps. Whole and decimal rates don't do that.
+One claimant's very long mark can push another's exact answer past the limit on digits. Over 0 to 12, after a mark of 1/99…9 with 5,000 nines, a flat claimant's answer has 5,002 digits, and `parse` returns none for it. The same can happen at any limit that's the same for both.
+
+5,000 claimants with curves of 24 steps take a second or two, with slots, a wanted length or neither, and about as long again to save and resume (test/large.stet).
+
+Rates with many different denominators cost both memory and time, since a curve's exact totals grow with each step. Its memory grows with the square of their number, to about 150 MB for 8,760 such steps. Thirty curves of 8,760 steps, with denominators up to a million, take about 30 seconds. Whole and decimal rates don't do that.
 
 ## What's proved
 These hold for any stretch, one or more claimants, and any answers or curves. Unless a rule says otherwise, it holds with slots, with a wanted length, and with neither. A claimant's *values* are any running total along the line that never falls, and needn't be a step curve (values/valuation.stet).
@@ -160,6 +204,7 @@ These hold for any stretch, one or more claimants, and any answers or curves. Un
 - A claimant's answers in the record never contradict each other, and any values that fit them give the `worth` and `whole` that their piece reports. Its `shortfall` is 1/n of `whole` less `worth`, or 0 if that's negative.
 - Without slots, their piece is worth at least 1/n of the whole, and `shortfall` is 0. That's by any such values, whatever the others answered, and whatever length was wanted.
 - With slots, each piece is a run of one or more whole slots. By any such values, and whatever the others answered, either they have their share, or some one slot outside their piece is worth at least what they lack (cutting/assurance.stet has the argument).
+- With slots, if anyone's `whole` is more than 0, everyone whose `whole` is 0 has exactly one slot. If only one claimant's is more than 0, their `shortfall` is 0.
 - `worths` is there just when you ask for it, and has n rows of n. Each entry is what that claimant's answers imply. Their row adds up to their `whole`, and has their own piece at its `worth`.
 
 **The answers** (`Division.answer`)
@@ -167,6 +212,10 @@ These hold for any stretch, one or more claimants, and any answers or curves. Un
 - A refused answer changes nothing, and an accepted one is added to the record with its question.
 - Every question is about a part of the stretch, and a mark never asks for more than its part is worth to that claimant.
 - The questions come to an end, as long as they get answers that are accepted.
+
+**Starting and resuming** (division.stet)
+- `Division.new` fails exactly when the count of claimants is 0 or less, with `no_claimants`.
+- If `resume` accepts a record, each answer has gone to the question and the claimant that its entry gives, and just those entries are added to the division's record. If it refuses one, nothing changes. That it accepts a good record is only tested.
 
 **The curves** (values/curve.stet and `divide`)
 - `Curve.new` accepts exactly those lists of one or more steps that move forward and have no negative rate, and the curve has the steps that it was given. So does `Curve.of_ints`. If `Curve.new` blames a step, that step has the fault that it names.
@@ -177,7 +226,7 @@ These hold for any stretch, one or more claimants, and any answers or curves. Un
 **The slots** (cutting/slots.stet)
 - `Slots.of_length` accepts exactly the positive lengths. Its boundaries are the stretch's start, each whole number of lengths on from there that's inside the stretch, and its end.
 - `Slots.of_boundaries` accepts exactly the lists that increase and stay within the stretch. Its boundaries are those and the stretch's ends. An error names the first bad boundary, which has the fault that it names.
-- `Division.in_slots` fails exactly when there are fewer slots than claimants, and gives both counts.
+- `Division.in_slots` fails with `no_claimants` for a count of 0 or less. Otherwise it fails exactly when there are fewer slots than claimants, and gives both counts.
 
 **A wanted length** (`cut_for_length` in cutting/group.stet). This is proved of the function that places one cut. That every cut of a division is placed by it, with the length that you gave, is only tested.
 - The cut is never before the last mark that goes left, and with a length of zero or less, it's that mark.
@@ -186,12 +235,10 @@ These hold for any stretch, one or more claimants, and any answers or curves. Un
 
 **The numbers.** Fractions are added, subtracted, multiplied, divided and ordered exactly.
 
-**Every call ends, and no answer causes a panic.** Nor does any input to `divide`, `divide_in_slots`, `Curve.new`, `Slots.of_length`, `Slots.of_boundaries` or `Fraction.parse`. That proof leaves out three things:
+**Every call ends, and no answer causes a panic.** Nor does any input to `divide`, `divide_in_slots`, `Division.new`, `Division.in_slots`, `Division.resume`, `record_from_json`, `Curve.new`, `Slots.of_length`, `Slots.of_boundaries` or `Fraction.parse`. That proof leaves out three things:
 - The gcd of Stet's `big` package isn't proved, and so neither is the common factor that's worked out with it. Reducing a fraction checks, on every call, that the factor divides it, and panics if not. Those are the package's only two calls of `panic`.
 - Running out of stack, in `big`'s arithmetic or in the merge sort of the marks.
 - Running out of memory. Only reading limits a number's digits, and arithmetic doesn't.
-
-`Division.new` and `Division.in_slots` need at least one claimant. A count of 0 or less panics in your own code, so check it first.
 
 `stet add` also tells you of two loops that may not end. Both are proved to end, by claims that its count doesn't use.
 
@@ -199,8 +246,10 @@ These hold for any stretch, one or more claimants, and any answers or curves. Un
 - A refusal's kind and limits are right, every question has an answer that would be accepted, and nobody is asked for a worth that their answers already fix. A model that reads just the record judges arbitrary answers (tests/any_answers.tests).
 - Without slots or a wanted length, the cut is at the middle mark, and ties and worthless parts go as NOTES.md says. That's compared with a plain halving, on uneven curves (tests/uneven_curves.tests).
 - With a wanted length, the marks, who goes left and each cut go as NOTES.md says, and a cut only stops early where some values that fit the answers would leave the right side short beyond it. A model that reads just the record judges that (tests/wanted_model.tests).
-- With slots, the amount that each mark asks for, who isn't asked, and which boundary is chosen go as NOTES.md says. That's compared with a plain halving (tests/slots_model.tests).
+- With slots, the amount that each mark asks for, who isn't asked and where their mark is, and which boundary is chosen go as NOTES.md says. That's compared with a plain halving (tests/slots_model.tests).
 - Time doesn't grow with the count of slots of one length. Tests divide 10^30 of them and more.
-- The number and the order of the questions, and resuming from a record.
+- The number and the order of the questions.
+- A division that's resumed with the same arguments goes on as if it had never stopped, and a `ResumeError` names the first bad entry and the right reason (tests/resuming.tests).
+- With a high enough limit on digits, a saved record reads back exactly. One that passes the limit is refused for that, and text that isn't a record is refused too (tests/saved_records.tests and tests/long_records.tests).
 - Fractions are in lowest terms, which `==` relies on. They're read, printed and turned into floats correctly, and reading keeps to its limit on digits.
 - Arithmetic between a long number and a short one is quick (test/long_numbers.stet).

@@ -1,4 +1,5 @@
 # Reviews
+The owner has decided gaps 1 to 9 below. Gaps 1 to 3 stay as built, 4 to 7 are mended, and 8 and 9 stay as limits that README.md gives.
 
 ## 2027-01-08, of 2a40ec7
 **No bug found.** Everything was tried from a separate program that adds the package.

@@ -3,7 +3,7 @@ import evenpaz {
   Curve, Division, Exchange, Fraction, Marking, Question, Span, Step, record_from_json,
   record_to_json,
 }
-import ./helpers { between, number, ratio }
+import ./helpers { between, flat, number, ratio }
 
 test "a year of hours with unlike denominators is saved, read back and resumed" {
   set_time_limit(120s)
@@ -80,4 +80,13 @@ test "the default limit is 5,000 digits" {
 test "a long word isn't called too many digits" {
   text = record_to_json(entries_with(number(7))).replace("7", "x".repeat(6_000))
   expect record_from_json(text) fails :not_a_record(_)
+}
+
+test "a mark that's within the limit can push another claimant's answer past it" {
+  mark = Fraction.parse("1/{"9".repeat(5_000)}") else panic("wasn't read")
+  var division = Division.new(between(0, 12), 2)
+  for answer in [number(12), number(12), mark, number(6)] { division.answer(answer) }
+  question = division.question() else panic("is finished")
+  worth = flat(12).answer(question.ask) else panic("has no answer")
+  expect "{worth.numerator}".size == 5_002 and Fraction.parse("{worth}") is none
 }
