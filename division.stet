@@ -324,8 +324,6 @@ pub fn Division.resume(edit self, record: [Exchange]) fails ResumeError {
 
   var resumed = copy self
   for entry, exchange in record {
-    invariant resumed.record == @record + record[..entry]
-
     resumed.take_entry(exchange) catch reason { fail ResumeError { entry, reason } }
   }
 

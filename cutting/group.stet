@@ -384,7 +384,6 @@ fn left_group(take bids: List<Bid>, side: Span) -> Group {
 
   var members = List<Claimant>()
   for index, bid in take bids {
-    invariant members.size == index
     invariant are_moved(members, (old bids)[..index], side, (old bids).size)
 
     member = bid.go_left(side)
@@ -405,7 +404,6 @@ fn right_group(take bids: List<Bid>, side: Span) -> Group {
 
   var members = List<Claimant>()
   for index, bid in take bids {
-    invariant members.size == index
     invariant are_moved(members, (old bids)[..index], side, (old bids).size)
 
     member = bid.go_right(side)

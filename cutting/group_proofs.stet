@@ -106,8 +106,6 @@ proof fn cut_favors_valuers(group: Group, slots: Slots?, bids: [Bid], left: Grou
 
   prove valuers_in(bids) == group.valuers()
   prove valuers_in(bids[..left.size]) + valuers_in(bids[left.size..]) == valuers_in(bids)
-  prove left.valuers() == valuers_in(bids[..left.size])
-    and right.valuers() == valuers_in(bids[left.size..])
   given = slots else return
   prove if group.wastes_no_slot(slots) {
     left.wastes_no_slot(slots) and right.wastes_no_slot(slots)

@@ -63,11 +63,7 @@ proof fn cut_keeps_valuers_first(
   require groups.last() is some(group) and group.is_cut_for_valuers(slots, left, right)
   claim valuers_come_first(pieces, groups[..groups.size - 1] + [right] + [left], slots)
 
-  (rest, last) = (groups[..groups.size - 1], groups[groups.size - 1])
-  valuers = groups.sum(group => group.valuers())
-  prove rest.sum(group => group.valuers()) >= 0
-  prove valuers >= last.valuers()
-  prove (rest + [right] + [left]).sum(group => group.valuers()) == valuers
+  prove groups[..groups.size - 1].sum(group => group.valuers()) >= 0
 }
 
 // `owned` is the piece that the last group's only member gets.

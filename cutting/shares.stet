@@ -101,7 +101,6 @@ pub proof fn whole_holds_all(share: Share, start: Fraction) {
 
   ratios.equality_rule(share.claimants, share.claimants, 1, 1)
   ratios.plain_products(share.whole.value())
-  ratios.zero_differences(share.whole.value())
 }
 
 proof fn fewer_shares_fit(share: Share, worth: Ratio, fewer: Int, sharers: Int) {
@@ -261,6 +260,5 @@ pub proof fn shares_of_nothing(share: Share, shares: Int) {
   require share.whole.value() == zero()
   claim share.worth_of(shares) == zero()
 
-  ratios.product_commutes(zero(), ratio(shares, share.claimants))
   ratios.plain_products(ratio(shares, share.claimants))
 }

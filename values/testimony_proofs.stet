@@ -148,7 +148,4 @@ pub proof fn implies_whole(testimony: Testimony, stretch: Span) {
 pub proof fn total_is_within_whole(testimony: Testimony, point: Point) {
   require testimony.points.has(point), testimony.spans(point.position)
   claim zero().at_most(point.total.value()) and point.total.at_most(testimony.points[1].total)
-
-  knows_its_points(testimony)
-  prove point.agrees_with(testimony.points[0]) and point.agrees_with(testimony.points[1])
 }
