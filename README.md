@@ -104,8 +104,6 @@ A record that stops early, or is empty, leaves the next question open. So to tak
 - `not_a_record` says what's wrong with the text, such as that it's cut off, or has a span that doesn't end after its start.
 - `too_many_digits` is for a number with over 5,000 digits above or below its line. An honest record can have those (see Limits). To read one that you trust, raise the limit, as in `record_from_json(saved, max_digits: 20_000)`. The text's size is always enough.
 
-As with any saved type, Stet has a program that uses these run `stet accept` before its release.
-
 ## With a wanted length
 A claimant with one sharp peak can get a sliver that's too short to use. Give `divide` or `Division.new` a `wanted_length`, and cuts move later to widen such pieces.
 ```stet
