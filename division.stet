@@ -11,7 +11,6 @@ import ./cutting/piece {
 import ./cutting/shares { Count }
 import ./cutting/slots { SlotError, Slots, are_usable }
 import ./numbers/fraction { Fraction }
-import ./numbers/ratios { zero }
 import ./numbers/span { Span }
 import ./survey { Survey }
 import ./values/questions { Exchange, Question, Refusal, said_by }

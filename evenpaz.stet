@@ -3,7 +3,8 @@
 //
 // Call `divide` if you have each claimant's values as a `Curve`, or start a `Division` to answer
 // its questions one at a time. If cuts may only fall in some places, make `Slots` of those, and
-// call `divide_in_slots` or `Division.in_slots`.
+// call `divide_in_slots` or `Division.in_slots`. To stop and go on later, see `record_to_json`,
+// `record_from_json` and `Division.resume`.
 
 pub module
 

@@ -151,6 +151,7 @@ pub spec fn Claimant.has_shares(self) -> Bool {
   not @lacks_shares() and @part.start.at_most(@low.position) and @high.position.at_most(@part.end)
 }
 
+// They have their shares, or have nothing to lose.
 pub spec fn Claimant.is_content(self) -> Bool {
   opaque
 
