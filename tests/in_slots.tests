@@ -92,6 +92,14 @@ test "of two uneven slots, the wanted one goes to the claimant who wants it" {
   expect summary(outcome) == ["1: 0 to 40, worth 10", "0: 40 to 45, worth 0"]
 }
 
+test "someone who values nothing can go left, and only in slots is their side cut down" {
+  curves = [worthless(60), Curve.of_ints(0, [(30, 0), (60, 1)])]
+  expect summary(evenpaz.divide_in_slots(slots_of(15, 60), curves))
+    == ["0: 0 to 15, worth 0", "1: 15 to 60, worth 30"]
+  expect summary(evenpaz.divide(between(0, 60), curves))
+    == ["0: 0 to 30, worth 0", "1: 30 to 60, worth 30"]
+}
+
 test "two claimants who are clouded out get a slot each" {
   curves = [worthless(600), flat(600), worthless(600)]
   expect summary(evenpaz.divide_in_slots(slots_of(15, 600), curves))
@@ -117,4 +125,9 @@ test "too few slots, no curves and a short curve are refused" {
     and counts.claimants == 4
   expect evenpaz.divide_in_slots(slots_of(5, 12), []) fails :no_claimants
   expect evenpaz.divide_in_slots(slots_of(5, 12), [flat(12), flat(11)]) fails :curve_too_short(1)
+}
+
+test "the first short curve is blamed, even if there are too few slots as well" {
+  curves = [flat(12), flat(12), flat(11), flat(10)]
+  expect evenpaz.divide_in_slots(slots_of(5, 12), curves) fails :curve_too_short(2)
 }

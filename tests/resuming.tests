@@ -1,7 +1,7 @@
 // A division is resumed from a record, which may not be its own.
 import evenpaz { Division, Limits, Marking, Question, ResumeError }
 import ./helpers { between, number, ratio, summary }
-import ./setups { Setup, widened_record, widening }
+import ./setups { Setup, record_of, shore, shore_record, widened_record, widening }
 
 fn worth_to(claimant: Size, start: Int, end: Int) -> Question {
   Question { claimant, ask: :worth(between(start, end)) }
@@ -16,7 +16,7 @@ test "with the same arguments, a record resumes to the same finished division" {
 }
 
 test "if the wanted length is forgotten, claimant 0's answer isn't taken as claimant 1's" {
-  var division = Division.new(between(0, 12), 2)
+  var division = shore()
   expect division.resume(widened_record()[..each(5, 6)]) fails ResumeError { entry: 4, reason }
     and reason == :other_question_open(worth_to(1, 4, 12))
   expect division.record.is_empty() and division.question() == worth_to(0, 0, 12)
@@ -29,7 +29,7 @@ test "a third claimant's question isn't in a record of two" {
 }
 
 test "a record that stops early, or is empty, leaves the next question open" {
-  var division = Division.new(between(0, 12), 2)
+  var division = shore()
   division.resume([])
   expect division.question() == worth_to(0, 0, 12)
   division.resume(widened_record()[..4])
@@ -53,6 +53,51 @@ test "an entry after the last question is refused" {
   }
 
   expect division.record.is_empty()
+}
+
+test "an answer is taken back by resuming from the entries before it" {
+  var division = shore()
+  division.resume(shore_record()[..3])
+  expect division.question()
+    == Question { claimant: 1, ask: :mark(Marking { part: between(0, 12), worth: number(5) }) }
+  division.answer(number(2))
+  expect division.question() == worth_to(0, 2, 12)
+  division.answer(number(9))
+  expect division.outcome() is some(outcome)
+    and summary(outcome) == ["1: 0 to 2, worth 5", "0: 2 to 12, worth 9"]
+}
+
+test "a division that already has answers takes a record from its open question on" {
+  record = shore_record()
+  var division = shore(), spoiled = copy record[2..]
+  for answer in [10, 10] { division.answer(number(answer)) }
+  expect division.resume(record) fails ResumeError { entry: 0, reason }
+    and reason == :other_question_open(record[2].question)
+
+  spoiled[2].answer = number(3)
+  expect division.resume(spoiled) fails ResumeError { entry: 2, reason }
+    and reason == :answer_refused(:worth_outside(Limits { least: number(5), most: number(10) }))
+  expect division.record == record[..2]
+
+  division.resume(record[2..])
+  expect division.outcome() is some(outcome)
+    and summary(outcome) == ["0: 0 to 4, worth 5", "1: 4 to 12, worth 7"]
+}
+
+test "the full table can be asked for afterwards, by resuming a finished record" {
+  stretch = between(0, 12)
+  var full = Division.new(stretch, 3, :every_piece), plain = Division.new(stretch, 3)
+  full.resume(record_of(plain, [90, 30, 3, 10, 8, 5, 2, 4, 3, 2, 45]))
+  expect full.question() == worth_to(0, 0, 3)
+  expect full.answer(number(46)) fails :worth_outside(limits)
+    and limits == Limits { least: number(0), most: number(45) }
+  full.answer(number(15))
+
+  outcome = full.outcome() else panic("isn't finished")
+  expect outcome.pieces.map(piece => piece.span.end) == [3, 8, 12].map(number)
+  expect outcome.worths
+    == [[15, 30, 45].map(number), [10, 10, 10].map(number), [0, 2, 1].map(number)]
+  expect plain.resume(outcome.record) fails ResumeError { entry: 11, reason: :no_question_left }
 }
 
 expect "{ResumeError { entry: 4, reason: :answer_refused(:negative_worth) }}"

@@ -1,7 +1,6 @@
 // Records are written as JSON, and read back.
-import evenpaz { Division, record_from_json, record_to_json }
-import ./helpers { between, number, ratio }
-import ./setups { Setup, widened_record, widening }
+import evenpaz { Division, ResumeError, record_from_json, record_to_json }
+import ./setups { Setup, shore, shore_record, widened_record, widening }
 
 // Records that were saved like this have to go on reading back.
 const entries: List<Text> = [
@@ -22,6 +21,21 @@ test "a record is saved with its questions, reads back and resumes" {
   var division = widening()
   division.resume(record_from_json(saved() + each("", "\n")))
   expect division.is_finished() and division.record == widened_record()
+}
+
+test "numbers that were edited by hand are read, and saved again in lowest terms" {
+  text = record_to_json(shore_record()[..1])
+  var division = shore()
+  division.resume(record_from_json(text.replace(`"12"`, `"24/2"`).replace(`"10"`, `"2.50"`)))
+  expect record_to_json(division.record)
+    == `[{"question":{"claimant":0,"ask":{"worth":{"start":"0","end":"12"}}},"answer":"5/2"}]`
+}
+
+test "a negative worth reads, and it's resuming that refuses it" {
+  record = record_from_json(record_to_json(shore_record()[..1]).replace(`"10"`, `"-1"`))
+  var division = shore()
+  expect division.resume(record) fails ResumeError { entry: 0, reason }
+    and reason == :answer_refused(:negative_worth)
 }
 
 test "any division's record reads back exactly" (setup: Setup, seed: u64) {

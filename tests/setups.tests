@@ -5,11 +5,17 @@ import ./helpers { Rate, between, even_steps, number, ratio }
 
 pub fn widening() -> Division { Division.new(between(0, 12), 2, wanted_length: ratio(11, 2)) }
 
-pub fn widened_record() -> List<Exchange> {
-  var division = widening()
-  for answer in [10, 10, 4, 8, 5, 6] { division.answer(number(answer)) }
+// The record of a division that's given these answers.
+pub fn record_of(take division: Division, answers: [Int]) -> List<Exchange> {
+  for answer in answers { division.answer(number(answer)) }
   division.record
 }
+
+pub fn widened_record() -> List<Exchange> { record_of(widening(), [10, 10, 4, 8, 5, 6]) }
+
+pub fn shore() -> Division { Division.new(between(0, 12), 2) }
+
+pub fn shore_record() -> List<Exchange> { record_of(shore(), [10, 10, 4, 8, 7]) }
 
 pub type Few = Int where 1 <= it <= 5
 pub type Cuts = anywhere | widened(Few) | in_slots(Few)
