@@ -10,6 +10,7 @@ import ./cutting/piece {
 }
 import ./cutting/shares { Count }
 import ./cutting/slots { SlotError, Slots, are_usable }
+import ./cutting/way { Way }
 import ./numbers/fraction { Fraction }
 import ./numbers/span { Span }
 import ./survey { Survey }
@@ -104,7 +105,7 @@ pub type Division {
   pub readonly record: List<Exchange>,
   stage: Stage,
 }
-  claim @stage.is_for(@stretch, @claimants, @valuing) and @stage.hearing().slots == @slots
+  claim @stage.is_for(@stretch, @claimants, @valuing) and @stage.hearing().way.slots() == @slots
   // What the stage works from is just what's in the record.
   claim @stage.hearing().is_true_to(@record)
 
@@ -116,7 +117,7 @@ spec fn Stage.is_for(self, stretch: Span, claimants: Int, valuing: Valuing) -> B
     :survey(halving, survey) => valuing == :every_piece
       and halving.is_finished()
       and halving.stretch == stretch
-      and halving.slots == survey.hearing.slots
+      and halving.way == survey.hearing.way
       and survey.spans == halving.pieces.map(piece => piece.span)
       and every piece in halving.pieces { survey.hearing.backs(piece) }
   }
@@ -152,7 +153,8 @@ pub fn Division.new(
   claim never panics
 
   if claimants <= 0 { fail :no_claimants }
-  Division.start(stretch, none, claimants, valuing, wanted_length)
+  way: Way = if wanted_length is some(length) { :widened(length) } else { :at_marks }
+  Division.start(stretch, claimants, valuing, way)
 }
 
 // Starts to divide the slots' stretch in whole slots. It fails if there are no claimants, or fewer
@@ -177,27 +179,21 @@ pub fn Division.in_slots(slots: Slots, claimants: Int, valuing: Valuing = :own_p
 
   if claimants <= 0 { fail DivideError.no_claimants }
   slots.check_room(claimants)
-  Division.start(slots.stretch, slots, claimants, valuing, wanted_length: none)
+  Division.start(slots.stretch, claimants, valuing, :in_slots(slots))
 }
 
-fn Division.start(
-  stretch: Span,
-  slots: Slots?,
-  claimants: Count,
-  valuing: Valuing,
-  wanted_length: Fraction?,
-) -> Division {
-  proved require are_usable(slots, stretch, claimants)
+fn Division.start(stretch: Span, claimants: Count, valuing: Valuing, take way: Way) -> Division {
+  proved require are_usable(way.slots(), stretch, claimants)
 
-  proof silence_is_true_to_no_record(stretch, slots, claimants)
+  proof silence_is_true_to_no_record(stretch, way, claimants)
   Division {
     stretch,
-    slots,
+    slots: way.slots(),
     claimants,
     valuing,
-    wanted_length,
+    wanted_length: way.wanted_length(),
     record: [],
-    stage: :opening(Opening.new(stretch, claimants, slots, wanted_length)),
+    stage: :opening(Opening.new(stretch, claimants, way)),
   }
 }
 

@@ -17,7 +17,8 @@ import ./hearing { Hearing, Turn }
 import ./piece { Piece }
 import ./rounding { cut_near, suits_left, suits_right }
 import ./shares { Count, Share, dividing_point, left_count }
-import ./slots { Slots, are_usable, is_roomy }
+import ./slots { are_usable, is_roomy }
+import ./way { Way }
 
 // `part` is the span that they share with others, and `sharers` counts them too. `low` and `high`
 // are their points at its ends. Just after a cut, one of those is their mark, or a later point if
@@ -28,20 +29,19 @@ pub type Claimant {
   pub readonly part: Span,
   pub readonly sharers: Count,
   pub readonly testimony: Testimony,
-  pub readonly slots: ProofOnly<Slots?>,
-  is_in_slots: Bool,
+  pub readonly way: Frozen<Way>,  // Claimants share this, since a list of slots can be long.
   low: Point,
   high: Point,
 }
-  claim @is_in_slots == (@slots is not none)
   claim @share.whole == @testimony.points[1].total
   claim @testimony.points.has(@low) and @testimony.points.has(@high)
   // Without slots, by their own answers, the part holds a share for everyone who's in it.
-  claim @is_in_slots or @share.fits_between(@low.total, @high.total, @sharers)
-  claim @is_in_slots or (@part.start.at_most(@low.position) and @high.position.at_most(@part.end))
+  claim @way is :in_slots(_) or @share.fits_between(@low.total, @high.total, @sharers)
+  claim @way is :in_slots(_)
+    or (@part.start.at_most(@low.position) and @high.position.at_most(@part.end))
   // With slots, it has a slot for each of them, and one slot outside it covers what it lacks.
-  claim is_roomy(@slots, @part, @sharers)
-  claim is_assured(@testimony.said, @slots, @share, @part, @sharers)
+  claim is_roomy(@way.slots(), @part, @sharers)
+  claim is_assured(@testimony.said, @way.slots(), @share, @part, @sharers)
   claim @low.position == @part.start or @high.position == @part.end
   claim @testimony.spans(@part.start) and @testimony.spans(@part.end) and @testimony.is_complete()
 
@@ -51,14 +51,14 @@ pub fn Claimant.new(
   claimants: Count,
   stretch: Span,
   whole: Fraction,
-  slots: Slots? = none,
+  way: Frozen<Way>,
 ) -> Claimant fails Refusal {
-  proved require are_usable(slots, stretch, claimants)
+  proved require are_usable(way.slots(), stretch, claimants)
   claim fails == whole.value().is_below(zero())
   claim if succeeds {
     result.id == id
       and result.share == Share { whole, claimants }
-      and result.slots == slots
+      and result.way == way
       and result.part == stretch
       and result.sharers == claimants
       and result.has_shares()
@@ -71,28 +71,18 @@ pub fn Claimant.new(
   testimony = Testimony.new(stretch, whole)
   (share, low, high) = (Share { whole, claimants }, testimony.points[0], testimony.points[1])
   proof shares.whole_holds_all(share, low.total)
-  proof assurance.starts_assured(testimony.said, slots, share, stretch)
-  Claimant {
-    id,
-    share,
-    part: stretch,
-    sharers: claimants,
-    testimony,
-    slots: proof_only(slots),
-    is_in_slots: slots is not none,
-    low,
-    high,
-  }
+  proof assurance.starts_assured(testimony.said, way.slots(), share, stretch)
+  Claimant { id, share, part: stretch, sharers: claimants, testimony, way, low, high }
 }
 
 // What stays with a claimant as they move from group to group.
-pub spec data Account { id: Int, share: Share, slots: Slots?, start: Fraction, end: Fraction }
+pub spec data Account { id: Int, share: Share, way: Way, start: Fraction, end: Fraction }
 
 pub spec fn Claimant.account(self) -> Account {
   Account {
     id: @id,
     share: @share,
-    slots: @slots,
+    way: @way.value,
     start: @testimony.points[0].position,
     end: @testimony.points[1].position,
   }
@@ -101,7 +91,7 @@ pub spec fn Claimant.account(self) -> Account {
 pub spec fn Account.is_in(self, hearing: Hearing) -> Bool {
   0 <= @id < hearing.said.size
     and @share.claimants == hearing.said.size
-    and @slots == hearing.slots
+    and @way == hearing.way
     and @start == hearing.stretch.start
     and @end == hearing.stretch.end
 }
@@ -128,13 +118,13 @@ pub fn Claimant.has_valued_part(self) -> Bool {
 // What the part is worth to them.
 pub fn Claimant.worth(self) -> Fraction {
   proved require @has_valued_part()
-  claim @is_in_slots or @share.fits_in(result, @sharers)
+  claim @way is :in_slots(_) or @share.fits_in(result, @sharers)
   claim implies(@testimony.said, is_worth(@part, result)) by {
     implies_worth_between(@testimony, @low, @high)
   }
 
   worth = @high.total.sub(@low.total)
-  proof if not @is_in_slots {
+  proof if @way is not :in_slots(_) {
     shares.difference_holds_as_many(@share, @low.total, @high.total, worth, @sharers)
   }
 
@@ -163,7 +153,7 @@ pub fn Claimant.is_short(self) -> Bool {
   proved require @has_valued_part()
   claim result == @lacks_shares()
 
-  @is_in_slots and @worth().is_less(@share.times(@sharers))
+  @way is :in_slots(_) and @worth().is_less(@share.times(@sharers))
 }
 
 // Their part, once they have it to themselves.
@@ -171,8 +161,8 @@ pub fn Claimant.piece(self) -> Piece {
   proved require @has_valued_part() and @sharers == 1
   claim result.claimant == @id and result.span == @part and result.whole == @share.whole
   claim @lacks_shares() or result.shortfall.value() == zero()
-  claim result.is_as_promised(@slots, @share.claimants)
-      and result.is_within_a_slot(@slots, @testimony.said) by {
+  claim result.is_as_promised(@way.slots(), @share.claimants)
+      and result.is_within_a_slot(@way.slots(), @testimony.said) by {
     piece_is_as_promised(self, result)
   }
 
@@ -282,7 +272,14 @@ pub fn Claimant.value_part(edit self, worth: Fraction) fails Refusal {
     @testimony.check_worth_before(@part.start, @high, worth)
   }
 
-  proof assurance.stays_assured(@testimony.said, @statement(worth), @slots, @share, @part, @sharers)
+  proof assurance.stays_assured(
+    @testimony.said,
+    @statement(worth),
+    @way.slots(),
+    @share,
+    @part,
+    @sharers,
+  )
   @widen_to(point, proof_only(@said_with(worth)))
 }
 
@@ -302,7 +299,7 @@ fn Claimant.cut(self) -> read Fraction {
 
 fn Claimant.widen_to(edit self, point: Point, said: ProofOnly<List<Statement>>) {
   proved require point.position == @cut() and @testimony.can_add(point, said)
-  proved require is_assured(said, @slots, @share, @part, @sharers)
+  proved require is_assured(said, @way.slots(), @share, @part, @sharers)
   claim @has_valued_part() and @is_in_place_of(old self) and @testimony.said == said
   claim if (old self).has_shares() { @has_shares() }
 
@@ -342,7 +339,7 @@ pub spec fn Claimant.can_mark(self, mark: Point) -> Bool {
 pub spec fn Claimant.gives_way_at(self, mark: Point) -> Bool {
   opaque
 
-  slots = @slots else return true
+  slots = @way.slots() else return true
   left = left_count(@sharers)
   @is_valuer() or slots.leaves_room(@part, mark.position, left, @sharers - left)
 }
@@ -356,8 +353,8 @@ spec fn Claimant.is_own_mark(self, mark: Point) -> Bool {
 // values the whole at nothing. Any mark is true of them, so theirs divides the part by length.
 // With slots, it then moves to where a cut could be, so that anyone who marks on one side of it can
 // keep all that they marked.
-pub fn Claimant.unasked_mark(self, slots: Slots? = none) -> Point {
-  proved require @sharers >= 2 and not @has_question() and slots == @slots
+pub fn Claimant.unasked_mark(self) -> Point {
+  proved require @sharers >= 2 and not @has_question()
   claim @can_mark(result)
 
   proof nothing_needs_no_mark(self)
@@ -367,9 +364,9 @@ pub fn Claimant.unasked_mark(self, slots: Slots? = none) -> Point {
   proof ends_are_in_order(self)
   proof worth_to_mark_has_sign_of_part(self)
   (by_length, left) = (dividing_point(@part.start, @part.end, @sharers), left_count(@sharers))
-  position = match slots {
+  position = match @way.slots() {
     none => by_length
-    some(given) => cut_near(given, @part, by_length, left, @sharers - left)
+    some(slots) => cut_near(slots, @part, by_length, left, @sharers - left)
   }
 
   mark = Point { position, total: @total_at_mark() }
@@ -413,7 +410,7 @@ pub fn Bid.new(take claimant: Claimant, mark: Point) -> Bid {
   proof assurance.stays_assured(
     claimant.testimony.said,
     claimant.statement(mark.position),
-    claimant.slots,
+    claimant.way.slots(),
     claimant.share,
     claimant.part,
     sharers,
@@ -447,7 +444,7 @@ pub spec fn Bid.can_start_at(self, cut: Fraction) -> Bool {
 // The last of their points from which the rest of the part holds a share for everyone who goes
 // right. It's their mark, unless an answer from an earlier round shows that they can spare more.
 pub fn Bid.latest_start(self) -> Point {
-  proved require @claimant.slots is none
+  proved require @claimant.way.slots() is none
   claim @claimant.testimony.points.has(result) and @has_shares_after(result)
   claim @mark.position.at_most(result.position)
   claim every cut: Fraction { @can_start_at(cut) == cut.at_most(result.position) }
@@ -478,7 +475,7 @@ pub fn Bid.latest_start(self) -> Point {
 // `side` reaches from the part's start, and without slots, at least as far as their mark.
 pub spec fn Bid.can_go_left(self, side: Span) -> Bool {
   (part, cut) = (@claimant.part, side.end)
-  side.start == part.start and cut.at_most(part.end) and match @claimant.slots {
+  side.start == part.start and cut.at_most(part.end) and match @claimant.way.slots() {
     none => @mark.position.at_most(cut)
     some(slots) => slots.leaves_room(part, cut, @left_count(), @right_count())
       and (not @claimant.is_valuer()
@@ -490,7 +487,7 @@ pub spec fn Bid.can_go_left(self, side: Span) -> Bool {
 // some other point that leaves it its shares.
 pub spec fn Bid.can_go_right(self, side: Span) -> Bool {
   (part, cut) = (@claimant.part, side.start)
-  side.end == part.end and part.start.at_most(cut) and match @claimant.slots {
+  side.end == part.end and part.start.at_most(cut) and match @claimant.way.slots() {
     none => cut.at_most(@mark.position) or @can_start_at(cut)
     some(slots) => slots.leaves_room(part, cut, @left_count(), @right_count())
       and (not @claimant.is_valuer()
@@ -527,7 +524,7 @@ pub fn Bid.go_right(take self, side: Span) -> Claimant {
 
   proof right_side_is_assured(self, side)
   sharers = @right_count()
-  is_past_mark = not @claimant.is_in_slots and @mark.position.is_less(side.start)
+  is_past_mark = @claimant.way is not :in_slots(_) and @mark.position.is_less(side.start)
   later = if is_past_mark { some(@latest_start()) } else { none }
   Bid { claimant, mark } = take self
   var moved = Claimant { ..claimant, part: side, sharers, low: later else mark }

@@ -1,13 +1,18 @@
 import ../tests/helpers { between, number }
+import ./slots { Slots }
+
+fn newcomer(claimants: Count, end: Int, whole: Int, take way: Way = :at_marks) -> Claimant {
+  Claimant.new(0, claimants, between(0, end), number(whole), Frozen.of(way))
+}
 
 // One of three claimants, who values 0 to 10 at 90, and its first 60 at up to 4.
 fn bid_at_four() -> Bid {
-  claimant = Claimant.new(0, 3, between(0, 10), number(90))
+  claimant = newcomer(3, end: 10, whole: 90)
   Bid.new(claimant, claimant.check_mark(number(4)))
 }
 
 test "the first mark leaves two shares of three on its left" {
-  claimant = Claimant.new(0, 3, between(0, 10), number(90))
+  claimant = newcomer(3, end: 10, whole: 90)
   expect claimant.question() == :mark(Marking { part: between(0, 10), worth: number(60) })
 }
 
@@ -55,7 +60,7 @@ test "a right side that starts after their mark is valued by what they said on b
 }
 
 test "someone who values nothing isn't asked for a mark" {
-  claimant = Claimant.new(0, 3, between(0, 9), number(0))
+  claimant = newcomer(3, end: 9, whole: 0)
   expect not claimant.needs_asking() and claimant.unasked_mark().position == number(6)
 }
 
@@ -71,8 +76,8 @@ test "in slots, someone who values nothing marks the nearest boundary that leave
 
   for (claimants, boundaries, mark) in cases {
     slots = Slots.of_boundaries(between(0, 45), boundaries.map(number))
-    claimant = Claimant.new(0, claimants, between(0, 45), number(0), slots)
-    expect not claimant.needs_asking() and claimant.unasked_mark(slots).position == number(mark)
+    claimant = newcomer(claimants, end: 45, whole: 0, way: :in_slots(slots))
+    expect not claimant.needs_asking() and claimant.unasked_mark().position == number(mark)
   }
 }
 
@@ -80,7 +85,7 @@ test "in slots, someone who values nothing marks the nearest boundary that leave
 // their side is worth `worth`.
 fn cut_short(worth: Int) -> Claimant {
   claimant =
-    Claimant.new(0, 4, between(0, 10), number(80), Slots.of_length(between(0, 10), number(2)))
+    newcomer(4, end: 10, whole: 80, way: :in_slots(Slots.of_length(between(0, 10), number(2))))
   var moved = Bid.new(claimant, claimant.check_mark(number(5))).go_left(between(0, 4))
   moved.value_part(number(worth))
   moved

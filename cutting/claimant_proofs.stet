@@ -58,9 +58,9 @@ proof fn left_side_is_assured(bid: Bid, side: Span) {
 
   require bid.can_go_left(side)
 
-  claim is_assured(own.testimony.said, own.slots, own.share, side, bid.left_count())
+  claim is_assured(own.testimony.said, own.way.slots(), own.share, side, bid.left_count())
 
-  slots = own.slots else return
+  slots = own.way.slots() else return
   if not own.is_valuer() {
     assurance.nothing_is_assured(own.testimony.said, slots, own.share, side, bid.left_count())
     return
@@ -84,9 +84,9 @@ proof fn right_side_is_assured(bid: Bid, side: Span) {
 
   require bid.can_go_right(side)
 
-  claim is_assured(own.testimony.said, own.slots, own.share, side, bid.right_count())
+  claim is_assured(own.testimony.said, own.way.slots(), own.share, side, bid.right_count())
 
-  slots = own.slots else return
+  slots = own.way.slots() else return
   if not own.is_valuer() {
     assurance.nothing_is_assured(own.testimony.said, slots, own.share, side, bid.right_count())
     return
@@ -111,15 +111,15 @@ proof fn piece_is_as_promised(owner: Claimant, piece: Piece) {
   require owner.sharers == 1, piece.span == owner.part, piece.whole == share.whole
   require piece.worth.value() == shares.rise(owner.low.total, owner.high.total)
   require implies(said, is_worth(piece.span, piece.worth))
-  require owner.is_in_slots or share.fits_in(piece.worth, 1)
+  require owner.way is :in_slots(_) or share.fits_in(piece.worth, 1)
   require piece.shortfall.value()
     == if owner.lacks_shares() { share.worth_of(1).minus(piece.worth.value()) } else { zero() }
 
-  claim piece.is_as_promised(owner.slots, share.claimants)
-    and piece.is_within_a_slot(owner.slots, said)
+  claim piece.is_as_promised(owner.way.slots(), share.claimants)
+    and piece.is_within_a_slot(owner.way.slots(), said)
 
   prove piece.reports_shortfall(share.claimants)
-  slots = owner.slots else return
+  slots = owner.way.slots() else return
   if owner.lacks_shares() {
     assurance.shortfall_is_covered(said, slots, share, piece.span, piece.worth)
   }

@@ -14,6 +14,7 @@ import ./ranking { is_by_mark, sorted_by_mark }
 import ./rounding { Parting, cut_in_slots, suits_left, suits_right, tight_cut }
 import ./shares { Count, left_count }
 import ./slots { Slots }
+import ./way { Way }
 import ./widening { Wanted, widened_cut }
 
 // Claimants take their turns from the end of `waiting`, and move to `bids` once they've marked.
@@ -200,18 +201,14 @@ pub spec fn Group.is_cut_for_valuers(self, slots: Slots?, left: Group, right: Gr
 }
 
 // Cuts the part, and returns the groups on its left and right. Those with the earlier marks go
-// left. `wanted_length` is only for a cut without slots.
-pub fn Group.cut(
-  take self,
-  slots: Slots? = none,
-  wanted_length: Fraction? = none,
-) -> (Group, Group) {
-  proved require @waiting.is_empty() and every bid in @bids { bid.claimant.slots == slots }
+// left.
+pub fn Group.cut(take self, way: Way) -> (Group, Group) {
+  proved require @waiting.is_empty() and every bid in @bids { bid.claimant.way.value == way }
   spec left = result.0
   spec right = result.1
   claim left.part.start == old @part.start and left.part.end == right.part.start
   claim right.part.end == old @part.end and left.size + right.size == old @size
-  claim (old self).is_cut_for_valuers(slots, left, right)
+  claim (old self).is_cut_for_valuers(way.slots(), left, right)
   claim every id: Int {
     left.count_of(id) + right.count_of(id) == (old self).count_of(id)
   }
@@ -229,10 +226,10 @@ pub fn Group.cut(
 
   spec uncut = self
   var bids = sorted_by_mark(take @bids)
-  middle = if slots is none and wanted_length is some(length) {
+  middle = if way is :widened(length) {
     cut_for_length(@part, bids, length)
   } else {
-    position_of_cut(@part, bids, slots)
+    position_of_cut(@part, bids, way.slots())
   }
 
   spec sorted = bids
@@ -244,7 +241,7 @@ pub fn Group.cut(
   prove every bid in right_bids { bid.can_go_right(right_part) }
   sides = (left_group(bids, left_part), right_group(right_bids, right_part))
   proof cut_keeps_members(uncut, sorted, sides.0, sides.1)
-  proof cut_favors_valuers(uncut, slots, sorted, sides.0, sides.1)
+  proof cut_favors_valuers(uncut, way.slots(), sorted, sides.0, sides.1)
   sides
 }
 
@@ -254,7 +251,9 @@ pub fn Group.cut(
 fn position_of_cut(part: Span, bids: [Bid], slots: Slots?) -> Fraction {
   proved require bids.size >= 2 and is_by_mark(bids)
   proved require every bid in bids {
-    bid.claimant.part == part and bid.claimant.sharers == bids.size and bid.claimant.slots == slots
+    bid.claimant.part == part
+      and bid.claimant.sharers == bids.size
+      and bid.claimant.way.slots() == slots
   }
 
   spec going_left = left_count(bids.size)
@@ -310,7 +309,9 @@ fn position_of_cut(part: Span, bids: [Bid], slots: Slots?) -> Fraction {
 fn cut_for_length(part: Span, bids: [Bid], length: Fraction) -> Fraction {
   proved require bids.size >= 2 and is_by_mark(bids)
   proved require every bid in bids {
-    bid.claimant.part == part and bid.claimant.sharers == bids.size and bid.claimant.slots is none
+    bid.claimant.part == part
+      and bid.claimant.sharers == bids.size
+      and bid.claimant.way.slots() is none
   }
 
   spec going_left = left_count(bids.size)

@@ -95,7 +95,7 @@ proof fn cut_favors_valuers(group: Group, slots: Slots?, bids: [Bid], left: Grou
   spec (part, cut) = (group.part, left.part.end)
 
   require group.waiting.is_empty(), is_permutation(bids, group.bids), is_by_mark(bids)
-  require every bid in bids { bid.claimant.slots == slots }
+  require every bid in bids { bid.claimant.way.slots() == slots }
   require left.size == left_count(group.size), left.size + right.size == bids.size
   require left.part.start == part.start, right.part.start == cut, right.part.end == part.end
   require left.has_valuers_of(bids[..left.size]), right.has_valuers_of(bids[left.size..])
@@ -152,7 +152,9 @@ proof fn lone_valuer_keeps_their_mark(slots: Slots, part: Span, bids: [Bid], cut
   require bids.size >= 2, is_by_mark(bids)
   require valuers_in(bids[..left]) + valuers_in(bids[left..]) <= 1
   require every bid in bids {
-    bid.claimant.part == part and bid.claimant.sharers == bids.size and bid.claimant.slots == slots
+    bid.claimant.part == part
+      and bid.claimant.sharers == bids.size
+      and bid.claimant.way.slots() == slots
   }
 
   require gives_way(slots, part, bids, cut), slots.leaves_room(part, cut, left, bids.size - left)
@@ -182,7 +184,9 @@ proof fn without_valuers_any_cut_will_do(bids: [Bid], cut: Fraction) {
 proof fn tight_cut_is_beyond_mark(slots: Slots, bid: Bid, cut: Fraction) {
   spec (part, index) = (bid.claimant.part, slots.index_of(cut))
 
-  require bid.claimant.slots == slots, not bid.claimant.is_valuer(), slots.at(index) == cut.value()
+  require bid.claimant.way.slots() == slots,
+    not bid.claimant.is_valuer(),
+    slots.at(index) == cut.value()
 
   claim if index == slots.index_of(part.start) + bid.left_count() { cut.at_most(bid.mark.position) }
   claim if index == slots.index_of(part.end) - bid.right_count() { bid.mark.position.at_most(cut) }

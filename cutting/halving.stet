@@ -15,13 +15,13 @@ import ./piece {
 }
 import ./shares { Count }
 import ./slots { Slots }
+import ./way { Way }
 
 // `owners` has each piece's claimant. `groups` is a stack, with the leftmost last.
 pub type Halving {
   pub readonly stretch: Span,
   pub readonly claimants: Count,
-  pub readonly slots: Slots?,
-  pub readonly wanted_length: Fraction?,
+  pub readonly way: Way,
   pub readonly pieces: List<Piece>,
   pub readonly hearing: ProofOnly<Hearing>,
   owners: List<Claimant>,
@@ -36,14 +36,12 @@ pub type Halving {
       == if 0 <= id < @claimants { 1 } else { 0 }
   }
   claim @pieces.size + @groups.sum(group => group.size) == @claimants
-  claim every piece in @pieces { piece.is_as_promised(@slots, @claimants) }
+  claim every piece in @pieces { piece.is_as_promised(@way.slots(), @claimants) }
   claim every group in @groups { group.is_in(@hearing) }
-  claim @hearing.stretch == @stretch
-    and @hearing.slots == @slots
-    and @hearing.said.size == @claimants
+  claim @hearing.stretch == @stretch and @hearing.way == @way and @hearing.said.size == @claimants
   claim every piece in @pieces { @hearing.backs(piece) }
   claim are_owners(@owners, @pieces, @hearing)
-  claim valuers_come_first(@pieces, @groups, @slots)
+  claim valuers_come_first(@pieces, @groups, @way.slots())
 
 // With slots, if anyone values the stretch, those who don't have just a slot each. If only one
 // does, they have their shares.
@@ -74,7 +72,7 @@ pub spec fn Halving.is_at_rest(self) -> Bool {
 }
 
 pub spec fn Halving.is_of_same(self, other: Halving) -> Bool {
-  @stretch == other.stretch and @slots == other.slots and @claimants == other.claimants
+  @stretch == other.stretch and @way == other.way and @claimants == other.claimants
 }
 
 pub spec fn Halving.steps_left(self) -> Int {
@@ -96,13 +94,12 @@ pub spec fn are_newcomers(members: [Claimant], hearing: Hearing) -> Bool {
 
 pub fn Halving.new(
   stretch: Span,
-  slots: Slots?,
-  wanted_length: Fraction?,
+  way: Way,
   take members: List<Claimant>,
   hearing: ProofOnly<Hearing>,
 ) -> Halving {
   proved require hearing.stretch == stretch
-    and hearing.slots == slots
+    and hearing.way == way
     and hearing.said.size == members.size
   proved require members.size > 0 and are_newcomers(members, hearing)
   claim result.hearing == hearing
@@ -114,8 +111,7 @@ pub fn Halving.new(
   var halving = Halving {
     stretch,
     claimants,
-    slots,
-    wanted_length,
+    way,
     pieces: [],
     hearing,
     owners: [],
@@ -205,7 +201,7 @@ fn Halving.advance(edit self) {
       some(member) if member.needs_asking() => return
       some(_) if group.size == 1 => @give_piece()
       some(member) => {
-        mark = member.unasked_mark(@slots)
+        mark = member.unasked_mark()
         @groups[@groups.size - 1].place_mark(mark)
       }
     }
@@ -217,8 +213,8 @@ fn Halving.cut_group(edit self) {
   claim @is_of_same(old self) and @steps_left() < (old self).steps_left()
 
   spec groups = @groups
-  (left, right) = (@groups.pop() else never).cut(@slots, @wanted_length)
-  proof cut_keeps_valuers_first(@pieces, groups, @slots, left, right)
+  (left, right) = (@groups.pop() else never).cut(@way)
+  proof cut_keeps_valuers_first(@pieces, groups, @way.slots(), left, right)
   @groups.push(right)
   @groups.push(left)
 }
@@ -235,7 +231,7 @@ fn Halving.give_piece(edit self) {
   group = @groups.pop() else never
   owner = group.waiting[0]
   owned = owner.piece()
-  proof piece_keeps_valuers_first(@pieces, groups, @slots, owned)
+  proof piece_keeps_valuers_first(@pieces, groups, @way.slots(), owned)
   @pieces.push(owned)
   @owners.push(owner)
 }

@@ -3,7 +3,7 @@ import ../values/questions { Marking }
 import ./opening { Opening }
 
 fn halving_of(wholes: [Int]) -> Halving {
-  var opening = Opening.new(between(0, 12), wholes.size)
+  var opening = Opening.new(between(0, 12), wholes.size, :at_marks)
   for whole in wholes {
     if opening.answer(number(whole)) is some(halving) { return halving }
   }

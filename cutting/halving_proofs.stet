@@ -72,7 +72,7 @@ proof fn piece_keeps_valuers_first(pieces: [Piece], groups: [Group], slots: Slot
   require groups.last() is some(group)
     and group.size == 1
     and group.next() is some(owner)
-    and owner.slots == slots
+    and owner.way.slots() == slots
     and owned.span == owner.part
     and owned.whole == owner.share.whole
     and (owner.lacks_shares() or owned.shortfall.value() == zero())

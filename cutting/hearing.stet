@@ -6,20 +6,20 @@ import ../values/questions { Exchange, Question }
 import ../values/valuation { Statement, are_consistent, implies, is_worth }
 import ./piece { Piece }
 import ./shares { Count }
-import ./slots { Slots }
+import ./way { Way }
 
 // `said[id]` is all that a claimant has said so far.
-pub spec data Hearing { stretch: Span, slots: Slots?, said: List<List<Statement>> }
+pub spec data Hearing { stretch: Span, way: Way, said: List<List<Statement>> }
 
 // Nobody has said anything yet.
-pub spec fn Hearing.silent(stretch: Span, slots: Slots?, claimants: Count) -> Hearing {
+pub spec fn Hearing.silent(stretch: Span, way: Way, claimants: Count) -> Hearing {
   opaque
 
-  claim result.stretch == stretch and result.slots == slots and result.said.size == claimants
+  claim result.stretch == stretch and result.way == way and result.said.size == claimants
   claim every said in result.said { said.is_empty() }
 
   nothing: [Statement] = []
-  Hearing { stretch, slots, said: range_list(0, claimants).map(_ => nothing) }
+  Hearing { stretch, way, said: range_list(0, claimants).map(_ => nothing) }
 }
 
 // One claimant's next statement.
@@ -52,7 +52,7 @@ pub spec fn Hearing.backs(self, piece: Piece) -> Bool {
   piece.claimant < @said.size
     and implies(@said_by(piece.claimant), is_worth(piece.span, piece.worth))
     and implies(@said_by(piece.claimant), is_worth(@stretch, piece.whole))
-    and piece.is_within_a_slot(@slots, @said_by(piece.claimant))
+    and piece.is_within_a_slot(@way.slots(), @said_by(piece.claimant))
 }
 
 pub proof fn goes_on_backing(hearing: Hearing, turn: Turn) {
@@ -70,8 +70,8 @@ pub spec fn Hearing.is_true_to(self, record: [Exchange]) -> Bool {
   }
 }
 
-pub proof fn silence_is_true_to_no_record(stretch: Span, slots: Slots?, claimants: Count) {
-  claim Hearing.silent(stretch, slots, claimants).is_true_to([])
+pub proof fn silence_is_true_to_no_record(stretch: Span, way: Way, claimants: Count) {
+  claim Hearing.silent(stretch, way, claimants).is_true_to([])
 
   valuation.silence_is_consistent()
 }

@@ -7,35 +7,29 @@ import ./claimant { Claimant }
 import ./halving { Halving, are_newcomers }
 import ./hearing { Hearing, turn_of }
 import ./shares { Count }
-import ./slots { Slots, are_usable }
+import ./slots { are_usable }
+import ./way { Way }
 
 pub type Opening {
   pub readonly stretch: Span,
   pub readonly claimants: Count,
-  pub readonly slots: Slots?,
-  pub readonly wanted_length: Fraction?,
+  pub readonly way: Frozen<Way>,
   pub readonly hearing: ProofOnly<Hearing>,
   members: List<Claimant>,
 }
   claim @hearing.stretch == @stretch and @hearing.said.size == @claimants
-  claim @hearing.slots == @slots and are_usable(@slots, @stretch, @claimants)
+  claim @hearing.way == @way.value and are_usable(@way.slots(), @stretch, @claimants)
   claim @members.size < @claimants and are_newcomers(@members, @hearing)
   claim every id in @members.size..@claimants { @hearing.said[id].is_empty() }
 
-pub fn Opening.new(
-  stretch: Span,
-  claimants: Count,
-  slots: Slots? = none,
-  wanted_length: Fraction? = none,
-) -> Opening {
-  proved require are_usable(slots, stretch, claimants)
+pub fn Opening.new(stretch: Span, claimants: Count, take way: Way) -> Opening {
+  proved require are_usable(way.slots(), stretch, claimants)
 
   Opening {
     stretch,
     claimants,
-    slots,
-    wanted_length,
-    hearing: proof_only(Hearing.silent(stretch, slots, claimants)),
+    hearing: proof_only(Hearing.silent(stretch, way, claimants)),
+    way: Frozen.of(way),
     members: [],
   }
 }
@@ -48,7 +42,7 @@ pub spec fn Opening.steps_left(self) -> Int { @claimants - @members.size }
 
 // Once the last claimant has answered, this hands them all over to a new halving.
 pub fn Opening.answer(edit self, whole: Fraction) -> Halving? fails Refusal {
-  claim @stretch == old @stretch and @slots == old @slots and @claimants == old @claimants
+  claim @stretch == old @stretch and @way == old @way and @claimants == old @claimants
   claim if fails { identical(self, old self) }
   claim if succeeds and result is some(halving) {
     halving.is_at_rest()
@@ -65,12 +59,12 @@ pub fn Opening.answer(edit self, whole: Fraction) -> Halving? fails Refusal {
   }
 
   hearing: ProofOnly<Hearing> = proof_only(@hearing.after(turn))
-  @members.push(Claimant.new(@members.size, @claimants, @stretch, whole, @slots))
+  @members.push(Claimant.new(@members.size, @claimants, @stretch, whole, @way))
   if @members.size < @claimants {
     @hearing = hearing
     return none
   }
 
-  @hearing = proof_only(Hearing.silent(@stretch, @slots, @claimants))
-  Halving.new(@stretch, @slots, @wanted_length, replace(edit @members, []), hearing)
+  @hearing = proof_only(Hearing.silent(@stretch, @way.value, @claimants))
+  Halving.new(@stretch, @way.value, replace(edit @members, []), hearing)
 }
