@@ -1,0 +1,174 @@
+// A claimant's way from their mark to one side of the cut. This is a part of claimant, since it
+// moves the points that a Claimant keeps private.
+
+part of claimant
+
+// A claimant who has marked their part, and is waiting for the cut.
+pub type Bid { pub readonly claimant: Claimant, pub readonly mark: Point }
+  claim @claimant.sharers >= 2 and @claimant.has_valued_part()
+  claim @claimant.is_own_mark(@mark) and @claimant.testimony.points.has(@mark)
+  claim @claimant.gives_way_at(@mark)
+  // Unless they're short, each side of their mark holds a share for everyone who goes to that side.
+  claim @claimant.lacks_shares()
+    or @claimant.share.fits_between(@claimant.low.total, @mark.total, left_count(@claimant.sharers))
+  claim @claimant.lacks_shares()
+    or @claimant.share.fits_between(
+      @mark.total,
+      @claimant.high.total,
+      @claimant.sharers - left_count(@claimant.sharers),
+    )
+
+pub fn Bid.new(take claimant: Claimant, mark: Point) -> Bid {
+  proved require claimant.sharers >= 2 and claimant.has_valued_part() and claimant.can_mark(mark)
+  claim result.claimant.is_in_place_of(old claimant) and result.mark == mark
+  claim result.claimant.has_shares() == (old claimant).has_shares()
+  claim result.claimant.testimony.said == (old claimant).said_after(mark)
+
+  spec (low, high, sharers) = (claimant.low.total, claimant.high.total, claimant.sharers)
+  proof if not claimant.lacks_shares() {
+    shares.both_sides_hold_theirs(
+      claimant.share,
+      mark.total,
+      low,
+      high,
+      left_count(sharers),
+      sharers,
+    )
+  }
+
+  proof assurance.stays_assured(
+    claimant.testimony.said,
+    claimant.statement(mark.position),
+    claimant.way.slots(),
+    claimant.share,
+    claimant.part,
+    sharers,
+  )
+  claimant.testimony.add(mark, proof_only(claimant.said_after(mark)))
+  Bid { claimant, mark }
+}
+
+pub spec fn Bid.at_most(self, other: Bid) -> Bool { @mark.position.at_most(other.mark.position) }
+
+pub fn Bid.is_before(self, other: Bid) -> Bool { @mark.position.is_less(other.mark.position) }
+
+pub fn Bid.left_count(self) -> Count { left_count(@claimant.sharers) }
+
+pub fn Bid.right_count(self) -> Count { @claimant.sharers - @left_count() }
+
+// From this point on, the part holds one of their shares for everyone who goes right.
+spec fn Bid.has_shares_after(self, point: Point) -> Bool {
+  @claimant.share.fits_between(point.total, @claimant.high.total, @right_count())
+}
+
+// Their answers show that a right side which starts here holds its shares.
+pub spec fn Bid.can_start_at(self, cut: Fraction) -> Bool {
+  opaque
+
+  any known in @claimant.testimony.points {
+    cut.at_most(known.position) and @has_shares_after(known)
+  }
+}
+
+// The last of their points from which the rest of the part holds a share for everyone who goes
+// right. It's their mark, unless an answer from an earlier round shows that they can spare more.
+pub fn Bid.latest_start(self) -> Point {
+  proved require @claimant.way.slots() is none
+  claim @claimant.testimony.points.has(result) and @has_shares_after(result)
+  claim @mark.position.at_most(result.position)
+  claim every cut: Fraction { @can_start_at(cut) == cut.at_most(result.position) }
+
+  most = @claimant.high.total.sub(@claimant.share.times(@right_count()))
+  var latest = copy @mark
+  for index, known in @claimant.testimony.points {
+    invariant @claimant.testimony.points.has(latest) and @has_shares_after(latest)
+
+    // No later point that's been seen would do.
+    invariant every seen in @claimant.testimony.points[..index] {
+      not @has_shares_after(seen) or seen.position.at_most(latest.position)
+    }
+
+    proof shares.fits_up_to(
+      @claimant.share,
+      known.total,
+      most,
+      @claimant.high.total,
+      @right_count(),
+    )
+    if latest.position.is_less(known.position) and not most.is_less(known.total) { latest = known }
+  }
+
+  latest
+}
+
+// `side` reaches from the part's start, and without slots, at least as far as their mark.
+pub spec fn Bid.can_go_left(self, side: Span) -> Bool {
+  (part, cut) = (@claimant.part, side.end)
+  side.start == part.start and cut.at_most(part.end) and match @claimant.way.slots() {
+    none => @mark.position.at_most(cut)
+    some(slots) => slots.leaves_room(part, cut, @left_count(), @right_count())
+      and (not @claimant.is_valuer()
+        or suits_left(slots, part, cut, @right_count(), @mark.position, @claimant.lacks_shares()))
+  }
+}
+
+// `side` reaches from the part's end, and without slots, at least as far back as their mark, or
+// some other point that leaves it its shares.
+pub spec fn Bid.can_go_right(self, side: Span) -> Bool {
+  (part, cut) = (@claimant.part, side.start)
+  side.end == part.end and part.start.at_most(cut) and match @claimant.way {
+    :at_marks => cut.at_most(@mark.position)
+    :widened(_) => @can_start_at(cut)
+    :in_slots(slots) => slots.leaves_room(part, cut, @left_count(), @right_count())
+      and (not @claimant.is_valuer()
+        or suits_right(slots, part, cut, @left_count(), @mark.position))
+  }
+}
+
+// They're content with their part, and if they value it, `side` reaches their mark.
+pub spec fn Bid.is_content_with(self, side: Span) -> Bool {
+  opaque
+
+  not @claimant.is_valuer() or (@claimant.has_shares() and side.has(@mark.position))
+}
+
+pub fn Bid.go_left(take self, side: Span) -> Claimant {
+  proved require @can_go_left(side)
+  claim result.is_same_as(old @claimant)
+  claim result.part == side and result.sharers == (old self).left_count()
+  claim if (old self).is_content_with(side) { result.is_content() }
+
+  proof left_side_is_assured(self, side)
+  sharers = @left_count()
+  Bid { claimant, mark } = take self
+  var moved = Claimant { ..claimant, part: side, sharers, high: mark }
+  moved.infer_worth()
+  moved
+}
+
+pub fn Bid.go_right(take self, side: Span) -> Claimant {
+  proved require @can_go_right(side)
+  claim result.is_same_as(old @claimant)
+  claim result.part == side and result.sharers == (old self).right_count()
+  claim if (old self).is_content_with(side) { result.is_content() }
+
+  proof right_side_is_assured(self, side)
+  sharers = @right_count()
+  later = @point_in_place_of_mark(side.start)
+  Bid { claimant, mark } = take self
+  var moved = Claimant { ..claimant, part: side, sharers, low: later else mark }
+  moved.infer_worth()
+  moved
+}
+
+// Someone who goes right values their side from their mark, unless this gives another point.
+fn Bid.point_in_place_of_mark(self, cut: Fraction) -> Point? {
+  match @claimant.way {
+    // The cut never passes a mark that goes right.
+    :at_marks => none
+    // If it has, they need a point inside their side, to show that it still holds its shares.
+    :widened(_) => if @mark.position.is_less(cut) { @latest_start() } else { none }
+    // Here a side needn't hold its shares, so there may be no such point, and none is needed.
+    :in_slots(_) => none
+  }
+}
