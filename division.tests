@@ -141,3 +141,10 @@ test "one question at a time, with a wanted length" {
   expect outcome.pieces.map(piece => "{piece.claimant}: {piece.span}, {piece.worth}")
     == ["0: 0 to 11/2, 7", "1: 11/2 to 12, 6"]
 }
+
+const opened = answered(2, [10, 10]) catch _ { panic("was refused") }
+
+test "a division can be kept in a constant" {
+  var division = copy opened
+  division.expect_asks(0, mark_in(0, 12, 5), 4)
+}

@@ -161,14 +161,11 @@ pub fn Bid.go_right(take self, side: Span) -> Claimant {
   moved
 }
 
-// Someone who goes right values their side from their mark, unless this gives another point.
+// Someone who goes right values their side from their mark. But if a wanted length has moved the
+// cut past that, they need a point inside their side, to show that it still holds its shares.
 fn Bid.point_in_place_of_mark(self, cut: Fraction) -> Point? {
-  match @claimant.way {
-    // The cut never passes a mark that goes right.
-    :at_marks => none
-    // If it has, they need a point inside their side, to show that it still holds its shares.
-    :widened(_) => if @mark.position.is_less(cut) { @latest_start() } else { none }
-    // Here a side needn't hold its shares, so there may be no such point, and none is needed.
-    :in_slots(_) => none
-  }
+  // A cut in slots can pass their mark too, but there a side needn't hold its shares. So there may
+  // be no such point, and none is needed.
+  if @claimant.can_be_short { return none }
+  if @mark.position.is_less(cut) { @latest_start() } else { none }
 }

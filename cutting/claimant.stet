@@ -23,22 +23,27 @@ import ./way { Way }
 // `part` is the span that they share with others, and `sharers` counts them too. `low` and `high`
 // are their points at its ends. Just after a cut, one of those is their mark, or a later point if
 // the cut was moved past that, and valuing the new part moves it to the cut.
+//
+// `way` is only for proofs, since a list of slots is too long to copy for each claimant, and if
+// they shared it as a Frozen, callers couldn't keep a Division in a constant. `can_be_short` is all
+// that the code needs to know of it, except in `unasked_mark`, which is lent the real one.
 pub type Claimant {
   pub readonly id: Size,
   pub readonly share: Share,
   pub readonly part: Span,
   pub readonly sharers: Count,
   pub readonly testimony: Testimony,
-  pub readonly way: Frozen<Way>,  // Claimants share this, since a list of slots can be long.
+  pub readonly way: ProofOnly<Way>,
+  can_be_short: Bool,
   low: Point,
   high: Point,
 }
+  claim @can_be_short == (@way is :in_slots(_))
   claim @share.whole == @testimony.points[1].total
   claim @testimony.points.has(@low) and @testimony.points.has(@high)
   // Without slots, by their own answers, the part holds a share for everyone who's in it.
-  claim @way is :in_slots(_) or @share.fits_between(@low.total, @high.total, @sharers)
-  claim @way is :in_slots(_)
-    or (@part.start.at_most(@low.position) and @high.position.at_most(@part.end))
+  claim @can_be_short or @share.fits_between(@low.total, @high.total, @sharers)
+  claim @can_be_short or (@part.start.at_most(@low.position) and @high.position.at_most(@part.end))
   // With slots, it has a slot for each of them, and one slot outside it covers what it lacks.
   claim is_roomy(@way.slots(), @part, @sharers)
   claim is_assured(@testimony.said, @way.slots(), @share, @part, @sharers)
@@ -51,7 +56,7 @@ pub fn Claimant.new(
   claimants: Count,
   stretch: Span,
   whole: Fraction,
-  way: Frozen<Way>,
+  way: Way,
 ) -> Claimant fails Refusal {
   proved require are_usable(way.slots(), stretch, claimants)
   claim fails == whole.value().is_below(zero())
@@ -72,7 +77,17 @@ pub fn Claimant.new(
   (share, low, high) = (Share { whole, claimants }, testimony.points[0], testimony.points[1])
   proof shares.whole_holds_all(share, low.total)
   proof assurance.starts_assured(testimony.said, way.slots(), share, stretch)
-  Claimant { id, share, part: stretch, sharers: claimants, testimony, way, low, high }
+  Claimant {
+    id,
+    share,
+    part: stretch,
+    sharers: claimants,
+    testimony,
+    way: proof_only(way),
+    can_be_short: way is :in_slots(_),
+    low,
+    high,
+  }
 }
 
 // What stays with a claimant as they move from group to group.
@@ -82,7 +97,7 @@ pub spec fn Claimant.account(self) -> Account {
   Account {
     id: @id,
     share: @share,
-    way: @way.value,
+    way: @way,
     start: @testimony.points[0].position,
     end: @testimony.points[1].position,
   }
@@ -118,13 +133,13 @@ pub fn Claimant.has_valued_part(self) -> Bool {
 // What the part is worth to them.
 pub fn Claimant.worth(self) -> Fraction {
   proved require @has_valued_part()
-  claim @way is :in_slots(_) or @share.fits_in(result, @sharers)
+  claim @can_be_short or @share.fits_in(result, @sharers)
   claim implies(@testimony.said, is_worth(@part, result)) by {
     implies_worth_between(@testimony, @low, @high)
   }
 
   worth = @high.total.sub(@low.total)
-  proof if @way is not :in_slots(_) {
+  proof if not @can_be_short {
     shares.difference_holds_as_many(@share, @low.total, @high.total, worth, @sharers)
   }
 
@@ -153,7 +168,7 @@ pub fn Claimant.is_short(self) -> Bool {
   proved require @has_valued_part()
   claim result == @lacks_shares()
 
-  @way is :in_slots(_) and @worth().is_less(@share.times(@sharers))
+  @can_be_short and @worth().is_less(@share.times(@sharers))
 }
 
 // Their part, once they have it to themselves.
@@ -352,8 +367,8 @@ spec fn Claimant.is_own_mark(self, mark: Point) -> Bool {
 // values the whole at nothing. Any mark is true of them, so theirs divides the part by length.
 // With slots, it then moves to where a cut could be, so that anyone who marks on one side of it can
 // keep all that they marked.
-pub fn Claimant.unasked_mark(self) -> Point {
-  proved require @sharers >= 2 and not @has_question()
+pub fn Claimant.unasked_mark(self, way: Way) -> Point {
+  proved require @sharers >= 2 and not @has_question() and way == @way
   claim @can_mark(result)
 
   proof nothing_needs_no_mark(self)
@@ -363,7 +378,7 @@ pub fn Claimant.unasked_mark(self) -> Point {
   proof ends_are_in_order(self)
   proof worth_to_mark_has_sign_of_part(self)
   (by_length, left) = (dividing_point(@part.start, @part.end, @sharers), left_count(@sharers))
-  position = match @way.slots() {
+  position = match way.slots() {
     none => by_length
     some(slots) => cut_near(slots, @part, by_length, left, @sharers - left)
   }

@@ -1,8 +1,8 @@
 import ../tests/helpers { between, number }
 import ./slots { Slots }
 
-fn newcomer(claimants: Count, end: Int, whole: Int, take way: Way = :at_marks) -> Claimant {
-  Claimant.new(0, claimants, between(0, end), number(whole), Frozen.of(way))
+fn newcomer(claimants: Count, end: Int, whole: Int, way: Way = :at_marks) -> Claimant {
+  Claimant.new(0, claimants, between(0, end), number(whole), way)
 }
 
 // One of three claimants, who values 0 to 10 at 90, and its first 60 at up to 4.
@@ -61,7 +61,7 @@ test "a right side that starts after their mark is valued by what they said on b
 
 test "someone who values nothing isn't asked for a mark" {
   claimant = newcomer(3, end: 9, whole: 0)
-  expect not claimant.needs_asking() and claimant.unasked_mark().position == number(6)
+  expect not claimant.needs_asking() and claimant.unasked_mark(:at_marks).position == number(6)
 }
 
 test "in slots, someone who values nothing marks the nearest boundary that leaves everyone a slot" {
@@ -77,15 +77,17 @@ test "in slots, someone who values nothing marks the nearest boundary that leave
   for (claimants, boundaries, mark) in cases {
     slots = Slots.of_boundaries(between(0, 45), boundaries.map(number))
     claimant = newcomer(claimants, end: 45, whole: 0, way: :in_slots(slots))
-    expect not claimant.needs_asking() and claimant.unasked_mark().position == number(mark)
+    expect not claimant.needs_asking()
+      and claimant.unasked_mark(:in_slots(slots)).position == number(mark)
   }
 }
+
+fn in_twos() -> Way { :in_slots(Slots.of_length(between(0, 10), number(2))) }
 
 // One of four claimants, whose share is 20. They marked 5, but the cut was at 4, and they say that
 // their side is worth `worth`.
 fn cut_short(worth: Int) -> Claimant {
-  claimant =
-    newcomer(4, end: 10, whole: 80, way: :in_slots(Slots.of_length(between(0, 10), number(2))))
+  claimant = newcomer(4, end: 10, whole: 80, way: in_twos())
   var moved = Bid.new(claimant, claimant.check_mark(number(5))).go_left(between(0, 4))
   moved.value_part(number(worth))
   moved
@@ -102,7 +104,7 @@ test "someone who's short marks what's over once the right side has its shares" 
 
 test "someone with nothing over isn't asked, and marks the part's start" {
   claimant = cut_short(each(0, 7, 20))
-  expect not claimant.needs_asking() and claimant.unasked_mark().position == number(0)
+  expect not claimant.needs_asking() and claimant.unasked_mark(in_twos()).position == number(0)
 }
 
 test "a piece reports how far it is from their share" {

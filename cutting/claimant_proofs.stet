@@ -36,7 +36,7 @@ proof fn piece_is_as_promised(owner: Claimant, piece: Piece) {
   require owner.sharers == 1, piece.span == owner.part, piece.whole == share.whole
   require piece.worth.value() == shares.rise(owner.low.total, owner.high.total)
   require implies(said, is_worth(piece.span, piece.worth))
-  require owner.way is :in_slots(_) or share.fits_in(piece.worth, 1)
+  require owner.can_be_short or share.fits_in(piece.worth, 1)
   require piece.shortfall.value()
     == if owner.lacks_shares() { share.worth_of(1).minus(piece.worth.value()) } else { zero() }
 

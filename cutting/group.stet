@@ -203,7 +203,7 @@ pub spec fn Group.is_cut_for_valuers(self, slots: Slots?, left: Group, right: Gr
 // Cuts the part, and returns the groups on its left and right. Those with the earlier marks go
 // left.
 pub fn Group.cut(take self, way: Way) -> (Group, Group) {
-  proved require @waiting.is_empty() and every bid in @bids { bid.claimant.way.value == way }
+  proved require @waiting.is_empty() and every bid in @bids { bid.claimant.way == way }
   spec left = result.0
   spec right = result.1
   claim left.part.start == old @part.start and left.part.end == right.part.start

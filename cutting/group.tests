@@ -2,10 +2,8 @@ import ../tests/helpers { between, number }
 
 // Everyone values 0 to 10 at 60, and they answer with these marks in turn.
 fn cut_after(marks: [Int], way: Way = :at_marks) -> (Group, Group) {
-  members = List.filled_by(
-    marks.size,
-    id => Claimant.new(id, marks.size, between(0, 10), number(60), Frozen.of(way)),
-  )
+  members =
+    List.filled_by(marks.size, id => Claimant.new(id, marks.size, between(0, 10), number(60), way))
   var group = Group.new(between(0, 10), members)
   for mark in marks { group.answer(number(mark)) }
   group.cut(way)

@@ -201,7 +201,7 @@ fn Halving.advance(edit self) {
       some(member) if member.needs_asking() => return
       some(_) if group.size == 1 => @give_piece()
       some(member) => {
-        mark = member.unasked_mark()
+        mark = member.unasked_mark(@way)
         @groups[@groups.size - 1].place_mark(mark)
       }
     }

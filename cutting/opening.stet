@@ -13,12 +13,12 @@ import ./way { Way }
 pub type Opening {
   pub readonly stretch: Span,
   pub readonly claimants: Count,
-  pub readonly way: Frozen<Way>,
+  pub readonly way: Way,
   pub readonly hearing: ProofOnly<Hearing>,
   members: List<Claimant>,
 }
   claim @hearing.stretch == @stretch and @hearing.said.size == @claimants
-  claim @hearing.way == @way.value and are_usable(@way.slots(), @stretch, @claimants)
+  claim @hearing.way == @way and are_usable(@way.slots(), @stretch, @claimants)
   claim @members.size < @claimants and are_newcomers(@members, @hearing)
   claim every id in @members.size..@claimants { @hearing.said[id].is_empty() }
 
@@ -29,7 +29,7 @@ pub fn Opening.new(stretch: Span, claimants: Count, take way: Way) -> Opening {
     stretch,
     claimants,
     hearing: proof_only(Hearing.silent(stretch, way, claimants)),
-    way: Frozen.of(way),
+    way,
     members: [],
   }
 }
@@ -65,6 +65,6 @@ pub fn Opening.answer(edit self, whole: Fraction) -> Halving? fails Refusal {
     return none
   }
 
-  @hearing = proof_only(Hearing.silent(@stretch, @way.value, @claimants))
-  Halving.new(@stretch, @way.value, replace(edit @members, []), hearing)
+  @hearing = proof_only(Hearing.silent(@stretch, @way, @claimants))
+  Halving.new(@stretch, @way, replace(edit @members, []), hearing)
 }
