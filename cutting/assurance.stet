@@ -11,7 +11,7 @@ import ../numbers/ratios { Ratio, zero }
 import ../numbers/span { Span }
 import ../values/valuation { Statement, Valuation, total_never_falls }
 import ./rounding { suits_left, suits_right }
-import ./shares { Count, Share }
+import ./shares { Count, Share, Sides }
 import ./slots { Slots }
 
 pub spec fn slot_worth(values: Valuation, slots: Slots, index: Int) -> Ratio {
@@ -65,14 +65,14 @@ pub spec fn is_assured(
 // What a claimant's mark shows, where `before` and `after` are the worths on its two sides.
 pub spec data Split { mark: Fraction, before: Ratio, after: Ratio, is_short: Bool }
 
-pub spec fn Split.is_sound(self, share: Share, part: Span, left: Int, right: Int) -> Bool {
+pub spec fn Split.is_sound(self, share: Share, part: Span, sides: Sides) -> Bool {
   part.has(@mark)
     and (if @is_short {
-      @after.at_most(share.worth_of(right))
+      @after.at_most(share.worth_of(sides.right))
     } else {
-      share.worth_of(left).at_most(@before)
+      share.worth_of(sides.left).at_most(@before)
     })
-    and (@mark == part.start or share.worth_of(right).at_most(@after))
+    and (@mark == part.start or share.worth_of(sides.right).at_most(@after))
 }
 
 pub spec fn Split.is_implied_by(self, said: [Statement], part: Span) -> Bool {
@@ -133,21 +133,23 @@ pub proof fn left_is_assured(
   share: Share,
   part: Span,
   side: Span,
-  left: Count,
-  right: Count,
+  sides: Sides,
   split: Split,
 ) {
-  require is_assured(said, slots, share, part, left + right), slots.has_room(part, left + right)
-  require split.is_sound(share, part, left, right), split.is_implied_by(said, part)
-  require side.start == part.start, slots.leaves_room(part, side.end, left, right)
-  require suits_left(slots, part, side.end, right, split.mark, split.is_short)
-  claim is_assured(said, slots, share, side, left)
+  require is_assured(said, slots, share, part, sides.sharers()),
+    slots.has_room(part, sides.sharers())
+  require split.is_sound(share, part, sides), split.is_implied_by(said, part)
+  require side.start == part.start, slots.can_cut_at(part, side.end, sides)
+  require suits_left(slots, part, side.end, sides, split.mark, split.is_short)
+  claim is_assured(said, slots, share, side, sides.left)
 
   prove every values: Valuation {
-    if values.explains(said) { Standing { values, slots, share }.is_covered(side, left) }
+    if values.explains(said) {
+      Standing { values, slots, share }.is_covered(side, sides.left)
+    }
   } by {
     valuation.bears_out_what_is_implied(values, said)
-    left_is_covered(Standing { values, slots, share }, part, side, left, right, split)
+    left_is_covered(Standing { values, slots, share }, part, side, sides, split)
   }
 }
 
@@ -157,21 +159,23 @@ pub proof fn right_is_assured(
   share: Share,
   part: Span,
   side: Span,
-  left: Count,
-  right: Count,
+  sides: Sides,
   split: Split,
 ) {
-  require is_assured(said, slots, share, part, left + right), slots.has_room(part, left + right)
-  require split.is_sound(share, part, left, right), split.is_implied_by(said, part)
-  require side.end == part.end, slots.leaves_room(part, side.start, left, right)
-  require suits_right(slots, part, side.start, left, split.mark)
-  claim is_assured(said, slots, share, side, right)
+  require is_assured(said, slots, share, part, sides.sharers()),
+    slots.has_room(part, sides.sharers())
+  require split.is_sound(share, part, sides), split.is_implied_by(said, part)
+  require side.end == part.end, slots.can_cut_at(part, side.start, sides)
+  require suits_right(slots, part, side.start, sides, split.mark)
+  claim is_assured(said, slots, share, side, sides.right)
 
   prove every values: Valuation {
-    if values.explains(said) { Standing { values, slots, share }.is_covered(side, right) }
+    if values.explains(said) {
+      Standing { values, slots, share }.is_covered(side, sides.right)
+    }
   } by {
     valuation.bears_out_what_is_implied(values, said)
-    right_is_covered(Standing { values, slots, share }, part, side, left, right, split)
+    right_is_covered(Standing { values, slots, share }, part, side, sides, split)
   }
 }
 
@@ -213,22 +217,15 @@ proof fn lone_deficit_is_covered(own: Standing, part: Span) {
   still_covers(own, part, share, part, share.minus(worth))
 }
 
-proof fn left_is_covered(
-  own: Standing,
-  part: Span,
-  side: Span,
-  left: Count,
-  right: Count,
-  split: Split,
-) {
+proof fn left_is_covered(own: Standing, part: Span, side: Span, sides: Sides, split: Split) {
   spec (values, slots, cut) = (own.values, own.slots, side.end)
 
-  require own.is_covered(part, left + right), slots.has_room(part, left + right)
-  require split.is_sound(own.share, part, left, right), split.is_true_of(values, part)
-  require side.start == part.start, slots.leaves_room(part, cut, left, right)
-  require suits_left(slots, part, cut, right, split.mark, split.is_short)
+  require own.is_covered(part, sides.sharers()), slots.has_room(part, sides.sharers())
+  require split.is_sound(own.share, part, sides), split.is_true_of(values, part)
+  require side.start == part.start, slots.can_cut_at(part, cut, sides)
+  require suits_left(slots, part, cut, sides, split.mark, split.is_short)
 
-  claim own.is_covered(side, left)
+  claim own.is_covered(side, sides.left)
 
   (index, last) = (slots.index_of(cut), slots.index_of(part.end))
   ratios.differences_add_up(
@@ -236,12 +233,12 @@ proof fn left_is_covered(
     values.total(cut.value()),
     values.total(part.end.value()),
   )
-  if index == last - right {
+  if index == last - sides.right {
     run_is_modest_or_covers(own, side, index, last)
-    other_side_is_modest(own, part, side, left, right, values.worth(cut, part.end))
+    other_side_is_modest(own, part, side, sides.left, sides.right, values.worth(cut, part.end))
   } else if split.is_short {
     worth_grows(values, cut.value(), part.end.value(), split.mark.value(), part.end.value())
-    other_side_is_modest(own, part, side, left, right, values.worth(cut, part.end))
+    other_side_is_modest(own, part, side, sides.left, sides.right, values.worth(cut, part.end))
   } else {
     next = slots.at(index + 1)
     worth_grows(values, part.start.value(), split.mark.value(), part.start.value(), next)
@@ -250,39 +247,32 @@ proof fn left_is_covered(
       values.total(cut.value()),
       values.total(next),
     )
-    one_more_slot_would_do(own, side, left, index)
+    one_more_slot_would_do(own, side, sides.left, index)
   }
 }
 
-proof fn right_is_covered(
-  own: Standing,
-  part: Span,
-  side: Span,
-  left: Count,
-  right: Count,
-  split: Split,
-) {
+proof fn right_is_covered(own: Standing, part: Span, side: Span, sides: Sides, split: Split) {
   spec (values, slots, cut) = (own.values, own.slots, side.start)
 
-  require own.is_covered(part, left + right), slots.has_room(part, left + right)
-  require split.is_sound(own.share, part, left, right), split.is_true_of(values, part)
-  require side.end == part.end, slots.leaves_room(part, cut, left, right)
-  require suits_right(slots, part, cut, left, split.mark)
+  require own.is_covered(part, sides.sharers()), slots.has_room(part, sides.sharers())
+  require split.is_sound(own.share, part, sides), split.is_true_of(values, part)
+  require side.end == part.end, slots.can_cut_at(part, cut, sides)
+  require suits_right(slots, part, cut, sides, split.mark)
 
-  claim own.is_covered(side, right)
+  claim own.is_covered(side, sides.right)
 
   (first, index) = (slots.index_of(part.start), slots.index_of(cut))
   (at_cut, at_end) = (values.total(cut.value()), values.total(part.end.value()))
-  if index == first + left {
+  if index == first + sides.left {
     ratios.differences_add_up(values.total(part.start.value()), at_cut, at_end)
     run_is_modest_or_covers(own, side, first, index)
-    other_side_is_modest(own, part, side, right, left, values.worth(part.start, cut))
+    other_side_is_modest(own, part, side, sides.right, sides.left, values.worth(part.start, cut))
   } else {
     previous = slots.at(index - 1)
     worth_grows(values, split.mark.value(), part.end.value(), previous, part.end.value())
     ratios.differences_add_up(values.total(previous), at_cut, at_end)
     ratios.sum_commutes(slot_worth(values, slots, index - 1), values.worth(cut, part.end))
-    one_more_slot_would_do(own, side, right, index - 1)
+    one_more_slot_would_do(own, side, sides.right, index - 1)
   }
 }
 

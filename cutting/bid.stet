@@ -10,13 +10,9 @@ pub type Bid { pub readonly claimant: Claimant, pub readonly mark: Point }
   claim @claimant.gives_way_at(@mark)
   // Unless they're short, each side of their mark holds a share for everyone who goes to that side.
   claim @claimant.lacks_shares()
-    or @claimant.share.fits_between(@claimant.low.total, @mark.total, left_count(@claimant.sharers))
+    or @claimant.share.fits_between(@claimant.low.total, @mark.total, @claimant.sides().left)
   claim @claimant.lacks_shares()
-    or @claimant.share.fits_between(
-      @mark.total,
-      @claimant.high.total,
-      @claimant.sharers - left_count(@claimant.sharers),
-    )
+    or @claimant.share.fits_between(@mark.total, @claimant.high.total, @claimant.sides().right)
 
 pub fn Bid.new(take claimant: Claimant, mark: Point) -> Bid {
   proved require claimant.sharers >= 2 and claimant.has_valued_part() and claimant.can_mark(mark)
@@ -31,7 +27,7 @@ pub fn Bid.new(take claimant: Claimant, mark: Point) -> Bid {
       mark.total,
       low,
       high,
-      left_count(sharers),
+      claimant.sides().left,
       sharers,
     )
   }
@@ -52,13 +48,11 @@ pub spec fn Bid.at_most(self, other: Bid) -> Bool { @mark.position.at_most(other
 
 pub fn Bid.is_before(self, other: Bid) -> Bool { @mark.position.is_less(other.mark.position) }
 
-pub fn Bid.left_count(self) -> Count { left_count(@claimant.sharers) }
-
-pub fn Bid.right_count(self) -> Count { @claimant.sharers - @left_count() }
+pub fn Bid.sides(self) -> Sides { @claimant.sides() }
 
 // From this point on, the part holds one of their shares for everyone who goes right.
 spec fn Bid.has_shares_after(self, point: Point) -> Bool {
-  @claimant.share.fits_between(point.total, @claimant.high.total, @right_count())
+  @claimant.share.fits_between(point.total, @claimant.high.total, @sides().right)
 }
 
 // Their answers show that a right side which starts here holds its shares.
@@ -78,7 +72,7 @@ pub fn Bid.latest_start(self) -> Point {
   claim @mark.position.at_most(result.position)
   claim every cut: Fraction { @can_start_at(cut) == cut.at_most(result.position) }
 
-  most = @claimant.high.total.sub(@claimant.share.times(@right_count()))
+  most = @claimant.high.total.sub(@claimant.share.times(@sides().right))
   var latest = copy @mark
   for index, known in @claimant.testimony.points {
     invariant @claimant.testimony.points.has(latest) and @has_shares_after(latest)
@@ -93,7 +87,7 @@ pub fn Bid.latest_start(self) -> Point {
       known.total,
       most,
       @claimant.high.total,
-      @right_count(),
+      @sides().right,
     )
     if latest.position.is_less(known.position) and not most.is_less(known.total) { latest = known }
   }
@@ -106,9 +100,9 @@ pub spec fn Bid.can_go_left(self, side: Span) -> Bool {
   (part, cut) = (@claimant.part, side.end)
   side.start == part.start and cut.at_most(part.end) and match @claimant.way.slots() {
     none => @mark.position.at_most(cut)
-    some(slots) => slots.leaves_room(part, cut, @left_count(), @right_count())
+    some(slots) => slots.can_cut_at(part, cut, @sides())
       and (not @claimant.is_valuer()
-        or suits_left(slots, part, cut, @right_count(), @mark.position, @claimant.lacks_shares()))
+        or suits_left(slots, part, cut, @sides(), @mark.position, @claimant.lacks_shares()))
   }
 }
 
@@ -119,9 +113,8 @@ pub spec fn Bid.can_go_right(self, side: Span) -> Bool {
   side.end == part.end and part.start.at_most(cut) and match @claimant.way {
     :at_marks => cut.at_most(@mark.position)
     :widened(_) => @can_start_at(cut)
-    :in_slots(slots) => slots.leaves_room(part, cut, @left_count(), @right_count())
-      and (not @claimant.is_valuer()
-        or suits_right(slots, part, cut, @left_count(), @mark.position))
+    :in_slots(slots) => slots.can_cut_at(part, cut, @sides())
+      and (not @claimant.is_valuer() or suits_right(slots, part, cut, @sides(), @mark.position))
   }
 }
 
@@ -135,11 +128,11 @@ pub spec fn Bid.is_content_with(self, side: Span) -> Bool {
 pub fn Bid.go_left(take self, side: Span) -> Claimant {
   proved require @can_go_left(side)
   claim result.is_same_as(old @claimant)
-  claim result.part == side and result.sharers == (old self).left_count()
+  claim result.part == side and result.sharers == (old self).sides().left
   claim if (old self).is_content_with(side) { result.is_content() }
 
   proof left_side_is_assured(self, side)
-  sharers = @left_count()
+  sharers = @sides().left
   Bid { claimant, mark } = take self
   var moved = Claimant { ..claimant, part: side, sharers, high: mark }
   moved.infer_worth()
@@ -149,11 +142,11 @@ pub fn Bid.go_left(take self, side: Span) -> Claimant {
 pub fn Bid.go_right(take self, side: Span) -> Claimant {
   proved require @can_go_right(side)
   claim result.is_same_as(old @claimant)
-  claim result.part == side and result.sharers == (old self).right_count()
+  claim result.part == side and result.sharers == (old self).sides().right
   claim if (old self).is_content_with(side) { result.is_content() }
 
   proof right_side_is_assured(self, side)
-  sharers = @right_count()
+  sharers = @sides().right
   later = @point_in_place_of_mark(side.start)
   Bid { claimant, mark } = take self
   var moved = Claimant { ..claimant, part: side, sharers, low: later else mark }

@@ -13,13 +13,13 @@ spec fn Bid.split(self) -> Split {
 
 proof fn split_is_sound(bid: Bid) {
   spec own = bid.claimant
-  claim bid.split().is_sound(own.share, own.part, bid.left_count(), bid.right_count())
+  claim bid.split().is_sound(own.share, own.part, bid.sides())
   claim bid.split().is_implied_by(own.testimony.said, own.part)
 
   implies_worth_between(own.testimony, own.low, bid.mark)
   implies_worth_between(own.testimony, bid.mark, own.high)
   (worth, owed) =
-    (shares.rise(own.low.total, own.high.total), own.share.worth_of(bid.right_count()))
+    (shares.rise(own.low.total, own.high.total), own.share.worth_of(bid.sides().right))
   ratios.sign_of_difference(owed, worth)
   ratios.differences_add_up(own.low.total.value(), bid.mark.total.value(), own.high.total.value())
   ratios.difference_is_undone(worth, owed)
@@ -30,11 +30,11 @@ proof fn left_side_is_assured(bid: Bid, side: Span) {
 
   require bid.can_go_left(side)
 
-  claim is_assured(own.testimony.said, own.way.slots(), own.share, side, bid.left_count())
+  claim is_assured(own.testimony.said, own.way.slots(), own.share, side, bid.sides().left)
 
   slots = own.way.slots() else return
   if not own.is_valuer() {
-    assurance.nothing_is_assured(own.testimony.said, slots, own.share, side, bid.left_count())
+    assurance.nothing_is_assured(own.testimony.said, slots, own.share, side, bid.sides().left)
     return
   }
 
@@ -45,8 +45,7 @@ proof fn left_side_is_assured(bid: Bid, side: Span) {
     own.share,
     own.part,
     side,
-    bid.left_count(),
-    bid.right_count(),
+    bid.sides(),
     bid.split(),
   )
 }
@@ -56,11 +55,11 @@ proof fn right_side_is_assured(bid: Bid, side: Span) {
 
   require bid.can_go_right(side)
 
-  claim is_assured(own.testimony.said, own.way.slots(), own.share, side, bid.right_count())
+  claim is_assured(own.testimony.said, own.way.slots(), own.share, side, bid.sides().right)
 
   slots = own.way.slots() else return
   if not own.is_valuer() {
-    assurance.nothing_is_assured(own.testimony.said, slots, own.share, side, bid.right_count())
+    assurance.nothing_is_assured(own.testimony.said, slots, own.share, side, bid.sides().right)
     return
   }
 
@@ -71,8 +70,7 @@ proof fn right_side_is_assured(bid: Bid, side: Span) {
     own.share,
     own.part,
     side,
-    bid.left_count(),
-    bid.right_count(),
+    bid.sides(),
     bid.split(),
   )
 }

@@ -16,7 +16,7 @@ import ./assurance { Split, is_assured }
 import ./hearing { Hearing, Turn }
 import ./piece { Piece }
 import ./rounding { cut_near, suits_left, suits_right }
-import ./shares { Count, Share, dividing_point, left_count }
+import ./shares { Count, Share, Sides, dividing_point }
 import ./slots { are_usable, is_roomy }
 import ./way { Way }
 
@@ -126,6 +126,12 @@ pub spec fn Claimant.is_in_place_of(self, other: Claimant) -> Bool {
 // They value the whole stretch at more than nothing.
 pub spec fn Claimant.is_valuer(self) -> Bool { @share.whole.value() != zero() }
 
+pub fn Claimant.sides(self) -> Sides {
+  proved require @sharers >= 2
+
+  Sides.of(@sharers)
+}
+
 pub fn Claimant.has_valued_part(self) -> Bool {
   @low.position == @part.start and @high.position == @part.end
 }
@@ -194,9 +200,10 @@ pub fn Claimant.piece(self) -> Piece {
 // of the part's worth, and what's over once the right side has its shares. The second is the lesser
 // just when they're short.
 spec fn Claimant.worth_to_mark(self) -> Ratio {
-  (worth, left) = (shares.rise(@low.total, @high.total), left_count(@sharers))
-  if @lacks_shares() { return worth.minus(@share.worth_of(@sharers - left)) }
-  worth.times(ratio(left, @sharers))
+  worth = shares.rise(@low.total, @high.total)
+  if @sharers == 1 { return worth }
+  if @lacks_shares() { return worth.minus(@share.worth_of(@sides().right)) }
+  worth.times(ratio(@sides().left, @sharers))
 }
 
 // They don't need asking if they've valued their part, and either it's theirs or there's no worth
@@ -260,7 +267,7 @@ fn Claimant.total_at_mark(self) -> Fraction {
   }
 
   if not @is_short() { return dividing_point(@low.total, @high.total, @sharers) }
-  right = @sharers - left_count(@sharers)
+  right = @sides().right
   total = @high.total.sub(@share.times(right))
   proof ends_are_in_order(self)
   proof shares.right_has_just_its_shares(@share, total, @low.total, @high.total, right, @sharers)
@@ -354,8 +361,7 @@ pub spec fn Claimant.gives_way_at(self, mark: Point) -> Bool {
   opaque
 
   slots = @way.slots() else return true
-  left = left_count(@sharers)
-  @is_valuer() or slots.leaves_room(@part, mark.position, left, @sharers - left)
+  @is_valuer() or @sharers == 1 or slots.can_cut_at(@part, mark.position, @sides())
 }
 
 spec fn Claimant.is_own_mark(self, mark: Point) -> Bool {
@@ -377,10 +383,10 @@ pub fn Claimant.unasked_mark(self, way: Way) -> Point {
 
   proof ends_are_in_order(self)
   proof worth_to_mark_has_sign_of_part(self)
-  (by_length, left) = (dividing_point(@part.start, @part.end, @sharers), left_count(@sharers))
+  by_length = dividing_point(@part.start, @part.end, @sharers)
   position = match way.slots() {
     none => by_length
-    some(slots) => cut_near(slots, @part, by_length, left, @sharers - left)
+    some(slots) => cut_near(slots, @part, by_length, @sides())
   }
 
   mark = Point { position, total: @total_at_mark() }

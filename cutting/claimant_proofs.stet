@@ -13,8 +13,9 @@ proof fn worth_to_mark_has_sign_of_part(claimant: Claimant) {
   spec (low, high) = (claimant.low.total, claimant.high.total)
   claim claimant.lacks_shares() or claimant.worth_to_mark().at_most(zero()) == high.at_most(low)
 
-  shares.portion_keeps_sign(shares.rise(low, high), left_count(claimant.sharers), claimant.sharers)
   ratios.sign_of_difference(low.value(), high.value())
+  if claimant.sharers == 1 { return }
+  shares.portion_keeps_sign(shares.rise(low, high), claimant.sides().left, claimant.sharers)
 }
 
 // Someone who values the whole at nothing is never short, and has no worth to mark.

@@ -12,7 +12,7 @@ import ./claimant { Bid, Claimant }
 import ./hearing { Hearing, Turn }
 import ./ranking { is_by_mark, sorted_by_mark }
 import ./rounding { Parting, cut_in_slots, suits_left, suits_right, tight_cut }
-import ./shares { Count, left_count }
+import ./shares { Count, Sides }
 import ./slots { Slots }
 import ./way { Way }
 import ./widening { Wanted, widened_cut }
@@ -225,118 +225,104 @@ pub fn Group.cut(take self, way: Way) -> (Group, Group) {
   }
 
   spec uncut = self
+  sides = Sides.of(@size)
   var bids = sorted_by_mark(take @bids)
   middle = if way is :widened(length) {
-    cut_for_length(@part, bids, length)
+    cut_for_length(@part, sides, bids, length)
   } else {
-    position_of_cut(@part, bids, way.slots())
+    position_of_cut(@part, sides, bids, way.slots())
   }
 
   spec sorted = bids
-  right_bids = bids.split_off(left_count(@size))
+  right_bids = bids.split_off(sides.left)
 
   left_part = Span.of(@part.start, middle) else never
   right_part = Span.of(middle, @part.end) else never
   prove every bid in bids { bid.can_go_left(left_part) }
   prove every bid in right_bids { bid.can_go_right(right_part) }
-  sides = (left_group(bids, left_part), right_group(right_bids, right_part))
-  proof cut_keeps_members(uncut, sorted, sides.0, sides.1)
-  proof cut_favors_valuers(uncut, way.slots(), sorted, sides.0, sides.1)
-  sides
+  groups = (left_group(bids, left_part), right_group(right_bids, right_part))
+  proof cut_keeps_members(uncut, sorted, groups.0, groups.1)
+  proof cut_favors_valuers(uncut, way.slots(), sorted, groups.0, groups.1)
+  groups
 }
 
 // Without slots, it's the middle mark. Those who go left have marks at or before that, and the rest
 // have marks at or after it, so nobody's side is too small. With slots, a side where everyone
 // values the whole at nothing gives way to one where someone doesn't.
-fn position_of_cut(part: Span, bids: [Bid], slots: Slots?) -> Fraction {
-  proved require bids.size >= 2 and is_by_mark(bids)
+fn position_of_cut(part: Span, sides: Sides, bids: [Bid], slots: Slots?) -> Fraction {
+  proved require bids.size >= 2 and sides == Sides.of(bids.size) and is_by_mark(bids)
   proved require every bid in bids {
     bid.claimant.part == part
       and bid.claimant.sharers == bids.size
       and bid.claimant.way.slots() == slots
   }
 
-  spec going_left = left_count(bids.size)
-  spec going_right = bids.size - going_left
   claim part.surrounds(result)
   claim match slots {
-    none => result == bids[going_left - 1].mark.position
-    some(given) => given.leaves_room(part, result, going_left, going_right)
-      and (every bid in bids[..going_left] {
+    none => result == bids[sides.left - 1].mark.position
+    some(given) => given.can_cut_at(part, result, sides)
+      and (every bid in bids[..sides.left] {
         not bid.claimant.is_valuer()
-          or suits_left(
-            given,
-            part,
-            result,
-            going_right,
-            bid.mark.position,
-            bid.claimant.lacks_shares(),
-          )
+          or suits_left(given, part, result, sides, bid.mark.position, bid.claimant.lacks_shares())
       })
-      and every bid in bids[going_left..] {
-        not bid.claimant.is_valuer()
-          or suits_right(given, part, result, going_left, bid.mark.position)
+      and every bid in bids[sides.left..] {
+        not bid.claimant.is_valuer() or suits_right(given, part, result, sides, bid.mark.position)
       }
   }
 
   claim gives_way(slots, part, bids, result)
 
-  left = left_count(bids.size)
-  last_left_mark = bids[left - 1].mark.position
+  last_left_mark = bids[sides.left - 1].mark.position
   given = slots else return last_left_mark
-  right = bids.size - left
-  (is_left_wanted, is_right_wanted) = (has_valuer(bids[..left]), has_valuer(bids[left..]))
+  (is_left_wanted, is_right_wanted) =
+    (has_valuer(bids[..sides.left]), has_valuer(bids[sides.left..]))
   if is_left_wanted != is_right_wanted {
-    return tight_cut(given, part, if is_left_wanted { :right } else { :left }, left, right)
+    return tight_cut(given, part, if is_left_wanted { :right } else { :left }, sides)
   }
 
   parting = Parting {
-    left,
-    right,
     last_left_mark,
-    first_right_mark: bids[left].mark.position,
+    first_right_mark: bids[sides.left].mark.position,
     is_anyone_short: is_anyone_short(bids),
   }
 
-  cut = cut_in_slots(given, part, parting)
-  prove every bid in bids[..left] { bid.mark.position.at_most(parting.last_left_mark) }
-  prove every bid in bids[left..] { parting.first_right_mark.at_most(bid.mark.position) }
+  cut = cut_in_slots(given, part, sides, parting)
+  prove every bid in bids[..sides.left] { bid.mark.position.at_most(parting.last_left_mark) }
+  prove every bid in bids[sides.left..] { parting.first_right_mark.at_most(bid.mark.position) }
   cut
 }
 
 // Moves the cut on from the middle mark, as far as the wanted length calls for and everyone who
 // goes right can spare. Those who go left only gain by that.
-fn cut_for_length(part: Span, bids: [Bid], length: Fraction) -> Fraction {
-  proved require bids.size >= 2 and is_by_mark(bids)
+fn cut_for_length(part: Span, sides: Sides, bids: [Bid], length: Fraction) -> Fraction {
+  proved require bids.size >= 2 and sides == Sides.of(bids.size) and is_by_mark(bids)
   proved require every bid in bids {
     bid.claimant.part == part
       and bid.claimant.sharers == bids.size
       and bid.claimant.way.slots() is none
   }
 
-  spec going_left = left_count(bids.size)
-  spec mark = bids[going_left - 1].mark.position
-  spec lengths = Wanted { length, left: going_left, right: bids.size - going_left }
+  spec mark = bids[sides.left - 1].mark.position
+  spec lengths = Wanted { length, sides }
   claim part.surrounds(result) and mark.at_most(result)
-  claim every bid in bids[going_left..] { bid.can_start_at(result) }
+  claim every bid in bids[sides.left..] { bid.can_start_at(result) }
   claim result.at_most(mark) or lengths.allows(part, result)
   claim if length.value().at_most(zero()) { result == mark }
 
   // It only stops early if there's no later cut that everyone who goes right can spare.
   claim lengths.stops_at(part, result) or every later: Fraction {
-    if bids[going_left..].all(bid => bid.can_start_at(later)) { later.at_most(result) }
+    if bids[sides.left..].all(bid => bid.can_start_at(later)) { later.at_most(result) }
   }
 
-  left = left_count(bids.size)
-  wanted = Wanted { length, left, right: bids.size - left }
-  var cut = widened_cut(part, bids[left - 1].mark.position, wanted)
+  wanted = Wanted { length, sides }
+  var cut = widened_cut(part, bids[sides.left - 1].mark.position, wanted)
   spec furthest = cut
-  for index, bid in bids[left..] {
+  for index, bid in bids[sides.left..] {
     invariant mark.at_most(cut) and (cut == furthest or not furthest.at_most(cut))
     invariant every other: Fraction {
       other.at_most(cut)
         == (other.at_most(furthest)
-          and every seen in bids[left..][..index] { seen.can_start_at(other) })
+          and every seen in bids[sides.left..][..index] { seen.can_start_at(other) })
     }
 
     latest = bid.latest_start()
@@ -379,7 +365,7 @@ spec fn Group.is_made_from(self, bids: [Bid]) -> Bool {
 
 fn left_group(take bids: List<Bid>, side: Span) -> Group {
   proved require bids.size > 0
-  proved require every bid in bids { bid.can_go_left(side) and bid.left_count() == bids.size }
+  proved require every bid in bids { bid.can_go_left(side) and bid.sides().left == bids.size }
   claim result.part == side and result.is_made_from(old bids)
   claim result.has_valuers_of(old bids)
 
@@ -399,7 +385,7 @@ fn left_group(take bids: List<Bid>, side: Span) -> Group {
 
 fn right_group(take bids: List<Bid>, side: Span) -> Group {
   proved require bids.size > 0
-  proved require every bid in bids { bid.can_go_right(side) and bid.right_count() == bids.size }
+  proved require every bid in bids { bid.can_go_right(side) and bid.sides().right == bids.size }
   claim result.part == side and result.is_made_from(old bids)
   claim result.has_valuers_of(old bids)
 

@@ -96,11 +96,13 @@ proof fn cut_favors_valuers(group: Group, slots: Slots?, bids: [Bid], left: Grou
 
   require group.waiting.is_empty(), is_permutation(bids, group.bids), is_by_mark(bids)
   require every bid in bids { bid.claimant.way.slots() == slots }
-  require left.size == left_count(group.size), left.size + right.size == bids.size
+  require group.size >= 2,
+    left.size == Sides.of(group.size).left,
+    left.size + right.size == bids.size
   require left.part.start == part.start, right.part.start == cut, right.part.end == part.end
   require left.has_valuers_of(bids[..left.size]), right.has_valuers_of(bids[left.size..])
   require gives_way(slots, part, bids, cut)
-  require if slots is some(given) { given.leaves_room(part, cut, left.size, right.size) }
+  require if slots is some(given) { given.can_cut_at(part, cut, Sides.of(group.size)) }
 
   claim group.is_cut_for_valuers(slots, left, right)
 
@@ -157,7 +159,7 @@ proof fn lone_valuer_keeps_their_mark(slots: Slots, part: Span, bids: [Bid], cut
       and bid.claimant.way.slots() == slots
   }
 
-  require gives_way(slots, part, bids, cut), slots.leaves_room(part, cut, left, bids.size - left)
+  require gives_way(slots, part, bids, cut), slots.can_cut_at(part, cut, bids[0].sides())
 
   claim valuers_mark_by(bids[..left], cut) and valuers_mark_from(bids[left..], cut)
 
@@ -188,8 +190,8 @@ proof fn tight_cut_is_beyond_mark(slots: Slots, bid: Bid, cut: Fraction) {
     not bid.claimant.is_valuer(),
     slots.at(index) == cut.value()
 
-  claim if index == slots.index_of(part.start) + bid.left_count() { cut.at_most(bid.mark.position) }
-  claim if index == slots.index_of(part.end) - bid.right_count() { bid.mark.position.at_most(cut) }
+  claim if index == slots.index_of(part.start) + bid.sides().left { cut.at_most(bid.mark.position) }
+  claim if index == slots.index_of(part.end) - bid.sides().right { bid.mark.position.at_most(cut) }
 }
 
 proof fn marks_are_on_their_sides(bids: [Bid], left: Int, cut: Fraction) {

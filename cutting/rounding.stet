@@ -4,13 +4,11 @@ import big { Integer }
 import ../numbers/fraction { Fraction }
 import ../numbers/ratios
 import ../numbers/span { Span }
-import ./shares { Count }
+import ./shares { Side, Sides }
 import ./slots { Slots, boundary_has_its_index, index_is_last_by }
 
-// What a part's marks decide. `left` and `right` count the claimants who go to each side.
+// What a part's marks decide.
 internal data Parting {
-  left: Count,
-  right: Count,
   last_left_mark: Fraction,
   first_right_mark: Fraction,
   is_anyone_short: Bool,
@@ -28,14 +26,14 @@ internal spec fn suits_left(
   slots: Slots,
   part: Span,
   cut: Fraction,
-  right: Int,
+  sides: Sides,
   mark: Fraction,
   is_short: Bool,
 ) -> Bool {
   index = slots.index_of(cut)
   mark.at_most(cut)
     or (not is_short and mark.value().at_most(slots.at(index + 1)))
-    or index == slots.index_of(part.end) - right
+    or index == slots.index_of(part.end) - sides.right
 }
 
 // The cut is fair to someone who goes right with this mark. Either they lose at most a slot of what
@@ -44,24 +42,22 @@ internal spec fn suits_right(
   slots: Slots,
   part: Span,
   cut: Fraction,
-  left: Int,
+  sides: Sides,
   mark: Fraction,
 ) -> Bool {
   index = slots.index_of(cut)
-  slots.at(index - 1).at_most(mark.value()) or index == slots.index_of(part.start) + left
+  slots.at(index - 1).at_most(mark.value()) or index == slots.index_of(part.start) + sides.left
 }
 
 // The boundary that the marks call for, moved just far enough to leave a slot for each claimant.
-internal fn cut_in_slots(slots: Slots, part: Span, parting: Parting) -> Fraction {
-  proved require slots.has_room(part, parting.left + parting.right) and parting.is_in(part)
-  claim slots.leaves_room(part, result, parting.left, parting.right)
-  claim suits_left(
-    slots, part, result, parting.right, parting.last_left_mark, parting.is_anyone_short,
-  )
-  claim suits_right(slots, part, result, parting.left, parting.first_right_mark)
+internal fn cut_in_slots(slots: Slots, part: Span, sides: Sides, parting: Parting) -> Fraction {
+  proved require slots.has_room(part, sides.sharers()) and parting.is_in(part)
+  claim slots.can_cut_at(part, result, sides)
+  claim suits_left(slots, part, result, sides, parting.last_left_mark, parting.is_anyone_short)
+  claim suits_right(slots, part, result, sides, parting.first_right_mark)
 
-  earliest = slots.index_at(part.start).add_int(parting.left)
-  latest = slots.index_at(part.end).sub_int(parting.right)
+  earliest = slots.index_at(part.start).add_int(sides.left)
+  latest = slots.index_at(part.end).sub_int(sides.right)
   wanted = boundary_by_marks(slots, parting)
   index = if wanted.compare(earliest) < 0 {
     earliest
@@ -78,47 +74,27 @@ internal fn cut_in_slots(slots: Slots, part: Span, parting: Parting) -> Fraction
 
 // The boundary nearest to `position`, or the later of two, moved just far enough to leave a slot
 // for each claimant. That's where the cut would be if everyone marked that position.
-internal fn cut_near(
-  slots: Slots,
-  part: Span,
-  position: Fraction,
-  left: Count,
-  right: Count,
-) -> Fraction {
-  proved require slots.has_room(part, left + right) and part.surrounds(position)
-  claim slots.leaves_room(part, result, left, right)
+internal fn cut_near(slots: Slots, part: Span, position: Fraction, sides: Sides) -> Fraction {
+  proved require slots.has_room(part, sides.sharers()) and part.surrounds(position)
+  claim slots.can_cut_at(part, result, sides)
 
-  parting = Parting {
-    left,
-    right,
-    last_left_mark: position,
-    first_right_mark: position,
-    is_anyone_short: false,
-  }
+  parting = Parting { last_left_mark: position, first_right_mark: position, is_anyone_short: false }
 
-  cut_in_slots(slots, part, parting)
+  cut_in_slots(slots, part, sides, parting)
 }
 
-internal type Side = left | right
-
 // The boundary that gives one side just a slot for each of its claimants.
-internal fn tight_cut(
-  slots: Slots,
-  part: Span,
-  tight: Side,
-  left: Count,
-  right: Count,
-) -> Fraction {
-  proved require slots.has_room(part, left + right)
-  claim slots.leaves_room(part, result, left, right)
+internal fn tight_cut(slots: Slots, part: Span, tight: Side, sides: Sides) -> Fraction {
+  proved require slots.has_room(part, sides.sharers())
+  claim slots.can_cut_at(part, result, sides)
   claim slots.index_of(result) == match tight {
-    :left => slots.index_of(part.start) + left
-    :right => slots.index_of(part.end) - right
+    :left => slots.index_of(part.start) + sides.left
+    :right => slots.index_of(part.end) - sides.right
   }
 
   index = match tight {
-    :left => slots.index_at(part.start).add_int(left)
-    :right => slots.index_at(part.end).sub_int(right)
+    :left => slots.index_at(part.start).add_int(sides.left)
+    :right => slots.index_at(part.end).sub_int(sides.right)
   }
 
   cut = slots.boundary(index)

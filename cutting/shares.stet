@@ -56,9 +56,23 @@ pub spec fn is_inside(middle: Fraction, low: Fraction, high: Fraction) -> Bool {
 
 pub spec fn rise(low: Fraction, high: Fraction) -> Ratio { high.value().minus(low.value()) }
 
-// How many of those who share a part go to the left of its cut. Rounding up makes the cut the
-// median mark when their number is odd.
-pub fn left_count(sharers: Count) -> Count { sharers - sharers / 2 }
+pub type Side = left | right
+
+// How many of those who share a part go to each side of its cut.
+pub data Sides { left: Count, right: Count }
+
+pub fn Sides.of(sharers: Count) -> Sides {
+  proved require sharers >= 2
+  claim result.sharers() == sharers and 0 <= result.left - result.right <= 1
+
+  left = left_count(sharers)
+  Sides { left, right: sharers - left }
+}
+
+pub spec fn Sides.sharers(self) -> Int { @left + @right }
+
+// Rounding up makes the cut the median mark when their number is odd.
+fn left_count(sharers: Count) -> Count { sharers - sharers / 2 }
 
 // The number that's as far from `low` to `high` as the left side's shares reach.
 pub fn dividing_point(low: Fraction, high: Fraction, sharers: Count) -> Fraction {

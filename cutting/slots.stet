@@ -7,7 +7,7 @@ import big { Integer }
 import ../numbers/fraction { Fraction }
 import ../numbers/ratios { Ratio, ratio, zero }
 import ../numbers/span { Span }
-import ./shares { Count }
+import ./shares { Count, Sides }
 
 // A stretch, and the slots that it's made of.
 pub type Slots { pub readonly stretch: Span, pub readonly count: Integer, spacing: Spacing }
@@ -85,12 +85,17 @@ pub spec fn are_usable(slots: Slots?, stretch: Span, claimants: Int) -> Bool {
   given.stretch == stretch and given.has_room(stretch, claimants)
 }
 
-// The cut is on a boundary inside the part, and each side has a slot for each who goes there.
+// The cut is on a boundary inside the part, with at least this many slots on each side of it.
 pub spec fn Slots.leaves_room(self, part: Span, cut: Fraction, left: Int, right: Int) -> Bool {
   index = @index_of(cut)
   part.surrounds(cut)
     and @at(index) == cut.value()
     and @index_of(part.start) + left <= index <= @index_of(part.end) - right
+}
+
+// Each side of the cut has a slot for each who goes there.
+internal spec fn Slots.can_cut_at(self, part: Span, cut: Fraction, sides: Sides) -> Bool {
+  @leaves_room(part, cut, sides.left, sides.right)
 }
 
 // A boundary in the caller's list, whose `index` counts from 0.

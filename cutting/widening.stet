@@ -4,10 +4,10 @@
 import ../numbers/fraction { Fraction }
 import ../numbers/ratios { Ratio, ratio, zero }
 import ../numbers/span { Span }
-import ./shares { Count, rise }
+import ./shares { Sides, rise }
 
-// `length` is wanted for each claimant. `left` and `right` count those who go to each side.
-internal data Wanted { length: Fraction, left: Count, right: Count }
+// `length` is wanted for each claimant on either side.
+internal data Wanted { length: Fraction, sides: Sides }
 
 spec fn Wanted.length_for(self, claimants: Int) -> Ratio {
   @length.value().times(ratio(claimants, 1))
@@ -17,16 +17,16 @@ spec fn Wanted.length_for(self, claimants: Int) -> Ratio {
 internal spec fn Wanted.allows(self, part: Span, cut: Fraction) -> Bool {
   opaque
 
-  rise(part.start, cut).at_most(@length_for(@left))
-    and @length_for(@right).at_most(rise(cut, part.end))
+  rise(part.start, cut).at_most(@length_for(@sides.left))
+    and @length_for(@sides.right).at_most(rise(cut, part.end))
 }
 
 // A cut moves no further: the left side has its length, or the right has no more than its own.
 internal spec fn Wanted.stops_at(self, part: Span, cut: Fraction) -> Bool {
   opaque
 
-  @length_for(@left).at_most(rise(part.start, cut))
-    or rise(cut, part.end).at_most(@length_for(@right))
+  @length_for(@sides.left).at_most(rise(part.start, cut))
+    or rise(cut, part.end).at_most(@length_for(@sides.right))
 }
 
 // Moves a cut later from `mark`, until the left side has its length, or the right is down to its
@@ -37,15 +37,15 @@ internal fn widened_cut(part: Span, mark: Fraction, wanted: Wanted) -> Fraction 
   claim result.at_most(mark) or wanted.allows(part, result)
   claim if wanted.length.value().at_most(zero()) { result == mark }
 
-  for_left = part.start.add(wanted.length.mul(Fraction.from_int(wanted.left)))
-  for_right = part.end.sub(wanted.length.mul(Fraction.from_int(wanted.right)))
+  for_left = part.start.add(wanted.length.mul(Fraction.from_int(wanted.sides.left)))
+  for_right = part.end.sub(wanted.length.mul(Fraction.from_int(wanted.sides.right)))
   furthest = if for_right.is_less(for_left) { for_right } else { for_left }
   cut = if mark.is_less(furthest) { furthest } else { mark }
   proof {
-    left_side_grows(part.start, cut, for_left, wanted.length_for(wanted.left))
-    right_side_shrinks(part.end, cut, for_right, wanted.length_for(wanted.right))
-    shares.portion_keeps_sign(wanted.length.value(), wanted.left, 1)
-    shares.portion_keeps_sign(wanted.length.value(), wanted.right, 1)
+    left_side_grows(part.start, cut, for_left, wanted.length_for(wanted.sides.left))
+    right_side_shrinks(part.end, cut, for_right, wanted.length_for(wanted.sides.right))
+    shares.portion_keeps_sign(wanted.length.value(), wanted.sides.left, 1)
+    shares.portion_keeps_sign(wanted.length.value(), wanted.sides.right, 1)
   }
 
   cut
