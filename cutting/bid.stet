@@ -95,26 +95,28 @@ pub fn Bid.latest_start(self) -> Point {
   latest
 }
 
-// `side` reaches from the part's start, and without slots, at least as far as their mark.
-pub spec fn Bid.can_go_left(self, side: Span) -> Bool {
-  (part, cut) = (@claimant.part, side.end)
-  side.start == part.start and cut.at_most(part.end) and match @claimant.way.slots() {
-    none => @mark.position.at_most(cut)
-    some(slots) => slots.can_cut_at(part, cut, @sides())
-      and (not @claimant.is_valuer()
-        or suits_left(slots, part, cut, @sides(), @mark.position, @claimant.lacks_shares()))
+// Without slots, their side reaches their mark, or some other point that leaves it its shares.
+pub spec fn Bid.can_go(self, side: Side, cut: Fraction) -> Bool {
+  opaque
+
+  (part, mark) = (@claimant.part, @mark.position)
+  match @claimant.way {
+    :at_marks => if side == :left { mark.at_most(cut) } else { cut.at_most(mark) }
+    :widened(_) => if side == :left { mark.at_most(cut) } else { @can_start_at(cut) }
+    :in_slots(slots) => slots.can_cut_at(part, cut, @sides())
+      and (not @claimant.is_valuer() or match side {
+        :left => suits_left(slots, part, cut, @sides(), mark, @claimant.lacks_shares())
+        :right => suits_right(slots, part, cut, @sides(), mark)
+      })
   }
 }
 
-// `side` reaches from the part's end, and without slots, at least as far back as their mark, or
-// some other point that leaves it its shares.
-pub spec fn Bid.can_go_right(self, side: Span) -> Bool {
-  (part, cut) = (@claimant.part, side.start)
-  side.end == part.end and part.start.at_most(cut) and match @claimant.way {
-    :at_marks => cut.at_most(@mark.position)
-    :widened(_) => @can_start_at(cut)
-    :in_slots(slots) => slots.can_cut_at(part, cut, @sides())
-      and (not @claimant.is_valuer() or suits_right(slots, part, cut, @sides(), @mark.position))
+// `span` is one side of a cut of their part, and they can go there.
+pub spec fn Bid.can_go_to(self, side: Side, span: Span) -> Bool {
+  part = @claimant.part
+  part.contains(span) and match side {
+    :left => span.start == part.start and @can_go(:left, span.end)
+    :right => span.end == part.end and @can_go(:right, span.start)
   }
 }
 
@@ -125,31 +127,27 @@ pub spec fn Bid.is_content_with(self, side: Span) -> Bool {
   not @claimant.is_valuer() or (@claimant.has_shares() and side.has(@mark.position))
 }
 
-pub fn Bid.go_left(take self, side: Span) -> Claimant {
-  proved require @can_go_left(side)
+// Moves them to one side of the cut, where their part is `span`.
+pub fn Bid.go(take self, side: Side, span: Span) -> Claimant {
+  proved require @can_go_to(side, span)
   claim result.is_same_as(old @claimant)
-  claim result.part == side and result.sharers == (old self).sides().left
-  claim if (old self).is_content_with(side) { result.is_content() }
+  claim result.part == span and result.sharers == (old self).sides().on(side)
+  claim if (old self).is_content_with(span) { result.is_content() }
 
-  proof left_side_is_assured(self, side)
-  sharers = @sides().left
+  proof if side == :left {
+    left_side_is_assured(self, span)
+  } else {
+    right_side_is_assured(self, span)
+  }
+
+  sharers = @sides().on(side)
+  later = if side == :right { @point_in_place_of_mark(span.start) } else { none }
   Bid { claimant, mark } = take self
-  var moved = Claimant { ..claimant, part: side, sharers, high: mark }
-  moved.infer_worth()
-  moved
-}
+  var moved = match side {
+    :left => Claimant { ..claimant, part: span, sharers, high: mark }
+    :right => Claimant { ..claimant, part: span, sharers, low: later else mark }
+  }
 
-pub fn Bid.go_right(take self, side: Span) -> Claimant {
-  proved require @can_go_right(side)
-  claim result.is_same_as(old @claimant)
-  claim result.part == side and result.sharers == (old self).sides().right
-  claim if (old self).is_content_with(side) { result.is_content() }
-
-  proof right_side_is_assured(self, side)
-  sharers = @sides().right
-  later = @point_in_place_of_mark(side.start)
-  Bid { claimant, mark } = take self
-  var moved = Claimant { ..claimant, part: side, sharers, low: later else mark }
   moved.infer_worth()
   moved
 }

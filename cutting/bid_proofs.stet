@@ -28,7 +28,7 @@ proof fn split_is_sound(bid: Bid) {
 proof fn left_side_is_assured(bid: Bid, side: Span) {
   spec own = bid.claimant
 
-  require bid.can_go_left(side)
+  require bid.can_go_to(:left, side)
 
   claim is_assured(own.testimony.said, own.way.slots(), own.share, side, bid.sides().left)
 
@@ -53,7 +53,7 @@ proof fn left_side_is_assured(bid: Bid, side: Span) {
 proof fn right_side_is_assured(bid: Bid, side: Span) {
   spec own = bid.claimant
 
-  require bid.can_go_right(side)
+  require bid.can_go_to(:right, side)
 
   claim is_assured(own.testimony.said, own.way.slots(), own.share, side, bid.sides().right)
 

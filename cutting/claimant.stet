@@ -16,7 +16,7 @@ import ./assurance { Split, is_assured }
 import ./hearing { Hearing, Turn }
 import ./piece { Piece }
 import ./rounding { cut_near, suits_left, suits_right }
-import ./shares { Count, Share, Sides, dividing_point }
+import ./shares { Count, Share, Side, Sides, dividing_point }
 import ./slots { are_usable, is_roomy }
 import ./way { Way }
 

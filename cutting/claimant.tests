@@ -17,12 +17,12 @@ test "the first mark leaves two shares of three on its left" {
 }
 
 test "after a cut at their own mark, they needn't value their side" {
-  claimant = bid_at_four().go_left(between(0, 4))
+  claimant = bid_at_four().go(:left, between(0, 4))
   expect claimant.question() == :mark(Marking { part: between(0, 4), worth: number(30) })
 }
 
 test "the left side can't be worth less than they marked" {
-  var claimant = bid_at_four().go_left(between(0, 5))
+  var claimant = bid_at_four().go(:left, between(0, 5))
   expect claimant.question() == :worth(between(0, 5))
   expect claimant.value_part(number(59)) fails :worth_outside(_)
   claimant.value_part(number(70))
@@ -30,7 +30,7 @@ test "the left side can't be worth less than they marked" {
 }
 
 test "the right side can't be worth less than their mark left over" {
-  var claimant = bid_at_four().go_right(between(3, 10))
+  var claimant = bid_at_four().go(:right, between(3, 10))
   expect claimant.value_part(number(29)) fails :worth_outside(_)
   claimant.value_part(number(30))
   expect not claimant.needs_asking() and claimant.worth() == number(30)
@@ -38,7 +38,7 @@ test "the right side can't be worth less than their mark left over" {
 
 // They went left after that, valued 0 to 8 at `worth`, and marked half of it at 2.
 fn second_bid(worth: Int) -> Bid {
-  var claimant = bid_at_four().go_left(between(0, 8))
+  var claimant = bid_at_four().go(:left, between(0, 8))
   claimant.value_part(number(worth))
   Bid.new(claimant, claimant.check_mark(number(2)))
 }
@@ -50,9 +50,9 @@ test "the right side can start after their mark only if an earlier answer leaves
 }
 
 test "a right side that starts after their mark is valued by what they said on both sides of that" {
-  expect second_bid(90).go_right(between(4, 8)).piece().worth == number(30)
+  expect second_bid(90).go(:right, between(4, 8)).piece().worth == number(30)
 
-  var claimant = second_bid(90).go_right(between(3, 8))
+  var claimant = second_bid(90).go(:right, between(3, 8))
   expect claimant.question() == :worth(between(3, 8))
   expect claimant.value_part(number(each(29, 46))) fails :worth_outside(_)
   claimant.value_part(number(31))
@@ -88,7 +88,7 @@ fn in_twos() -> Way { :in_slots(Slots.of_length(between(0, 10), number(2))) }
 // their side is worth `worth`.
 fn cut_short(worth: Int) -> Claimant {
   claimant = newcomer(4, end: 10, whole: 80, way: in_twos())
-  var moved = Bid.new(claimant, claimant.check_mark(number(5))).go_left(between(0, 4))
+  var moved = Bid.new(claimant, claimant.check_mark(number(5))).go(:left, between(0, 4))
   moved.value_part(number(worth))
   moved
 }
@@ -110,7 +110,7 @@ test "someone with nothing over isn't asked, and marks the part's start" {
 test "a piece reports how far it is from their share" {
   (mark, worth, shortfall) = each((1, 0, 20), (1, 19, 1), (1, 20, 0), (3, 21, 0))
   claimant = cut_short(30)
-  var owner = Bid.new(claimant, claimant.check_mark(number(mark))).go_right(between(2, 4))
+  var owner = Bid.new(claimant, claimant.check_mark(number(mark))).go(:right, between(2, 4))
   owner.value_part(number(worth))
   expect owner.piece().shortfall == number(shortfall)
 }

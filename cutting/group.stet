@@ -12,7 +12,7 @@ import ./claimant { Bid, Claimant }
 import ./hearing { Hearing, Turn }
 import ./ranking { is_by_mark, sorted_by_mark }
 import ./rounding { Parting, cut_in_slots, suits_left, suits_right, tight_cut }
-import ./shares { Count, Sides }
+import ./shares { Count, Side, Sides }
 import ./slots { Slots }
 import ./way { Way }
 import ./widening { Wanted, widened_cut }
@@ -238,9 +238,9 @@ pub fn Group.cut(take self, way: Way) -> (Group, Group) {
 
   left_part = Span.of(@part.start, middle) else never
   right_part = Span.of(middle, @part.end) else never
-  prove every bid in bids { bid.can_go_left(left_part) }
-  prove every bid in right_bids { bid.can_go_right(right_part) }
-  groups = (left_group(bids, left_part), right_group(right_bids, right_part))
+  prove every bid in bids { bid.can_go_to(:left, left_part) }
+  prove every bid in right_bids { bid.can_go_to(:right, right_part) }
+  groups = (Group.on_side(:left, left_part, bids), Group.on_side(:right, right_part, right_bids))
   proof cut_keeps_members(uncut, sorted, groups.0, groups.1)
   proof cut_favors_valuers(uncut, way.slots(), sorted, groups.0, groups.1)
   groups
@@ -363,42 +363,25 @@ spec fn Group.is_made_from(self, bids: [Bid]) -> Bool {
     }
 }
 
-fn left_group(take bids: List<Bid>, side: Span) -> Group {
+fn Group.on_side(side: Side, span: Span, take bids: List<Bid>) -> Group {
   proved require bids.size > 0
-  proved require every bid in bids { bid.can_go_left(side) and bid.sides().left == bids.size }
-  claim result.part == side and result.is_made_from(old bids)
+  proved require every bid in bids {
+    bid.can_go_to(side, span) and bid.sides().on(side) == bids.size
+  }
+
+  claim result.part == span and result.is_made_from(old bids)
   claim result.has_valuers_of(old bids)
 
   var members = List<Claimant>()
   for index, bid in take bids {
-    invariant are_moved(members, (old bids)[..index], side, (old bids).size)
+    invariant are_moved(members, (old bids)[..index], span, (old bids).size)
 
-    member = bid.go_left(side)
-    proof one_more_is_moved(members, member, old bids, side)
+    member = bid.go(side, span)
+    proof one_more_is_moved(members, member, old bids, span)
     members.push(member)
   }
 
-  proof moving_keeps_ids(members, old bids, side)
-  proof moving_keeps_valuers(members, old bids, side)
-  Group.new(side, members)
-}
-
-fn right_group(take bids: List<Bid>, side: Span) -> Group {
-  proved require bids.size > 0
-  proved require every bid in bids { bid.can_go_right(side) and bid.sides().right == bids.size }
-  claim result.part == side and result.is_made_from(old bids)
-  claim result.has_valuers_of(old bids)
-
-  var members = List<Claimant>()
-  for index, bid in take bids {
-    invariant are_moved(members, (old bids)[..index], side, (old bids).size)
-
-    member = bid.go_right(side)
-    proof one_more_is_moved(members, member, old bids, side)
-    members.push(member)
-  }
-
-  proof moving_keeps_ids(members, old bids, side)
-  proof moving_keeps_valuers(members, old bids, side)
-  Group.new(side, members)
+  proof moving_keeps_ids(members, old bids, span)
+  proof moving_keeps_valuers(members, old bids, span)
+  Group.new(span, members)
 }

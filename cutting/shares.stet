@@ -69,6 +69,10 @@ pub fn Sides.of(sharers: Count) -> Sides {
   Sides { left, right: sharers - left }
 }
 
+pub fn Sides.on(self, side: Side) -> Count {
+  if side == :left { @left } else { @right }
+}
+
 pub spec fn Sides.sharers(self) -> Int { @left + @right }
 
 // Rounding up makes the cut the median mark when their number is odd.
