@@ -10,7 +10,6 @@ import ../numbers/fraction { Fraction }
 import ../numbers/ratios { Ratio, zero }
 import ../numbers/span { Span }
 import ../values/valuation { Statement, Valuation, total_never_falls }
-import ./rounding { suits_left, suits_right }
 import ./shares { Count, Share, Sides }
 import ./slots { Slots }
 
@@ -60,6 +59,35 @@ pub spec fn is_assured(
   every values: Valuation {
     not values.explains(said) or Standing { values, slots: given, share }.is_covered(part, sharers)
   }
+}
+
+// The cut is fair to someone who goes left with this mark. Either they keep all that they marked,
+// or they weren't short and lose less than a slot, or the right side is as small as it can be.
+pub spec fn suits_left(
+  slots: Slots,
+  part: Span,
+  cut: Fraction,
+  sides: Sides,
+  mark: Fraction,
+  is_short: Bool,
+) -> Bool {
+  index = slots.index_of(cut)
+  mark.at_most(cut)
+    or (not is_short and mark.value().at_most(slots.at(index + 1)))
+    or index == slots.index_of(part.end) - sides.right
+}
+
+// The cut is fair to someone who goes right with this mark. Either they lose at most a slot of what
+// they marked, or the left side is as small as it can be.
+pub spec fn suits_right(
+  slots: Slots,
+  part: Span,
+  cut: Fraction,
+  sides: Sides,
+  mark: Fraction,
+) -> Bool {
+  index = slots.index_of(cut)
+  slots.at(index - 1).at_most(mark.value()) or index == slots.index_of(part.start) + sides.left
 }
 
 // What a claimant's mark shows, where `before` and `after` are the worths on its two sides.

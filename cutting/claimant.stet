@@ -12,10 +12,10 @@ import ../values/testimony {
   Testimony, allows_just_the_consistent, can_add_level_point, implies_whole, implies_worth_between,
 }
 import ../values/valuation { Statement, are_consistent, implies, is_worth }
-import ./assurance { Split, is_assured }
+import ./assurance { Split, is_assured, suits_left, suits_right }
+import ./boundaries { cut_near }
 import ./hearing { Hearing, Turn }
 import ./piece { Piece }
-import ./rounding { cut_near, suits_left, suits_right }
 import ./shares { Count, Share, Side, Sides, dividing_point }
 import ./slots { are_usable, is_roomy }
 import ./way { Way }
@@ -386,7 +386,7 @@ pub fn Claimant.unasked_mark(self, way: Way) -> Point {
   by_length = dividing_point(@part.start, @part.end, @sharers)
   position = match way.slots() {
     none => by_length
-    some(slots) => cut_near(slots, @part, by_length, @sides())
+    some(slots) => cut_near(slots, @part, @sides(), by_length)
   }
 
   mark = Point { position, total: @total_at_mark() }

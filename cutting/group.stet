@@ -3,19 +3,18 @@
 part group_proofs
 
 import ../numbers/fraction { Fraction }
-import ../numbers/ratios { zero }
 import ../numbers/span { Span }
 import ../values/points { Point }
 import ../values/questions { Refusal }
 import ../values/valuation { are_consistent }
 import ./claimant { Bid, Claimant }
 import ./hearing { Hearing, Turn }
-import ./ranking { is_by_mark, sorted_by_mark }
-import ./rounding { Parting, cut_in_slots, suits_left, suits_right, tight_cut }
-import ./shares { Count, Side, Sides }
+import ./parting { Parting }
+import ./rounding { cut_in_slots, gives_way, valuers_in }
+import ./shares { Count, Side }
 import ./slots { Slots }
 import ./way { Way }
-import ./widening { Wanted, widened_cut }
+import ./widening { widened_cut }
 
 // Claimants take their turns from the end of `waiting`, and move to `bids` once they've marked.
 pub type Group {
@@ -46,8 +45,6 @@ pub spec fn Group.valuers(self) -> Int {
 
   @waiting.count(member => member.is_valuer()) + valuers_in(@bids)
 }
-
-spec fn valuers_in(bids: [Bid]) -> Int { bids.count(bid => bid.claimant.is_valuer()) }
 
 pub spec fn Group.is_content(self) -> Bool {
   opaque
@@ -200,8 +197,7 @@ pub spec fn Group.is_cut_for_valuers(self, slots: Slots?, left: Group, right: Gr
       or (left.is_content() and right.is_content()))
 }
 
-// Cuts the part, and returns the groups on its left and right. Those with the earlier marks go
-// left.
+// Cuts the part, and returns the groups on its left and right.
 pub fn Group.cut(take self, way: Way) -> (Group, Group) {
   proved require @waiting.is_empty() and every bid in @bids { bid.claimant.way == way }
   spec left = result.0
@@ -225,134 +221,32 @@ pub fn Group.cut(take self, way: Way) -> (Group, Group) {
   }
 
   spec uncut = self
-  sides = Sides.of(@size)
-  var bids = sorted_by_mark(take @bids)
-  middle = if way is :widened(length) {
-    cut_for_length(@part, sides, bids, length)
-  } else {
-    position_of_cut(@part, sides, bids, way.slots())
-  }
-
-  spec sorted = bids
-  right_bids = bids.split_off(sides.left)
-
-  left_part = Span.of(@part.start, middle) else never
-  right_part = Span.of(middle, @part.end) else never
-  prove every bid in bids { bid.can_go_to(:left, left_part) }
-  prove every bid in right_bids { bid.can_go_to(:right, right_part) }
-  groups = (Group.on_side(:left, left_part, bids), Group.on_side(:right, right_part, right_bids))
-  proof cut_keeps_members(uncut, sorted, groups.0, groups.1)
-  proof cut_favors_valuers(uncut, way.slots(), sorted, groups.0, groups.1)
+  parting = Parting.new(@part, take @bids)
+  spec parted = parting
+  cut = position_of_cut(parting, way)
+  left_part = Span.of(@part.start, cut) else never
+  right_part = Span.of(cut, @part.end) else never
+  (left_bids, right_bids) = parting.into_bids()
+  groups =
+    (Group.on_side(:left, left_part, left_bids), Group.on_side(:right, right_part, right_bids))
+  proof cut_keeps_members(uncut, parted, groups.0, groups.1)
+  proof cut_favors_valuers(uncut, way, parted, groups.0, groups.1)
   groups
 }
 
-// Without slots, it's the middle mark. Those who go left have marks at or before that, and the rest
-// have marks at or after it, so nobody's side is too small. With slots, a side where everyone
-// values the whole at nothing gives way to one where someone doesn't.
-fn position_of_cut(part: Span, sides: Sides, bids: [Bid], slots: Slots?) -> Fraction {
-  proved require bids.size >= 2 and sides == Sides.of(bids.size) and is_by_mark(bids)
-  proved require every bid in bids {
-    bid.claimant.part == part
-      and bid.claimant.sharers == bids.size
-      and bid.claimant.way.slots() == slots
+fn position_of_cut(parting: Parting, way: Way) -> Fraction {
+  proved require parting.has_way(way)
+  claim parting.allows(result)
+  claim if way is :at_marks { result == parting.last_left_mark() }
+  claim if way is :in_slots(slots) {
+    slots.can_cut_at(parting.part, result, parting.sides) and gives_way(parting, slots, result)
   }
 
-  claim part.surrounds(result)
-  claim match slots {
-    none => result == bids[sides.left - 1].mark.position
-    some(given) => given.can_cut_at(part, result, sides)
-      and (every bid in bids[..sides.left] {
-        not bid.claimant.is_valuer()
-          or suits_left(given, part, result, sides, bid.mark.position, bid.claimant.lacks_shares())
-      })
-      and every bid in bids[sides.left..] {
-        not bid.claimant.is_valuer() or suits_right(given, part, result, sides, bid.mark.position)
-      }
+  match way {
+    :at_marks => parting.last_left_mark()
+    :widened(length) => widened_cut(parting, length)
+    :in_slots(slots) => cut_in_slots(parting, slots)
   }
-
-  claim gives_way(slots, part, bids, result)
-
-  last_left_mark = bids[sides.left - 1].mark.position
-  given = slots else return last_left_mark
-  (is_left_wanted, is_right_wanted) =
-    (has_valuer(bids[..sides.left]), has_valuer(bids[sides.left..]))
-  if is_left_wanted != is_right_wanted {
-    return tight_cut(given, part, if is_left_wanted { :right } else { :left }, sides)
-  }
-
-  parting = Parting {
-    last_left_mark,
-    first_right_mark: bids[sides.left].mark.position,
-    is_anyone_short: is_anyone_short(bids),
-  }
-
-  cut = cut_in_slots(given, part, sides, parting)
-  prove every bid in bids[..sides.left] { bid.mark.position.at_most(parting.last_left_mark) }
-  prove every bid in bids[sides.left..] { parting.first_right_mark.at_most(bid.mark.position) }
-  cut
-}
-
-// Moves the cut on from the middle mark, as far as the wanted length calls for and everyone who
-// goes right can spare. Those who go left only gain by that.
-fn cut_for_length(part: Span, sides: Sides, bids: [Bid], length: Fraction) -> Fraction {
-  proved require bids.size >= 2 and sides == Sides.of(bids.size) and is_by_mark(bids)
-  proved require every bid in bids {
-    bid.claimant.part == part
-      and bid.claimant.sharers == bids.size
-      and bid.claimant.way.slots() is none
-  }
-
-  spec mark = bids[sides.left - 1].mark.position
-  spec lengths = Wanted { length, sides }
-  claim part.surrounds(result) and mark.at_most(result)
-  claim every bid in bids[sides.left..] { bid.can_start_at(result) }
-  claim result.at_most(mark) or lengths.allows(part, result)
-  claim if length.value().at_most(zero()) { result == mark }
-
-  // It only stops early if there's no later cut that everyone who goes right can spare.
-  claim lengths.stops_at(part, result) or every later: Fraction {
-    if bids[sides.left..].all(bid => bid.can_start_at(later)) { later.at_most(result) }
-  }
-
-  wanted = Wanted { length, sides }
-  var cut = widened_cut(part, bids[sides.left - 1].mark.position, wanted)
-  spec furthest = cut
-  for index, bid in bids[sides.left..] {
-    invariant mark.at_most(cut) and (cut == furthest or not furthest.at_most(cut))
-    invariant every other: Fraction {
-      other.at_most(cut)
-        == (other.at_most(furthest)
-          and every seen in bids[sides.left..][..index] { seen.can_start_at(other) })
-    }
-
-    latest = bid.latest_start()
-    if latest.position.is_less(cut) { cut = latest.position }
-  }
-
-  proof widening.allows_less(wanted, part, cut, furthest)
-  cut
-}
-
-// This and `has_valuer` are loops, since `any` only helps a proof if its test is proved to return.
-fn is_anyone_short(bids: [Bid]) -> Bool {
-  claim result == any bid in bids { bid.claimant.lacks_shares() }
-
-  for bid in bids {
-    if bid.claimant.is_short() { return true }
-  }
-
-  false
-}
-
-fn has_valuer(bids: [Bid]) -> Bool {
-  claim result == any bid in bids { bid.claimant.is_valuer() }
-  claim result == (valuers_in(bids) > 0)
-
-  for bid in bids {
-    if not bid.claimant.share.whole.is_zero() { return true }
-  }
-
-  false
 }
 
 spec fn Group.is_made_from(self, bids: [Bid]) -> Bool {

@@ -3,22 +3,6 @@
 
 part of group
 
-// If only one side of the cut has valuers, the other has just a slot for each of its claimants.
-spec fn gives_way(slots: Slots?, part: Span, bids: [Bid], cut: Fraction) -> Bool {
-  opaque
-
-  given = slots else return true
-  left = bids.size - bids.size / 2
-  (on_left, on_right) = (valuers_in(bids[..left]), valuers_in(bids[left..]))
-  if (on_left == 0) == (on_right == 0) { return true }
-  given.index_of(cut)
-    == if on_left == 0 {
-      given.index_of(part.start) + left
-    } else {
-      given.index_of(part.end) - (bids.size - left)
-    }
-}
-
 spec fn Group.has_valuers_of(self, bids: [Bid]) -> Bool {
   opaque
 
@@ -81,46 +65,41 @@ proof fn counts_agree<A: Exact, B: Exact>(
   counts_agree(these[..these.size - 1], those[..those.size - 1], is_this, is_that)
 }
 
-proof fn cut_keeps_members(group: Group, bids: [Bid], left: Group, right: Group) {
-  require group.waiting.is_empty(), is_permutation(bids, group.bids), left.size <= bids.size
-  require left.is_made_from(bids[..left.size]), right.is_made_from(bids[left.size..])
+proof fn cut_keeps_members(group: Group, parting: Parting, left: Group, right: Group) {
+  require group.waiting.is_empty(), is_permutation(parting.left + parting.right, group.bids)
+  require left.is_made_from(parting.left), right.is_made_from(parting.right)
   claim every id: Int { left.count_of(id) + right.count_of(id) == group.count_of(id) }
   claim every hearing: Hearing {
     if group.is_in(hearing) { left.is_in(hearing) and right.is_in(hearing) }
   }
 }
 
-// `bids` are the group's, in order of their marks.
-proof fn cut_favors_valuers(group: Group, slots: Slots?, bids: [Bid], left: Group, right: Group) {
-  spec (part, cut) = (group.part, left.part.end)
+proof fn cut_favors_valuers(group: Group, way: Way, parting: Parting, left: Group, right: Group) {
+  spec (part, cut, bids) = (group.part, left.part.end, parting.left + parting.right)
 
-  require group.waiting.is_empty(), is_permutation(bids, group.bids), is_by_mark(bids)
-  require every bid in bids { bid.claimant.way.slots() == slots }
-  require group.size >= 2,
-    left.size == Sides.of(group.size).left,
-    left.size + right.size == bids.size
+  require group.waiting.is_empty(), is_permutation(bids, group.bids)
+  require parting.part == part, parting.has_way(way)
+  require left.size == parting.sides.left, right.size == parting.sides.right
   require left.part.start == part.start, right.part.start == cut, right.part.end == part.end
-  require left.has_valuers_of(bids[..left.size]), right.has_valuers_of(bids[left.size..])
-  require gives_way(slots, part, bids, cut)
-  require if slots is some(given) { given.can_cut_at(part, cut, Sides.of(group.size)) }
+  require left.has_valuers_of(parting.left), right.has_valuers_of(parting.right)
+  require if way is :in_slots(slots) {
+    slots.can_cut_at(part, cut, parting.sides) and gives_way(parting, slots, cut)
+  }
 
-  claim group.is_cut_for_valuers(slots, left, right)
+  claim group.is_cut_for_valuers(way.slots(), left, right)
 
   prove valuers_in(bids) == group.valuers()
-  prove valuers_in(bids[..left.size]) + valuers_in(bids[left.size..]) == valuers_in(bids)
-  given = slots else return
+  prove valuers_in(parting.left) + valuers_in(parting.right) == valuers_in(bids)
+  :in_slots(slots) = way else return
   prove if group.wastes_no_slot(slots) {
     left.wastes_no_slot(slots) and right.wastes_no_slot(slots)
   }
 
   if group.valuers() > 1 or not group.is_content() { return }
-  prove every bid in bids {
-    bid.claimant.is_content() and bid.claimant.part == part and bid.claimant.sharers == bids.size
-  }
-
-  lone_valuer_keeps_their_mark(given, part, bids, cut)
-  all_are_content(bids[..left.size], part, left.part)
-  all_are_content(bids[left.size..], part, right.part)
+  prove every bid in bids { bid.claimant.is_content() }
+  lone_valuer_keeps_their_mark(parting, slots, cut)
+  all_are_content(parting.left, part, left.part)
+  all_are_content(parting.right, part, right.part)
 }
 
 proof fn all_are_content(bids: [Bid], part: Span, side: Span) {
@@ -148,30 +127,21 @@ spec fn valuers_mark_from(bids: [Bid], cut: Fraction) -> Bool {
 
 // Someone who values nothing is on the other side, and their mark is between the valuer's and the
 // cut.
-proof fn lone_valuer_keeps_their_mark(slots: Slots, part: Span, bids: [Bid], cut: Fraction) {
-  spec left = bids.size - bids.size / 2
+proof fn lone_valuer_keeps_their_mark(parting: Parting, slots: Slots, cut: Fraction) {
+  spec (left, right) = (parting.left, parting.right)
 
-  require bids.size >= 2, is_by_mark(bids)
-  require valuers_in(bids[..left]) + valuers_in(bids[left..]) <= 1
-  require every bid in bids {
-    bid.claimant.part == part
-      and bid.claimant.sharers == bids.size
-      and bid.claimant.way.slots() == slots
-  }
+  require valuers_in(left) + valuers_in(right) <= 1, parting.has_way(:in_slots(slots))
+  require gives_way(parting, slots, cut), slots.can_cut_at(parting.part, cut, parting.sides)
 
-  require gives_way(slots, part, bids, cut), slots.can_cut_at(part, cut, bids[0].sides())
+  claim valuers_mark_by(left, cut) and valuers_mark_from(right, cut)
 
-  claim valuers_mark_by(bids[..left], cut) and valuers_mark_from(bids[left..], cut)
-
-  (before, after) = (bids[..left], bids[left..])
-  without_valuers_any_cut_will_do(before, cut)
-  without_valuers_any_cut_will_do(after, cut)
-  if valuers_in(before) > 0 {
-    tight_cut_is_beyond_mark(slots, after[0], cut)
-    marks_are_on_their_sides(bids, left, cut)
-  } else if valuers_in(after) > 0 {
-    tight_cut_is_beyond_mark(slots, before[left - 1], cut)
-    marks_are_on_their_sides(bids, left, cut)
+  without_valuers_any_cut_will_do(left, cut)
+  without_valuers_any_cut_will_do(right, cut)
+  marks_are_on_their_sides(parting, cut)
+  if valuers_in(left) > 0 {
+    tight_cut_is_beyond_mark(slots, right[0], cut)
+  } else if valuers_in(right) > 0 {
+    tight_cut_is_beyond_mark(slots, left[left.size - 1], cut)
   }
 }
 
@@ -194,8 +164,7 @@ proof fn tight_cut_is_beyond_mark(slots: Slots, bid: Bid, cut: Fraction) {
   claim if index == slots.index_of(part.end) - bid.sides().right { bid.mark.position.at_most(cut) }
 }
 
-proof fn marks_are_on_their_sides(bids: [Bid], left: Int, cut: Fraction) {
-  require 0 < left < bids.size, is_by_mark(bids)
-  claim if bids[left].mark.position.at_most(cut) { valuers_mark_by(bids[..left], cut) }
-  claim if cut.at_most(bids[left - 1].mark.position) { valuers_mark_from(bids[left..], cut) }
+proof fn marks_are_on_their_sides(parting: Parting, cut: Fraction) {
+  claim if parting.first_right_mark().at_most(cut) { valuers_mark_by(parting.left, cut) }
+  claim if cut.at_most(parting.last_left_mark()) { valuers_mark_from(parting.right, cut) }
 }

@@ -1,131 +1,104 @@
-// Where a part is cut when it has to be cut at a boundary.
+// The rule for where a part is cut in slots.
 
 import big { Integer }
 import ../numbers/fraction { Fraction }
 import ../numbers/ratios
 import ../numbers/span { Span }
+import ./assurance { suits_left, suits_right }
+import ./boundaries { cut_with_room, slot_at, tight_cut }
+import ./claimant { Bid }
+import ./parting { Parting }
 import ./shares { Side, Sides }
-import ./slots { Slots, boundary_has_its_index, index_is_last_by }
+import ./slots { Slots }
 
-// What a part's marks decide.
-internal data Parting {
-  last_left_mark: Fraction,
-  first_right_mark: Fraction,
-  is_anyone_short: Bool,
+// If only one side has valuers, it gets every slot that the other can spare. Otherwise the marks
+// decide.
+internal fn cut_in_slots(parting: Parting, slots: Slots) -> Fraction {
+  proved require parting.has_way(:in_slots(slots))
+  claim parting.allows(result) and slots.can_cut_at(parting.part, result, parting.sides)
+  claim gives_way(parting, slots, result)
+
+  match only_side_without_valuers(parting) {
+    some(side) => tight_cut(slots, parting.part, parting.sides, side)
+    none => cut_by_marks(slots, parting.part, parting.sides, MiddleMarks.of(parting))
+  }
 }
 
-internal spec fn Parting.is_in(self, part: Span) -> Bool {
-  part.start.at_most(@last_left_mark)
-    and @last_left_mark.at_most(@first_right_mark)
-    and not part.end.at_most(@first_right_mark)
+internal spec fn valuers_in(bids: [Bid]) -> Int { bids.count(bid => bid.claimant.is_valuer()) }
+
+// If only one side of the cut has valuers, the other has just a slot for each of its claimants.
+internal spec fn gives_way(parting: Parting, slots: Slots, cut: Fraction) -> Bool {
+  opaque
+
+  (on_left, on_right) = (valuers_in(parting.left), valuers_in(parting.right))
+  if (on_left == 0) == (on_right == 0) { return true }
+  slots.index_of(cut)
+    == if on_left == 0 {
+      slots.index_of(parting.part.start) + parting.sides.left
+    } else {
+      slots.index_of(parting.part.end) - parting.sides.right
+    }
 }
 
-// The cut is fair to someone who goes left with this mark. Either they keep all that they marked,
-// or they weren't short and lose less than a slot, or the right side is as small as it can be.
-internal spec fn suits_left(
-  slots: Slots,
-  part: Span,
-  cut: Fraction,
-  sides: Sides,
-  mark: Fraction,
-  is_short: Bool,
-) -> Bool {
-  index = slots.index_of(cut)
-  mark.at_most(cut)
-    or (not is_short and mark.value().at_most(slots.at(index + 1)))
-    or index == slots.index_of(part.end) - sides.right
+fn only_side_without_valuers(parting: Parting) -> Side? {
+  match (has_valuer(parting.left), has_valuer(parting.right)) {
+    (false, true) => :left
+    (true, false) => :right
+    else => none
+  }
 }
 
-// The cut is fair to someone who goes right with this mark. Either they lose at most a slot of what
-// they marked, or the left side is as small as it can be.
-internal spec fn suits_right(
-  slots: Slots,
-  part: Span,
-  cut: Fraction,
-  sides: Sides,
-  mark: Fraction,
-) -> Bool {
-  index = slots.index_of(cut)
-  slots.at(index - 1).at_most(mark.value()) or index == slots.index_of(part.start) + sides.left
+// The two marks that the cut goes by, and whether anyone in the part lacks their shares.
+data MiddleMarks { last_left: Fraction, first_right: Fraction, is_anyone_short: Bool }
+
+fn MiddleMarks.of(parting: Parting) -> MiddleMarks {
+  MiddleMarks {
+    last_left: parting.last_left_mark(),
+    first_right: parting.first_right_mark(),
+    is_anyone_short: is_anyone_short(parting.left) or is_anyone_short(parting.right),
+  }
+}
+
+spec fn MiddleMarks.are_in(self, part: Span) -> Bool {
+  part.start.at_most(@last_left)
+    and @last_left.at_most(@first_right)
+    and not part.end.at_most(@first_right)
 }
 
 // The boundary that the marks call for, moved just far enough to leave a slot for each claimant.
-internal fn cut_in_slots(slots: Slots, part: Span, sides: Sides, parting: Parting) -> Fraction {
-  proved require slots.has_room(part, sides.sharers()) and parting.is_in(part)
+fn cut_by_marks(slots: Slots, part: Span, sides: Sides, marks: MiddleMarks) -> Fraction {
+  proved require slots.has_room(part, sides.sharers()) and marks.are_in(part)
   claim slots.can_cut_at(part, result, sides)
-  claim suits_left(slots, part, result, sides, parting.last_left_mark, parting.is_anyone_short)
-  claim suits_right(slots, part, result, sides, parting.first_right_mark)
+  claim suits_left(slots, part, result, sides, marks.last_left, marks.is_anyone_short)
+  claim suits_right(slots, part, result, sides, marks.first_right)
 
-  earliest = slots.index_at(part.start).add_int(sides.left)
-  latest = slots.index_at(part.end).sub_int(sides.right)
-  wanted = boundary_by_marks(slots, parting)
-  index = if wanted.compare(earliest) < 0 {
-    earliest
-  } else if wanted.compare(latest) > 0 {
-    latest
-  } else {
-    wanted
-  }
-
-  cut = slots.boundary(index)
-  proof boundary_has_its_index(slots, index.value(), cut)
-  cut
-}
-
-// The boundary nearest to `position`, or the later of two, moved just far enough to leave a slot
-// for each claimant. That's where the cut would be if everyone marked that position.
-internal fn cut_near(slots: Slots, part: Span, position: Fraction, sides: Sides) -> Fraction {
-  proved require slots.has_room(part, sides.sharers()) and part.surrounds(position)
-  claim slots.can_cut_at(part, result, sides)
-
-  parting = Parting { last_left_mark: position, first_right_mark: position, is_anyone_short: false }
-
-  cut_in_slots(slots, part, sides, parting)
-}
-
-// The boundary that gives one side just a slot for each of its claimants.
-internal fn tight_cut(slots: Slots, part: Span, tight: Side, sides: Sides) -> Fraction {
-  proved require slots.has_room(part, sides.sharers())
-  claim slots.can_cut_at(part, result, sides)
-  claim slots.index_of(result) == match tight {
-    :left => slots.index_of(part.start) + sides.left
-    :right => slots.index_of(part.end) - sides.right
-  }
-
-  index = match tight {
-    :left => slots.index_at(part.start).add_int(sides.left)
-    :right => slots.index_at(part.end).sub_int(sides.right)
-  }
-
-  cut = slots.boundary(index)
-  proof boundary_has_its_index(slots, index.value(), cut)
-  cut
+  cut_with_room(slots, part, sides, boundary_by_marks(slots, marks))
 }
 
 // The number of the boundary that's nearest to halfway between the two marks, or the later of two.
-fn boundary_by_marks(slots: Slots, parting: Parting) -> Integer {
-  proved require parting.is_in(slots.stretch)
+fn boundary_by_marks(slots: Slots, marks: MiddleMarks) -> Integer {
+  proved require marks.are_in(slots.stretch)
   spec chosen = result.value()
-  spec last_left = parting.last_left_mark.value()
+  spec last_left = marks.last_left.value()
   claim 0 <= chosen <= slots.size()
   claim last_left.at_most(slots.at(chosen))
-    or (not parting.is_anyone_short
+    or (not marks.is_anyone_short
       and chosen < slots.size()
       and last_left.at_most(slots.at(chosen + 1)))
-  claim chosen == 0 or slots.at(chosen - 1).at_most(parting.first_right_mark.value())
+  claim chosen == 0 or slots.at(chosen - 1).at_most(marks.first_right.value())
 
-  (earlier, later) = (parting.last_left_mark, parting.first_right_mark)
+  (earlier, later) = (marks.last_left, marks.first_right)
   halfway = shares.dividing_point(earlier, later, 2)
-  index = slots.index_at(halfway)
-  proof index_is_last_by(slots, halfway)
-  next = index.add_int(1)
-  (start, end) = (slots.boundary(index), slots.boundary(next))
+  slot = slot_at(slots, halfway)
 
   // Someone who's short has marked so that the right side has its shares, and the left side bears
   // their loss. So the left side mustn't lose any of this slot too.
-  if parting.is_anyone_short and start.is_less(earlier) and later.is_less(end) { return next }
-  proof halfway_is_nearer_the_end(start, end, earlier, halfway, later)
-  if halfway.sub(start).is_less(end.sub(halfway)) { index } else { next }
+  if marks.is_anyone_short and slot.start.is_less(earlier) and later.is_less(slot.end) {
+    return slot.end_index()
+  }
+
+  proof halfway_is_nearer_the_end(slot.start, slot.end, earlier, halfway, later)
+  slot.index_nearer(halfway)
 }
 
 // If a slot has the earlier mark inside it and the later beyond it, its start isn't the nearer end.
@@ -144,4 +117,26 @@ proof fn halfway_is_nearer_the_end(
   if not (start.at_most(earlier) and end.at_most(later)) { return }
   shares.right_has_the_rest(halfway, earlier, later, 1, 2)
   ratios.difference_grows(earlier.value(), halfway.value(), start.value(), halfway.value())
+}
+
+// This and `has_valuer` are loops, since `any` only helps a proof if its test is proved to return.
+fn is_anyone_short(bids: [Bid]) -> Bool {
+  claim result == any bid in bids { bid.claimant.lacks_shares() }
+
+  for bid in bids {
+    if bid.claimant.is_short() { return true }
+  }
+
+  false
+}
+
+fn has_valuer(bids: [Bid]) -> Bool {
+  claim result == any bid in bids { bid.claimant.is_valuer() }
+  claim result == (valuers_in(bids) > 0)
+
+  for bid in bids {
+    if not bid.claimant.share.whole.is_zero() { return true }
+  }
+
+  false
 }

@@ -2,17 +2,17 @@ import ../tests/helpers { between, number }
 
 // Cuts 10 to 80, in slots of 10, with two claimants going left and three going right.
 fn cut(last_left: Int, first_right: Int, is_anyone_short: Bool = false) -> Fraction {
-  parting = Parting {
-    last_left_mark: number(last_left),
-    first_right_mark: number(first_right),
+  marks = MiddleMarks {
+    last_left: number(last_left),
+    first_right: number(first_right),
     is_anyone_short,
   }
 
-  cut_in_slots(
+  cut_by_marks(
     Slots.of_length(between(0, 100), number(10)),
     between(10, 80),
     Sides { left: 2, right: 3 },
-    parting,
+    marks,
   )
 }
 

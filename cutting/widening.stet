@@ -1,20 +1,58 @@
-// Where a wanted length would have a part cut. This goes by lengths alone, so the cut that's really
-// made may have to stop sooner, for the sake of someone's share.
+// The rule for where a part is cut when a length is wanted.
 
 import ../numbers/fraction { Fraction }
 import ../numbers/ratios { Ratio, ratio, zero }
 import ../numbers/span { Span }
+import ./parting { Parting }
 import ./shares { Sides, rise }
 
+// Moves the cut on from the last mark that goes left, as far as the wanted length calls for and
+// everyone who goes right can spare. Those who go left only gain by that.
+internal fn widened_cut(parting: Parting, length: Fraction) -> Fraction {
+  proved require parting.has_way(:widened(length))
+
+  spec part = parting.part
+  spec mark = parting.last_left_mark()
+  spec lengths = Wanted { length, sides: parting.sides }
+  claim parting.allows(result) and mark.at_most(result)
+  claim result.at_most(mark) or lengths.allows(part, result)
+  claim if length.value().at_most(zero()) { result == mark }
+
+  // It only stops early if there's no later cut that everyone who goes right can spare.
+  claim lengths.stops_at(part, result) or every later: Fraction {
+    if parting.right.all(bid => bid.can_start_at(later)) { later.at_most(result) }
+  }
+
+  wanted = Wanted { length, sides: parting.sides }
+  var cut = cut_by_lengths(parting.part, parting.last_left_mark(), wanted)
+  spec furthest = cut
+  for index, bid in parting.right {
+    invariant mark.at_most(cut) and (cut == furthest or not furthest.at_most(cut))
+    invariant every other: Fraction {
+      other.at_most(cut)
+        == (other.at_most(furthest)
+          and every seen in parting.right[..index] { seen.can_start_at(other) })
+    }
+
+    latest = bid.latest_start()
+    prove mark.at_most(parting.first_right_mark())
+    prove mark.at_most(bid.mark.position)
+    if latest.position.is_less(cut) { cut = latest.position }
+  }
+
+  proof allows_less(wanted, part, cut, furthest)
+  cut
+}
+
 // `length` is wanted for each claimant on either side.
-internal data Wanted { length: Fraction, sides: Sides }
+data Wanted { length: Fraction, sides: Sides }
 
 spec fn Wanted.length_for(self, claimants: Int) -> Ratio {
   @length.value().times(ratio(claimants, 1))
 }
 
 // A cut may move this far: the left side has at most its length, and the right at least its own.
-internal spec fn Wanted.allows(self, part: Span, cut: Fraction) -> Bool {
+spec fn Wanted.allows(self, part: Span, cut: Fraction) -> Bool {
   opaque
 
   rise(part.start, cut).at_most(@length_for(@sides.left))
@@ -22,7 +60,7 @@ internal spec fn Wanted.allows(self, part: Span, cut: Fraction) -> Bool {
 }
 
 // A cut moves no further: the left side has its length, or the right has no more than its own.
-internal spec fn Wanted.stops_at(self, part: Span, cut: Fraction) -> Bool {
+spec fn Wanted.stops_at(self, part: Span, cut: Fraction) -> Bool {
   opaque
 
   @length_for(@sides.left).at_most(rise(part.start, cut))
@@ -31,7 +69,7 @@ internal spec fn Wanted.stops_at(self, part: Span, cut: Fraction) -> Bool {
 
 // Moves a cut later from `mark`, until the left side has its length, or the right is down to its
 // own.
-internal fn widened_cut(part: Span, mark: Fraction, wanted: Wanted) -> Fraction {
+fn cut_by_lengths(part: Span, mark: Fraction, wanted: Wanted) -> Fraction {
   proved require part.surrounds(mark)
   claim mark.at_most(result) and part.surrounds(result) and wanted.stops_at(part, result)
   claim result.at_most(mark) or wanted.allows(part, result)
@@ -51,7 +89,7 @@ internal fn widened_cut(part: Span, mark: Fraction, wanted: Wanted) -> Fraction 
   cut
 }
 
-internal proof fn allows_less(wanted: Wanted, part: Span, cut: Fraction, later: Fraction) {
+proof fn allows_less(wanted: Wanted, part: Span, cut: Fraction, later: Fraction) {
   require cut.at_most(later)
   claim if wanted.allows(part, later) { wanted.allows(part, cut) }
 

@@ -2,7 +2,10 @@ import ../tests/helpers { between, number }
 
 // Cuts 10 to 110, with three claimants going left and two going right.
 fn cut(mark: Int, length: Int) -> Fraction {
-  widened_cut(between(10, 110), number(mark), Wanted { length: number(length), sides: Sides.of(5) })
+  cut_by_lengths(between(10, 110), number(mark), Wanted {
+    length: number(length),
+    sides: Sides.of(5),
+  })
 }
 
 test "the cut moves just far enough to give the left side its length" {
