@@ -5,11 +5,10 @@ import ./cutting/hearing {
   Hearing, goes_on_backing, silence_is_true_to_no_record, stays_true_to_record, turn_of,
 }
 import ./cutting/opening { Opening }
-import ./cutting/piece {
-  Piece, have_one_each, no_valuer_is_short, others_have_one_slot, run_between, valuers_among,
-}
+import ./cutting/piece { Piece, have_one_each, run_between }
 import ./cutting/shares { Count }
 import ./cutting/slots { SlotError, Slots, are_usable }
+import ./cutting/valuers { no_valuer_is_short, non_valuers_have_one_slot, valuers_among }
 import ./cutting/way { Way }
 import ./numbers/fraction { Fraction }
 import ./numbers/span { Span }
@@ -65,7 +64,7 @@ pub type Outcome {
   }
   // With slots, if anyone values the stretch, whoever values it at nothing has exactly one slot.
   claim if @slots is some(given) and valuers_among(@pieces) > 0 {
-    others_have_one_slot(@pieces, given)
+    non_valuers_have_one_slot(@pieces, given)
   }
   // If only one claimant values the stretch, they aren't short.
   claim if valuers_among(@pieces) == 1 { no_valuer_is_short(@pieces) }

@@ -7,7 +7,7 @@ part of claimant
 pub type Bid { pub readonly claimant: Claimant, pub readonly mark: Point }
   claim @claimant.sharers >= 2 and @claimant.has_valued_part()
   claim @claimant.is_own_mark(@mark) and @claimant.testimony.points.has(@mark)
-  claim @claimant.gives_way_at(@mark)
+  claim non_valuer_marks_a_cut(@claimant, @mark.position)
   // Unless they're short, each side of their mark holds a share for everyone who goes to that side.
   claim @claimant.lacks_shares()
     or @claimant.share.fits_between(@claimant.low.total, @mark.total, @claimant.sides().left)
@@ -120,19 +120,12 @@ pub spec fn Bid.can_go_to(self, side: Side, span: Span) -> Bool {
   }
 }
 
-// They're content with their part, and if they value it, `side` reaches their mark.
-pub spec fn Bid.is_content_with(self, side: Span) -> Bool {
-  opaque
-
-  not @claimant.is_valuer() or (@claimant.has_shares() and side.has(@mark.position))
-}
-
 // Moves them to one side of the cut, where their part is `span`.
 pub fn Bid.go(take self, side: Side, span: Span) -> Claimant {
   proved require @can_go_to(side, span)
   claim result.is_same_as(old @claimant)
   claim result.part == span and result.sharers == (old self).sides().on(side)
-  claim if (old self).is_content_with(span) { result.is_content() }
+  claim if is_content_with(old self, span) { is_content(result) }
 
   proof if side == :left {
     left_side_is_assured(self, span)

@@ -18,6 +18,7 @@ import ./hearing { Hearing, Turn }
 import ./piece { Piece }
 import ./shares { Count, Share, Side, Sides, dividing_point }
 import ./slots { are_usable, is_roomy }
+import ./valuers { is_content, is_content_with, non_valuer_marks_a_cut }
 import ./way { Way }
 
 // `part` is the span that they share with others, and `sharers` counts them too. `low` and `high`
@@ -123,7 +124,7 @@ pub spec fn Claimant.is_in_place_of(self, other: Claimant) -> Bool {
   @account() == other.account() and @part == other.part and @sharers == other.sharers
 }
 
-// They value the whole stretch at more than nothing.
+// They value the whole stretch at more than nothing (valuers.stet).
 pub spec fn Claimant.is_valuer(self) -> Bool { @share.whole.value() != zero() }
 
 pub fn Claimant.sides(self) -> Sides {
@@ -160,13 +161,6 @@ pub spec fn Claimant.lacks_shares(self) -> Bool {
 // Their answers show that the part holds its shares, even if they haven't valued it yet.
 pub spec fn Claimant.has_shares(self) -> Bool {
   not @lacks_shares() and @part.start.at_most(@low.position) and @high.position.at_most(@part.end)
-}
-
-// They have their shares, or have nothing to lose.
-pub spec fn Claimant.is_content(self) -> Bool {
-  opaque
-
-  not @is_valuer() or @has_shares()
 }
 
 // Nobody is short without slots, so then there's nothing to work out.
@@ -353,15 +347,9 @@ pub spec fn Claimant.said_after(self, mark: Point) -> [Statement] {
 }
 
 pub spec fn Claimant.can_mark(self, mark: Point) -> Bool {
-  @testimony.can_add(mark, @said_after(mark)) and @is_own_mark(mark) and @gives_way_at(mark)
-}
-
-// With slots, someone who values nothing marks where a cut could be.
-pub spec fn Claimant.gives_way_at(self, mark: Point) -> Bool {
-  opaque
-
-  slots = @way.slots() else return true
-  @is_valuer() or @sharers == 1 or slots.can_cut_at(@part, mark.position, @sides())
+  @testimony.can_add(mark, @said_after(mark))
+    and @is_own_mark(mark)
+    and non_valuer_marks_a_cut(self, mark.position)
 }
 
 spec fn Claimant.is_own_mark(self, mark: Point) -> Bool {

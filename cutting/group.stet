@@ -10,9 +10,12 @@ import ../values/valuation { are_consistent }
 import ./claimant { Bid, Claimant }
 import ./hearing { Hearing, Turn }
 import ./parting { Parting }
-import ./rounding { cut_in_slots, gives_way, valuers_in }
+import ./rounding { cut_in_slots }
 import ./shares { Count, Side }
-import ./slots { Slots }
+import ./valuers {
+  all_are_content, cut_suits_valuers, is_content, is_content_with, side_without_valuers_is_tight,
+  stay_content, valuers_in, valuers_in_group,
+}
 import ./way { Way }
 import ./widening { widened_cut }
 
@@ -37,34 +40,10 @@ pub spec fn Group.is_in(self, hearing: Hearing) -> Bool {
     and every bid in @bids { bid.claimant.is_in(hearing) }
 }
 
-// How many members value the whole stretch at more than nothing.
-pub spec fn Group.valuers(self) -> Int {
-  opaque
-
-  claim result >= 0
-
-  @waiting.count(member => member.is_valuer()) + valuers_in(@bids)
-}
-
-pub spec fn Group.is_content(self) -> Bool {
-  opaque
-
-  (every member in @waiting { member.is_content() })
-    and every bid in @bids { bid.claimant.is_content() }
-}
-
-// With slots, either someone here values the stretch, or there's just one slot for each member.
-pub spec fn Group.wastes_no_slot(self, slots: Slots?) -> Bool {
-  opaque
-
-  given = slots else return true
-  @valuers() > 0 or given.index_of(@part.end) - given.index_of(@part.start) == @size
-}
-
 pub spec fn Group.has_members_of(self, other: Group) -> Bool {
   @part == other.part
     and @size == other.size
-    and @valuers() == other.valuers()
+    and valuers_in_group(self) == valuers_in_group(other)
     and every id: Int { @count_of(id) == other.count_of(id) }
 }
 
@@ -117,8 +96,8 @@ pub fn Group.new(part: Span, take members: List<Claimant>) -> Group {
   proved require members.size > 0
   proved require every member in members { member.part == part and member.sharers == members.size }
   claim result.part == part and result.size == (old members).size
-  claim result.valuers() == (old members).count(member => member.is_valuer())
-  claim if (old members).all(member => member.is_content()) { result.is_content() }
+  claim valuers_in_group(result) == (old members).count(member => member.is_valuer())
+  claim if (old members).all(member => is_content(member)) { all_are_content(result) }
   claim result.steps_left() <= 5 * result.size * result.size
   claim every id: Int {
     result.count_of(id) == (old members).count(member => member.id == id)
@@ -145,7 +124,7 @@ pub spec fn Group.turn(self, answer: Fraction) -> Turn {
 pub fn Group.answer(edit self, answer: Fraction) fails Refusal {
   proved require @next() is some(member) and member.has_question()
   claim @has_members_of(old self)
-  claim if (old self).is_content() { @is_content() }
+  claim if all_are_content(old self) { all_are_content(self) }
   claim if fails { identical(self, old self) } else { @steps_left() < (old self).steps_left() }
 
   // The answer is judged by all that this claimant has said, and is then added to that.
@@ -172,7 +151,7 @@ pub fn Group.place_mark(edit self, mark: Point) {
   proved require @size >= 2
   proved require @next() is some(member) and member.has_valued_part() and member.can_mark(mark)
   claim @has_members_of(old self) and @steps_left() < (old self).steps_left()
-  claim if (old self).is_content() { @is_content() }
+  claim if all_are_content(old self) { all_are_content(self) }
   claim @waiting == (old @waiting)[..old @waiting.size - 1]
   claim @bids.last() is some(bid)
     and (old self).next() is some(member)
@@ -184,19 +163,6 @@ pub fn Group.place_mark(edit self, mark: Point) {
   @bids.push(Bid.new(member, mark))
 }
 
-// The two sides have all of its valuers and waste no more than it did, and a valuer who had no
-// rival in it is still content.
-pub spec fn Group.is_cut_for_valuers(self, slots: Slots?, left: Group, right: Group) -> Bool {
-  opaque
-
-  left.valuers() + right.valuers() == @valuers()
-    and (not @wastes_no_slot(slots) or (left.wastes_no_slot(slots) and right.wastes_no_slot(slots)))
-    and (slots is none
-      or @valuers() > 1
-      or not @is_content()
-      or (left.is_content() and right.is_content()))
-}
-
 // Cuts the part, and returns the groups on its left and right.
 pub fn Group.cut(take self, way: Way) -> (Group, Group) {
   proved require @waiting.is_empty() and every bid in @bids { bid.claimant.way == way }
@@ -204,7 +170,7 @@ pub fn Group.cut(take self, way: Way) -> (Group, Group) {
   spec right = result.1
   claim left.part.start == old @part.start and left.part.end == right.part.start
   claim right.part.end == old @part.end and left.size + right.size == old @size
-  claim (old self).is_cut_for_valuers(way.slots(), left, right)
+  claim cut_suits_valuers(old self, way.slots(), left, right)
   claim every id: Int {
     left.count_of(id) + right.count_of(id) == (old self).count_of(id)
   }
@@ -230,7 +196,7 @@ pub fn Group.cut(take self, way: Way) -> (Group, Group) {
   groups =
     (Group.on_side(:left, left_part, left_bids), Group.on_side(:right, right_part, right_bids))
   proof cut_keeps_members(uncut, parted, groups.0, groups.1)
-  proof cut_favors_valuers(uncut, way, parted, groups.0, groups.1)
+  proof valuers.rule_suits_valuers(uncut, way, parted, groups.0, groups.1)
   groups
 }
 
@@ -239,7 +205,8 @@ fn position_of_cut(parting: Parting, way: Way) -> Fraction {
   claim parting.allows(result)
   claim if way is :at_marks { result == parting.last_left_mark() }
   claim if way is :in_slots(slots) {
-    slots.can_cut_at(parting.part, result, parting.sides) and gives_way(parting, slots, result)
+    slots.can_cut_at(parting.part, result, parting.sides)
+      and side_without_valuers_is_tight(parting, slots, result)
   }
 
   match way {
@@ -264,7 +231,7 @@ fn Group.on_side(side: Side, span: Span, take bids: List<Bid>) -> Group {
   }
 
   claim result.part == span and result.is_made_from(old bids)
-  claim result.has_valuers_of(old bids)
+  claim valuers_in_group(result) == valuers_in(old bids) and stay_content(old bids, result)
 
   var members = List<Claimant>()
   for index, bid in take bids {

@@ -1,4 +1,5 @@
 import ../tests/helpers { between, number }
+import ./slots { Slots }
 
 // Everyone values 0 to 10 at 60, and they answer with these marks in turn.
 fn cut_after(marks: [Int], way: Way = :at_marks) -> (Group, Group) {

@@ -4,17 +4,14 @@
 part halving_proofs
 
 import ../numbers/fraction { Fraction }
-import ../numbers/ratios { zero }
 import ../numbers/span { Span }
 import ../values/questions { Question, Refusal }
 import ./claimant { Claimant }
 import ./group { Group, others_are_unmoved }
 import ./hearing { Hearing, Turn, turn_of }
-import ./piece {
-  Piece, have_one_each, no_valuer_is_short, others_have_one_slot, run_between, valuers_among,
-}
+import ./piece { Piece, have_one_each, run_between }
 import ./shares { Count }
-import ./slots { Slots }
+import ./valuers { lone_valuer_is_content, no_slot_is_wasted, no_valuer_is_short, valuers_among }
 import ./way { Way }
 
 // `owners` has each piece's claimant. `groups` is a stack, with the leftmost last.
@@ -41,20 +38,8 @@ pub type Halving {
   claim @hearing.stretch == @stretch and @hearing.way == @way and @hearing.said.size == @claimants
   claim every piece in @pieces { @hearing.backs(piece) }
   claim are_owners(@owners, @pieces, @hearing)
-  claim valuers_come_first(@pieces, @groups, @way.slots())
-
-// With slots, if anyone values the stretch, those who don't have just a slot each. If only one
-// does, they have their shares.
-spec fn valuers_come_first(pieces: [Piece], groups: [Group], slots: Slots?) -> Bool {
-  opaque
-
-  given = slots else return true
-  valuers = valuers_among(pieces) + groups.sum(group => group.valuers())
-  waste_no_slot = others_have_one_slot(pieces, given)
-    and every group in groups { group.wastes_no_slot(slots) }
-  are_content = no_valuer_is_short(pieces) and every group in groups { group.is_content() }
-  (valuers == 0 or waste_no_slot) and (valuers != 1 or are_content)
-}
+  claim no_slot_is_wasted(@pieces, @groups, @way.slots())
+  claim lone_valuer_is_content(@pieces, @groups, @way.slots())
 
 spec fn are_owners(owners: [Claimant], pieces: [Piece], hearing: Hearing) -> Bool {
   owners.size == pieces.size
@@ -214,7 +199,7 @@ fn Halving.cut_group(edit self) {
 
   spec groups = @groups
   (left, right) = (@groups.pop() else never).cut(@way)
-  proof cut_keeps_valuers_first(@pieces, groups, @way.slots(), left, right)
+  proof valuers.cut_keeps_promises(@pieces, groups, @way.slots(), left, right)
   @groups.push(right)
   @groups.push(left)
 }
@@ -231,7 +216,7 @@ fn Halving.give_piece(edit self) {
   group = @groups.pop() else never
   owner = group.waiting[0]
   owned = owner.piece()
-  proof piece_keeps_valuers_first(@pieces, groups, @way.slots(), owned)
+  proof valuers.piece_keeps_promises(@pieces, groups, @way.slots(), owned)
   @pieces.push(owned)
   @owners.push(owner)
 }

@@ -51,37 +51,3 @@ proof fn last_takes_it_all<T: Exact>(items: [T], amount: fn(T) -> Int) {
   claim items.sum(amount) == 1 and amount(items[items.size - 1]) == 1
   claim every item in items[..items.size - 1] { amount(item) == 0 }
 }
-
-proof fn cut_keeps_valuers_first(
-  pieces: [Piece],
-  groups: [Group],
-  slots: Slots?,
-  left: Group,
-  right: Group,
-) {
-  require valuers_come_first(pieces, groups, slots)
-  require groups.last() is some(group) and group.is_cut_for_valuers(slots, left, right)
-  claim valuers_come_first(pieces, groups[..groups.size - 1] + [right] + [left], slots)
-
-  prove groups[..groups.size - 1].sum(group => group.valuers()) >= 0
-}
-
-// `owned` is the piece that the last group's only member gets.
-proof fn piece_keeps_valuers_first(pieces: [Piece], groups: [Group], slots: Slots?, owned: Piece) {
-  require valuers_come_first(pieces, groups, slots)
-  require groups.last() is some(group)
-    and group.size == 1
-    and group.next() is some(owner)
-    and owner.way.slots() == slots
-    and owned.span == owner.part
-    and owned.whole == owner.share.whole
-    and (owner.lacks_shares() or owned.shortfall.value() == zero())
-
-  claim valuers_come_first(pieces + [owned], groups[..groups.size - 1], slots)
-
-  given = slots else return
-  last = groups[groups.size - 1]
-  prove last.valuers() == if owned.is_of_valuer() { 1 } else { 0 }
-  prove not last.wastes_no_slot(slots) or owned.is_of_valuer() or given.is_one_slot(owned.span)
-  prove not last.is_content() or not owned.is_of_valuer() or owned.shortfall.value() == zero()
-}

@@ -48,23 +48,6 @@ pub spec fn Piece.is_within_a_slot(self, slots: Slots?, said: [Statement]) -> Bo
 // A valuer is a claimant who values the whole stretch at more than nothing.
 pub spec fn Piece.is_of_valuer(self) -> Bool { @whole.value() != zero() }
 
-pub spec fn valuers_among(pieces: [Piece]) -> Int { pieces.count(piece => piece.is_of_valuer()) }
-
-// Whoever isn't a valuer has exactly one slot.
-pub spec fn others_have_one_slot(pieces: [Piece], slots: Slots) -> Bool {
-  opaque
-
-  every piece in pieces { piece.is_of_valuer() or slots.is_one_slot(piece.span) }
-}
-
-pub spec fn no_valuer_is_short(pieces: [Piece]) -> Bool {
-  opaque
-
-  every piece in pieces {
-    not piece.is_of_valuer() or piece.shortfall.value() == zero()
-  }
-}
-
 // The pieces run from `start` to `end`, and each begins exactly where the one before it ends.
 pub spec fn run_between(pieces: [Piece], start: Fraction, end: Fraction) -> Bool {
   if pieces.is_empty() { return start == end }

@@ -10,34 +10,19 @@ import ./claimant { Bid }
 import ./parting { Parting }
 import ./shares { Side, Sides }
 import ./slots { Slots }
+import ./valuers { side_without_valuers_is_tight, valuers_in }
 
-// If only one side has valuers, it gets every slot that the other can spare. Otherwise the marks
-// decide.
+// If only one side has anyone who values the stretch, it gets every slot that the other can spare
+// (valuers.stet says why). Otherwise the marks decide.
 internal fn cut_in_slots(parting: Parting, slots: Slots) -> Fraction {
   proved require parting.has_way(:in_slots(slots))
   claim parting.allows(result) and slots.can_cut_at(parting.part, result, parting.sides)
-  claim gives_way(parting, slots, result)
+  claim side_without_valuers_is_tight(parting, slots, result)
 
   match only_side_without_valuers(parting) {
     some(side) => tight_cut(slots, parting.part, parting.sides, side)
     none => cut_by_marks(slots, parting.part, parting.sides, MiddleMarks.of(parting))
   }
-}
-
-internal spec fn valuers_in(bids: [Bid]) -> Int { bids.count(bid => bid.claimant.is_valuer()) }
-
-// If only one side of the cut has valuers, the other has just a slot for each of its claimants.
-internal spec fn gives_way(parting: Parting, slots: Slots, cut: Fraction) -> Bool {
-  opaque
-
-  (on_left, on_right) = (valuers_in(parting.left), valuers_in(parting.right))
-  if (on_left == 0) == (on_right == 0) { return true }
-  slots.index_of(cut)
-    == if on_left == 0 {
-      slots.index_of(parting.part.start) + parting.sides.left
-    } else {
-      slots.index_of(parting.part.end) - parting.sides.right
-    }
 }
 
 fn only_side_without_valuers(parting: Parting) -> Side? {
