@@ -1,4 +1,7 @@
-// A division in progress, which asks its questions one at a time and keeps the record.
+// A division in progress, which asks its questions one at a time and keeps the record. It goes
+// through an opening, a halving and, with `:every_piece`, a survey.
+
+part outcome, resuming
 
 import ./cutting/halving { Halving }
 import ./cutting/hearing {
@@ -32,65 +35,6 @@ DivideError is Shown {
       :curve_too_short(claimant) => "claimant {claimant}'s curve doesn't cover the stretch"
     }
   }
-}
-
-// A finished division. The pieces are in order along the line, and the record is in the order that
-// its questions were asked. With `:every_piece`, `worths[claimant][i]` is what `pieces[i]` is worth
-// to that claimant. With `:own_piece`, `worths` is none. `slots` is none if cuts could fall
-// anywhere.
-pub type Outcome {
-  pub readonly stretch: Span,
-  pub readonly slots: Slots?,
-  pub readonly pieces: List<Piece>,
-  pub readonly worths: List<List<Fraction>>?,
-  pub readonly record: List<Exchange>,
-}
-  // The pieces cover the stretch exactly, without overlap.
-  claim run_between(@pieces, @stretch.start, @stretch.end)
-  // Each claimant has one piece.
-  claim have_one_each(@pieces, @pieces.size)
-  claim every piece in @pieces { piece.claimant < @pieces.size }
-  // Without slots, each piece's `worth` is at least an equal fraction of its `whole`. With them,
-  // it's made of whole slots. Either way, its `shortfall` is what it lacks of that fraction.
-  claim every piece in @pieces { piece.is_as_promised(@slots, @pieces.size) }
-  // Its `worth` and `whole` follow from its claimant's answers in the record.
-  claim every piece in @pieces {
-    implies(said_by(@record, piece.claimant), is_worth(piece.span, piece.worth))
-      and implies(said_by(@record, piece.claimant), is_worth(@stretch, piece.whole))
-  }
-  // With slots, those answers also show that it's short by no more than one slot outside it.
-  claim every piece in @pieces {
-    piece.is_within_a_slot(@slots, said_by(@record, piece.claimant))
-  }
-  // With slots, if anyone values the stretch, whoever values it at nothing has exactly one slot.
-  claim if @slots is some(given) and valuers_among(@pieces) > 0 {
-    non_valuers_have_one_slot(@pieces, given)
-  }
-  // If only one claimant values the stretch, they aren't short.
-  claim if valuers_among(@pieces) == 1 { no_valuer_is_short(@pieces) }
-  // Nobody's answers contradict each other. If they did, anything would follow from them.
-  claim every id in 0..@pieces.size { are_consistent(said_by(@record, id)) }
-  // The table has a row for each claimant, and a column for each piece.
-  claim if @worths is some(rows) {
-    rows.size == @pieces.size and every row in rows { row.size == @pieces.size }
-  }
-  // Each entry follows from that claimant's answers in the record.
-  claim if @worths is some(rows) {
-    every id, row in rows {
-      every i, worth in row {
-        implies(said_by(@record, id), is_worth(@pieces[i].span, worth))
-      }
-    }
-  }
-
-// Searches for a claimant's piece, and returns none if there's no such claimant.
-pub fn Outcome.piece_of(self, claimant: Int) -> read Piece? {
-  claim (result is not none) == (0 <= claimant < @pieces.size)
-  claim if result is some(piece) { piece.claimant == claimant and @pieces.has(piece) }
-
-  prove @pieces.any(piece => piece.claimant == claimant)
-    == (@pieces.count(piece => piece.claimant == claimant) > 0)
-  @pieces.first_where(piece => piece.claimant == claimant)
 }
 
 type Stage = opening(Opening) | halving(Halving) | survey(Halving, Survey)
@@ -281,88 +225,4 @@ pub fn Division.answer(edit self, answer: Fraction) fails Refusal {
 
   prove @stage.hearing() == hearing.after(turn)
   @record.push(Exchange { question, answer })
-}
-
-// The first entry of a record that a division couldn't take. `entry` counts from 0.
-pub data ResumeError { entry: Size, reason: EntryFault }
-
-pub type EntryFault =
-  // This question was open, and the entry has another, or another claimant.
-  | other_question_open(Question)
-  | answer_refused(Refusal)
-  | no_question_left
-
-ResumeError is Shown {
-  fn text(self) -> Text {
-    why = match @reason {
-      :other_question_open(_) => "another question was open"
-      :answer_refused(refusal) => "its answer was refused: {refusal}"
-      :no_question_left => "no question was left"
-    }
-
-    "can't resume from entry {@entry}, since {why}"
-  }
-}
-
-// Brings a newly started division to where `record` stops. Each entry has to have the question
-// that's open by then, and an answer that's accepted.
-pub fn Division.resume(edit self, record: [Exchange]) fails ResumeError {
-  claim @stretch == old @stretch and @claimants == old @claimants and @valuing == old @valuing
-  claim @slots == old @slots and @wanted_length == old @wanted_length
-
-  // `answer` records the question that was open, so every answer has gone to its entry's question.
-  claim if succeeds { @record == old @record + record } else { identical(self, old self) }
-  claim if fails ResumeError { entry, .. } { entry < record.size }
-  claim never panics except [fraction.cancel, "deep recursion"]
-  claim terminates
-
-  var resumed = copy self
-  for entry, exchange in record {
-    resumed.take_entry(exchange) catch reason { fail ResumeError { entry, reason } }
-  }
-
-  self = resumed
-}
-
-fn Division.take_entry(edit self, exchange: Exchange) fails EntryFault {
-  claim if succeeds {
-    (old self).question() == exchange.question and @record == old @record + [exchange]
-  }
-
-  open = @question() else fail :no_question_left
-  if open != exchange.question { fail :other_question_open(open) }
-  @answer(exchange.answer) catch refusal { fail :answer_refused(refusal) }
-}
-
-// Returns none while there's a question left to answer.
-pub fn Division.outcome(self) -> Outcome? {
-  claim (result is not none) == @is_finished()
-  claim if result is some(outcome) {
-    outcome.stretch == @stretch
-      and outcome.slots == @slots
-      and outcome.pieces.size == @claimants
-      and outcome.record == @record
-      and (outcome.worths is none) == (@valuing == :own_piece)
-  }
-
-  claim never panics
-
-  if not @is_finished() { return none }
-  match @stage {
-    :opening(_) => never
-    :halving(halving) => Outcome {
-      stretch: @stretch,
-      slots: @slots,
-      pieces: halving.pieces,
-      worths: none,
-      record: @record,
-    }
-    :survey(halving, survey) => Outcome {
-      stretch: @stretch,
-      slots: @slots,
-      pieces: halving.pieces,
-      worths: survey.rows,
-      record: @record,
-    }
-  }
 }
