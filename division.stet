@@ -3,6 +3,7 @@
 
 part outcome, resuming
 
+import ./cutting/group { most_steps_to_halve }
 import ./cutting/halving { Halving }
 import ./cutting/hearing {
   Hearing, goes_on_backing, silence_is_true_to_no_record, stays_true_to_record, turn_of,
@@ -15,7 +16,7 @@ import ./cutting/valuers { no_valuer_is_short, non_valuers_have_one_slot, valuer
 import ./cutting/way { Way }
 import ./numbers/fraction { Fraction }
 import ./numbers/span { Span }
-import ./survey { Survey }
+import ./survey { Survey, most_steps_to_survey }
 import ./values/questions { Exchange, Question, Refusal, said_by }
 import ./values/valuation { are_consistent, implies, is_worth }
 
@@ -154,10 +155,11 @@ pub spec fn Division.steps_left(self) -> Int {
 
   claim result >= 0
 
-  square = @claimants * @claimants
+  // Each stage counts its own steps, and the most that each later stage could take.
+  (to_halve, to_survey) = (most_steps_to_halve(@claimants), most_steps_to_survey(@claimants))
   match @stage {
-    :opening(opening) => opening.steps_left() + 6 * square
-    :halving(halving) => halving.steps_left() + square
+    :opening(opening) => opening.steps_left() + to_halve + to_survey
+    :halving(halving) => halving.steps_left() + to_survey
     :survey(_, survey) => survey.steps_left()
   }
 }

@@ -71,11 +71,14 @@ pub fn Survey.new(halving: Halving) -> Survey {
 
 pub fn Survey.is_finished(self) -> Bool { @rows.size == @spans.size }
 
+// Each claimant has a worth for each piece.
+pub spec fn most_steps_to_survey(claimants: Int) -> Int { claimants * claimants }
+
 // How many worths are still to be found.
 pub spec fn Survey.steps_left(self) -> Int {
   opaque
 
-  claim 0 <= result <= @spans.size * @spans.size
+  claim 0 <= result <= most_steps_to_survey(@spans.size)
 
   if @is_finished() { 0 } else { (@spans.size - @rows.size) * @spans.size - @row.size }
 }

@@ -77,6 +77,11 @@ pub spec fn Group.steps_left(self) -> Int {
   @waiting.size + @waiting.count(member => not member.has_valued_part()) + steps_after_marks(@size)
 }
 
+// Each member of a new group may have to value its part, and then mark it.
+pub spec fn most_steps_to_halve(size: Int) -> Int { 2 * size + steps_after_marks(size) }
+
+// This has to cover the cut and both new groups. A cut lowers the sum of the sizes' squares by
+// 2 × left × right, and 3 is the least factor that always makes that over two steps a member.
 spec fn steps_after_marks(size: Int) -> Int {
   opaque
 
@@ -87,8 +92,7 @@ spec fn steps_after_marks(size: Int) -> Int {
 
 proof fn halves_take_fewer_steps(left: Int, right: Int) {
   require left > 0, right > 0
-  claim 2 * (left + right) + steps_after_marks(left) + steps_after_marks(right)
-    < steps_after_marks(left + right)
+  claim most_steps_to_halve(left) + most_steps_to_halve(right) < steps_after_marks(left + right)
 }
 
 // The members take their turns in the order given.
@@ -98,7 +102,7 @@ pub fn Group.new(part: Span, take members: List<Claimant>) -> Group {
   claim result.part == part and result.size == (old members).size
   claim valuers_in_group(result) == (old members).count(member => member.is_valuer())
   claim if (old members).all(member => is_content(member)) { all_are_content(result) }
-  claim result.steps_left() <= 5 * result.size * result.size
+  claim result.steps_left() <= most_steps_to_halve(result.size)
   claim every id: Int {
     result.count_of(id) == (old members).count(member => member.id == id)
   }

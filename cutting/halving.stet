@@ -7,7 +7,7 @@ import ../numbers/fraction { Fraction }
 import ../numbers/span { Span }
 import ../values/questions { Question, Refusal }
 import ./claimant { Claimant }
-import ./group { Group, others_are_unmoved }
+import ./group { Group, most_steps_to_halve, others_are_unmoved }
 import ./hearing { Hearing, Turn, turn_of }
 import ./piece { Piece, have_one_each, run_between }
 import ./shares { Count }
@@ -89,7 +89,7 @@ pub fn Halving.new(
   proved require members.size > 0 and are_newcomers(members, hearing)
   claim result.hearing == hearing
   claim result.is_at_rest() and result.stretch == stretch and result.claimants == (old members).size
-  claim result.steps_left() <= 5 * result.claimants * result.claimants
+  claim result.steps_left() <= most_steps_to_halve(result.claimants)
 
   proof newcomers_are_distinct(members, hearing)
   claimants = members.size

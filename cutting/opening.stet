@@ -4,6 +4,7 @@ import ../numbers/fraction { Fraction }
 import ../numbers/span { Span }
 import ../values/questions { Question, Refusal }
 import ./claimant { Claimant }
+import ./group { most_steps_to_halve }
 import ./halving { Halving, are_newcomers }
 import ./hearing { Hearing, turn_of }
 import ./shares { Count }
@@ -48,7 +49,7 @@ pub fn Opening.answer(edit self, whole: Fraction) -> Halving? fails Refusal {
     halving.is_at_rest()
       and halving.stretch == @stretch
       and halving.claimants == @claimants
-      and halving.steps_left() <= 5 * @claimants * @claimants
+      and halving.steps_left() <= most_steps_to_halve(@claimants)
   }
 
   claim if succeeds and result is none { @steps_left() < (old self).steps_left() }
@@ -65,6 +66,8 @@ pub fn Opening.answer(edit self, whole: Fraction) -> Halving? fails Refusal {
     return none
   }
 
+  // The members are moved out, to save copying them. This opening isn't used again, but its claims
+  // still have to hold, and by those, only a member can have said anything.
   @hearing = proof_only(Hearing.silent(@stretch, @way, @claimants))
   Halving.new(@stretch, @way, replace(edit @members, []), hearing)
 }
