@@ -113,6 +113,8 @@ pub spec fn Bid.can_go(self, side: Side, cut: Fraction) -> Bool {
 
 // `span` is one side of a cut of their part, and they can go there.
 pub spec fn Bid.can_go_to(self, side: Side, span: Span) -> Bool {
+  opaque
+
   part = @claimant.part
   part.contains(span) and match side {
     :left => span.start == part.start and @can_go(:left, span.end)
@@ -127,12 +129,7 @@ pub fn Bid.go(take self, side: Side, span: Span) -> Claimant {
   claim result.part == span and result.sharers == (old self).sides().on(side)
   claim if is_content_with(old self, span) { is_content(result) }
 
-  proof if side == :left {
-    left_side_is_assured(self, span)
-  } else {
-    right_side_is_assured(self, span)
-  }
-
+  proof side_will_do(self, side, span)
   sharers = @sides().on(side)
   later = if side == :right { @point_in_place_of_mark(span.start) } else { none }
   Bid { claimant, mark } = take self

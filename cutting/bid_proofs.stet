@@ -74,3 +74,24 @@ proof fn right_side_is_assured(bid: Bid, side: Span) {
     bid.split(),
   )
 }
+
+// What the claims on Claimant need of a new part.
+proof fn side_will_do(bid: Bid, side: Side, span: Span) {
+  spec (own, sharers) = (bid.claimant, bid.sides().on(side))
+
+  require bid.can_go_to(side, span)
+
+  claim own.part.contains(span)
+  claim if side == :left { span.start == own.part.start } else { span.end == own.part.end }
+  claim is_roomy(own.way.slots(), span, sharers)
+  claim is_assured(own.testimony.said, own.way.slots(), own.share, span, sharers)
+  claim own.can_be_short or match side {
+    :left => bid.mark.position.at_most(span.end)
+    :right => span.start.at_most(bid.mark.position) or bid.can_start_at(span.start)
+  }
+
+  unfold bid.can_go_to(side, span)
+  unfold bid.can_go(:left, span.end)
+  unfold bid.can_go(:right, span.start)
+  if side == :left { left_side_is_assured(bid, span) } else { right_side_is_assured(bid, span) }
+}

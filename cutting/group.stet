@@ -72,7 +72,7 @@ proof fn only_the_next_is_moved(group: Group, hearing: Hearing, turn: Turn) {
 pub spec fn Group.steps_left(self) -> Int {
   opaque
 
-  claim result > 0
+  claim 0 < result <= most_steps_to_halve(@size)
 
   @waiting.size + @waiting.count(member => not member.has_valued_part()) + steps_after_marks(@size)
 }
@@ -102,7 +102,6 @@ pub fn Group.new(part: Span, take members: List<Claimant>) -> Group {
   claim result.part == part and result.size == (old members).size
   claim valuers_in_group(result) == (old members).count(member => member.is_valuer())
   claim if (old members).all(member => is_content(member)) { all_are_content(result) }
-  claim result.steps_left() <= most_steps_to_halve(result.size)
   claim every id: Int {
     result.count_of(id) == (old members).count(member => member.id == id)
   }
@@ -196,6 +195,7 @@ pub fn Group.cut(take self, way: Way) -> (Group, Group) {
   cut = position_of_cut(parting, way)
   left_part = Span.of(@part.start, cut) else never
   right_part = Span.of(cut, @part.end) else never
+  proof everyone_can_go(parting, left_part, right_part)
   (left_bids, right_bids) = parting.into_bids()
   groups =
     (Group.on_side(:left, left_part, left_bids), Group.on_side(:right, right_part, right_bids))

@@ -57,6 +57,13 @@ proof fn counts_agree<A: Exact, B: Exact>(
   counts_agree(these[..these.size - 1], those[..those.size - 1], is_this, is_that)
 }
 
+proof fn everyone_can_go(parting: Parting, left: Span, right: Span) {
+  require left.start == parting.part.start, left.end == right.start, right.end == parting.part.end
+  require parting.allows(left.end)
+  claim every bid in parting.left { bid.can_go_to(:left, left) }
+  claim every bid in parting.right { bid.can_go_to(:right, right) }
+}
+
 proof fn cut_keeps_members(group: Group, parting: Parting, left: Group, right: Group) {
   require group.waiting.is_empty(), is_permutation(parting.left + parting.right, group.bids)
   require left.is_made_from(parting.left), right.is_made_from(parting.right)

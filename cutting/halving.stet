@@ -170,6 +170,7 @@ pub fn Halving.answer(edit self, answer: Fraction) fails Refusal {
   proof is_in_one_place(self, turn)
   hearing: ProofOnly<Hearing> = proof_only(@hearing.after(turn))
   @groups[@groups.size - 1].answer(answer)
+  proof valuers.turn_keeps_promises(@pieces, old @groups, @way.slots(), @groups)
   @hearing = hearing
   @advance()
 }
@@ -185,12 +186,21 @@ fn Halving.advance(edit self) {
       none => @cut_group()
       some(member) if member.needs_asking() => return
       some(_) if group.size == 1 => @give_piece()
-      some(member) => {
-        mark = member.unasked_mark(@way)
-        @groups[@groups.size - 1].place_mark(mark)
-      }
+      some(_) => @place_unasked_mark()
     }
   }
+}
+
+fn Halving.place_unasked_mark(edit self) {
+  proved require @groups.last() is some(group)
+    and group.size >= 2
+    and group.next() is some(member)
+    and not member.has_question()
+  claim @is_of_same(old self) and @steps_left() < (old self).steps_left()
+
+  edit group = @groups[@groups.size - 1]
+  group.place_mark((group.next() else never).unasked_mark(@way))
+  proof valuers.turn_keeps_promises(@pieces, old @groups, @way.slots(), @groups)
 }
 
 fn Halving.cut_group(edit self) {

@@ -71,6 +71,10 @@ pub spec fn Parting.has_way(self, way: Way) -> Bool {
 
 // The cut is inside the part, and everyone can go to their side of it.
 pub spec fn Parting.allows(self, cut: Fraction) -> Bool {
+  opaque
+
+  claim if result { @part.surrounds(cut) }
+
   @part.surrounds(cut)
     and (every bid in @left { bid.can_go(:left, cut) })
     and every bid in @right { bid.can_go(:right, cut) }

@@ -1,5 +1,7 @@
 // The rule for where a part is cut in slots.
 
+part rounding_proofs
+
 import big { Integer }
 import ../numbers/fraction { Fraction }
 import ../numbers/ratios
@@ -19,10 +21,17 @@ internal fn cut_in_slots(parting: Parting, slots: Slots) -> Fraction {
   claim parting.allows(result) and slots.can_cut_at(parting.part, result, parting.sides)
   claim side_without_valuers_is_tight(parting, slots, result)
 
-  match only_side_without_valuers(parting) {
-    some(side) => tight_cut(slots, parting.part, parting.sides, side)
-    none => cut_by_marks(slots, parting.part, parting.sides, MiddleMarks.of(parting))
+  proof parting_has_room(parting, slots)
+  if only_side_without_valuers(parting) is some(side) {
+    cut = tight_cut(slots, parting.part, parting.sides, side)
+    proof tight_cut_is_allowed(parting, slots, cut)
+    return cut
   }
+
+  marks = MiddleMarks.of(parting)
+  cut = cut_by_marks(slots, parting.part, parting.sides, marks)
+  proof cut_by_marks_is_allowed(parting, slots, marks, cut)
+  cut
 }
 
 fn only_side_without_valuers(parting: Parting) -> Side? {
@@ -37,6 +46,10 @@ fn only_side_without_valuers(parting: Parting) -> Side? {
 data MiddleMarks { last_left: Fraction, first_right: Fraction, is_anyone_short: Bool }
 
 fn MiddleMarks.of(parting: Parting) -> MiddleMarks {
+  claim result.are_of(parting) and result.are_in(parting.part) by {
+    middle_marks_are_in_part(parting)
+  }
+
   MiddleMarks {
     last_left: parting.last_left_mark(),
     first_right: parting.first_right_mark(),
@@ -84,24 +97,6 @@ fn boundary_by_marks(slots: Slots, marks: MiddleMarks) -> Integer {
 
   proof halfway_is_nearer_the_end(slot.start, slot.end, earlier, halfway, later)
   slot.index_nearer(halfway)
-}
-
-// If a slot has the earlier mark inside it and the later beyond it, its start isn't the nearer end.
-proof fn halfway_is_nearer_the_end(
-  start: Fraction,
-  end: Fraction,
-  earlier: Fraction,
-  halfway: Fraction,
-  later: Fraction,
-) {
-  require shares.divides(halfway, earlier, later, 1, 2)
-  claim if start.at_most(earlier) and end.at_most(later) {
-    shares.rise(halfway, end).at_most(shares.rise(start, halfway))
-  }
-
-  if not (start.at_most(earlier) and end.at_most(later)) { return }
-  shares.right_has_the_rest(halfway, earlier, later, 1, 2)
-  ratios.difference_grows(earlier.value(), halfway.value(), start.value(), halfway.value())
 }
 
 // This and `has_valuer` are loops, since `any` only helps a proof if its test is proved to return.

@@ -157,6 +157,22 @@ pub spec fn non_valuer_marks_a_cut(claimant: Claimant, mark: Fraction) -> Bool {
 
 // The steps of the argument.
 
+// `after` is `groups`, once a member of the last has taken a turn.
+pub proof fn turn_keeps_promises(pieces: [Piece], groups: [Group], slots: Slots?, after: [Group]) {
+  spec last = groups.size - 1
+
+  require no_slot_is_wasted(pieces, groups, slots)
+  require lone_valuer_is_content(pieces, groups, slots)
+  require last >= 0, after.size == groups.size, after == groups.with_item_at(last, after[last])
+  require after[last].has_members_of(groups[last])
+  require if all_are_content(groups[last]) { all_are_content(after[last]) }
+
+  claim no_slot_is_wasted(pieces, after, slots) and lone_valuer_is_content(pieces, after, slots)
+
+  prove all_valuers(pieces, after) == all_valuers(pieces, groups)
+  prove wastes_no_slot(after[last], slots) == wastes_no_slot(groups[last], slots)
+}
+
 pub proof fn cut_keeps_promises(
   pieces: [Piece],
   groups: [Group],
@@ -297,6 +313,10 @@ proof fn tight_cut_is_beyond_mark(slots: Slots, bid: Bid, cut: Fraction) {
 }
 
 proof fn marks_are_on_their_sides(parting: Parting, cut: Fraction) {
-  claim if parting.first_right_mark().at_most(cut) { valuers_mark_by(parting.left, cut) }
-  claim if cut.at_most(parting.last_left_mark()) { valuers_mark_from(parting.right, cut) }
+  spec (last_left, first_right) = (parting.left[parting.left.size - 1], parting.right[0])
+  claim if first_right.mark.position.at_most(cut) { valuers_mark_by(parting.left, cut) }
+  claim if cut.at_most(last_left.mark.position) { valuers_mark_from(parting.right, cut) }
+
+  prove every bid in parting.left { bid.at_most(first_right) }
+  prove every bid in parting.right { last_left.at_most(bid) }
 }
