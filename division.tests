@@ -1,4 +1,4 @@
-import ./tests/helpers { between, number, ratio }
+import ./tests/helpers { between, number, ratio, span_of, summary, wholes }
 import ./values/questions { Limits, Marking }
 
 fn answered(claimants: Count, answers: [Int]) -> Division {
@@ -36,9 +36,8 @@ test "three claimants, worked by hand" {
   division.expect_asks(0, worth_of(8, 12), 45)
 
   outcome = division.outcome() else panic("isn't finished")
-  expect outcome.pieces.map(
-    piece => "{piece.claimant}: {piece.span}, {piece.worth} of {piece.whole}"
-  ) == ["1: 0 to 3, 10 of 30", "2: 3 to 8, 2 of 3", "0: 8 to 12, 45 of 90"]
+  expect summary(outcome) == ["1: 0 to 3, worth 10", "2: 3 to 8, worth 2", "0: 8 to 12, worth 45"]
+  expect wholes(outcome) == [30, 3, 90].map(number)
   expect outcome.piece_of(0)?.span == between(8, 12) and outcome.piece_of(each(-1, 3)) is none
   expect outcome.record.size == 11
   expect division.answer(number(1)) fails :finished
@@ -102,9 +101,7 @@ test "one question at a time, in slots" {
   division.expect_asks(1, worth_of(6, 12), 6)
 
   outcome = division.outcome() else panic("isn't finished")
-  expect outcome.pieces.map(
-    piece => "{piece.claimant}: {piece.span}, {piece.worth}, short by {piece.shortfall}"
-  ) == ["0: 0 to 6, 7, short by 0", "1: 6 to 12, 6, short by 0"]
+  expect summary(outcome) == ["0: 0 to 6, worth 7", "1: 6 to 12, worth 6"]
 }
 
 test "fewer slots than claimants are refused before any question" {
@@ -134,12 +131,11 @@ test "one question at a time, with a wanted length" {
   division.expect_asks(1, mark_in(0, 12, 5), 8)
   expect division.answer(number(3)) fails :worth_outside(limits)
     and limits == Limits { least: number(5), most: number(10) }
-  division.expect_asks(0, :worth(Span.of(number(0), cut) else panic("is empty")), 7)
-  division.expect_asks(1, :worth(Span.of(cut, number(12)) else panic("is empty")), 6)
+  division.expect_asks(0, :worth(span_of(number(0), cut)), 7)
+  division.expect_asks(1, :worth(span_of(cut, number(12))), 6)
 
   outcome = division.outcome() else panic("isn't finished")
-  expect outcome.pieces.map(piece => "{piece.claimant}: {piece.span}, {piece.worth}")
-    == ["0: 0 to 11/2, 7", "1: 11/2 to 12, 6"]
+  expect summary(outcome) == ["0: 0 to 11/2, worth 7", "1: 11/2 to 12, worth 6"]
 }
 
 const opened = answered(2, [10, 10]) catch _ { panic("was refused") }

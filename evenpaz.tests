@@ -1,29 +1,30 @@
-import ./tests/helpers { Rate, between, even_steps, number, plain_worth, ratio }
-
-fn flat(start: Int, end: Int, rate: Int) -> Curve { Curve.of_ints(start, [(end, rate)]) }
-
-fn summary(outcome: Outcome) -> List<Text> {
-  outcome.pieces.map(owned => "{owned.claimant}: {owned.span}, {owned.worth} of {owned.whole}")
+import ./tests/helpers {
+  Rate, between, even_steps, expect_few_questions, flat, number, plain_worth, ratio, summary,
+  wholes,
 }
 
 expect divide(between(0, 1), []) fails :no_claimants
-expect divide(between(0, 9), [flat(0, 9, 1), flat(0, 8, 1)]) fails :curve_too_short(1)
-expect divide(between(0, 9), [flat(1, 9, 1), flat(0, 9, 1)]) fails :curve_too_short(0)
+expect divide(between(0, 9), [flat(9), flat(8)]) fails :curve_too_short(1)
+expect divide(between(0, 9), [flat(9, start: 1), flat(9)]) fails :curve_too_short(0)
 
 test "a curve that divide refuses doesn't answer a division's first question either" {
-  (stretch, short) = (between(0, 12), flat(0, 2, 1))
-  expect divide(stretch, [short, flat(0, 12, 1)]) fails :curve_too_short(0)
+  (stretch, short) = (between(0, 12), flat(2))
+  expect divide(stretch, [short, flat(12)]) fails :curve_too_short(0)
   expect Division.new(stretch, 2).question() is some(first) and short.answer(first.ask) is none
 }
 
 test "claimants with the same values get exactly equal shares, in order" {
-  expect summary(divide(between(0, 1), List.filled(3, flat(0, 1, 1))))
-    == ["0: 0 to 1/3, 1/3 of 1", "1: 1/3 to 2/3, 1/3 of 1", "2: 2/3 to 1, 1/3 of 1"]
+  outcome = divide(between(0, 1), List.filled(3, flat(1)))
+  expect summary(outcome)
+    == ["0: 0 to 1/3, worth 1/3", "1: 1/3 to 2/3, worth 1/3", "2: 2/3 to 1, worth 1/3"]
+  expect wholes(outcome) == [1, 1, 1].map(number)
 }
 
 test "only the part of a curve that's over the stretch counts" {
-  curves = [Curve.of_ints(-50, [(-4, 1_000), (0, 1), (4, 3), (50, 1_000)]), flat(-4, 4, 1)]
-  expect summary(divide(between(-4, 4), curves)) == ["1: -4 to 0, 4 of 8", "0: 0 to 4, 12 of 16"]
+  curves = [Curve.of_ints(-50, [(-4, 1_000), (0, 1), (4, 3), (50, 1_000)]), flat(4, start: -4)]
+  outcome = divide(between(-4, 4), curves)
+  expect summary(outcome) == ["1: -4 to 0, worth 4", "0: 0 to 4, worth 12"]
+  expect wholes(outcome) == [8, 16].map(number)
 }
 
 test "everyone wants the same sliver, at the far end of what an Int holds" {
@@ -54,14 +55,7 @@ fn expect_fair(rates: [List<Rate>]) {
   }
 
   expect reached == number(6)
-
-  // Each claimant values the whole, and then gives at most a mark and a worth for each halving.
-  var levels = 0
-  while 1 << levels < claimants { levels += 1 }
-  for claimant in 0..claimants {
-    expect outcome.record.count(exchange => exchange.question.claimant == claimant)
-      <= 1 + 2 * levels
-  }
+  expect_few_questions(outcome)
 }
 
 test "every piece is valued by every curve, and the pieces stay the same" (

@@ -1,7 +1,6 @@
 import bytes { Bytes }
 import json { Json }
-
-fn ratio(top: Int, bottom: Int) -> Fraction { Fraction.of(top, bottom) else panic("divides by 0") }
+import ../tests/helpers { ratio }
 
 expect ratio(6, -4) == ratio(-3, 2)
 expect ratio(0, -7) == Fraction.from_int(0)

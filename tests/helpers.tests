@@ -1,4 +1,4 @@
-// Short ways to write test data and outcomes, and a plain model of what a span is worth.
+// Short ways to write test data and check outcomes, and a plain sum of what a span is worth.
 import ../division { Outcome }
 import ../numbers/fraction { Fraction }
 import ../numbers/span { Span }
@@ -12,7 +12,20 @@ pub fn ratio(top: Int, bottom: Int) -> Fraction {
 
 pub fn between(start: Int, end: Int) -> Span { Span.of_ints(start, end) else panic("is empty") }
 
-pub fn flat(end: Int) -> Curve { Curve.of_ints(0, [(end, 1)]) }
+pub fn span_of(start: Fraction, end: Fraction) -> Span {
+  Span.of(start, end) else panic("is empty")
+}
+
+pub fn flat(end: Int, start: Int = 0) -> Curve { Curve.of_ints(start, [(end, 1)]) }
+
+// The three claimants of README.md's night, from 0 to 600.
+pub fn telescope_teams() -> List<Curve> {
+  [
+    Curve.of_ints(0, [(120, 5), (480, 1), (600, 4)]),
+    Curve.of_ints(0, [(240, 0), (540, 3), (600, 1)]),
+    flat(600),
+  ]
+}
 
 pub fn summary(outcome: Outcome) -> List<Text> {
   outcome.pieces.map(piece => {
@@ -21,11 +34,24 @@ pub fn summary(outcome: Outcome) -> List<Text> {
   })
 }
 
+pub fn wholes(outcome: Outcome) -> List<Fraction> { outcome.pieces.map(piece => piece.whole) }
+
 pub fn marks(outcome: Outcome) -> List<Text> {
   outcome.record.filter_map(exchange => {
     :mark(marking) = exchange.question.ask else return none
     "{exchange.question.claimant}: {marking.worth} of {marking.part} at {exchange.answer}"
   })
+}
+
+// Each claimant values the whole, and then gives at most a mark and a worth for each halving. The
+// full table adds at most a worth for each piece.
+pub fn expect_few_questions(outcome: Outcome) {
+  var levels = 0
+  while 1 << levels < outcome.pieces.size { levels += 1 }
+  for claimant in 0..outcome.pieces.size {
+    expect outcome.record.count(exchange => exchange.question.claimant == claimant)
+      <= 1 + 2 * levels + (outcome.worths?.size else 0)
+  }
 }
 
 // Rates are few and often 0, so that ties and worthless spans are common.

@@ -1,16 +1,11 @@
 // Divisions in slots that were worked by hand.
 import evenpaz { Curve, Fraction, Slots }
-import ./helpers { between, flat, marks, number, ratio, summary }
+import ./helpers { between, flat, marks, number, ratio, summary, telescope_teams }
 
 fn slots_of(length: Int, end: Int) -> Slots { Slots.of_length(between(0, end), number(length)) }
 
 test "a night in quarter hours" {
-  curves = [
-    Curve.of_ints(0, [(120, 5), (480, 1), (600, 4)]),
-    Curve.of_ints(0, [(240, 0), (540, 3), (600, 1)]),
-    flat(600),
-  ]
-
+  curves = telescope_teams()
   outcome = evenpaz.divide_in_slots(slots_of(15, 600), curves, :every_piece)
   expect marks(outcome)[..3]
     == ["0: 960 of 0 to 600 at 480", "1: 640 of 0 to 600 at 1360/3", "2: 400 of 0 to 600 at 400"]

@@ -1,20 +1,18 @@
 // Compares divisions in slots with a plain halving, which lists every boundary and asks nothing.
 import evenpaz { Curve, Fraction, Slots, Span }
 import random
-import ./helpers { Rate, between, even_steps, number, ratio }
+import ./helpers { Rate, between, even_steps, expect_few_questions, number, ratio, span_of }
 
 // `marks` has each mark that's asked for, as its claimant, part and worth.
 data Plan { pieces: List<(Int, Span)> = [], marks: List<(Int, Span, Fraction)> = [] }
 
 data Night { curves: List<Curve>, boundaries: List<Fraction> }
 
-fn span(start: Fraction, end: Fraction) -> Span { Span.of(start, end) else panic("is empty") }
-
 fn distance(a: Fraction, b: Fraction) -> Fraction {
   if a.is_less(b) { b.sub(a) } else { a.sub(b) }
 }
 
-fn Night.stretch(self) -> Span { span(@boundaries[0], @boundaries[@boundaries.size - 1]) }
+fn Night.stretch(self) -> Span { span_of(@boundaries[0], @boundaries[@boundaries.size - 1]) }
 
 fn Night.shares(self, id: Int, count: Int) -> Fraction {
   @curves[id].worth(@stretch()).mul(ratio(count, @curves.size))
@@ -34,7 +32,7 @@ fn Night.value_nothing(self, ids: [Int]) -> Bool { ids.all(id => @shares(id, 1).
 
 // The rules in NOTES.md, for the part from boundary `first` to boundary `last`.
 fn Night.halve(self, sharers: [Int], first: Int, last: Int, edit plan: Plan) {
-  part = span(@boundaries[first], @boundaries[last])
+  part = span_of(@boundaries[first], @boundaries[last])
   if sharers is [only] {
     plan.pieces.push((only, part))
     return
@@ -85,9 +83,8 @@ fn Night.expect_division(self, slots: Slots) {
     (Int(exchange.question.claimant), marking.part, marking.worth)
   })
 
-  var levels = 0
-  while 1 << levels < @curves.size { levels += 1 }
-  all_slots = List.filled_by(@boundaries.size - 1, i => span(@boundaries[i], @boundaries[i + 1]))
+  expect_few_questions(outcome)
+  all_slots = List.filled_by(@boundaries.size - 1, i => span_of(@boundaries[i], @boundaries[i + 1]))
   for piece in outcome.pieces {
     own = @curves[piece.claimant]
     missing = @shares(piece.claimant, 1).sub(own.worth(piece.span))
@@ -95,8 +92,6 @@ fn Night.expect_division(self, slots: Slots) {
     expect piece.shortfall == if missing.is_negative() { number(0) } else { missing }
     expect piece.shortfall.is_zero()
       or all_slots.any(slot => not piece.span.covers(slot) and not own.worth(slot).is_less(missing))
-    expect outcome.record.count(exchange => exchange.question.claimant == piece.claimant)
-      <= 1 + 2 * levels
   }
 
   full = evenpaz.divide_in_slots(slots, @curves, :every_piece)

@@ -1,6 +1,6 @@
 // Divisions with a wanted length that were worked by hand.
 import evenpaz { Curve, Outcome }
-import ./helpers { between, flat, marks, number, ratio, summary }
+import ./helpers { between, flat, marks, number, ratio, summary, telescope_teams }
 
 fn night(curves: [Curve], wanted: Int = 60) -> Outcome {
   evenpaz.divide(between(0, 600), curves, :every_piece, number(wanted))
@@ -39,12 +39,7 @@ test "two slivers" {
 }
 
 test "long enough already" {
-  curves = [
-    Curve.of_ints(0, [(120, 5), (480, 1), (600, 4)]),
-    Curve.of_ints(0, [(240, 0), (540, 3), (600, 1)]),
-    flat(600),
-  ]
-
+  curves = telescope_teams()
   outcome = night(curves)
   expect_unchanged(outcome, curves)
   expect outcome.pieces.map(piece => piece.span.end) == [ratio(680, 3), ratio(1360, 3), number(600)]

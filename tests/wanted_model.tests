@@ -2,10 +2,8 @@
 // alone.
 import evenpaz { Curve, Exchange, Fraction, Outcome, Piece, Span }
 import random
-import ./helpers { between, number, ratio }
+import ./helpers { between, expect_few_questions, number, ratio, span_of }
 import ./model { possible_worths }
-
-fn span(start: Fraction, end: Fraction) -> Span { Span.of(start, end) else panic("is empty") }
 
 fn least_worth(record: [Exchange], owner: Piece, part: Span) -> Fraction {
   possible_worths(record, owner.claimant, part)?.least else panic("has no limit")
@@ -15,7 +13,7 @@ fn least_worth(record: [Exchange], owner: Piece, part: Span) -> Fraction {
 fn expect_cuts(outcome: Outcome, pieces: [Piece], wanted: Fraction) {
   if pieces.size == 1 { return }
 
-  part = span(pieces[0].span.start, pieces[pieces.size - 1].span.end)
+  part = span_of(pieces[0].span.start, pieces[pieces.size - 1].span.end)
   (left, right) = (pieces.size - pieces.size / 2, pieces.size / 2)
   portion = ratio(left, pieces.size)
   var marks = List<Fraction>(), answered = outcome.pieces.size
@@ -44,10 +42,10 @@ fn expect_cuts(outcome: Outcome, pieces: [Piece], wanted: Fraction) {
 
   // The cut is safe, and it only stops early if a hair further wouldn't be.
   (record, shares) = (outcome.record[..answered], ratio(right, outcome.pieces.size))
-  expect is_safe(record, pieces[left..], span(cut, part.end), shares)
+  expect is_safe(record, pieces[left..], span_of(cut, part.end), shares)
   if cut != called_for {
     further = cut.add(called_for.sub(cut).mul(ratio(1, Int.max_value())))
-    expect not is_safe(record, pieces[left..], span(further, part.end), shares)
+    expect not is_safe(record, pieces[left..], span_of(further, part.end), shares)
   }
 
   expect_cuts(outcome, pieces[..left], wanted)
@@ -61,13 +59,7 @@ fn is_safe(record: [Exchange], owners: [Piece], side: Span, portion: Fraction) -
 
 pub fn expect_widened(outcome: Outcome, wanted: Fraction) {
   expect_cuts(outcome, outcome.pieces, wanted)
-
-  var levels = 0
-  while 1 << levels < outcome.pieces.size { levels += 1 }
-  for claimant in 0..outcome.pieces.size {
-    expect outcome.record.count(exchange => exchange.question.claimant == claimant)
-      <= 1 + 2 * levels + (outcome.worths?.size else 0)
-  }
+  expect_few_questions(outcome)
 }
 
 // A curve from -20 to 50 with one sharp peak, and often no worth anywhere else.
