@@ -1,6 +1,6 @@
+import ./tests/drawing { Rate, even_curve, even_steps, rates_from_bits }
 import ./tests/helpers {
-  Rate, between, even_steps, expect_few_questions, flat, number, plain_worth, ratio, summary,
-  wholes,
+  between, expect_few_questions, flat, number, plain_worth, ratio, summary, wholes,
 }
 
 expect divide(between(0, 1), []) fails :no_claimants
@@ -37,8 +37,7 @@ test "everyone wants the same sliver, at the far end of what an Int holds" {
 fn expect_fair(rates: [List<Rate>]) {
   (stretch, claimants) = (between(0, 6), rates.size)
   steps = rates.map(own => even_steps(own, 6))
-  var curves = List<Curve>()
-  for own in steps { curves.push(Curve.new(number(0), own)) }
+  curves = rates.map(own => even_curve(own, 6))
   outcome = divide(stretch, curves)
 
   expect outcome.pieces.map(owned => Int(owned.claimant)).sorted()
@@ -62,9 +61,9 @@ test "every piece is valued by every curve, and the pieces stay the same" (
   first: List<Rate>,
   others: List<List<Rate>>,
 ) {
-  steps = ([first] + others).map(own => even_steps(own, 6))
-  var curves = List<Curve>()
-  for own in steps { curves.push(Curve.new(number(0), own)) }
+  rates = [first] + others
+  steps = rates.map(own => even_steps(own, 6))
+  curves = rates.map(own => even_curve(own, 6))
   (short, full) = (divide(between(0, 6), curves), divide(between(0, 6), curves, :every_piece))
 
   expect short.worths is none and full.pieces == short.pieces
@@ -81,8 +80,7 @@ test "any curves are divided fairly, in few questions" (
 }
 
 test "every three claimants who each want some of three steps" {
-  wants = List.filled_by(8, bits => List.filled_by(3, i => Rate((bits >> i) & 1)))
-  expect_fair([wants[each(0..8)], wants[each(0..8)], wants[each(0..8)]])
+  expect_fair([each(0..8), each(0..8), each(0..8)].map(rates_from_bits))
 }
 
 test "every number of claimants up to 40" {

@@ -1,7 +1,8 @@
 // Claimants answer as they please, and the model judges what the division does with each answer.
 import evenpaz { Division, Exchange, Fraction, Limits, Outcome, Question, Refusal, Slots, Valuing }
 import random
-import ./helpers { Rate, between, number, ratio }
+import ./drawing { Claimants, SpareSlots }
+import ./helpers { between, number, ratio }
 import ./model { possible_worths }
 import ./wanted_model { Quarters, expect_widened }
 
@@ -102,10 +103,8 @@ fn judged_outcome(start: Division, seed: u64) -> Outcome {
   outcome
 }
 
-type Few = Int where 1 <= it <= 9
-
 test "just the contradictions are refused, and the rest lead to fair pieces" (
-  claimants: Few,
+  claimants: Claimants,
   valuing: Valuing,
   seed: u64,
 ) {
@@ -114,13 +113,13 @@ test "just the contradictions are refused, and the rest lead to fair pieces" (
 }
 
 test "in slots too, just the contradictions are refused, and every cut is on a boundary" (
-  claimants: Few,
-  spare: Rate,
+  claimants: Claimants,
+  spare: SpareSlots,
   valuing: Valuing,
   seed: u64,
 ) {
   set_time_limit(120s)
-  count = claimants + spare * spare
+  count = claimants + spare
   slots = Slots.of_length(stretch, ratio(6, count))
   outcome = judged_outcome(Division.in_slots(slots, claimants, valuing), seed)
   boundaries = List.filled_by(count + 1, i => ratio(6 * i, count))
@@ -128,7 +127,7 @@ test "in slots too, just the contradictions are refused, and every cut is on a b
 }
 
 test "with a wanted length too, just the contradictions are refused, and the pieces are fair" (
-  claimants: Few,
+  claimants: Claimants,
   quarters: Quarters,
   valuing: Valuing,
   seed: u64,

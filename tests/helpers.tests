@@ -54,17 +54,6 @@ pub fn expect_few_questions(outcome: Outcome) {
   }
 }
 
-// Rates are few and often 0, so that ties and worthless spans are common.
-pub type Rate = Int where 0 <= it <= 3
-
-// Steps of equal length from 0 to `end`. No rates stand for a single step that's worth nothing.
-pub fn even_steps(rates: [Rate], end: Int) -> List<Step> {
-  if rates.is_empty() { return [Step { until: number(end), rate: number(0) }] }
-  List.filled_by(rates.size, i => {
-    Step { until: ratio((i + 1) * end, rates.size), rate: number(rates[i]) }
-  })
-}
-
 // Adds up each step's overlap with the span, for steps that begin at `start`.
 pub fn plain_worth(steps: [Step], span: Span, start: Fraction = number(0)) -> Fraction {
   var total = number(0), step_start = start

@@ -1,7 +1,8 @@
 // Divisions and their records, for the tests of saving and resuming.
 import evenpaz { Curve, Division, Exchange, Slots, Valuing }
 import random
-import ./helpers { Rate, between, even_steps, number, ratio }
+import ./drawing { Rate, even_curve }
+import ./helpers { between, number, ratio }
 
 pub fn widening() -> Division { Division.new(between(0, 12), 2, wanted_length: ratio(11, 2)) }
 
@@ -17,11 +18,17 @@ pub fn shore() -> Division { Division.new(between(0, 12), 2) }
 
 pub fn shore_record() -> List<Exchange> { record_of(shore(), [10, 10, 4, 8, 7]) }
 
-pub type Few = Int where 1 <= it <= 5
-pub type Cuts = anywhere | widened(Few) | in_slots(Few)
+// These are few, since tests resume from every entry of a record.
+pub type FewClaimants = Int where 1 <= it <= 5
+
+pub type Start = Int where 0 <= it <= 3
+pub type Length = Int where 1 <= it <= 5
+
+// A slot's length is in thirds.
+pub type Cuts = anywhere | widened(Length) | in_slots(Length)
 
 // The arguments that a division is started with.
-pub data Setup { claimants: Few, valuing: Valuing, cuts: Cuts, start: Rate }
+pub data Setup { claimants: FewClaimants, valuing: Valuing, cuts: Cuts, start: Start }
 
 pub fn Setup.division(self) -> Division {
   stretch = between(@start, 12)
@@ -37,9 +44,7 @@ pub fn Setup.division(self) -> Division {
 pub fn Setup.record(self, seed: u64) -> List<Exchange> {
   var division = @division(), rng = random.new(seed), curves = List<Curve>()
   for _ in 0..@claimants {
-    curves.push(
-      Curve.new(number(0), even_steps(List.filled_by(rng.below(7), _ => Rate(rng.below(4))), 12))
-    )
+    curves.push(even_curve(List.filled_by(rng.below(7), _ => Rate(rng.below(4))), 12))
   }
 
   while division.question() is some(question) {

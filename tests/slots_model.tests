@@ -1,7 +1,10 @@
 // Compares divisions in slots with a plain halving, which lists every boundary and asks nothing.
 import evenpaz { Curve, Fraction, Slots, Span }
 import random
-import ./helpers { Rate, between, even_steps, expect_few_questions, number, ratio, span_of }
+import ./drawing {
+  Claimants, SpareSlots, draw_boundaries, draw_sparse_rates, even_curve, rates_from_bits,
+}
+import ./helpers { between, expect_few_questions, number, ratio, span_of }
 
 // `marks` has each mark that's asked for, as its claimant, part and worth.
 data Plan { pieces: List<(Int, Span)> = [], marks: List<(Int, Span, Fraction)> = [] }
@@ -103,8 +106,7 @@ fn Night.expect_division(self, slots: Slots) {
 fn draw_curves(claimants: Int, edit rng: random.Rng) -> List<Curve> {
   var curves = List<Curve>()
   for _ in 0..claimants {
-    rates = List.filled_by(rng.below(9), _ => Rate(rng.below(2) * rng.below(4)))
-    fresh = Curve.new(number(-3), even_steps(rates, 12))
+    fresh = even_curve(draw_sparse_rates(rng.below(9), edit rng), 12, start: -3)
     curves.push(
       if rng.below(2) == 0 and rng.choice(curves) is some(same) { copy same } else { fresh }
     )
@@ -113,12 +115,9 @@ fn draw_curves(claimants: Int, edit rng: random.Rng) -> List<Curve> {
   curves
 }
 
-type Few = Int where 1 <= it <= 12
-type Spare = Int where 0 <= it <= 20
-
 test "slots of a length are divided as a plain halving divides them" (
-  claimants: Few,
-  spare: Spare,
+  claimants: Claimants,
+  spare: SpareSlots,
   seed: u64,
 ) {
   var rng = random.new(seed), boundaries = List<Fraction>()
@@ -132,13 +131,12 @@ test "slots of a length are divided as a plain halving divides them" (
 }
 
 test "listed slots are divided as a plain halving divides them" (
-  claimants: Few,
-  spare: Spare,
+  claimants: Claimants,
+  spare: SpareSlots,
   seed: u64,
 ) {
-  var rng = random.new(seed), quarters = List.filled_by(47, i => i + 1)
-  rng.shuffle(edit quarters)
-  inner = quarters[..claimants + spare - 1].sorted().map(quarter => ratio(quarter, 4))
+  var rng = random.new(seed)
+  inner = draw_boundaries(claimants + spare, edit rng)
   night = Night {
     curves: draw_curves(claimants, edit rng),
     boundaries: [number(0)] + inner + [number(12)],
@@ -148,11 +146,7 @@ test "listed slots are divided as a plain halving divides them" (
 }
 
 test "every three claimants who each want some of three steps, in three to five slots" {
-  var curves = List<Curve>()
-  for bits in [each(0..8), each(0..8), each(0..8)] {
-    curves.push(Curve.new(number(0), even_steps(List.filled_by(3, i => Rate((bits >> i) & 1)), 12)))
-  }
-
+  curves = [each(0..8), each(0..8), each(0..8)].map(bits => even_curve(rates_from_bits(bits), 12))
   for count in 3..=5 {
     night = Night { curves, boundaries: List.filled_by(count + 1, i => ratio(12 * i, count)) }
     night.expect_division(Slots.of_length(between(0, 12), ratio(12, count)))

@@ -2,6 +2,7 @@
 // alone.
 import evenpaz { Curve, Exchange, Fraction, Outcome, Piece, Span }
 import random
+import ./drawing { Claimants }
 import ./helpers { between, expect_few_questions, number, ratio, span_of }
 import ./model { possible_worths }
 
@@ -68,13 +69,11 @@ fn draw_peak(edit rng: random.Rng) -> Curve {
   Curve.of_ints(-20, [(start, elsewhere), (start + 1 + rng.below(9), 30), (50, elsewhere)])
 }
 
-type Few = Int where 1 <= it <= 12
-
 // A wanted length, in quarters of the length that everyone could have.
 pub type Quarters = Int where -1 <= it <= 7
 
 test "curves with peaks are cut as the rules say, and valued as they're cut" (
-  claimants: Few,
+  claimants: Claimants,
   quarters: Quarters,
   seed: u64,
 ) {

@@ -1,4 +1,5 @@
-import ../tests/helpers { Rate, between, even_steps, number, plain_worth, ratio }
+import ../tests/drawing { Rate, even_steps }
+import ../tests/helpers { between, number, plain_worth, ratio }
 
 expect Curve.of_ints(0, []) fails :no_steps
 expect Curve.of_ints(5, [(5, 1)]) fails :out_of_order(0)
