@@ -60,7 +60,7 @@ test "a mark has to agree with one from an earlier round" {
     and span == between(0, 2)
 }
 
-test "a division resumes from its record" {
+test "the same answers bring a new division to the same question" {
   first = answered(3, [90, 30, 3, 10, 8, 5, 2])
   var second = Division.new(first.stretch, first.claimants)
   for exchange in first.record { second.answer(exchange.answer) }

@@ -1,9 +1,9 @@
 // Claimants answer as they please, and the model judges what the division does with each answer.
 import evenpaz { Division, Exchange, Fraction, Limits, Outcome, Question, Refusal, Slots, Valuing }
 import random
+import ./answers_model { possible_worths }
 import ./drawing { Claimants, SpareSlots }
 import ./helpers { between, number, ratio }
-import ./model { possible_worths }
 import ./wanted_model { Quarters, expect_widened }
 
 const stretch = between(0, 6)
@@ -76,8 +76,8 @@ fn expect_fair_by_record(outcome: Outcome, claimants: Int) {
   }
 }
 
-// A new division asks the record's questions again, so it can be resumed from any point.
-fn expect_replays(outcome: Outcome, take again: Division) {
+// Given the same answers, a new division asks the same questions, and gives the same pieces.
+fn expect_same_again(outcome: Outcome, take again: Division) {
   for exchange in outcome.record {
     expect again.question() == exchange.question
     again.answer(exchange.answer)
@@ -93,7 +93,7 @@ fn judged_outcome(start: Division, seed: u64) -> Outcome {
   while division.question() is some(question) { answer_somehow(edit division, question, edit rng) }
   outcome = division.outcome() else panic("isn't finished")
   expect_fair_by_record(outcome, claimants)
-  expect_replays(outcome, start)
+  expect_same_again(outcome, start)
   expect outcome.worths?.size == if valuing == :every_piece { some(claimants) } else { none }
   for claimant, row in outcome.worths else [] {
     expect row.map(worth => some(exactly(worth)))

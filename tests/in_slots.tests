@@ -64,7 +64,7 @@ test "10^30 slots" {
     == [(0, number(0)), (1, ratio(1, 3)), (2, ratio(1, 3))]
 }
 
-test "claimants who value nothing mark by length, and are never short" {
+test "if nobody values anything, nobody is asked for a mark, or is short" {
   nothing = Curve.of_ints(0, [(12, 0)])
   outcome = evenpaz.divide_in_slots(slots_of(1, 12), List.filled(3, nothing))
   expect summary(outcome) == ["0: 0 to 4, worth 0", "1: 4 to 8, worth 0", "2: 8 to 12, worth 0"]

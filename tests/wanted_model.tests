@@ -2,9 +2,9 @@
 // alone.
 import evenpaz { Curve, Exchange, Fraction, Outcome, Piece, Span }
 import random
+import ./answers_model { possible_worths }
 import ./drawing { Claimants }
 import ./helpers { between, expect_few_questions, number, ratio, span_of }
-import ./model { possible_worths }
 
 fn least_worth(record: [Exchange], owner: Piece, part: Span) -> Fraction {
   possible_worths(record, owner.claimant, part)?.least else panic("has no limit")
