@@ -22,7 +22,8 @@ My *share* is 1/n of what the whole stretch is worth to me.
 - Worth adds up along the line, is never negative, and no single position has any. Answers contradict each other if no such values fit them all.
 - Everyone values the whole stretch first, in order of their numbers. After that, the leftmost part is finished before the next is begun.
 - Nobody is asked for a worth that their answers already fix, so the record doesn't have it.
-- `divide` ignores any part of a curve that's outside the stretch. A curve's own `worth` and `mark` count what's outside the curve as worth nothing.
+- `divide` ignores any part of a curve that's outside the stretch. A curve's own `worth` and `mark` count what's outside the curve as worth nothing, and `mark` returns none if no position has that worth.
+- A curve has no answer to a mark that asks for less than 0, or for more than its part is worth.
 
 ### Marks
 - Half of a part's claimants go left, and the extra one too if their number is odd. They're those with the earliest marks, wherever the cut then falls. Of equal marks, the one that was made first goes left, and a mark that isn't asked for is made in its claimant's turn.
