@@ -206,7 +206,7 @@ pub fn Group.cut(take self, way: Way) -> (Group, Group) {
 
 fn position_of_cut(parting: Parting, way: Way) -> Fraction {
   proved require parting.has_way(way)
-  claim parting.allows(result)
+  claim parting.suits_everyone(result)
   claim if way is :at_marks { result == parting.last_left_mark() }
   claim if way is :in_slots(slots) {
     slots.can_cut_at(parting.part, result, parting.sides)

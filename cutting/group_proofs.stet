@@ -59,7 +59,7 @@ proof fn counts_agree<A: Exact, B: Exact>(
 
 proof fn everyone_can_go(parting: Parting, left: Span, right: Span) {
   require left.start == parting.part.start, left.end == right.start, right.end == parting.part.end
-  require parting.allows(left.end)
+  require parting.suits_everyone(left.end)
   claim every bid in parting.left { bid.can_go_to(:left, left) }
   claim every bid in parting.right { bid.can_go_to(:right, right) }
 }

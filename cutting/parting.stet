@@ -47,6 +47,7 @@ pub fn Parting.new(take part: Span, take bids: List<Bid>) -> Parting {
 }
 
 pub fn Parting.last_left_mark(self) -> read Fraction {
+  claim any bid in @left { bid.mark.position == result }
   claim every bid in @left { bid.mark.position.at_most(result) }
 
   @left[@left.size - 1].mark.position
@@ -70,7 +71,7 @@ pub spec fn Parting.has_way(self, way: Way) -> Bool {
 }
 
 // The cut is inside the part, and everyone can go to their side of it.
-pub spec fn Parting.allows(self, cut: Fraction) -> Bool {
+pub spec fn Parting.suits_everyone(self, cut: Fraction) -> Bool {
   opaque
 
   claim if result { @part.surrounds(cut) }

@@ -18,19 +18,19 @@ import ./valuers { side_without_valuers_is_tight, valuers_in }
 // (valuers.stet says why). Otherwise the marks decide.
 internal fn cut_in_slots(parting: Parting, slots: Slots) -> Fraction {
   proved require parting.has_way(:in_slots(slots))
-  claim parting.allows(result) and slots.can_cut_at(parting.part, result, parting.sides)
+  claim parting.suits_everyone(result) and slots.can_cut_at(parting.part, result, parting.sides)
   claim side_without_valuers_is_tight(parting, slots, result)
 
   proof parting_has_room(parting, slots)
   if only_side_without_valuers(parting) is some(side) {
     cut = tight_cut(slots, parting.part, parting.sides, side)
-    proof tight_cut_is_allowed(parting, slots, cut)
+    proof tight_cut_suits_everyone(parting, slots, cut)
     return cut
   }
 
   marks = MiddleMarks.of(parting)
   cut = cut_by_marks(slots, parting.part, parting.sides, marks)
-  proof cut_by_marks_is_allowed(parting, slots, marks, cut)
+  proof cut_by_marks_suits_everyone(parting, slots, marks, cut)
   cut
 }
 

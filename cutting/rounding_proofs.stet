@@ -25,17 +25,17 @@ proof fn mark_is_in_part(bid: Bid) {
 }
 
 // Those on the tight side have nothing to lose, and the rest have all the slots that they could.
-proof fn tight_cut_is_allowed(parting: Parting, slots: Slots, cut: Fraction) {
+proof fn tight_cut_suits_everyone(parting: Parting, slots: Slots, cut: Fraction) {
   require parting.has_way(:in_slots(slots)), slots.can_cut_at(parting.part, cut, parting.sides)
   require (valuers_in(parting.left) == 0) != (valuers_in(parting.right) == 0)
   require side_without_valuers_is_tight(parting, slots, cut)
-  claim parting.allows(cut)
+  claim parting.suits_everyone(cut)
 
   prove every bid in parting.left { bid.can_go(:left, cut) } by { unfold bid.can_go(:left, cut) }
   prove every bid in parting.right { bid.can_go(:right, cut) } by { unfold bid.can_go(:right, cut) }
 }
 
-proof fn cut_by_marks_is_allowed(
+proof fn cut_by_marks_suits_everyone(
   parting: Parting,
   slots: Slots,
   marks: MiddleMarks,
@@ -49,7 +49,7 @@ proof fn cut_by_marks_is_allowed(
   require suits_left(slots, part, cut, sides, marks.last_left, marks.is_anyone_short)
   require suits_right(slots, part, cut, sides, marks.first_right)
 
-  claim parting.allows(cut)
+  claim parting.suits_everyone(cut)
 
   prove every bid in parting.left { bid.can_go(:left, cut) } by {
     suits_those_beyond(bid, slots, marks, cut)

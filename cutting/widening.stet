@@ -14,7 +14,7 @@ internal fn widened_cut(parting: Parting, length: Fraction) -> Fraction {
   spec part = parting.part
   spec mark = parting.last_left_mark()
   spec lengths = Wanted { length, sides: parting.sides }
-  claim parting.allows(result) and mark.at_most(result)
+  claim parting.suits_everyone(result) and mark.at_most(result)
   claim result.at_most(mark) or lengths.allows(part, result)
   claim if length.value().at_most(zero()) { result == mark }
 
