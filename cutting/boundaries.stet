@@ -4,7 +4,7 @@ import big { Integer }
 import ../numbers/fraction { Fraction }
 import ../numbers/span { Span }
 import ./shares { Side, Sides }
-import ./slots { Slots, boundary_has_its_index, index_is_last_by }
+import ./slots { Slots, boundary_has_its_index }
 
 // The slot from boundary `index` to the next.
 internal data Slot { index: Integer, start: Fraction, end: Fraction }
@@ -18,7 +18,6 @@ internal fn slot_at(slots: Slots, position: Fraction) -> Slot {
   claim result.start.at_most(position) and not result.end.at_most(position)
 
   index = slots.index_at(position)
-  proof index_is_last_by(slots, position)
   Slot { start: slots.boundary(index), end: slots.boundary(index.add_int(1)), index }
 }
 

@@ -214,7 +214,10 @@ fn position_of_cut(parting: Parting, way: Way) -> Fraction {
   }
 
   match way {
-    :at_marks => parting.last_left_mark()
+    :at_marks => {
+      proof last_left_mark_suits_everyone(parting, parting.last_left_mark())
+      parting.last_left_mark()
+    }
     :widened(length) => widened_cut(parting, length)
     :in_slots(slots) => cut_in_slots(parting, slots)
   }
@@ -242,7 +245,6 @@ fn Group.on_side(side: Side, span: Span, take bids: List<Bid>) -> Group {
     invariant are_moved(members, (old bids)[..index], span, (old bids).size)
 
     member = bid.go(side, span)
-    proof one_more_is_moved(members, member, old bids, span)
     members.push(member)
   }
 

@@ -16,12 +16,6 @@ spec fn are_moved(members: [Claimant], bids: [Bid], side: Span, sharers: Int) ->
     and every i, member in members { is_moved(member, bids[i], side, sharers) }
 }
 
-proof fn one_more_is_moved(members: [Claimant], next: Claimant, bids: [Bid], side: Span) {
-  require members.size < bids.size, are_moved(members, bids[..members.size], side, bids.size)
-  require is_moved(next, bids[members.size], side, bids.size)
-  claim are_moved(members + [next], bids[..members.size + 1], side, bids.size)
-}
-
 proof fn moving_keeps_ids(members: [Claimant], bids: [Bid], side: Span) {
   require are_moved(members, bids, side, bids.size)
   claim every member in members { member.part == side and member.sharers == members.size }
@@ -55,6 +49,16 @@ proof fn counts_agree<A: Exact, B: Exact>(
 
   if these.is_empty() { return }
   counts_agree(these[..these.size - 1], those[..those.size - 1], is_this, is_that)
+}
+
+// Those who go left have marks at or before it, and the rest have marks at or after it.
+proof fn last_left_mark_suits_everyone(parting: Parting, cut: Fraction) {
+  require parting.has_way(:at_marks), cut == parting.last_left_mark()
+  claim parting.suits_everyone(cut)
+
+  prove parting.part.surrounds(cut) and cut.at_most(parting.first_right_mark())
+  prove every bid in parting.left { bid.can_go(:left, cut) } by { unfold bid.can_go(:left, cut) }
+  prove every bid in parting.right { bid.can_go(:right, cut) } by { unfold bid.can_go(:right, cut) }
 }
 
 proof fn everyone_can_go(parting: Parting, left: Span, right: Span) {

@@ -132,11 +132,6 @@ pub spec fn Slots.is_last_by(self, index: Int, position: Fraction) -> Bool {
     and (index == @size() or position.value().is_below(@at(index + 1)))
 }
 
-pub proof fn index_is_last_by(slots: Slots, position: Fraction) {
-  require slots.stretch.start.at_most(position)
-  claim slots.is_last_by(slots.index_of(position), position)
-}
-
 proof fn has_one_index(slots: Slots, index: Int, position: Fraction) {
   require slots.is_last_by(index, position)
   claim slots.index_of(position) == index

@@ -168,9 +168,6 @@ pub proof fn turn_keeps_promises(pieces: [Piece], groups: [Group], slots: Slots?
   require if all_are_content(groups[last]) { all_are_content(after[last]) }
 
   claim no_slot_is_wasted(pieces, after, slots) and lone_valuer_is_content(pieces, after, slots)
-
-  prove all_valuers(pieces, after) == all_valuers(pieces, groups)
-  prove wastes_no_slot(after[last], slots) == wastes_no_slot(groups[last], slots)
 }
 
 pub proof fn cut_keeps_promises(
@@ -236,7 +233,6 @@ pub proof fn rule_suits_valuers(
   claim cut_suits_valuers(group, way.slots(), left, right)
 
   prove valuers_in(bids) == valuers_in_group(group)
-  prove valuers_in(parting.left) + valuers_in(parting.right) == valuers_in(bids)
   :in_slots(slots) = way else return
   prove if wastes_no_slot(group, slots) {
     wastes_no_slot(left, slots) and wastes_no_slot(right, slots)

@@ -40,6 +40,7 @@ internal fn widened_cut(parting: Parting, length: Fraction) -> Fraction {
     if latest.position.is_less(cut) { cut = latest.position }
   }
 
+  proof spared_cut_suits_everyone(parting, length, cut)
   proof allows_less(wanted, part, cut, furthest)
   cut
 }
@@ -87,6 +88,16 @@ fn cut_by_lengths(part: Span, mark: Fraction, wanted: Wanted) -> Fraction {
   }
 
   cut
+}
+
+proof fn spared_cut_suits_everyone(parting: Parting, length: Fraction, cut: Fraction) {
+  require parting.has_way(:widened(length)), parting.part.surrounds(cut)
+  require parting.last_left_mark().at_most(cut),
+    every bid in parting.right { bid.can_start_at(cut) }
+  claim parting.suits_everyone(cut)
+
+  prove every bid in parting.left { bid.can_go(:left, cut) } by { unfold bid.can_go(:left, cut) }
+  prove every bid in parting.right { bid.can_go(:right, cut) } by { unfold bid.can_go(:right, cut) }
 }
 
 proof fn allows_less(wanted: Wanted, part: Span, cut: Fraction, later: Fraction) {
